@@ -1,0 +1,150 @@
+// Follows the water from a section to all that it feeds. A section or a home may have several
+// feeds, and the pipes may form loops.
+import ./inventory { HomeId, Inventory, SectionId }
+
+// The records say what feeds each section and home. The two maps hold the same links the other way
+// round, so that tracing a job only visits what the job affects.
+pub type Network {
+  pub readonly inventory: Inventory,
+  sections_fed: Map<SectionId, List<SectionId>>,
+  homes_fed: Map<SectionId, List<HomeId>>,
+}
+  claim every from: SectionId, to: SectionId {
+    feeds_section(@inventory, from, to) == is_linked(@sections_fed, from, to)
+  }
+  claim every from: SectionId, to: HomeId {
+    feeds_home(@inventory, from, to) == is_linked(@homes_fed, from, to)
+  }
+
+pub spec fn feeds_section(inventory: Inventory, from: SectionId, to: SectionId) -> Bool {
+  inventory.sections.get(Int(to)) is some(section) and section.fed_by.has(from)
+}
+
+pub spec fn feeds_home(inventory: Inventory, from: SectionId, to: HomeId) -> Bool {
+  inventory.homes.get(Int(to)) is some(home) and home.fed_by.has(from)
+}
+
+spec fn is_linked<T: Equal>(links: Map<SectionId, List<T>>, from: SectionId, to: T) -> Bool {
+  links.get(from) is some(targets) and targets.has(to)
+}
+
+// Whether each section of the route feeds the next.
+pub spec fn is_route(inventory: Inventory, route: [SectionId]) -> Bool {
+  route.size > 0 and every i in 1..route.size { feeds_section(inventory, route[i - 1], route[i]) }
+}
+
+// Whether water can run along the route, from its first section, into the home.
+pub spec fn leads_to(inventory: Inventory, route: [SectionId], home: HomeId) -> Bool {
+  is_route(inventory, route) and feeds_home(inventory, route[route.size - 1], home)
+}
+
+fn link<T: Plain + Equal>(edit links: Map<SectionId, List<T>>, feeders: [SectionId], target: T) {
+  claim every from: SectionId, to: T {
+    is_linked(links, from, to)
+      == (is_linked(old links, from, to) or (to == target and feeders.has(from)))
+  }
+
+  for at, feeder in feeders {
+    invariant every from: SectionId, to: T {
+      is_linked(links, from, to)
+        == (is_linked(old links, from, to) or (to == target and feeders[..at].has(from)))
+    }
+
+    links.get_or_insert(feeder, []).push(target)
+  }
+}
+
+pub fn Network.new(take inventory: Inventory) -> Network {
+  claim result.inventory == old inventory
+
+  var sections_fed = Map<SectionId, List<SectionId>>(), homes_fed = Map<SectionId, List<HomeId>>()
+  for at, section in inventory.sections {
+    invariant every from: SectionId, to: SectionId {
+      is_linked(sections_fed, from, to) == (Int(to) < at and feeds_section(inventory, from, to))
+    }
+
+    link(edit sections_fed, section.fed_by, SectionId(at))
+  }
+
+  for at, home in inventory.homes {
+    invariant every from: SectionId, to: HomeId {
+      is_linked(homes_fed, from, to) == (Int(to) < at and feeds_home(inventory, from, to))
+    }
+
+    link(edit homes_fed, home.fed_by, HomeId(at))
+  }
+
+  Network { inventory, sections_fed, homes_fed }
+}
+
+// Returns the sections that are joined directly below this one.
+fn Network.sections_on(self, section: SectionId) -> List<SectionId> {
+  claim every next: SectionId { result.has(next) == feeds_section(@inventory, section, next) }
+
+  copy @sections_fed.get(section) else []
+}
+
+// Returns the homes that are joined directly to this section.
+pub fn Network.homes_on(self, section: SectionId) -> List<HomeId> {
+  claim every home: HomeId { result.has(home) == feeds_home(@inventory, section, home) }
+
+  copy @homes_fed.get(section) else []
+}
+
+// Whether no pipe leads out of these sections.
+spec fn is_closed(inventory: Inventory, sections: Set<SectionId>) -> Bool {
+  every from: SectionId, to: SectionId {
+    if sections.has(from) and feeds_section(inventory, from, to) { sections.has(to) }
+  }
+}
+
+proof fn route_stays_inside(inventory: Inventory, sections: Set<SectionId>, route: [SectionId]) {
+  claim if is_closed(inventory, sections)
+      and is_route(inventory, route)
+      and sections.has(route[0]) {
+    sections.has(route[route.size - 1])
+  }
+
+  if route.size > 1 {
+    route_stays_inside(inventory, sections, route[..route.size - 1])
+  }
+}
+
+// Returns these sections, and all that are downstream of them.
+pub fn Network.sections_below(self, starts: [SectionId]) -> Set<SectionId> {
+  claim every start in starts { result.has(start) }
+  claim is_closed(@inventory, result)
+
+  var reached = Set.of(starts), waiting = copy starts
+  while waiting.size > 0 {
+    invariant every start in starts { reached.has(start) }
+    invariant every from: SectionId, to: SectionId {
+      if reached.has(from) and feeds_section(@inventory, from, to) {
+        reached.has(to) or waiting.has(from)
+      }
+    }
+
+    section = waiting.remove(waiting.size - 1)
+    new_sections = @sections_on(section).filter(next => not reached.has(next))
+    reached.extend(new_sections)
+    waiting.extend(new_sections)
+  }
+
+  reached
+}
+
+// Returns the homes that get any of their water through any of these sections.
+pub fn Network.homes_below(self, starts: [SectionId]) -> Set<HomeId> {
+  claim every route: [SectionId], home: HomeId {
+    if leads_to(@inventory, route, home) and starts.has(route[0]) { result.has(home) }
+  }
+
+  sections = @sections_below(starts)
+  prove every route: [SectionId] {
+    if is_route(@inventory, route) and starts.has(route[0]) { sections.has(route[route.size - 1]) }
+  } by {
+    route_stays_inside(@inventory, sections, route)
+  }
+
+  Set.of(sections.keys().flat_map(section => @homes_on(section)))
+}
