@@ -1,5 +1,20 @@
 // Inventories for the tests, and a slow way to trace them.
+import time
 import ./inventory { Address, Home, HomeId, Inventory, Material, Owner, OwnerId, Section, SectionId }
+import ./jobs { Job }
+
+pub fn day(text: Str) -> time.Date { time.Date.parse(text) else panic("that isn't a date") }
+
+// A planned job on a Monday and a Tuesday.
+pub fn job_on(replaces: [Int], only_cuts: [Int] = []) -> Job {
+  Job {
+    name: "J1",
+    first_day: day("2027-03-15"),
+    last_day: day("2027-03-16"),
+    replaces: section_ids(replaces),
+    only_cuts: section_ids(only_cuts),
+  }
+}
 
 pub fn section_ids(numbers: [Int]) -> List<SectionId> { numbers.map(number => SectionId(number)) }
 pub fn owner_ids(numbers: [Int]) -> List<OwnerId> { numbers.map(number => OwnerId(number)) }

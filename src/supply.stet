@@ -1,0 +1,104 @@
+// Decides whether a home's supply may be called lead-free.
+import ./inventory { HomeId, Inventory, SectionId }
+import ./jobs { Job }
+import ./network { Network, leads_to }
+
+// The pipes as they are now, and what lies downstream of any that may have lead.
+pub type Survey {
+  pub readonly network: Network,
+  sections_at_risk: Set<SectionId>,
+  homes_at_risk: Set<HomeId>,
+}
+  claim every route: [SectionId], home: HomeId {
+    if brings_lead(@network.inventory, route, home) { @homes_at_risk.has(home) }
+  }
+
+pub spec fn is_suspect(records: Inventory, id: SectionId) -> Bool {
+  records.sections.get(Int(id)) is some(section)
+    and section.material is :lead | :unknown | :galvanized
+}
+
+// Whether the route starts at a section that may have lead, and ends at the home.
+pub spec fn brings_lead(records: Inventory, route: [SectionId], home: HomeId) -> Bool {
+  leads_to(records, route, home) and is_suspect(records, route[0])
+}
+
+// Updates the materials for the jobs that are finished. A planned job counts for nothing, even if
+// its dates have passed, since the digging may have been put off.
+pub fn record_finished_work(edit records: Inventory, jobs: [Job]) {
+  claim records.owners == old records.owners and records.homes == old records.homes
+  claim records.sections.size == old records.sections.size
+  claim every at, section in records.sections {
+    section.fed_by == (old records.sections)[at].fed_by
+  }
+
+  claim every at, section in records.sections {
+    section == (old records.sections)[at]
+      or any job in jobs { job.status != :planned and job.replaces.has(SectionId(at)) }
+  }
+
+  replaced = Set.of(jobs.filter(job => job.status != :planned).flat_map(job => job.replaces))
+  for at, edit section in records.sections {
+    if section.material.may_have_lead and replaced.has(SectionId(at)) {
+      section.material = :non_lead
+    }
+  }
+}
+
+fn suspect_sections(records: Inventory) -> List<SectionId> {
+  claim every id: SectionId { result.has(id) == is_suspect(records, id) }
+
+  var suspects = List<SectionId>()
+  for at, section in records.sections {
+    invariant every id: SectionId {
+      suspects.has(id) == (Int(id) < at and is_suspect(records, id))
+    }
+
+    if section.material.may_have_lead { suspects.push(SectionId(at)) }
+  }
+
+  suspects
+}
+
+pub fn Survey.new(take records: Inventory) -> Survey {
+  claim result.network.inventory == old records
+
+  suspects = suspect_sections(records)
+  pipes = Network(records)
+  Survey {
+    sections_at_risk: pipes.sections_below(suspects),
+    homes_at_risk: pipes.homes_below(suspects),
+    network: pipes,
+  }
+}
+
+pub fn Survey.is_lead_free(self, home: HomeId) -> Bool {
+  claim every route: [SectionId] {
+    if brings_lead(@network.inventory, route, home) { not result }
+  }
+
+  not @homes_at_risk.has(home)
+}
+
+// Returns up to `count` of the sections that feed the home and may have lead, nearest first. It
+// passes over those in `except`.
+pub fn Survey.suspects_above(
+  self,
+  home: HomeId,
+  count: Size,
+  except: Set<SectionId> = Set(),
+) -> List<SectionId> {
+  records = @network.inventory
+  var suspects = List<SectionId>(), feeders = Set.of(records.homes[home].fed_by), visited = 0
+  while visited < feeders.size and suspects.size < count {
+    id = feeders.key_at(visited)
+    visited += 1
+    if not @sections_at_risk.has(id) { continue }  // There's nothing to find from here up.
+
+    section = records.sections[id]
+    if section.material.may_have_lead and not except.has(id) { suspects.push(id) }
+    feeders.extend(section.fed_by)
+  }
+
+  suspects
+}

@@ -1,0 +1,51 @@
+import ./samples { Sketch, job_on, section_ids, shared_line, slow_feeders }
+
+fn lead_free_homes(take records: Inventory, work: [Job]) -> List<Int> {
+  record_finished_work(edit records, work)
+  survey = Survey(records)
+  var homes = List<Int>()
+  for id: HomeId, _ in survey.network.inventory.homes {
+    if survey.is_lead_free(id) { homes.push(Int(id)) }
+  }
+
+  homes
+}
+
+test "a copper branch of a lead pipe isn't lead-free" {
+  expect lead_free_homes(shared_line(), []) == [4]
+}
+
+test "a replacement counts only once it's finished" {
+  expect lead_free_homes(shared_line(), [job_on([1, 2])]) == [4]
+
+  finished = Job { ..job_on([1, 2]), status: each(:done, :closed) }
+  expect lead_free_homes(shared_line(), [finished]) == [0, 1, 4]
+}
+
+test "a section that was only cut is still lead" {
+  expect lead_free_homes(shared_line(), [Job { ..job_on([2], [1]), status: :done }]) == [4]
+}
+
+test "one lead feed of two is enough" {
+  var records = shared_line()
+  records.homes[4].fed_by = section_ids([5, 3])
+  expect lead_free_homes(records, []).is_empty()
+}
+
+test "suspect sections are listed nearest first" {
+  survey = Survey(shared_line())
+  expect survey.suspects_above(HomeId(2), 9) == section_ids([4, 1])
+  expect survey.suspects_above(HomeId(2), 1) == section_ids([4])
+  expect survey.suspects_above(HomeId(2), 1, Set.of(section_ids([4]))) == section_ids([1])
+}
+
+test "a supply is lead-free just when all that feeds it is" (sketch: Sketch) {
+  records = sketch.inventory()
+  survey = Survey(records)
+  for id: HomeId, _ in records.homes {
+    suspects = slow_feeders(records, id)
+      .filter(feeder => records.sections[feeder].material is :lead | :unknown | :galvanized)
+    expect survey.is_lead_free(id) == suspects.is_empty()
+    expect Set.of(survey.suspects_above(id, 9)) == suspects
+  }
+}
