@@ -10,13 +10,13 @@ pub data Owner { name: Text, address: Text, city: Text, phone: Text = "" }
 
 // Galvanized pipe can hold lead from a pipe upstream, even after that pipe is gone.
 pub table Material | may_have_lead: Bool | description: Str {
-  lead       | true  | "lead"
-  unknown    | true  | "unknown material"
-  galvanized | true  | "galvanized steel"
-  copper     | false | "copper"
-  plastic    | false | "plastic"
-  iron       | false | "iron"
-  non_lead   | false | "a material other than lead"
+  lead             | true                | "lead"
+  unknown          | true                | "unknown material"
+  galvanized       | true                | "galvanized steel"
+  copper           | false               | "copper"
+  plastic          | false               | "plastic"
+  iron             | false               | "iron"
+  non_lead         | false               | "a material other than lead"
 }
 
 // A length of pipe. The utility needs no permission from itself, so it isn't among the owners.

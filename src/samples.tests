@@ -1,6 +1,8 @@
 // Inventories for the tests, and a slow way to trace them.
 import time
-import ./inventory { Address, Home, HomeId, Inventory, Material, Owner, OwnerId, Section, SectionId }
+import ./inventory {
+  Address, Home, HomeId, Inventory, Material, Owner, OwnerId, Section, SectionId,
+}
 import ./jobs { Job }
 
 pub fn day(text: Str) -> time.Date { time.Date.parse(text) else panic("that isn't a date") }
