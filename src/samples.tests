@@ -106,3 +106,15 @@ pub fn slow_feeders(records: Inventory, id: HomeId) -> Set<SectionId> {
 
   feeders
 }
+
+pub const rules_text = """
+  program = Alder Water
+  phone = 555-0100
+  address = 1 Works Rd, Alder
+  consent_days = 45
+  consent_return_days = 14
+  shutoff_days = 14
+  hanger_days = 3
+  follow_up_days = 1
+  filter_months = 6
+  """
