@@ -1,0 +1,85 @@
+// Reads the rows of a CSV file, and the names by which other rows refer to them.
+import csv
+import unicode
+import ./fields { Field, Place, Problems, keyword, tidy }
+
+pub type Row { pub readonly place: Place, cells: Map<Text, Text> }
+
+// A column that's left out reads as a blank one.
+pub fn Row.field(self, column: Str) -> Field {
+  Field { place: @place, name: column, text: @cells.get(column) else "" }
+}
+
+// Other columns are allowed, so `required` has to list each one whose absence could cost somebody a
+// notice. A misspelled heading would otherwise go unnoticed.
+pub fn read_rows(file: Str, text: Str, required: [Str], edit problems: Problems) -> List<Row> {
+  parse_rows(file, text, required, edit problems) catch e {
+    problems.add(Place { file, line: e.line }, "{e.kind.message()}")
+    []
+  }
+}
+
+fn parse_rows(file: Str, text: Str, required: [Str], edit problems: Problems) -> List<Row> {
+  var reader = csv.named_reader(text, ',')
+  reader.rename_columns(name => keyword(name))
+  for column in required {
+    if not reader.names.has(column) { problems.add(Place { file }, "there's no {column} column") }
+  }
+
+  var rows = List<Row>()
+  while reader.next() {
+    var cells = Map<Text, Text>()
+    for at, cell in reader.row {
+      tidied = tidy(cell)
+      if not tidied.is_empty() { cells[reader.names[at]] = tidied }
+    }
+
+    if not cells.is_empty() {
+      rows.push(Row { place: Place { file, line: reader.line }, cells })
+    }
+  }
+
+  rows
+}
+
+// The position of each row of a file, by its name in any case.
+pub type Names { file: Text, positions: Map<Text, Size> }
+
+// `reserved` is a word that has its own meaning where these names are used.
+pub fn Names.new(
+  file: Str,
+  rows: [Row],
+  column: Str,
+  reserved: Str?,
+  edit problems: Problems,
+) -> Names {
+  var positions = Map<Text, Size>()
+  for at, row in rows {
+    field = row.field(column)
+    key = unicode.name_key(field.required(edit problems))
+    if key.is_empty() { continue }
+
+    if key == reserved or key.has(';') {
+      field.reject(edit problems, "\"{field.text}\" can't be used as a name")
+    } else if positions.put(key, at) is not none {
+      field.reject(edit problems, "\"{field.text}\" is listed twice")
+    }
+  }
+
+  Names { file, positions }
+}
+
+// Returns the position of each row that the field lists, once each, and passes over `reserved`.
+pub fn Names.find_all(self, field: Field, reserved: Str?, edit problems: Problems) -> List<Size> {
+  var found = Set<Size>()
+  for item in field.items() {
+    key = unicode.name_key(item.text)
+    if @positions.get(key) is some(position) {
+      found.add(position)
+    } else if key != reserved {
+      item.reject(edit problems, "\"{item.text}\" isn't in {@file}")
+    }
+  }
+
+  found.keys()
+}
