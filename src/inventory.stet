@@ -41,3 +41,8 @@ pub data Home {
 pub type Occupancy = owner | tenant | vacant
 
 pub data Address { number: Text, street: Text, unit: Text = "", city: Text }
+
+pub fn Address.line(self) -> Text {
+  building = if @number.is_empty() { @street } else { "{@number} {@street}" }
+  if @unit.is_empty() { building } else { "{building}, {@unit}" }
+}

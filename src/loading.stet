@@ -1,0 +1,176 @@
+// Turns the text of the program's files into checked records.
+import unicode
+import ./fields { Field, Problems, keyword }
+import ./inventory {
+  Address, Home, Inventory, Material, Occupancy, Owner, OwnerId, Section, SectionId,
+}
+import ./network { Network }
+import ./policy { Policy }
+import ./sheets { Names, Row, read_rows }
+import ./supply { Survey }
+
+// What feeds the topmost sections. It's spelled out, since a blank could hide a lead pipe upstream.
+const source = "source"
+const utility = "utility"
+
+pub data Files { rules: Text, owners: Text, sections: Text, homes: Text }
+
+pub data Program { rules: Policy, survey: Survey }
+
+type Directory { owners: Names, sections: Names }
+
+fn Directory.find_owners(self, field: Field, edit problems: Problems) -> List<OwnerId> {
+  @owners.find_all(field, utility, edit problems).map(position => OwnerId(position))
+}
+
+fn Directory.find_sections(
+  self,
+  field: Field,
+  reserved: Str?,
+  edit problems: Problems,
+) -> List<SectionId> {
+  @sections.find_all(field, reserved, edit problems).map(position => SectionId(position))
+}
+
+fn required_list(row: Row, column: Str, edit problems: Problems) -> Field {
+  field = row.field(column)
+  if field.items().is_empty() { field.reject(edit problems, "can't be blank") }
+  field
+}
+
+fn read_owner(row: Row, edit problems: Problems) -> Owner {
+  Owner {
+    name: row.field("name").required(edit problems),
+    address: row.field("address").required(edit problems),
+    city: row.field("city").required(edit problems),
+    phone: row.field("phone").text,
+  }
+}
+
+fn read_material(field: Field, edit problems: Problems) -> Material {
+  if Material.from_name(keyword(field.text)) is some(material) { return material }
+  if not field.text.is_empty() {
+    field.expected(edit problems, "one of {Material.all.map(it => it.name).join(", ")}")
+  }
+
+  :unknown
+}
+
+fn read_section(row: Row, directory: Directory, edit problems: Problems) -> Section {
+  Section {
+    name: row.field("section").text,
+    fed_by: directory.find_sections(
+      required_list(row, "fed_by", edit problems),
+      source,
+      edit problems,
+    ),
+    material: read_material(row.field("material"), edit problems),
+    owners: directory.find_owners(required_list(row, "owner", edit problems), edit problems),
+    land_owners: directory.find_owners(row.field("land_owner"), edit problems),
+    location: row.field("location").wording(edit problems),
+  }
+}
+
+fn read_occupancy(field: Field, edit problems: Problems) -> Occupancy {
+  if Occupancy.from_name(keyword(field.text)) is some(occupancy) { return occupancy }
+  field.expected(edit problems, "owner, tenant or vacant")
+  :tenant
+}
+
+fn read_home(row: Row, directory: Directory, edit problems: Problems) -> Home {
+  Home {
+    address: Address {
+      number: row.field("number").text,
+      street: row.field("street").required(edit problems),
+      unit: row.field("unit").text,
+      city: row.field("city").required(edit problems),
+    },
+    fed_by: directory.find_sections(
+      required_list(row, "fed_by", edit problems),
+      none,
+      edit problems,
+    ),
+    owners: directory.find_owners(required_list(row, "owner", edit problems), edit problems),
+    occupancy: read_occupancy(row.field("occupancy"), edit problems),
+    resident: row.field("resident").text,
+  }
+}
+
+// An owner who was listed under two names would get two consent forms.
+fn reject_repeats(rows: [Row], descriptions: [Text], edit problems: Problems) {
+  var seen = Set<Text>()
+  for at, description in descriptions {
+    if not seen.add(unicode.name_key(description)) {
+      problems.add(rows[at].place, "{description} is listed twice")
+    }
+  }
+}
+
+// Sections that only feed each other have lost a link, which may be to a cut or to a lead pipe.
+fn reject_dry_sections(rows: [Row], pipes: Network, edit problems: Problems) {
+  var topmost = List<SectionId>()
+  for at, row in rows {
+    if row.field("fed_by").items().any(item => unicode.name_key(item.text) == source) {
+      topmost.push(SectionId(at))
+    }
+  }
+
+  with_water = pipes.sections_below(topmost)
+  for at, row in rows {
+    if not with_water.has(SectionId(at)) {
+      row.field("fed_by").reject(edit problems, "doesn't lead back to \"{source}\"")
+    }
+  }
+}
+
+// Each stage reports all its mistakes, but ends the load if it has any, since later ones would only
+// be their echoes.
+pub fn load(files: Files) -> Program {
+  rules = policy.parse(files.rules)
+
+  var problems = Problems()
+  owner_rows =
+    read_rows("owners.csv", files.owners, ["owner", "name", "address", "city"], edit problems)
+  section_rows = read_rows(
+    "sections.csv",
+    files.sections,
+    ["section", "fed_by", "material", "owner", "land_owner"],
+    edit problems,
+  )
+  home_rows = read_rows(
+    "homes.csv",
+    files.homes,
+    ["number", "street", "unit", "city", "fed_by", "owner", "occupancy"],
+    edit problems,
+  )
+  problems.fail_if_any()
+
+  directory = Directory {
+    owners: Names("owners.csv", owner_rows, "owner", utility, edit problems),
+    sections: Names("sections.csv", section_rows, "section", source, edit problems),
+  }
+
+  records = Inventory {
+    owners: owner_rows.map(row => read_owner(row, edit problems)),
+    sections: section_rows.map(row => read_section(row, directory, edit problems)),
+    homes: home_rows.map(row => read_home(row, directory, edit problems)),
+  }
+
+  reject_repeats(
+    owner_rows,
+    records.owners.map(it => "{it.name}, {it.address}, {it.city}"),
+    edit problems,
+  )
+  reject_repeats(
+    home_rows,
+    records.homes.map(it => "{it.address.line()}, {it.address.city}"),
+    edit problems,
+  )
+  problems.fail_if_any()
+
+  survey = Survey(records)
+  reject_dry_sections(section_rows, survey.network, edit problems)
+  problems.fail_if_any()
+
+  Program { rules, survey }
+}

@@ -1,0 +1,75 @@
+import ./example { example_files }
+import ./samples { owner_ids, section_ids }
+
+fn mistakes_in(files: Files) -> List<Text> {
+  _ = load(files) catch e { return e.problems.map(problem => problem.text()) }
+  []
+}
+
+fn with_sections(rows: Str) -> Files {
+  Files { ..example_files(), sections: example_files().sections + rows }
+}
+
+test "the example's links are resolved" {
+  records = load(example_files()).survey.network.inventory
+  expect records.sections[1].owners.is_empty()
+  expect records.sections[2] == Section {
+    name: "elm-shared",
+    fed_by: section_ids([1]),
+    material: :lead,
+    owners: owner_ids([0, 1, 2]),
+    land_owners: owner_ids([1]),
+    location: "the shared pipe under the drive of 14 Elm St",
+  }
+
+  expect records.homes[3] == Home {
+    address: Address { number: "16", street: "Elm St", unit: "Apt 1", city: "Alder, OH 44001" },
+    fed_by: section_ids([5]),
+    owners: owner_ids([2]),
+    occupancy: :tenant,
+    resident: "Sam Idris",
+  }
+}
+
+test "a blank material is unknown" {
+  records =
+    load(with_sections("x,source,,utility,,\ny,x,Non-Lead,utility,,")).survey.network.inventory
+  expect records.sections.last_items(2).map(it => it.material) == [:unknown, :non_lead]
+}
+
+test "a section with a mistake is refused" {
+  expect mistakes_in(with_sections("x,;,led,,nobody,\ny,elm-99,lead,tran,,a lead-free pipe")) == [
+    "sections.csv:14: fed_by: can't be blank",
+    "sections.csv:14: material: expected one of lead, unknown, galvanized, copper, plastic, iron, non_lead, but found \"led\"",
+    "sections.csv:14: owner: can't be blank",
+    "sections.csv:14: land_owner: \"nobody\" isn't in owners.csv",
+    "sections.csv:15: fed_by: \"elm-99\" isn't in sections.csv",
+    "sections.csv:15: location: can't say \"lead-free\", since it may be sent to a home that isn't",
+  ]
+}
+
+test "a loop is allowed only if water reaches it" {
+  expect mistakes_in(with_sections("x,y;source,iron,utility,,\ny,x,iron,utility,,")).is_empty()
+  expect mistakes_in(with_sections("x,y,iron,utility,,\ny,x,iron,utility,,")) == [
+    "sections.csv:14: fed_by: doesn't lead back to \"source\"",
+    "sections.csv:15: fed_by: doesn't lead back to \"source\"",
+  ]
+}
+
+test "a home has to be on a listed section, and nobody is listed twice" {
+  var files = example_files()
+  files.owners += "birch2,BIRCH  RENTALS LLC,900 Market St,\"Canton, OH 44702\",\n"
+  files.homes += "12,elm st,,\"Alder, OH 44001\",source,okafor,rented,\n"
+  expect mistakes_in(files) == [
+    "homes.csv:11: fed_by: \"source\" isn't in sections.csv",
+    "homes.csv:11: occupancy: expected owner, tenant or vacant, but found \"rented\"",
+    "homes.csv:11: 12 elm st, Alder, OH 44001 is listed twice",
+    "owners.csv:8: BIRCH RENTALS LLC, 900 Market St, Canton, OH 44702 is listed twice",
+  ]
+}
+
+test "a misspelled heading is refused" {
+  var files = example_files()
+  files.sections = files.sections.replace("land_owner", "landowner")
+  expect mistakes_in(files) == ["sections.csv: there's no land_owner column"]
+}
