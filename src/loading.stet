@@ -1,21 +1,24 @@
 // Turns the text of the program's files into checked records.
+import time
 import unicode
+import ./calendar { Calendar }
 import ./fields { Field, Problems, keyword }
 import ./inventory {
   Address, Home, Inventory, Material, Occupancy, Owner, OwnerId, Section, SectionId,
 }
+import ./jobs { Job, Status }
 import ./network { Network }
 import ./policy { Policy }
 import ./sheets { Names, Row, read_rows }
-import ./supply { Survey }
+import ./supply { Survey, record_finished_work }
 
 // What feeds the topmost sections. It's spelled out, since a blank could hide a lead pipe upstream.
 const source = "source"
 const utility = "utility"
 
-pub data Files { rules: Text, owners: Text, sections: Text, homes: Text }
+pub data Files { rules: Text, owners: Text, sections: Text, homes: Text, jobs: Text }
 
-pub data Program { rules: Policy, survey: Survey }
+pub data Program { rules: Policy, days: Calendar, survey: Survey, jobs: List<Job> }
 
 type Directory { owners: Names, sections: Names }
 
@@ -96,6 +99,48 @@ fn read_home(row: Row, directory: Directory, edit problems: Problems) -> Home {
   }
 }
 
+fn read_status(field: Field, edit problems: Problems) -> Status? {
+  status = Status.from_name(keyword(field.text))
+  if status is none { field.expected(edit problems, "planned, done or closed") }
+  status
+}
+
+fn read_job(row: Row, directory: Directory, edit problems: Problems) -> Job? {
+  status = read_status(row.field("status"), edit problems)
+  first_day = row.field("first_day").date(edit problems)
+  last_day = row.field("last_day").date(edit problems)
+  hours = row.field("hours").wording(edit problems)
+  replaces = directory.find_sections(row.field("replace"), none, edit problems)
+  cuts = directory.find_sections(row.field("cut"), none, edit problems)
+  if row.field("replace").items().is_empty() and row.field("cut").items().is_empty() {
+    problems.add(row.place, "the job has no section to replace or cut")
+  }
+
+  Job {
+    name: row.field("job").text,
+    first_day: try first_day,
+    last_day: try last_day,
+    hours,
+    replaces,
+    only_cuts: Set.of(cuts).difference(Set.of(replaces)).keys(),
+    status: try status,
+  }
+}
+
+fn date_mistake(job: Job, rules: Policy, days: Calendar) -> Str? {
+  if job.last_day < job.first_day {
+    "last_day is before first_day"
+  } else if job.status != :planned and job.last_day > days.today {
+    "the job can't be finished, since its last_day is still to come"
+  } else if job.status == :planned and job.last_day < days.today {
+    "the job's days have passed, so mark it done or give it new ones"
+  } else if days.days_after(job.last_day, rules.follow_up_days) is none {
+    "the follow-up would be after the year 9999"
+  } else {
+    none
+  }
+}
+
 // An owner who was listed under two names would get two consent forms.
 fn reject_repeats(rows: [Row], descriptions: [Text], edit problems: Problems) {
   var seen = Set<Text>()
@@ -125,8 +170,9 @@ fn reject_dry_sections(rows: [Row], pipes: Network, edit problems: Problems) {
 
 // Each stage reports all its mistakes, but ends the load if it has any, since later ones would only
 // be their echoes.
-pub fn load(files: Files) -> Program {
+pub fn load(files: Files, today: time.Date) -> Program {
   rules = policy.parse(files.rules)
+  days = Calendar { today, holidays: rules.holidays }
 
   var problems = Problems()
   owner_rows =
@@ -143,6 +189,12 @@ pub fn load(files: Files) -> Program {
     ["number", "street", "unit", "city", "fed_by", "owner", "occupancy"],
     edit problems,
   )
+  job_rows = read_rows(
+    "jobs.csv",
+    files.jobs,
+    ["job", "status", "first_day", "last_day", "replace", "cut"],
+    edit problems,
+  )
   problems.fail_if_any()
 
   directory = Directory {
@@ -150,7 +202,7 @@ pub fn load(files: Files) -> Program {
     sections: Names("sections.csv", section_rows, "section", source, edit problems),
   }
 
-  records = Inventory {
+  var records = Inventory {
     owners: owner_rows.map(row => read_owner(row, edit problems)),
     sections: section_rows.map(row => read_section(row, directory, edit problems)),
     homes: home_rows.map(row => read_home(row, directory, edit problems)),
@@ -166,11 +218,20 @@ pub fn load(files: Files) -> Program {
     records.homes.map(it => "{it.address.line()}, {it.address.city}"),
     edit problems,
   )
+
+  _ = Names("jobs.csv", job_rows, "job", none, edit problems)
+  all_jobs = job_rows.filter_map(row => {
+    job = try read_job(row, directory, edit problems)
+    if date_mistake(job, rules, days) is some(mistake) { problems.add(row.place, mistake) }
+    job
+  })
+
   problems.fail_if_any()
 
+  record_finished_work(edit records, all_jobs)
   survey = Survey(records)
   reject_dry_sections(section_rows, survey.network, edit problems)
   problems.fail_if_any()
 
-  Program { rules, survey }
+  Program { rules, days, survey, jobs: all_jobs }
 }

@@ -1,8 +1,8 @@
-import ./example { example_files }
-import ./samples { owner_ids, section_ids }
+import ./example { example_files, load_today }
+import ./samples { day, owner_ids, section_ids }
 
 fn mistakes_in(files: Files) -> List<Text> {
-  _ = load(files) catch e { return e.problems.map(problem => problem.text()) }
+  _ = load_today(files) catch e { return e.problems.map(problem => problem.text()) }
   []
 }
 
@@ -11,7 +11,7 @@ fn with_sections(rows: Str) -> Files {
 }
 
 test "the example's links are resolved" {
-  records = load(example_files()).survey.network.inventory
+  records = load_today(example_files()).survey.network.inventory
   expect records.sections[1].owners.is_empty()
   expect records.sections[2] == Section {
     name: "elm-shared",
@@ -32,8 +32,9 @@ test "the example's links are resolved" {
 }
 
 test "a blank material is unknown" {
-  records =
-    load(with_sections("x,source,,utility,,\ny,x,Non-Lead,utility,,")).survey.network.inventory
+  records = load_today(
+    with_sections("x,source,,utility,,\ny,x,Non-Lead,utility,,")
+  ).survey.network.inventory
   expect records.sections.last_items(2).map(it => it.material) == [:unknown, :non_lead]
 }
 
@@ -72,4 +73,45 @@ test "a misspelled heading is refused" {
   var files = example_files()
   files.sections = files.sections.replace("land_owner", "landowner")
   expect mistakes_in(files) == ["sections.csv: there's no land_owner column"]
+}
+
+fn with_jobs(rows: Str) -> Files {
+  Files { ..example_files(), jobs: example_files().jobs + rows }
+}
+
+test "a section that's both replaced and cut is only replaced" {
+  program = load_today(with_jobs("J,Planned,2027-01-08,2027-01-08,,elm-16,ELM-16; elm-14"))
+  expect program.jobs[2] == Job {
+    name: "J",
+    first_day: day("2027-01-08"),
+    last_day: day("2027-01-08"),
+    replaces: section_ids([5]),
+    only_cuts: section_ids([4]),
+  }
+}
+
+test "finished work changes the materials, and planned work doesn't" {
+  sections = load_today(example_files()).survey.network.inventory.sections
+  expect sections[9].material == :non_lead and sections[2].material == :lead
+}
+
+test "a job with a mistake is refused" {
+  rows = """
+    elm-1,,2027-02-30,2027-03-01,,,
+    A,planned,2027-03-02,2027-03-01,,elm-16,elm-61
+    B,done,2027-01-08,2027-01-09,,elm-16,
+    C,planned,2027-01-07,2027-01-07,,elm-16,
+    D,planned,9999-12-31,9999-12-31,,elm-16,
+    """
+  expect mistakes_in(with_jobs(rows)) == [
+    "jobs.csv:4: job: \"elm-1\" is listed twice",
+    "jobs.csv:4: status: expected planned, done or closed, but found nothing",
+    "jobs.csv:4: first_day: expected a date such as 2027-03-15, but found \"2027-02-30\"",
+    "jobs.csv:4: the job has no section to replace or cut",
+    "jobs.csv:5: cut: \"elm-61\" isn't in sections.csv",
+    "jobs.csv:5: last_day is before first_day",
+    "jobs.csv:6: the job can't be finished, since its last_day is still to come",
+    "jobs.csv:7: the job's days have passed, so mark it done or give it new ones",
+    "jobs.csv:8: the follow-up would be after the year 9999",
+  ]
 }
