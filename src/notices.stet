@@ -1,0 +1,147 @@
+// Decides who gets which notice for a job, and when.
+import ./calendar { Timing }
+import ./consent { Permission, forms_for, must_give }
+import ./inventory { HomeId, Inventory, OwnerId, SectionId }
+import ./jobs { Job }
+import ./loading { Program }
+import ./network { leads_to }
+import ./supply { Survey, brings_lead }
+
+pub type Notice =
+  | consent(OwnerId, Set<Permission>)
+  | shutoff(HomeId)
+  | hanger(HomeId)
+  | follow_up(HomeId)
+
+pub fn Notice.title(self) -> Str {
+  match self {
+    :consent(_, _) => "consent form"
+    :shutoff(_) => "shutoff notice"
+    :hanger(_) => "door hanger"
+    :follow_up(_) => "follow-up advice"
+  }
+}
+
+// Whether the route takes water from one of these sections to the home.
+spec fn runs_from(
+  records: Inventory,
+  starts: [SectionId],
+  route: [SectionId],
+  home: HomeId,
+) -> Bool {
+  leads_to(records, route, home) and starts.has(route[0])
+}
+
+spec fn is_cut_off(records: Inventory, job: Job, route: [SectionId], home: HomeId) -> Bool {
+  runs_from(records, job.replaces, route, home) or runs_from(records, job.only_cuts, route, home)
+}
+
+spec fn forms_sent(notices: [Notice], owner: OwnerId) -> Int {
+  notices.count(notice => notice is :consent(to, _) and to == owner)
+}
+
+spec fn is_asked(notices: [Notice], owner: OwnerId, permission: Permission) -> Bool {
+  any notice in notices {
+    notice is :consent(to, form) and to == owner and form.has(permission)
+  }
+}
+
+pub fn homes_losing_water(survey: Survey, job: Job) -> List<HomeId> {
+  claim every route: [SectionId], home: HomeId {
+    if is_cut_off(survey.network.inventory, job, route, home) { result.has(home) }
+  }
+
+  survey.network.homes_below(job.cuts()).keys()
+}
+
+// Cutting a pipe can shake lead loose anywhere on the line, and not only in what's replaced.
+fn homes_to_follow_up(program: Program, job: Job, losing_water: [HomeId]) -> List<HomeId> {
+  below_new_pipe = program.survey.network.homes_below(job.replaces)
+  losing_water.filter(
+    home => program.rules.follow_up_everyone
+      or below_new_pipe.has(home)
+      or not program.survey.is_lead_free(home)
+  )
+}
+
+fn consent_forms(survey: Survey, job: Job) -> List<Notice> {
+  claim every owner: OwnerId { forms_sent(result, owner) <= 1 }
+  claim every owner: OwnerId, permission: Permission {
+    is_asked(result, owner, permission)
+      == must_give(survey.network.inventory, job, owner, permission)
+  }
+
+  forms_for(survey.network, job).map((owner, form) => Notice.consent(owner, form))
+}
+
+// A job that's done has only its follow-up advice left to send.
+pub fn notices_for(program: Program, job: Job) -> List<Notice> {
+  spec records = program.survey.network.inventory
+
+  // Every home downstream of a cut is warned, by letter and at its door.
+  claim every route: [SectionId], home: HomeId {
+    if job.status == :planned and is_cut_off(records, job, route, home) {
+      result.has(:shutoff(home)) and result.has(:hanger(home))
+    }
+  }
+
+  // No owner gets two forms, and each is asked for just what the job needs from them.
+  claim every owner: OwnerId { forms_sent(result, owner) <= 1 }
+  claim every owner: OwnerId, permission: Permission {
+    is_asked(result, owner, permission)
+      == (job.status == :planned and must_give(records, job, owner, permission))
+  }
+
+  // Advice goes to every home below a new pipe, and every home that's cut off and may have lead.
+  claim every route: [SectionId], home: HomeId {
+    if job.status != :closed and runs_from(records, job.replaces, route, home) {
+      result.has(:follow_up(home))
+    }
+  }
+
+  claim every route: [SectionId], lead_route: [SectionId], home: HomeId {
+    if job.status != :closed
+        and is_cut_off(records, job, route, home)
+        and brings_lead(records, lead_route, home) {
+      result.has(:follow_up(home))
+    }
+  }
+
+  if job.status == :closed { return [] }
+
+  losing_water = homes_losing_water(program.survey, job)
+  advice = homes_to_follow_up(program, job, losing_water).map(home => Notice.follow_up(home))
+  if job.status == :done { return advice }
+
+  consent_forms(program.survey, job)
+    + losing_water.map(home => Notice.shutoff(home))
+    + losing_water.map(home => Notice.hanger(home))
+    + advice
+}
+
+pub fn Notice.timing(self, program: Program, job: Job) -> Timing {
+  rules = program.rules
+  match self {
+    :consent(_, _) => program.days.days_before(job.first_day, rules.consent_days)
+    :shutoff(_) => program.days.days_before(job.first_day, rules.shutoff_days)
+    :hanger(_) => program.days.days_before(job.first_day, rules.hanger_days)
+    :follow_up(_) => program.days.days_after(job.last_day, rules.follow_up_days)
+      else panic("loading refuses a job whose follow-up has no date")
+  }
+}
+
+pub data Recipient { name: Text, address: Text, city: Text }
+
+pub fn Notice.recipient(self, records: Inventory) -> Recipient {
+  match self {
+    :consent(id, _) => {
+      owner = records.owners[id]
+      Recipient { name: owner.name, address: owner.address, city: owner.city }
+    }
+    :shutoff(id) | :hanger(id) | :follow_up(id) => {
+      home = records.homes[id]
+      name: Str = if home.resident.is_empty() { "Current resident" } else { home.resident }
+      Recipient { name, address: home.address.line(), city: home.address.city }
+    }
+  }
+}
