@@ -1,0 +1,63 @@
+// Lists every notice to send, for the chosen jobs.
+import unicode
+import ./calendar { Timing }
+import ./jobs { Job }
+import ./loading { Program }
+import ./notices { Notice, notices_for }
+
+pub data Delivery { notice: Notice, timing: Timing }
+
+// A job, and its notices in the order of their dates.
+pub data Plan { job: Job, deliveries: List<Delivery> }
+
+pub data NoSuchJob { name: Text }
+
+fn plan_job(program: Program, job: Job) -> Plan {
+  deliveries = notices_for(program, job)
+    .map(notice => Delivery { notice, timing: notice.timing(program, job) })
+  Plan { job, deliveries: deliveries.sorted_by(delivery => delivery.timing.date) }
+}
+
+// Plans the jobs with these names, or all that aren't closed if there are no names.
+pub fn plan_jobs(program: Program, names: [Text]) -> List<Plan> {
+  for name in names {
+    key = unicode.name_key(name)
+    if not program.jobs.any(job => unicode.name_key(job.name) == key) { fail NoSuchJob { name } }
+  }
+
+  wanted = Set.of(names.map(name => unicode.name_key(name)))
+  program.jobs
+    .filter(job => if wanted.is_empty() {
+      job.status != :closed
+    } else {
+      wanted.has(unicode.name_key(job.name))
+    })
+    .map(job => plan_job(program, job))
+}
+
+// Says which of the job's notices can no longer go out in time.
+pub fn Plan.late_warnings(self) -> List<Text> {
+  var counts = Map<Text, Int>()
+  for delivery in @deliveries {
+    if delivery.timing.is_late { counts.increment(delivery.notice.title()) }
+  }
+
+  counts.map(
+    (
+      title,
+      count,
+    ) => "{@job.name}: {title} is late for {count.with_noun("recipient", "recipients")}, unless already sent"
+  )
+}
+
+pub fn Plan.listing(self, program: Program) -> List<Text> {
+  var lines: List<Text> = ["{@job.name} ({@job.status.name}), {@job.first_day} to {@job.last_day}"]
+  for delivery in @deliveries {
+    to = delivery.notice.recipient(program.survey.network.inventory)
+    title = delivery.notice.title().pad_end(16)
+    mark = if delivery.timing.is_late { " (late)" } else { "" }
+    lines.push("  {delivery.timing.date}  {title}  {to.name}, {to.address}{mark}")
+  }
+
+  lines
+}
