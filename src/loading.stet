@@ -2,7 +2,7 @@
 import time
 import unicode
 import ./calendar { Calendar }
-import ./fields { Field, Problems, keyword }
+import ./fields { Field, Place, Problems, keyword }
 import ./inventory {
   Address, Home, Inventory, Material, Occupancy, Owner, OwnerId, Section, SectionId,
 }
@@ -11,6 +11,7 @@ import ./network { Network }
 import ./policy { Policy }
 import ./sheets { Names, Row, read_rows }
 import ./supply { Survey, record_finished_work }
+import ./walking { Walk }
 
 // What feeds the topmost sections. It's spelled out, since a blank could hide a lead pipe upstream.
 const source = "source"
@@ -18,7 +19,7 @@ const utility = "utility"
 
 pub data Files { rules: Text, owners: Text, sections: Text, homes: Text, jobs: Text }
 
-pub data Program { rules: Policy, days: Calendar, survey: Survey, jobs: List<Job> }
+pub data Program { rules: Policy, days: Calendar, survey: Survey, walk: Walk, jobs: List<Job> }
 
 type Directory { owners: Names, sections: Names }
 
@@ -151,6 +152,18 @@ fn reject_repeats(rows: [Row], descriptions: [Text], edit problems: Problems) {
   }
 }
 
+fn reject_unknown_streets(rules: Policy, homes: [Home], edit problems: Problems) {
+  streets = Set.of(homes.map(home => unicode.name_key(home.address.street)))
+  for street in rules.street_order {
+    if not streets.has(unicode.name_key(street)) {
+      problems.add(
+        Place { file: policy.file_name },
+        "street_order: \"{street}\" isn't in homes.csv",
+      )
+    }
+  }
+}
+
 // Sections that only feed each other have lost a link, which may be to a cut or to a lead pipe.
 fn reject_dry_sections(rows: [Row], pipes: Network, edit problems: Problems) {
   var topmost = List<SectionId>()
@@ -218,6 +231,7 @@ pub fn load(files: Files, today: time.Date) -> Program {
     records.homes.map(it => "{it.address.line()}, {it.address.city}"),
     edit problems,
   )
+  reject_unknown_streets(rules, records.homes, edit problems)
 
   _ = Names("jobs.csv", job_rows, "job", none, edit problems)
   all_jobs = job_rows.filter_map(row => {
@@ -229,9 +243,10 @@ pub fn load(files: Files, today: time.Date) -> Program {
   problems.fail_if_any()
 
   record_finished_work(edit records, all_jobs)
+  walk = Walk(records.homes, rules.street_order)
   survey = Survey(records)
   reject_dry_sections(section_rows, survey.network, edit problems)
   problems.fail_if_any()
 
-  Program { rules, days, survey, jobs: all_jobs }
+  Program { rules, days, survey, walk, jobs: all_jobs }
 }

@@ -115,3 +115,9 @@ test "a job with a mistake is refused" {
     "jobs.csv:8: the follow-up would be after the year 9999",
   ]
 }
+
+test "the walk can only list streets that have homes" {
+  var files = example_files()
+  files.rules += "street_order = oak ave; Elm Street"
+  expect mistakes_in(files) == ["rules.txt: street_order: \"Elm Street\" isn't in homes.csv"]
+}

@@ -46,12 +46,15 @@ spec fn is_asked(notices: [Notice], owner: OwnerId, permission: Permission) -> B
   }
 }
 
-pub fn homes_losing_water(survey: Survey, job: Job) -> List<HomeId> {
+// Returns them in walking order.
+pub fn homes_losing_water(program: Program, job: Job) -> List<HomeId> {
   claim every route: [SectionId], home: HomeId {
-    if is_cut_off(survey.network.inventory, job, route, home) { result.has(home) }
+    if is_cut_off(program.survey.network.inventory, job, route, home) { result.has(home) }
   }
 
-  survey.network.homes_below(job.cuts()).keys()
+  program.survey.network.homes_below(job.cuts())
+    .keys()
+    .sorted_by(home => program.walk.position(home))
 }
 
 // Cutting a pipe can shake lead loose anywhere on the line, and not only in what's replaced.
@@ -109,7 +112,7 @@ pub fn notices_for(program: Program, job: Job) -> List<Notice> {
 
   if job.status == :closed { return [] }
 
-  losing_water = homes_losing_water(program.survey, job)
+  losing_water = homes_losing_water(program, job)
   advice = homes_to_follow_up(program, job, losing_water).map(home => Notice.follow_up(home))
   if job.status == :done { return advice }
 

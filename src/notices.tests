@@ -1,12 +1,14 @@
 import ./calendar { Calendar }
 import ./policy
 import ./samples { SectionNumber, Sketch, day, job_on, rules_text, shared_line, slow_feeders }
+import ./walking { Walk }
 
 fn program_of(records: Inventory) -> Program {
   Program {
     rules: policy.parse(rules_text),
     days: Calendar { today: day("2027-01-08") },
     survey: Survey(records),
+    walk: Walk(records.homes, []),
     jobs: [],
   }
 }
