@@ -1,4 +1,6 @@
 // The files in example/, which the tests change to suit themselves.
+import html
+import ./fields { tidy }
 import ./loading { Files, Program }
 import ./samples { day }
 
@@ -11,3 +13,8 @@ const jobs: Str = embed "../example/jobs.csv"
 pub fn example_files() -> Files { Files { rules, owners, sections, homes, jobs } }
 
 pub fn load_today(files: Files) -> Program { loading.load(files, day("2027-01-08")) }
+
+// What a reader sees of some markup, with a space for each tag.
+pub fn visible_text(page: Str) -> Text {
+  tidy(html.tokens(page).map(token => if token is :text(text) { copy text } else { " " }).join(""))
+}

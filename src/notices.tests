@@ -1,17 +1,4 @@
-import ./calendar { Calendar }
-import ./policy
-import ./samples { SectionNumber, Sketch, day, job_on, rules_text, shared_line, slow_feeders }
-import ./walking { Walk }
-
-fn program_of(records: Inventory) -> Program {
-  Program {
-    rules: policy.parse(rules_text),
-    days: Calendar { today: day("2027-01-08") },
-    survey: Survey(records),
-    walk: Walk(records.homes, []),
-    jobs: [],
-  }
-}
+import ./samples { SectionNumber, Sketch, job_on, program_of, shared_line, slow_feeders }
 
 fn homes_sent(title: Str, program: Program, job: Job) -> List<Int> {
   notices_for(program, job)

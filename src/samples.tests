@@ -1,9 +1,14 @@
 // Inventories for the tests, and a slow way to trace them.
 import time
+import ./calendar { Calendar }
 import ./inventory {
   Address, Home, HomeId, Inventory, Material, Owner, OwnerId, Section, SectionId,
 }
 import ./jobs { Job }
+import ./loading { Program }
+import ./policy
+import ./supply { Survey }
+import ./walking { Walk }
 
 pub fn day(text: Str) -> time.Date { time.Date.parse(text) else panic("that isn't a date") }
 
@@ -118,3 +123,13 @@ pub const rules_text = """
   follow_up_days = 1
   filter_months = 6
   """
+
+pub fn program_of(records: Inventory) -> Program {
+  Program {
+    rules: policy.parse(rules_text),
+    days: Calendar { today: day("2027-01-08") },
+    survey: Survey(records),
+    walk: Walk(records.homes, []),
+    jobs: [],
+  }
+}

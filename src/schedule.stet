@@ -1,6 +1,7 @@
 // Lists every notice to send, for the chosen jobs.
 import unicode
 import ./calendar { Timing }
+import ./inventory { SectionId }
 import ./jobs { Job }
 import ./loading { Program }
 import ./notices { Notice, notices_for }
@@ -8,14 +9,18 @@ import ./notices { Notice, notices_for }
 pub data Delivery { notice: Notice, timing: Timing }
 
 // A job, and its notices in the order of their dates.
-pub data Plan { job: Job, deliveries: List<Delivery> }
+pub data Plan { job: Job, replaced: Set<SectionId>, deliveries: List<Delivery> }
 
 pub data NoSuchJob { name: Text }
 
 fn plan_job(program: Program, job: Job) -> Plan {
   deliveries = notices_for(program, job)
     .map(notice => Delivery { notice, timing: notice.timing(program, job) })
-  Plan { job, deliveries: deliveries.sorted_by(delivery => delivery.timing.date) }
+  Plan {
+    job,
+    replaced: Set.of(job.replaces),
+    deliveries: deliveries.sorted_by(delivery => delivery.timing.date),
+  }
 }
 
 // Plans the jobs with these names, or all that aren't closed if there are no names.

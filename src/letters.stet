@@ -1,0 +1,126 @@
+// Writes each notice as a page of its own.
+import markup
+import time
+import ./consent { Permission }
+import ./inventory { HomeId }
+import ./loading { Program }
+import ./schedule { Delivery, Plan }
+import ./wording { bullets, long_date, permission_text, shutoff_times, supply_statement, work_days }
+
+fn own_paragraph(text: Str) -> Html {
+  if text.is_empty() { "" } else { "<p>{text}</p>" }
+}
+
+// A form that goes out late mustn't ask to be returned on a day that has passed.
+fn return_deadline(program: Program, plan: Plan, sent: time.Date) -> Text {
+  if plan.job.first_day.plus_days(-program.rules.consent_return_days) is some(due) and due > sent {
+    return "by {long_date(due)}"
+  }
+
+  "as soon as you can"
+}
+
+fn consent_form(program: Program, plan: Plan, form: Set<Permission>, sent: time.Date) -> Html {
+  requests = form.map(permission => permission_text(program.survey.network.inventory, permission))
+  """
+    <h1>We need your permission to work on a water pipe</h1>
+    <p>As part of replacing lead water pipes, we plan to work {work_days(plan.job)}.
+    Our records list you as an owner, so we ask your permission to:</p>
+    {bullets(requests)}
+    {own_paragraph(program.rules.consent_wording)}
+    <p>This one form covers all that we need from you for this job. Please sign it and return it
+    <strong>{return_deadline(program, plan, sent)}</strong> to {program.rules.address}.</p>
+    <div class="answer">
+    <p><span class="box"></span> I give permission for the work listed above.</p>
+    <p><span class="box"></span> I do not give permission.</p>
+    <p class="blank">Signature and date</p>
+    <p class="blank">Printed name and phone number</p>
+    </div>
+    """
+}
+
+fn shutoff_notice(program: Program, plan: Plan, home: HomeId) -> Html {
+  feeds = program.survey.network.inventory.homes[home].fed_by
+  reason = if feeds.any(section => plan.replaced.has(section)) {
+    "We plan to replace a pipe that runs to your home."
+  } else {
+    "Your own pipe is not being replaced in this job, but your water comes through a pipe that we have to cut."
+  }
+
+  """
+    <h1>Your water will be shut off</h1>
+    <p class="callout">Expect to be without water {shutoff_times(plan.job)}.</p>
+    <p>{reason}</p>
+    <p>Before we start, set aside water for drinking, cooking and washing. Keep your taps closed while
+    we work. When the water is back, run the cold taps for 30 minutes before you use it. If anyone in
+    your home needs water for medical equipment, please call us now.</p>
+    {own_paragraph(program.rules.shutoff_wording)}
+    <h2>Your water supply</h2>
+    {supply_statement(program, plan, home)}
+    """
+}
+
+fn follow_up_advice(program: Program, plan: Plan, home: HomeId) -> Html {
+  progress = if plan.job.status == :planned {
+    "Work on the pipes that supply your home was scheduled {work_days(plan.job)}. This letter was prepared before it was finished."
+  } else {
+    "We finished work on the pipes that supply your home on {long_date(plan.job.last_day)}."
+  }
+
+  var steps: List<Text> = [
+    "Take the screens off your faucets, and run the cold taps for 30 minutes. Rinse the screens before you put them back.",
+    "Use only cold water for drinking, cooking and baby formula. Boiling water does not remove lead.",
+  ]
+  if program.rules.filter_months > 0 {
+    months = program.rules.filter_months.with_noun("month", "months")
+    steps.push("For at least {months}, use a filter that is certified to remove lead.")
+  }
+
+  """
+    <h1>What to do after the work on your water pipes</h1>
+    <p>{progress} Such work can shake lead loose for a time, so please take these steps:</p>
+    {bullets(steps)}
+    {own_paragraph(program.rules.follow_up_wording)}
+    <h2>Your water supply</h2>
+    {supply_statement(program, plan, home)}
+    """
+}
+
+fn letter(program: Program, plan: Plan, delivery: Delivery, body: Html) -> Html {
+  to = delivery.notice.recipient(program.survey.network.inventory)
+  """
+    <section class="letter">
+    <header><strong>{program.rules.program}</strong><br>{program.rules.address}</header>
+    <p class="date">{long_date(delivery.timing.date)}<br>Job {plan.job.name}</p>
+    <address>{to.name}<br>{to.address}<br>{to.city}</address>
+    {body}
+    <footer>Questions? Call {program.rules.phone}, and mention job {plan.job.name}.</footer>
+    </section>
+    """
+}
+
+// Hangers are read at the door, so they say only what can't wait.
+fn hanger(program: Program, plan: Plan, home: HomeId, date: time.Date) -> Html {
+  """
+    <section class="hanger">
+    <div class="hole"></div>
+    <address>{program.survey.network.inventory.homes[home].address.line()}</address>
+    <h1>Your water will be shut off</h1>
+    <p class="callout">Expect to be without water {shutoff_times(plan.job)}.</p>
+    <p>Set aside water before we start. When it is back, run the cold taps for 30 minutes before you use it.</p>
+    <footer><strong>{program.rules.program}</strong><br>{program.rules.phone}<br>Job {plan.job.name}, {long_date(date)}</footer>
+    </section>
+    """
+}
+
+pub fn render(program: Program, plan: Plan, delivery: Delivery) -> Html {
+  date = delivery.timing.date
+  body = match delivery.notice {
+    :hanger(home) => return hanger(program, plan, home, date)
+    :consent(_, form) => consent_form(program, plan, form, date)
+    :shutoff(home) => shutoff_notice(program, plan, home)
+    :follow_up(home) => follow_up_advice(program, plan, home)
+  }
+
+  letter(program, plan, delivery, body)
+}

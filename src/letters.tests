@@ -1,0 +1,102 @@
+import ./example { example_files, load_today, visible_text }
+import ./jobs
+import ./loading { Files }
+import ./samples { Sketch, SectionNumber, day, job_on, program_of, slow_feeders }
+import ./supply
+
+// Returns the text of the one notice with this title that goes to this address.
+fn notice_to(address: Str, title: Str, program: Program = load_today(example_files())) -> Text {
+  var pages = List<Text>()
+  for plan in schedule.plan_jobs(program, []) {
+    for delivery in plan.deliveries {
+      to = delivery.notice.recipient(program.survey.network.inventory)
+      if to.address == address and delivery.notice.title() == title {
+        pages.push(visible_text(render(program, plan, delivery).text()))
+      }
+    }
+  }
+
+  expect pages.size == 1
+  pages[0]
+}
+
+test "a consent form is dated, and lists all that's asked of its owner" {
+  form = notice_to("14 Elm St", "consent form")
+  expect form.contains(
+    "Friday, January 29, 2027 Job ELM-1 Luis & Marta Reyes 14 Elm St Alder, OH 44001"
+  )
+  shared_pipe = "pipe elm-shared (the shared pipe under the drive of 14 Elm St)"
+  expect form.contains(
+    "permission to: Replace {shared_pipe} Dig on the land over {shared_pipe} The work is free"
+  )
+  expect form.contains("return it by Monday, March 1, 2027 to 1 Waterworks Rd")
+}
+
+test "a late form doesn't ask to be returned in the past" {
+  program = loading.load(example_files(), day("2027-03-01"))
+  expect notice_to("14 Elm St", "consent form", program).contains("return it as soon as you can")
+}
+
+test "a shutoff notice says when, and whether the home's own pipe is replaced" {
+  when = "from Monday, March 15, 2027 to Tuesday, March 16, 2027 (8 a.m. to 4 p.m.)"
+  expect notice_to("14 Elm St", each("shutoff notice", "door hanger")).contains(when)
+  expect notice_to("12 Elm St", "shutoff notice").contains("replace a pipe that runs to your home")
+  expect notice_to("14 Elm St", "shutoff notice").contains("Your own pipe is not being replaced")
+}
+
+test "advice that's printed ahead of the work doesn't take it as done" {
+  advice = notice_to("12 Elm St", "follow-up advice")
+  expect advice.contains("planned to replace all of that pipe") and not advice.contains("lead-free")
+  expect advice.contains("For at least 6 months") and advice.contains("free filter pitcher")
+}
+
+test "advice after the work says lead-free, or names what's left" {
+  expect notice_to("3 Oak Ave", "follow-up advice").contains("supply this home are lead-free")
+
+  advice = notice_to("5 Oak Ave", "follow-up advice")
+  expect advice.contains("pipe oak-5 (the branch to 5 Oak Ave): galvanized steel")
+  expect not advice.contains("lead-free")
+}
+
+test "a long line of unknown pipes is cut short" {
+  var files = example_files()
+  files.sections =
+    files.sections.replace("oak-main,source", "oak-main,up1") + "up7,source,,utility,,\n"
+  for step in 1..7 { files.sections += "up{step},up{step + 1},,utility,,\n" }
+  advice = notice_to("3 Oak Ave", "follow-up advice", load_today(files))
+  expect advice.contains("pipe up5: unknown material more pipe further up the line")
+}
+
+test "a name can't add markup to a letter" {
+  program = load_today(Files {
+    ..example_files(),
+    homes: example_files().homes.replace("Jo Park", "<b>Jo"),
+  })
+
+  expect notice_to("5 Oak Ave", "follow-up advice", program).contains("<b>Jo 5 Oak Ave")
+}
+
+test "no page says lead-free to a home that may have lead" (
+  sketch: Sketch,
+  replaces: List<SectionNumber>,
+  cuts: List<SectionNumber>,
+  is_done: Bool,
+) {
+  var records = sketch.inventory()
+  job = jobs.Job { ..job_on(replaces, cuts), status: if is_done { :done } else { :planned } }
+  supply.record_finished_work(edit records, [job])
+  program = Program { ..program_of(records), jobs: [job] }
+
+  plan = schedule.plan_jobs(program, [])[0]
+  for delivery in plan.deliveries {
+    may_say_so = match delivery.notice {
+      :shutoff(home) | :follow_up(home) => slow_feeders(records, home).all(
+        id => sketch.sections[Int(id)].material is :copper | :plastic | :iron | :non_lead
+          or (is_done and replaces.has(Int(id)))
+      )
+      else => false
+    }
+
+    expect render(program, plan, delivery).text().contains("lead-free") == may_say_so
+  }
+}
