@@ -1,5 +1,7 @@
 // The command line, and all of the program's reading and writing.
 import cli
+import error
+import file_trees
 import io
 import printf
 import system
@@ -7,6 +9,7 @@ import time
 import zone
 import ./fields { Mistakes }
 import ./loading { Files, Program }
+import ./packs
 import ./schedule { NoSuchJob, Plan }
 
 // Works out who needs which notice when lead water pipes are replaced.
@@ -17,11 +20,18 @@ data Options {
 }
 
 type Command =
-  | plan(folder: cli.File)  // list who gets what, and when
+  | plan(folder: cli.File)           // list who gets what, and when
+  | write(folder: cli.File, Output)  // write the packs, ready to print
+
+data Output {
+  out: cli.File,  // the folder to create for them
+}
 
 Options is cli.Cli {
   jobs as "--job NAME", today as "--today DATE", command as "COMMAND"
 }
+
+Output is cli.Cli { out as "--out FOLDER" }
 
 fn read_files(folder: Path) -> Files {
   Files {
@@ -36,17 +46,48 @@ fn read_files(folder: Path) -> Files {
 fn local_date() -> time.Date { zone.local(system.time_zone()).to_local(Clock.now()).date }
 
 fn print_plans(program: Program, plans: [Plan]) {
-  if plans.is_empty() { Console.print("There are no open jobs.") }
   for plan in plans {
     for line in plan.listing(program) { Console.print(printf.replace_control_chars(line)) }
   }
 }
 
+// The folder appears whole or not at all. It has to be new, so that no pack from an earlier run,
+// for dates that have since changed, can be mailed along with these.
+fn write_packs(program: Program, plans: [Plan], out: Path) {
+  all_packs = packs.gather(program, plans)
+  options = system.TreeOptions {
+    max_total_bytes: Size.largest(),
+    mode: 0o666,
+    allow_empty_target: true,
+  }
+
+  file_trees.save_tree_with(out, options, (edit tree) => {
+    for pack in all_packs {
+      tree.add_file(pack.file_name(), fill: add => pack.write(program, plans, add))
+    }
+
+    tree.add_file(
+      "mailing-list.csv",
+      fill: add => packs.write_mailing_list(program, plans, all_packs, add),
+    )
+  })
+
+  for pack in all_packs { Console.print(pack.summary()) }
+}
+
 fn run(options: Options) {
-  :plan(folder) = options.command
+  folder = match options.command {
+    :plan(named) | :write(named, _) => named
+  }
+
   program = loading.load(read_files(folder.path()), options.today else local_date())
   plans = schedule.plan_jobs(program, options.jobs)
-  print_plans(program, plans)
+  match options.command {
+    :plan(_) => print_plans(program, plans)
+    :write(_, output) => write_packs(program, plans, output.out.path())
+  }
+
+  if plans.is_empty() { Console.print("There are no open jobs.") }
   for plan in plans {
     for warning in plan.late_warnings() { io.print_error("warning: {warning}") }
   }
@@ -62,6 +103,7 @@ fn main() -> u8 {
       }
       NoSuchJob(job) => io.report(2, "notice-packs: jobs.csv has no job {job.name}")
       io.Error(reason) => io.report(2, "notice-packs: {reason}")
+      error.Error(reason) => io.report(3, "notice-packs: the packs weren't written: {reason}")
       zone.UnknownZone(reason) => io.report(2, "notice-packs: {reason}, so give --today")
     }
   }

@@ -1,6 +1,9 @@
 // These tests run the real main on a simulated machine.
-import server/scenarios { CommandResult, remove_file, run_command, write_file }
-import ./example { example_files }
+import server/scenarios {
+  CommandResult, check_all_or_nothing, check_concurrent, read_file, remove_file, run_command,
+  write_file,
+}
+import ./example { example_files, visible_text }
 
 // Runs a test's commands on a machine that has the example in the folder `in`.
 fn with_example(scene: fn()) {
@@ -62,4 +65,71 @@ test "an unknown job or a missing file exits with 2" with scenarios {
       stderr: "notice-packs: \"in/homes.csv\": no such file or folder\n",
     }
   })
+}
+
+const write_example = "write in --out out --today 2027-01-08"
+
+fn written(name: Str) -> Text { read_file("out/{name}") else panic("{name} wasn't written") }
+
+test "write makes a pack for each day, and a list of what's in them" with scenarios {
+  with_example(() => {
+    expect run_command(write_example) == CommandResult {
+      stdout: """
+        2027-01-08-letters.html: 2 letters
+        2027-01-29-letters.html: 3 letters
+        2027-03-01-letters.html: 5 letters
+        2027-03-12-hangers.html: 5 door hangers
+        2027-03-17-letters.html: 5 letters
+
+        """,
+    }
+
+    forms = visible_text(written("2027-01-29-letters.html"))
+    for name in ["Ada Okafor", "Luis & Marta Reyes", "Birch Rentals LLC"] {
+      expect forms.count(name) == 1
+    }
+
+    expect written("2027-03-01-letters.html").count("Your water will be shut off") == 5
+
+    rows = written("mailing-list.csv").lines().map(line => copy line)
+    expect rows.size == 21
+    expect rows[5]
+      == `2027-01-29,ELM-1,consent form,Birch Rentals LLC,900 Market St,"Canton, OH 44702",no`
+  })
+}
+
+test "the hangers of two jobs on one day make one walk" with scenarios {
+  with_example(() => {
+    write_file(
+      "in/jobs.csv",
+      example_files().jobs + "ELM-2,planned,2027-03-15,2027-03-15,,,elm-18;elm-11;oak-3\n",
+    )
+    expect run_command(write_example).exit_code == 0
+
+    doors =
+      written("2027-03-12-hangers.html").split_text("<address>").map(part => copy part.cut('<').0)
+    expect doors[1..] == [
+      "11 Elm St", "18 Elm St", "16 Elm St, Apt 1", "16 Elm St, Apt 2", "16 Elm St, Apt 10",
+      "14 Elm St", "12 Elm St", "3 Oak Ave",
+    ]
+  })
+}
+
+test "write leaves a folder that has something in it alone" with scenarios {
+  with_example(() => {
+    expect run_command("write in --out in --today 2027-01-08") == CommandResult {
+      exit_code: 3,
+      stderr: "notice-packs: the packs weren't written: \"in\": it already exists\n",
+    }
+
+    expect read_file("in/jobs.csv") == example_files().jobs
+  })
+}
+
+test "whatever fails, all the packs are there or none" with scenarios {
+  with_example(() => check_all_or_nothing("{write_example} --job OAK-1"))
+}
+
+test "two runs at once don't mix their packs" with scenarios {
+  with_example(() => check_concurrent("{write_example} --job OAK-1", "{write_example} --job ELM-1"))
 }

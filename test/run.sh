@@ -24,6 +24,10 @@ cp -R "$here/../example" example
 expect_exit 0 "$PROGRAM" plan example --today 2027-01-08
 diff "$here/example-plan.txt" out
 
+expect_exit 0 "$PROGRAM" write example --out packs --today 2027-01-08
+expect_text packs/2027-01-29-letters.html 'Luis &amp; Marta Reyes'
+expect_exit 3 "$PROGRAM" write example --out packs --today 2027-01-08
+
 expect_exit 2 "$PROGRAM" plan missing
 expect_text err 'no such file or folder'
 
