@@ -2,16 +2,17 @@
 import csv
 import markup
 import time
+import ./crew_sheet
 import ./letters
 import ./loading { Program }
 import ./schedule { Delivery, Plan }
 
 const style: Html = embed "style.html"
 
-type Kind = letters | hangers
+type Kind = letters | hangers | crew
 
 // A page is rendered only as it's written, so a large program's packs needn't fit in memory.
-type Page = notice(plan: Size, delivery: Size)
+type Page = notice(plan: Size, delivery: Size) | crew_sheet(plan: Size)
 
 pub type Pack { date: time.Date, kind: Kind, pages: List<Page> }
 
@@ -25,6 +26,7 @@ pub fn Pack.summary(self) -> Text {
   count = match @kind {
     :letters => @pages.size.with_noun("letter", "letters")
     :hangers => @pages.size.with_noun("door hanger", "door hangers")
+    :crew => @pages.size.with_noun("crew sheet", "crew sheets")
   }
 
   "{@file_name()}: {count}"
@@ -32,7 +34,7 @@ pub fn Pack.summary(self) -> Text {
 
 // One walk takes in all of a day's hangers, whichever jobs they're for.
 fn walk_position(program: Program, plans: [Plan], page: Page) -> Int? {
-  :notice(plan, delivery) = page
+  :notice(plan, delivery) = page else return none
   :hanger(home) = plans[plan].deliveries[delivery].notice else return none
   program.walk.position(home)
 }
@@ -43,6 +45,10 @@ pub fn gather(program: Program, plans: [Plan]) -> List<Pack> {
   for plan_at, plan in plans {
     for at, delivery in plan.deliveries {
       pages.get_or_insert((delivery.timing.date, kind_of(delivery)), []).push(:notice(plan_at, at))
+    }
+
+    if plan.job.status == :planned {
+      pages.get_or_insert((plan.job.first_day, Kind.crew), []).push(:crew_sheet(plan_at))
     }
   }
 
@@ -63,8 +69,13 @@ pub fn Pack.write<E>(self, program: Program, plans: [Plan], add: fn([u8]) fails 
     """
   add(head.text())
   for page in @pages {
-    :notice(plan, delivery) = page
-    add(letters.render(program, plans[plan], plans[plan].deliveries[delivery]).text())
+    rendered = match page {
+      :notice(plan, delivery) =>
+        letters.render(program, plans[plan], plans[plan].deliveries[delivery])
+      :crew_sheet(plan) => crew_sheet.render(program, plans[plan])
+    }
+
+    add(rendered.text())
     add("\n")
   }
 }
@@ -82,7 +93,7 @@ pub fn write_mailing_list<E>(
   add("\u{feff}{sheet.take_text()}")  // Without this mark, Excel garbles accented names.
   for pack in packs {
     for page in pack.pages {
-      :notice(plan, at) = page
+      :notice(plan, at) = page else continue
       delivery = plans[plan].deliveries[at]
       to = delivery.notice.recipient(program.survey.network.inventory)
       late = if delivery.timing.is_late { "yes" } else { "no" }

@@ -25,5 +25,11 @@
   .hanger address { font-size: 14pt; font-weight: bold; text-align: center; }
   .hole { width: 1.3in; height: 1.3in; margin: 0.3in auto; border: 1px dashed; border-radius: 50%; }
 
+  .crew + .crew { break-before: page; }
+  table { width: 100%; border-collapse: collapse; font-size: 9.5pt; }
+  th, td { padding: 0.35em 0.5em; border: 1px solid #777; text-align: left; vertical-align: top; }
+  tr { break-inside: avoid; }
+  td ul { margin: 0; padding-left: 1.2em; }
+
   @media screen { section { margin: 0.5in 0; } }
 </style>
