@@ -12,6 +12,7 @@ hanger_days = 3
 follow_up_days = 1
 
 filter_months = 6
+tell_landlords = yes
 holidays = 2027-01-18; 2027-02-15
 
 consent_wording = The work is free, and we will repair any lawn or paving that we dig up.

@@ -60,6 +60,25 @@ fn shutoff_notice(program: Program, plan: Plan, home: HomeId) -> Html {
     """
 }
 
+fn landlord_notice(program: Program, plan: Plan, homes: [HomeId]) -> Html {
+  addresses = homes.map(id => {
+    address = program.survey.network.inventory.homes[id].address.line()
+    if program.survey.is_lead_free(id) {
+      address
+    } else {
+      "{address} (its supply may contain lead)"
+    }
+  })
+
+  """
+    <h1>Water will be shut off at a property that you own</h1>
+    <p class="callout">Expect these homes to be without water {shutoff_times(plan.job)}.</p>
+    {bullets(addresses)}
+    <p>We are writing to each of these homes too. Please tell anyone who moves in before the work, and
+    run the cold taps in any empty home for 30 minutes before its water is used again.</p>
+    """
+}
+
 fn follow_up_advice(program: Program, plan: Plan, home: HomeId) -> Html {
   progress = if plan.job.status == :planned {
     "Work on the pipes that supply your home was scheduled {work_days(plan.job)}. This letter was prepared before it was finished."
@@ -119,6 +138,7 @@ pub fn render(program: Program, plan: Plan, delivery: Delivery) -> Html {
     :hanger(home) => return hanger(program, plan, home, date)
     :consent(_, form) => consent_form(program, plan, form, date)
     :shutoff(home) => shutoff_notice(program, plan, home)
+    :landlord(_, homes) => landlord_notice(program, plan, homes)
     :follow_up(home) => follow_up_advice(program, plan, home)
   }
 

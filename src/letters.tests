@@ -100,3 +100,9 @@ test "no page says lead-free to a home that may have lead" (
     expect render(program, plan, delivery).text().contains("lead-free") == may_say_so
   }
 }
+
+test "a landlord's letter lists their homes" {
+  letter = notice_to("900 Market St", "landlord notice")
+  expect letter.contains("16 Elm St, Apt 2 (its supply may contain lead) 16 Elm St, Apt 10")
+  expect not letter.contains("Oak Ave")
+}

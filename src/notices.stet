@@ -10,6 +10,7 @@ import ./supply { Survey, brings_lead }
 pub type Notice =
   | consent(OwnerId, Set<Permission>)
   | shutoff(HomeId)
+  | landlord(OwnerId, List<HomeId>)
   | hanger(HomeId)
   | follow_up(HomeId)
 
@@ -17,6 +18,7 @@ pub fn Notice.title(self) -> Str {
   match self {
     :consent(_, _) => "consent form"
     :shutoff(_) => "shutoff notice"
+    :landlord(_, _) => "landlord notice"
     :hanger(_) => "door hanger"
     :follow_up(_) => "follow-up advice"
   }
@@ -77,6 +79,22 @@ fn consent_forms(survey: Survey, job: Job) -> List<Notice> {
   forms_for(survey.network, job).map((owner, form) => Notice.consent(owner, form))
 }
 
+// An owner who lives elsewhere gets one letter about all of their homes that lose water.
+fn landlord_notices(program: Program, losing_water: [HomeId]) -> List<Notice> {
+  claim every notice in result { notice is :landlord(_, _) }
+
+  if not program.rules.tell_landlords { return [] }
+
+  var homes_by_owner = Map<OwnerId, List<HomeId>>()
+  for id in losing_water {
+    home = program.survey.network.inventory.homes[id]
+    if home.occupancy == :owner { continue }
+    for owner in home.owners { homes_by_owner.get_or_insert(owner, []).push(id) }
+  }
+
+  homes_by_owner.map((owner, homes) => Notice.landlord(owner, homes))
+}
+
 // A job that's done has only its follow-up advice left to send.
 pub fn notices_for(program: Program, job: Job) -> List<Notice> {
   spec records = program.survey.network.inventory
@@ -118,6 +136,7 @@ pub fn notices_for(program: Program, job: Job) -> List<Notice> {
 
   consent_forms(program.survey, job)
     + losing_water.map(home => Notice.shutoff(home))
+    + landlord_notices(program, losing_water)
     + losing_water.map(home => Notice.hanger(home))
     + advice
 }
@@ -126,7 +145,7 @@ pub fn Notice.timing(self, program: Program, job: Job) -> Timing {
   rules = program.rules
   match self {
     :consent(_, _) => program.days.days_before(job.first_day, rules.consent_days)
-    :shutoff(_) => program.days.days_before(job.first_day, rules.shutoff_days)
+    :shutoff(_) | :landlord(_, _) => program.days.days_before(job.first_day, rules.shutoff_days)
     :hanger(_) => program.days.days_before(job.first_day, rules.hanger_days)
     :follow_up(_) => program.days.days_after(job.last_day, rules.follow_up_days)
       else panic("loading refuses a job whose follow-up has no date")
@@ -137,7 +156,7 @@ pub data Recipient { name: Text, address: Text, city: Text }
 
 pub fn Notice.recipient(self, records: Inventory) -> Recipient {
   match self {
-    :consent(id, _) => {
+    :consent(id, _) | :landlord(id, _) => {
       owner = records.owners[id]
       Recipient { name: owner.name, address: owner.address, city: owner.city }
     }

@@ -57,3 +57,12 @@ test "just the homes below a cut are warned, once each" (
   title = each("shutoff notice", "door hanger")
   expect homes_sent(title, program_of(records), job_on(replaces, cuts)) == expected
 }
+
+test "a landlord gets one letter for all their homes, if the rules say so" {
+  var program = program_of(shared_line())
+  expect not notices_for(program, job_on([1])).any(notice => notice is :landlord(_, _))
+
+  program.rules.tell_landlords = true
+  expect notices_for(program, job_on([1])).filter(notice => notice is :landlord(_, _))
+    == [:landlord(OwnerId(2), [HomeId(2), HomeId(3)])]
+}
