@@ -13,6 +13,7 @@ follow_up_days = 1
 
 filter_months = 6
 tell_landlords = yes
+neighbor_distance = 2
 holidays = 2027-01-18; 2027-02-15
 
 consent_wording = The work is free, and we will repair any lawn or paving that we dig up.

@@ -80,6 +80,10 @@ pub fn Field.count(self, edit problems: Problems) -> Size? {
   none
 }
 
+pub fn Field.optional_count(self, edit problems: Problems) -> Size? {
+  if @text.is_empty() { none } else { @count(edit problems) }
+}
+
 pub fn Field.date(self, edit problems: Problems) -> time.Date? {
   date = time.Date.parse(@text)
   if date is none { @expected(edit problems, "a date such as 2027-03-15") }

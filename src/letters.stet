@@ -79,6 +79,16 @@ fn landlord_notice(program: Program, plan: Plan, homes: [HomeId]) -> Html {
     """
 }
 
+fn neighbor_notice(plan: Plan) -> Html {
+  """
+    <h1>Water pipe work near your home</h1>
+    <p>As part of replacing lead water pipes, we plan to work near your home {work_days(plan.job)}.
+    There may be noise, and parking and sidewalks may be blocked.</p>
+    <p>Our records show that your water does not come through the pipes in this job. If you do lose
+    water, or it looks discolored, please call us, as your home may share one of them.</p>
+    """
+}
+
 fn follow_up_advice(program: Program, plan: Plan, home: HomeId) -> Html {
   progress = if plan.job.status == :planned {
     "Work on the pipes that supply your home was scheduled {work_days(plan.job)}. This letter was prepared before it was finished."
@@ -139,6 +149,7 @@ pub fn render(program: Program, plan: Plan, delivery: Delivery) -> Html {
     :consent(_, form) => consent_form(program, plan, form, date)
     :shutoff(home) => shutoff_notice(program, plan, home)
     :landlord(_, homes) => landlord_notice(program, plan, homes)
+    :neighbor(_) => neighbor_notice(plan)
     :follow_up(home) => follow_up_advice(program, plan, home)
   }
 

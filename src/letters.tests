@@ -106,3 +106,8 @@ test "a landlord's letter lists their homes" {
   expect letter.contains("16 Elm St, Apt 2 (its supply may contain lead) 16 Elm St, Apt 10")
   expect not letter.contains("Oak Ave")
 }
+
+test "the homes next door and across the street hear of the digging" {
+  expect notice_to(each("11 Elm St", "18 Elm St"), "neighbor notice")
+    .contains("work near your home from Monday, March 15")
+}

@@ -7,6 +7,7 @@ import ./inventory {
   Address, Home, Inventory, Material, Occupancy, Owner, OwnerId, Section, SectionId,
 }
 import ./jobs { Job, Status }
+import ./neighbors { Streets }
 import ./network { Network }
 import ./policy { Policy }
 import ./sheets { Names, Row, read_rows }
@@ -19,7 +20,14 @@ const utility = "utility"
 
 pub data Files { rules: Text, owners: Text, sections: Text, homes: Text, jobs: Text }
 
-pub data Program { rules: Policy, days: Calendar, survey: Survey, walk: Walk, jobs: List<Job> }
+pub data Program {
+  rules: Policy,
+  days: Calendar,
+  survey: Survey,
+  walk: Walk,
+  streets: Streets,
+  jobs: List<Job>,
+}
 
 type Directory { owners: Names, sections: Names }
 
@@ -244,9 +252,10 @@ pub fn load(files: Files, today: time.Date) -> Program {
 
   record_finished_work(edit records, all_jobs)
   walk = Walk(records.homes, rules.street_order)
+  streets = Streets(records.homes)
   survey = Survey(records)
   reject_dry_sections(section_rows, survey.network, edit problems)
   problems.fail_if_any()
 
-  Program { rules, days, survey, walk, jobs: all_jobs }
+  Program { rules, days, survey, walk, streets, jobs: all_jobs }
 }

@@ -77,7 +77,7 @@ test "write makes a pack for each day, and a list of what's in them" with scenar
       stdout: """
         2027-01-08-letters.html: 2 letters
         2027-01-29-letters.html: 3 letters
-        2027-03-01-letters.html: 6 letters
+        2027-03-01-letters.html: 8 letters
         2027-03-12-hangers.html: 5 door hangers
         2027-03-15-crew.html: 1 crew sheet
         2027-03-17-letters.html: 5 letters
@@ -95,7 +95,7 @@ test "write makes a pack for each day, and a list of what's in them" with scenar
     expect written("2027-03-15-crew.html").contains("Crew sheet for job ELM-1")
 
     rows = written("mailing-list.csv").lines().map(line => copy line)
-    expect rows.size == 22
+    expect rows.size == 24
     expect rows[5]
       == `2027-01-29,ELM-1,consent form,Birch Rentals LLC,900 Market St,"Canton, OH 44702",no`
   })

@@ -11,6 +11,7 @@ pub type Notice =
   | consent(OwnerId, Set<Permission>)
   | shutoff(HomeId)
   | landlord(OwnerId, List<HomeId>)
+  | neighbor(HomeId)
   | hanger(HomeId)
   | follow_up(HomeId)
 
@@ -19,6 +20,7 @@ pub fn Notice.title(self) -> Str {
     :consent(_, _) => "consent form"
     :shutoff(_) => "shutoff notice"
     :landlord(_, _) => "landlord notice"
+    :neighbor(_) => "neighbor notice"
     :hanger(_) => "door hanger"
     :follow_up(_) => "follow-up advice"
   }
@@ -95,6 +97,23 @@ fn landlord_notices(program: Program, losing_water: [HomeId]) -> List<Notice> {
   homes_by_owner.map((owner, homes) => Notice.landlord(owner, homes))
 }
 
+// These homes keep their water, but will see the digging.
+fn nearby_homes(program: Program, losing_water: [HomeId]) -> List<HomeId> {
+  distance = program.rules.neighbor_distance else return []
+  program.streets.homes_near(program.survey.network.inventory.homes, losing_water, distance)
+    .sorted_by(home => program.walk.position(home))
+}
+
+fn warnings(program: Program, losing_water: [HomeId]) -> List<Notice> {
+  claim every home in losing_water { result.has(:shutoff(home)) and result.has(:hanger(home)) }
+  claim every notice in result { notice is not :consent(_, _) }
+
+  losing_water.map(home => Notice.shutoff(home))
+    + landlord_notices(program, losing_water)
+    + nearby_homes(program, losing_water).map(home => Notice.neighbor(home))
+    + losing_water.map(home => Notice.hanger(home))
+}
+
 // A job that's done has only its follow-up advice left to send.
 pub fn notices_for(program: Program, job: Job) -> List<Notice> {
   spec records = program.survey.network.inventory
@@ -134,18 +153,15 @@ pub fn notices_for(program: Program, job: Job) -> List<Notice> {
   advice = homes_to_follow_up(program, job, losing_water).map(home => Notice.follow_up(home))
   if job.status == :done { return advice }
 
-  consent_forms(program.survey, job)
-    + losing_water.map(home => Notice.shutoff(home))
-    + landlord_notices(program, losing_water)
-    + losing_water.map(home => Notice.hanger(home))
-    + advice
+  consent_forms(program.survey, job) + warnings(program, losing_water) + advice
 }
 
 pub fn Notice.timing(self, program: Program, job: Job) -> Timing {
   rules = program.rules
   match self {
     :consent(_, _) => program.days.days_before(job.first_day, rules.consent_days)
-    :shutoff(_) | :landlord(_, _) => program.days.days_before(job.first_day, rules.shutoff_days)
+    :shutoff(_) | :landlord(_, _) | :neighbor(_) =>
+      program.days.days_before(job.first_day, rules.shutoff_days)
     :hanger(_) => program.days.days_before(job.first_day, rules.hanger_days)
     :follow_up(_) => program.days.days_after(job.last_day, rules.follow_up_days)
       else panic("loading refuses a job whose follow-up has no date")
@@ -160,7 +176,7 @@ pub fn Notice.recipient(self, records: Inventory) -> Recipient {
       owner = records.owners[id]
       Recipient { name: owner.name, address: owner.address, city: owner.city }
     }
-    :shutoff(id) | :hanger(id) | :follow_up(id) => {
+    :shutoff(id) | :neighbor(id) | :hanger(id) | :follow_up(id) => {
       home = records.homes[id]
       name: Str = if home.resident.is_empty() { "Current resident" } else { home.resident }
       Recipient { name, address: home.address.line(), city: home.address.city }

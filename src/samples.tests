@@ -6,6 +6,7 @@ import ./inventory {
 }
 import ./jobs { Job }
 import ./loading { Program }
+import ./neighbors { Streets }
 import ./policy
 import ./supply { Survey }
 import ./walking { Walk }
@@ -130,6 +131,7 @@ pub fn program_of(records: Inventory) -> Program {
     days: Calendar { today: day("2027-01-08") },
     survey: Survey(records),
     walk: Walk(records.homes, []),
+    streets: Streets(records.homes),
     jobs: [],
   }
 }
