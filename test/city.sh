@@ -1,0 +1,49 @@
+#!/bin/sh
+# Runs a city's worth of work through the built program: 500 streets along one main, each with ten
+# shared lines, and a job on each line. A line feeds three houses of four homes, so 60,000 in all.
+set -eu
+
+mkdir city
+cp "$(dirname "$0")/../example/rules.txt" city
+awk -v streets="${STREETS:-500}" 'BEGIN {
+  owners = "city/owners.csv"; sections = "city/sections.csv"
+  homes = "city/homes.csv"; jobs = "city/jobs.csv"
+  print "owner,name,address,city" > owners
+  print "section,fed_by,material,owner,land_owner" > sections
+  print "number,street,unit,city,fed_by,owner,occupancy" > homes
+  print "job,status,first_day,last_day,replace,cut" > jobs
+
+  # Every letter has to trace the whole main to find this.
+  print "main0,source,unknown,utility," > sections
+  for (street = 1; street <= streets; street++) {
+    print "main" street ",main" street - 1 ",iron,utility," > sections
+    for (line = 0; line < 10; line++) {
+      shared = street "-" line
+      print shared ",main" street ",lead," shared "-1;" shared "-2;" shared "-3," > sections
+      day = sprintf("2027-%02d-%02d", 4 + line % 6, 1 + street % 28)
+      print shared ",planned," day "," day "," shared ";" shared "-1," > jobs
+      for (house = 1; house <= 3; house++) {
+        id = shared "-" house
+        print id ",Owner " id ",PO Box " id ",Alder" > owners
+        print id "," shared ",lead," id "," > sections
+        for (unit = 1; unit <= 4; unit++) {
+          print line * 10 + house ",Street " street "," unit ",Alder," id "," id ",tenant" > homes
+        }
+      }
+    }
+  }
+}'
+
+expect_count() {
+  [ "$1" -eq "$(($2 * ${STREETS:-500}))" ] || { echo "wrong number of $3: $1"; exit 1; }
+}
+
+"$PROGRAM" plan city --today 2027-01-08 > plan
+expect_count "$(grep -c 'shutoff notice' plan)" 120 'planned shutoff notices'
+
+"$PROGRAM" write city --out packs --today 2027-01-08 > summary
+expect_count "$(cat packs/*-letters.html | grep -c 'Your water will be shut off')" 120 'shutoff notices'
+expect_count "$(cat packs/*-letters.html | grep -c 'We need your permission')" 30 'consent forms'
+expect_count "$(cat packs/*-hangers.html | grep -c 'class="hanger"')" 120 'hangers'
+expect_count "$(cat packs/*-crew.html | grep -c 'Crew sheet for job')" 10 'crew sheets'
+expect_count "$(cat packs/*.html | grep -c 'lead-free')" 0 'lead-free statements'
