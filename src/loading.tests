@@ -1,5 +1,7 @@
 import ./example { example_files, load_today }
+import ./letters
 import ./samples { day, owner_ids, section_ids }
+import ./schedule
 
 fn mistakes_in(files: Files) -> List<Text> {
   _ = load_today(files) catch e { return e.problems.map(problem => problem.text()) }
@@ -120,4 +122,37 @@ test "the walk can only list streets that have homes" {
   var files = example_files()
   files.rules += "street_order = oak ave; Elm Street"
   expect mistakes_in(files) == ["rules.txt: street_order: \"Elm Street\" isn't in homes.csv"]
+}
+
+type Damaged = rules | owners | sections | homes | jobs
+
+test "a damaged file is refused, or else all its letters can be written" (
+  which: Damaged,
+  position: u16,
+  new_byte: u8?,
+) {
+  var files = example_files()
+  edit text = match which {
+    :rules => files.rules
+    :owners => files.owners
+    :sections => files.sections
+    :homes => files.homes
+    :jobs => files.jobs
+  }
+
+  var bytes = copy text.bytes
+  at = Int(position) % bytes.size
+  if new_byte is some(byte) { bytes[at] = byte } else { bytes.truncate(at) }
+  text = bytes.utf8_lossy()
+
+  program = load_today(files) catch mistakes {
+    expect not mistakes.problems.is_empty()
+    return
+  }
+
+  for plan in schedule.plan_jobs(program, []) {
+    for delivery in plan.deliveries {
+      expect letters.render(program, plan, delivery).text().ends_with("</section>")
+    }
+  }
 }

@@ -88,7 +88,7 @@ pub fn write_mailing_list<E>(
   packs: [Pack],
   add: fn([u8]) fails E,
 ) {
-  var sheet = csv.Writer.for_people(',')
+  var sheet = csv.Writer.for_people(',', [:general, :words])
   sheet.write_row(["date", "job", "notice", "name", "address", "city", "late"])
   add("\u{feff}{sheet.take_text()}")  // Without this mark, Excel garbles accented names.
   for pack in packs {

@@ -14,6 +14,9 @@ pub data Plan { job: Job, replaced: Set<SectionId>, deliveries: List<Delivery> }
 pub data NoSuchJob { name: Text }
 
 fn plan_job(program: Program, job: Job) -> Plan {
+  // Dating the notices neither loses nor repeats one.
+  claim is_permutation(result.deliveries.map(it => it.notice), notices_for(program, job))
+
   deliveries = notices_for(program, job)
     .map(notice => Delivery { notice, timing: notice.timing(program, job) })
   Plan {
