@@ -8,6 +8,8 @@
   owner whose home only loses water is told, but isn't asked.
 - **When does a replaced pipe stop counting as lead?** Only when its job is recorded as finished.
   Letters are printed ahead, and digging gets put off, so a planned date isn't enough.
+- **Should the program remember what was mailed?** It doesn't. "One form per job" holds within a
+  run, and a later run prints a planned job's notices again, as late "unless already sent".
 
 ## Rules that must always hold
 1. If my home is downstream of a cut, I get a shutoff notice, whether or not my own pipe is replaced.
@@ -18,3 +20,21 @@
 5. I get as much warning as the program's rules promise, or else the program is told that my notice
    is late. No letter is backdated.
 6. A mistake in the records stops the run. It never quietly leaves me out.
+
+## Other rules
+- A home with two feeds counts as downstream of both, so a cut in either one sends it a notice.
+- Pipes may form loops, but every section has to lead back to `source`.
+- A vacant home gets its notices too. Mail for a home with no `resident` goes to "Current resident".
+- Names, headings and keywords match in any case. An owner with the same name and address as another
+  is refused, and so is a second home at the same address and unit.
+- A planned job whose last day has passed is refused, and so is a finished one whose last day is
+  still to come. A mistake in any job stops the run, even with `--job`.
+- A finished job's `replace` overrides the material in sections.csv.
+- Late notices don't change the exit code. They're also shown on the crew sheet and the mailing list.
+- A notice goes out today, even on a weekend, if no working day is left before its deadline.
+- Landlord and neighbor notices go out with the shutoff notices. Landlords get no follow-up advice.
+- A consent form that's dated on or after its return day asks to be returned "as soon as you can".
+- A letter names the five nearest pipes that may have lead and that the job leaves, and says if there
+  are more.
+- A street is the same street only under the same `city`. Homes with no number are walked last on
+  their street, and get no neighbor notices.
