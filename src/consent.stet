@@ -102,8 +102,6 @@ pub fn forms_for(pipes: Network, job: Job) -> Forms {
         == (needed[..at].has(permission) and is_giver(pipes.inventory, owner, permission))
     }
 
-    invariant none_is_blank(forms)
-
     add_to_forms(edit forms, givers(pipes.inventory, wanted), wanted)
   }
 

@@ -59,6 +59,7 @@ pub fn Network.new(take inventory: Inventory) -> Network {
 
   var sections_fed = Map<SectionId, List<SectionId>>(), homes_fed = Map<SectionId, List<HomeId>>()
   for at, section in inventory.sections {
+    // The map holds just the links into the sections so far. The next loop does the same for homes.
     invariant every from: SectionId, to: SectionId {
       is_linked(sections_fed, from, to) == (Int(to) < at and feeds_section(inventory, from, to))
     }

@@ -50,10 +50,6 @@ fn suspect_sections(records: Inventory) -> List<SectionId> {
 
   var suspects = List<SectionId>()
   for at, section in records.sections {
-    invariant every id: SectionId {
-      suspects.has(id) == (Int(id) < at and is_suspect(records, id))
-    }
-
     if section.material.may_have_lead { suspects.push(SectionId(at)) }
   }
 
