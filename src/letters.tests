@@ -101,6 +101,28 @@ test "no page says lead-free to a home that may have lead" (
   }
 }
 
+test "a tenant's letters go to the home, and the landlord's go out of town" {
+  expect notice_to("16 Elm St, Apt 1", each("shutoff notice", "follow-up advice"))
+    .contains("Job ELM-1 Sam Idris 16 Elm St, Apt 1 Alder, OH 44001")
+  expect notice_to("900 Market St", each("consent form", "landlord notice"))
+    .contains("Job ELM-1 Birch Rentals LLC 900 Market St Canton, OH 44702")
+}
+
+test "a landlord is warned of lead only at the homes that may have it" {
+  var files = example_files()
+  files.homes += "20,Elm St,,\"Alder, OH 44001\",elm-18,birch,tenant,\n"
+  files.jobs = files.jobs.replace("elm-12,", "elm-12,elm-18")
+  expect notice_to("900 Market St", "landlord notice", load_today(files)).contains(
+    [
+      "4 p.m.). 20 Elm St",
+      "16 Elm St, Apt 1 (its supply may contain lead)",
+      "16 Elm St, Apt 2 (its supply may contain lead)",
+      "16 Elm St, Apt 10 (its supply may contain lead)",
+      "We are writing",
+    ].join(" ")
+  )
+}
+
 test "a landlord's letter lists their homes" {
   letter = notice_to("900 Market St", "landlord notice")
   expect letter.contains("16 Elm St, Apt 2 (its supply may contain lead) 16 Elm St, Apt 10")

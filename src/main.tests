@@ -1,13 +1,14 @@
 // These tests run the real main on a simulated machine.
+import csv
 import server/scenarios {
   CommandResult, check_all_or_nothing, check_concurrent, read_file, remove_file, run_command,
   write_file,
 }
 import ./example { example_files, visible_text }
+import ./town { Town }
 
-// Runs a test's commands on a machine that has the example in the folder `in`.
-fn with_example(scene: fn()) {
-  files = example_files()
+// Runs a test's commands on a machine that has these files in the folder `in`.
+fn with_files(files: Files, scene: fn()) {
   scenarios.run(
     main,
     autostart: false,
@@ -21,6 +22,8 @@ fn with_example(scene: fn()) {
     scene,
   )
 }
+
+fn with_example(scene: fn()) { with_files(example_files(), scene) }
 
 const example_plan: Str = embed "../test/example-plan.txt"
 
@@ -101,6 +104,28 @@ test "write makes a pack for each day, and a list of what's in them" with scenar
   })
 }
 
+test "the mailing list marks just the late notices, and gives each home's own city" with scenarios {
+  with_example(() => {
+    outcome = run_command("write in --out out --today 2027-03-02 --job ELM-1")
+    expect outcome.exit_code == 0
+    expect outcome.stderr == """
+      warning: ELM-1: consent form is late for 3 recipients, unless already sent
+      warning: ELM-1: shutoff notice is late for 5 recipients, unless already sent
+      warning: ELM-1: landlord notice is late for 1 recipient, unless already sent
+      warning: ELM-1: neighbor notice is late for 2 recipients, unless already sent
+
+      """
+
+    rows = csv.rows(written("mailing-list.csv"), ',').map(row => row.join("|"))
+    expect rows[0] == "date|job|notice|name|address|city|late"
+    expect rows[4]
+      == "2027-03-02|ELM-1|shutoff notice|Sam Idris|16 Elm St, Apt 1|Alder, OH 44001|yes"
+    expect rows[12] == "2027-03-12|ELM-1|door hanger|Sam Idris|16 Elm St, Apt 1|Alder, OH 44001|no"
+    expect rows[1..].map(row => row.ends_with("|yes"))
+      == List.filled(11, true) + List.filled(10, false)
+  })
+}
+
 test "the hangers of two jobs on one day make one walk" with scenarios {
   with_example(() => {
     write_file(
@@ -135,4 +160,14 @@ test "whatever fails, all the packs are there or none" with scenarios {
 
 test "two runs at once don't mix their packs" with scenarios {
   with_example(() => check_concurrent("{write_example} --job OAK-1", "{write_example} --job ELM-1"))
+}
+
+test "a town's mailing list has just the mail that the model says it's owed" (town: Town)
+    with scenarios {
+  with_files(town.files(), () => {
+    expect run_command("write in --out out --today {town.date(0)}").exit_code == 0
+
+    rows = csv.rows(written("mailing-list.csv"), ',')
+    expect rows[1..].sorted() == town.mail().map(mail => mail.row()).sorted()
+  })
 }

@@ -170,7 +170,27 @@ pub fn Notice.timing(self, program: Program, job: Job) -> Timing {
 
 pub data Recipient { name: Text, address: Text, city: Text }
 
+pub spec fn Notice.is_for_home(self, home: HomeId) -> Bool {
+  self is :shutoff(id) | :neighbor(id) | :hanger(id) | :follow_up(id) and id == home
+}
+
+pub spec fn Recipient.is_at(self, records: Inventory, id: HomeId) -> Bool {
+  records.homes.get(Int(id)) is some(home)
+    and @address == home.address.line()
+    and @city == home.address.city
+}
+
 pub fn Notice.recipient(self, records: Inventory) -> Recipient {
+  // A home's mail goes to the home, wherever its owner lives, and an owner's goes to the owner.
+  claim every home: HomeId {
+    if @is_for_home(home) { result.is_at(records, home) }
+  }
+
+  claim if self is :consent(id, _) | :landlord(id, _) {
+    records.owners.get(Int(id)) is some(owner)
+      and result == Recipient { name: owner.name, address: owner.address, city: owner.city }
+  }
+
   match self {
     :consent(id, _) | :landlord(id, _) => {
       owner = records.owners[id]
