@@ -5,7 +5,7 @@ import server/scenarios {
   write_file,
 }
 import ./example { example_files, visible_text }
-import ./town { Town }
+import ./town { Mail, Town }
 
 // Runs a test's commands on a machine that has these files in the folder `in`.
 fn with_files(files: Files, scene: fn()) {
@@ -162,12 +162,124 @@ test "two runs at once don't mix their packs" with scenarios {
   with_example(() => check_concurrent("{write_example} --job OAK-1", "{write_example} --job ELM-1"))
 }
 
-test "a town's mailing list has just the mail that the model says it's owed" (town: Town)
+const headings: Map<Text, Text> = Map.of_pairs([
+  ("consent form", "We need your permission"),
+  ("shutoff notice", "Your water will be shut off"),
+  ("door hanger", "Your water will be shut off"),
+  ("landlord notice", "Water will be shut off at a property that you own"),
+  ("neighbor notice", "Water pipe work near your home"),
+  ("follow-up advice", "What to do after the work"),
+])
+
+fn pages_in(name: Str) -> List<Text> {
+  pack = written(name)
+  pack.split_text("<section ").list()[1..].map(page => "<section {page}")
+}
+
+fn bullets_in(page: Str) -> List<Text> {
+  page.split_text("<li>").map(part => copy part.cut('<').0)[1..].sorted()
+}
+
+fn expect_page(page: Str, mail: Mail) {
+  text = visible_text(page)
+  date = zone.format("%A, %B %-d, %Y", mail.when.date.start_of_day())
+  heading = headings[mail.title]
+  if mail.title == "door hanger" {
+    expect text.starts_with("{mail.to.address} {heading}")
+    expect text.ends_with("Job {mail.job}, {date}")
+  } else {
+    expect text.contains(
+      "{date} Job {mail.job} {mail.to.name} {mail.to.address} {mail.to.city} {heading}"
+    )
+  }
+
+  if mail.bullets.size > 0 { expect bullets_in(page) == mail.bullets.sorted() }
+  expect text.contains("lead-free") == (mail.is_lead_free == true)
+  expect text.contains("pipe that may contain lead") == (mail.is_lead_free == false)
+}
+
+// Returns the model's mail in the order of the mailing list, which has to have it all, once.
+fn listed_mail(town: Town) -> List<Mail> {
+  rows = csv.rows(written("mailing-list.csv"), ',')
+  owed = Map.of(town.mail(), mail => (mail.row(), mail))
+  expect rows[1..].sorted() == owed.keys().sorted()
+  rows[1..].map(row => owed[row])
+}
+
+test "a town's packs hold just the mail that it's owed, in the mailing list's order" (town: Town)
     with scenarios {
   with_files(town.files(), () => {
-    expect run_command("write in --out out --today {town.date(0)}").exit_code == 0
+    outcome = run_command("write in --out out --today {town.date(0)}")
+    expect outcome.exit_code == 0
 
-    rows = csv.rows(written("mailing-list.csv"), ',')
-    expect rows[1..].sorted() == town.mail().map(mail => mail.row()).sorted()
+    expected_packs = listed_mail(town).group_by(
+      mail => "{mail.when.date}-{if mail.title == "door hanger" { "hangers" } else { "letters" }}.html"
+    )
+    for name, contents in expected_packs {
+      pages = pages_in(name)
+      expect pages.size == contents.size
+      for at, page in pages { expect_page(page, contents[at]) }
+    }
+
+    crew_packs = town.planned_jobs().group_by(((_, date)) => "{date}-crew.html")
+    for name, planned in crew_packs {
+      sheets = pages_in(name)
+      expect sheets.size == planned.size
+      for at, (job, _) in planned { expect_crew_sheet(sheets[at], job, town.mail()) }
+    }
+
+    announced =
+      outcome.stdout.lines().filter(line => line.has(':')).map(line => copy line.cut(':').0)
+    expect announced.sorted() == (expected_packs.keys() + crew_packs.keys()).sorted()
+  })
+}
+
+fn expect_crew_sheet(sheet: Str, job: Str, all_mail: [Mail]) {
+  mail = all_mail.filter(it => it.job == job)
+  expect sheet.contains("Crew sheet for job {job}<")
+  expect sheet.contains(" is late for ") == mail.any(it => it.when.is_late)
+
+  (permissions, some(rest)) = sheet.cut_text("<h2>Work</h2>") else panic("it lists the work")
+  rows = permissions.split_text("<tr><td>").list()
+  forms = mail.filter(it => it.title == "consent form")
+  expect rows[1..].size == forms.size
+  for form in forms {
+    expect rows.any(row => row.contains(form.to.name) and bullets_in(row) == form.bullets.sorted())
+  }
+
+  shutoffs = mail.filter(it => it.title == "shutoff notice")
+  expect rest.contains("Homes that lose water: {shutoffs.size}<")
+  for shutoff in shutoffs { expect rest.count(shutoff.to.address) == 1 }
+}
+
+test "plan lists the mail that a town is owed, and warns of all that's late" (town: Town)
+    with scenarios {
+  with_files(town.files(), () => {
+    outcome = run_command("plan in --today {town.date(0)}")
+    expect outcome.exit_code == 0
+
+    var listed = List<Text>(), job = ""
+    for line in outcome.stdout.lines() {
+      if line.starts_with(" ") {
+        listed.push("{job} {fields.tidy(line)}")
+      } else {
+        job = line.cut(' ').0
+      }
+    }
+
+    expect listed.sorted()
+      == town.mail()
+        .map(mail => {
+          mark = if mail.when.is_late { " (late)" } else { "" }
+          "{mail.job} {mail.when.date} {mail.title} {mail.to.name}, {mail.to.address}{mark}"
+        })
+        .sorted()
+
+    late =
+      town.mail().filter(mail => mail.when.is_late).group_by(mail => "{mail.job}: {mail.title}")
+    expect outcome.stderr.lines().size == late.size
+    for kind, mail in late {
+      expect outcome.stderr.contains("warning: {kind} is late for {mail.size} recipient")
+    }
   })
 }

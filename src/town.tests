@@ -177,7 +177,7 @@ fn Town.is_mail_day(self, days: Int) -> Bool {
   (@days_after_friday + days).floor_mod(7) is not 1 | 2 and days != @holiday
 }
 
-data When { date: Date, is_late: Bool }
+pub data When { date: Date, is_late: Bool }
 
 fn Town.warning_day(self, deadline: Int) -> When {
   var days = deadline
@@ -191,7 +191,7 @@ fn Town.advice_day(self, dig: Dig) -> When {
   When { date: @date(max(days, 0)), is_late: days < 0 }
 }
 
-data To { name: Text, address: Text, city: Text }
+pub data To { name: Text, address: Text, city: Text }
 
 fn Town.to_home(self, at: Int) -> To {
   house = @houses[at]
