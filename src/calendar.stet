@@ -29,6 +29,7 @@ pub fn Calendar.days_before(self, event: Date, days: Size) -> Timing {
 // would be after the year 9999.
 pub fn Calendar.days_after(self, event: Date, days: Size) -> Timing? {
   claim if result is some(timing) { timing.date.day_number() >= @today.day_number() }
+  claim if result is some(timing) { timing.date.day_number() >= event.day_number() + days }
 
   var due = try event.plus_days(days)
   while not @is_working_day(due) { due = try due.plus_days(1) }

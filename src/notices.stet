@@ -156,7 +156,24 @@ pub fn notices_for(program: Program, job: Job) -> List<Notice> {
   consent_forms(program.survey, job) + warnings(program, losing_water) + advice
 }
 
+// Whether the notice is marked late just when it gives fewer days of warning than these.
+spec fn warns(timing: Timing, job: Job, days: Int) -> Bool {
+  timing.is_late == (job.first_day.day_number() - timing.date.day_number() < days)
+}
+
+pub spec fn Notice.is_well_timed(self, timing: Timing, program: Program, job: Job) -> Bool {
+  rules = program.rules
+  timing.date.day_number() >= program.days.today.day_number() and match self {
+    :consent(_, _) => warns(timing, job, rules.consent_days)
+    :shutoff(_) | :landlord(_, _) | :neighbor(_) => warns(timing, job, rules.shutoff_days)
+    :hanger(_) => warns(timing, job, rules.hanger_days)
+    :follow_up(_) => timing.date.day_number() >= job.last_day.day_number() + rules.follow_up_days
+  }
+}
+
 pub fn Notice.timing(self, program: Program, job: Job) -> Timing {
+  claim @is_well_timed(result, program, job)
+
   rules = program.rules
   match self {
     :consent(_, _) => program.days.days_before(job.first_day, rules.consent_days)

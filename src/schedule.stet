@@ -16,6 +16,8 @@ pub data NoSuchJob { name: Text }
 fn plan_job(program: Program, job: Job) -> Plan {
   // Dating the notices neither loses nor repeats one.
   claim is_permutation(result.deliveries.map(it => it.notice), notices_for(program, job))
+  claim every it in result.deliveries { it.notice.is_well_timed(it.timing, program, job) }
+  claim result.job == job
 
   deliveries = notices_for(program, job)
     .map(notice => Delivery { notice, timing: notice.timing(program, job) })
@@ -26,8 +28,37 @@ fn plan_job(program: Program, job: Job) -> Plan {
   }
 }
 
+spec fn is_named(job: Job, name: Str) -> Bool {
+  unicode.name_key(job.name) == unicode.name_key(name)
+}
+
 // Plans the jobs with these names, or all that aren't closed if there are no names.
 pub fn plan_jobs(program: Program, names: [Text]) -> List<Plan> {
+  // Every open job is planned once, or else every job that's asked for.
+  claim if names.is_empty() {
+    succeeds and result.map(plan => plan.job) == program.jobs.filter(job => job.status != :closed)
+  }
+
+  claim if succeeds and not names.is_empty() {
+    result.map(plan => plan.job)
+      == program.jobs.filter(job => names.any(name => is_named(job, name)))
+  }
+
+  claim fails == any name in names { not program.jobs.any(job => is_named(job, name)) }
+
+  // Each plan has its job's notices, once each, and dated by their own rules.
+  claim if succeeds {
+    every plan in result {
+      is_permutation(plan.deliveries.map(it => it.notice), notices_for(program, plan.job))
+    }
+  }
+
+  claim if succeeds {
+    every plan in result {
+      every it in plan.deliveries { it.notice.is_well_timed(it.timing, program, plan.job) }
+    }
+  }
+
   for name in names {
     key = unicode.name_key(name)
     if not program.jobs.any(job => unicode.name_key(job.name) == key) { fail NoSuchJob { name } }
@@ -45,8 +76,12 @@ pub fn plan_jobs(program: Program, names: [Text]) -> List<Plan> {
 
 // Says which of the job's notices can no longer go out in time.
 pub fn Plan.late_warnings(self) -> List<Text> {
+  claim result.is_empty() == every delivery in @deliveries { not delivery.timing.is_late }
+
   var counts = Map<Text, Int>()
-  for delivery in @deliveries {
+  for at, delivery in @deliveries {
+    invariant counts.is_empty() == every i in 0..at { not @deliveries[i].timing.is_late }
+
     if delivery.timing.is_late { counts.increment(delivery.notice.title()) }
   }
 
