@@ -39,25 +39,109 @@ fn walk_position(program: Program, plans: [Plan], page: Page) -> Int? {
   program.walk.position(home)
 }
 
-// Returns the packs in the order of their dates.
-pub fn gather(program: Program, plans: [Plan]) -> List<Pack> {
-  var pages = Map<(time.Date, Kind), List<Page>>()
+// Whether the page is one of these plans' notices, or a planned job's crew sheet.
+spec fn is_owed(plans: [Plan], page: Page) -> Bool {
+  match page {
+    :notice(plan, at) => plan < plans.size and at < plans[plan].deliveries.size
+    :crew_sheet(plan) => plan < plans.size and plans[plan].job.status == :planned
+  }
+}
+
+spec fn belongs_in(plans: [Plan], page: Page, date: time.Date, kind: Kind) -> Bool {
+  is_owed(plans, page) and match page {
+    :notice(plan, at) => {
+      delivery = plans[plan].deliveries[at]
+      date == delivery.timing.date
+        and if delivery.notice is :hanger(_) { kind == :hangers } else { kind == :letters }
+    }
+    :crew_sheet(plan) => date == plans[plan].job.first_day and kind == :crew
+  }
+}
+
+// The pages for each pack, in the order of their plans.
+type Piles = Map<(time.Date, Kind), List<Page>>
+
+spec fn copies(piles: Piles, date: time.Date, kind: Kind, page: Page) -> Int {
+  if piles.get((date, kind)) is some(pile) { pile.count_of(page) } else { 0 }
+}
+
+fn add_page(edit piles: Piles, to_date: time.Date, to_kind: Kind, added: Page) {
+  claim every date: time.Date, kind: Kind, page: Page {
+    copies(piles, date, kind, page)
+      == copies(old piles, date, kind, page)
+        + Int(date == to_date and kind == to_kind and page == added)
+  }
+
+  piles.get_or_insert((to_date, to_kind), []).push(added)
+}
+
+fn sort_into_piles(plans: [Plan]) -> Piles {
+  claim every date: time.Date, kind: Kind, page: Page {
+    copies(result, date, kind, page) == Int(belongs_in(plans, page, date, kind))
+  }
+
+  var piles: Piles = Map()
   for plan_at, plan in plans {
+    invariant every date: time.Date, kind: Kind, page: Page {
+      copies(piles, date, kind, page)
+        == Int(belongs_in(plans, page, date, kind) and is_before(page, plan_at, 0))
+    }
+
     for at, delivery in plan.deliveries {
-      pages.get_or_insert((delivery.timing.date, kind_of(delivery)), []).push(:notice(plan_at, at))
+      invariant every date: time.Date, kind: Kind, page: Page {
+        copies(piles, date, kind, page)
+          == Int(belongs_in(plans, page, date, kind) and is_before(page, plan_at, at))
+      }
+
+      add_page(edit piles, delivery.timing.date, kind_of(delivery), :notice(plan_at, at))
     }
 
     if plan.job.status == :planned {
-      pages.get_or_insert((plan.job.first_day, Kind.crew), []).push(:crew_sheet(plan_at))
+      add_page(edit piles, plan.job.first_day, :crew, :crew_sheet(plan_at))
     }
   }
 
-  var packs = pages.map(((date, kind), listed) => Pack { date, kind, pages: listed })
-  for edit pack in packs {
-    if pack.kind == :hangers {
-      pack.pages.sort_by(page => walk_position(program, plans, page) else panic("it's a hanger"))
+  piles
+}
+
+// Whether the page is sorted before this delivery of this plan.
+spec fn is_before(page: Page, plan_at: Int, at: Int) -> Bool {
+  match page {
+    :notice(plan, delivery) => plan < plan_at or (plan == plan_at and delivery < at)
+    :crew_sheet(plan) => plan < plan_at
+  }
+}
+
+// Only hangers are walked, so other pages keep their order.
+fn in_walking_order(program: Program, plans: [Plan], kind: Kind, pages: [Page]) -> List<Page> {
+  claim every page: Page { result.count_of(page) == pages.count_of(page) }
+
+  if kind != :hangers { return copy pages }
+  pages.sorted_by(page => walk_position(program, plans, page) else panic("it's a hanger"))
+}
+
+// Returns the packs in the order of their dates.
+pub fn gather(program: Program, plans: [Plan]) -> List<Pack> {
+  // A pack has each page of its date and kind once, and no other.
+  claim every pack in result {
+    every page: Page {
+      pack.pages.count_of(page) == Int(belongs_in(plans, page, pack.date, pack.kind))
     }
   }
+
+  // Each page has a pack to go in, and only one.
+  claim every page: Page, date: time.Date, kind: Kind {
+    if belongs_in(plans, page, date, kind) {
+      any pack in result { pack.date == date and pack.kind == kind }
+    }
+  }
+
+  claim result.all_distinct(pack => (pack.date, pack.kind))
+
+  piles = sort_into_piles(plans)
+  packs = piles.map(((date, kind), pile) => {
+    Pack { date, kind, pages: in_walking_order(program, plans, kind, pile) }
+  })
 
   packs.sorted_by(pack => (pack.date, Int(pack.kind)))
 }
