@@ -9,7 +9,7 @@ import time
 import zone
 import ./fields { Mistakes }
 import ./loading { Files, Program }
-import ./packs
+import ./packs { Pack }
 import ./schedule { NoSuchJob, Plan }
 
 // Works out who needs which notice when lead water pipes are replaced.
@@ -51,9 +51,36 @@ fn print_plans(program: Program, plans: [Plan]) {
   }
 }
 
+fn add_pack(edit tree: file_trees.TreeWriter, program: Program, plans: [Plan], pack: Pack) {
+  claim if succeeds { Pack.write(pack) returned _ }
+  claim Pack.write.calls.size <= 1
+  claim before file_trees.TreeWriter.add_file(_, name) { name == pack.file_name() }
+
+  tree.add_file(pack.file_name(), fill: add => pack.write(program, plans, add))
+}
+
+fn add_files(edit tree: file_trees.TreeWriter, program: Program, plans: [Plan], all_packs: [Pack]) {
+  claim if succeeds {
+    every listed in all_packs { add_pack(pack: listed) returned _ }
+  }
+
+  claim if succeeds { add_pack.calls.size == all_packs.size }
+  claim if succeeds { packs.write_mailing_list(packs: all_packs) returned _ }
+
+  for pack in all_packs { add_pack(edit tree, program, plans, pack) }
+  tree.add_file(
+    "mailing-list.csv",
+    fill: add => packs.write_mailing_list(program, plans, all_packs, add),
+  )
+}
+
 // The folder appears whole or not at all. It has to be new, so that no pack from an earlier run,
 // for dates that have since changed, can be mailed along with these.
 fn write_packs(program: Program, plans: [Plan], out: Path) {
+  claim if succeeds {
+    any packs.gather returned gathered { add_files(all_packs: gathered) returned _ }
+  }
+
   all_packs = packs.gather(program, plans)
   options = system.TreeOptions {
     max_total_bytes: Size.largest(),
@@ -61,21 +88,52 @@ fn write_packs(program: Program, plans: [Plan], out: Path) {
     allow_empty_target: true,
   }
 
-  file_trees.save_tree_with(out, options, (edit tree) => {
-    for pack in all_packs {
-      tree.add_file(pack.file_name(), fill: add => pack.write(program, plans, add))
-    }
-
-    tree.add_file(
-      "mailing-list.csv",
-      fill: add => packs.write_mailing_list(program, plans, all_packs, add),
-    )
-  })
-
+  file_trees.save_tree_with(
+    out,
+    options,
+    (edit tree) => add_files(edit tree, program, plans, all_packs),
+  )
   for pack in all_packs { Console.print(pack.summary()) }
 }
 
+fn report_late(plans: [Plan]) {
+  claim if any plan in plans { plan.has_late_notice() } { io.print_error called }
+
+  for at, plan in plans {
+    invariant if any i in 0..at { plans[i].has_late_notice() } { io.print_error called }
+
+    for shown, warning in plan.late_warnings() {
+      invariant if shown > 0 or any i in 0..at { plans[i].has_late_notice() } {
+        io.print_error called
+      }
+
+      io.print_error("warning: {warning}")
+    }
+  }
+}
+
+// Whether these are the records that were loaded, and all the plans that were made from them.
+spec fn are_planned(program: Program, plans: [Plan]) -> Bool {
+  (last loading.load returned loaded and identical(loaded, program))
+    and (last schedule.plan_jobs returned planned and identical(planned, plans))
+}
+
 fn run(options: Options) {
+  // Nothing is dropped or swapped on its way from the records to the files.
+  claim before schedule.plan_jobs(program, names) {
+    names == options.jobs and last loading.load returned loaded and identical(loaded, program)
+  }
+
+  claim before packs.gather(program, plans) { are_planned(program, plans) }
+  claim before packs.write_page(program, plans) { are_planned(program, plans) }
+  claim before packs.list_page(program, plans) { are_planned(program, plans) }
+  claim if succeeds and options.command is :write(_, _) { write_packs returned _ }
+  claim before report_late(plans) {
+    last schedule.plan_jobs returned planned and identical(planned, plans)
+  }
+
+  claim if succeeds { report_late called }
+
   folder = match options.command {
     :plan(named) | :write(named, _) => named
   }
@@ -88,9 +146,7 @@ fn run(options: Options) {
   }
 
   if plans.is_empty() { Console.print("There are no open jobs.") }
-  for plan in plans {
-    for warning in plan.late_warnings() { io.print_error("warning: {warning}") }
-  }
+  report_late(plans)
 }
 
 fn main() -> u8 {

@@ -3,8 +3,10 @@ import csv
 import markup
 import time
 import ./crew_sheet
+import ./inventory { HomeId }
 import ./letters
 import ./loading { Program }
+import ./notices { Recipient }
 import ./schedule { Delivery, Plan }
 
 const style: Html = embed "style.html"
@@ -146,22 +148,93 @@ pub fn gather(program: Program, plans: [Plan]) -> List<Pack> {
   packs.sorted_by(pack => (pack.date, Int(pack.kind)))
 }
 
+// A claim can't name a call of `add`, so the text of every file goes through here.
+fn emit<E>(text: Str, add: fn([u8]) fails E) { add(text) }
+
+fn write_page<E>(program: Program, plans: [Plan], page: Page, add: fn([u8]) fails E) {
+  claim if succeeds and page is :notice(plan_at, at) {
+    any letters.render(_, plan, delivery) returned letter {
+      identical(plan, plans[plan_at])
+        and identical(delivery, plans[plan_at].deliveries[at])
+        and emit(letter.text()) returned _
+    }
+  } except [add]
+
+  claim letters.render.calls.size <= 1 except [add]
+
+  rendered = match page {
+    :notice(plan, delivery) =>
+      letters.render(program, plans[plan], plans[plan].deliveries[delivery])
+    :crew_sheet(plan) => crew_sheet.render(program, plans[plan])
+  }
+
+  emit(rendered.text(), add)
+  emit("\n", add)
+}
+
 pub fn Pack.write<E>(self, program: Program, plans: [Plan], add: fn([u8]) fails E) {
+  // It writes all of its pages, and no more.
+  claim if succeeds {
+    every listed in @pages { write_page(page: listed) returned _ }
+  } except [add]
+
+  claim if succeeds { write_page.calls.size == @pages.size } except [add]
+
   head: Html = """
     <!doctype html><meta charset="utf-8"><title>{program.rules.program}: {@kind.name} for {@date.text()}</title>
     {style}
     """
-  add(head.text())
-  for page in @pages {
-    rendered = match page {
-      :notice(plan, delivery) =>
-        letters.render(program, plans[plan], plans[plan].deliveries[delivery])
-      :crew_sheet(plan) => crew_sheet.render(program, plans[plan])
-    }
+  emit(head.text(), add)
+  for page in @pages { write_page(program, plans, page, add) }
+}
 
-    add(rendered.text())
-    add("\n")
+fn mailing_row(program: Program, plan: Plan, delivery: Delivery) -> List<Text> {
+  claim result.size == 7 and result[0] == "{delivery.timing.date}" and result[1] == plan.job.name
+  claim (result[6] == "yes") == delivery.timing.is_late
+  claim every home: HomeId {
+    if delivery.notice.is_for_home(home) {
+      Recipient { name: result[3], address: result[4], city: result[5] }.is_at(
+        program.survey.network.inventory, home,
+      )
+    }
   }
+
+  to = delivery.notice.recipient(program.survey.network.inventory)
+  late = if delivery.timing.is_late { "yes" } else { "no" }
+  [
+    "{delivery.timing.date}",
+    plan.job.name,
+    delivery.notice.title(),
+    to.name,
+    to.address,
+    to.city,
+    late,
+  ]
+}
+
+// Gives a notice its row in the mailing list. A crew sheet has none.
+fn list_page<E>(
+  program: Program,
+  plans: [Plan],
+  page: Page,
+  edit sheet: csv.Writer,
+  add: fn([u8]) fails E,
+) {
+  claim csv.Writer.write_row.calls.size == Int(page is :notice(_, _)) except [add]
+  claim before csv.Writer.write_row(_, cells) {
+    page is :notice(plan, at)
+      and cells == mailing_row(program, plans[plan], plans[plan].deliveries[at])
+  } except [add]
+
+  claim if succeeds and page is :notice(_, _) {
+    after csv.Writer.write_row returned _ {
+      any csv.Writer.take_text returned row { emit(row) returned _ }
+    }
+  } except [add]
+
+  :notice(plan, at) = page else return
+  sheet.write_row(mailing_row(program, plans[plan], plans[plan].deliveries[at]))
+  emit(sheet.take_text(), add)
 }
 
 // Lists every notice in the order that the packs have them, for labels and for the program's
@@ -172,25 +245,24 @@ pub fn write_mailing_list<E>(
   packs: [Pack],
   add: fn([u8]) fails E,
 ) {
+  claim if succeeds {
+    every pack in packs {
+      every listed in pack.pages { list_page(page: listed) returned _ }
+    }
+  } except [add]
+
+  claim if succeeds { list_page.calls.size == packs.sum(pack => pack.pages.size) } except [add]
+
   var sheet = csv.Writer.for_people(',', [:general, :words])
   sheet.write_row(["date", "job", "notice", "name", "address", "city", "late"])
-  add("\u{feff}{sheet.take_text()}")  // Without this mark, Excel garbles accented names.
-  for pack in packs {
-    for page in pack.pages {
-      :notice(plan, at) = page else continue
-      delivery = plans[plan].deliveries[at]
-      to = delivery.notice.recipient(program.survey.network.inventory)
-      late = if delivery.timing.is_late { "yes" } else { "no" }
-      sheet.write_row([
-        "{pack.date}",
-        plans[plan].job.name,
-        delivery.notice.title(),
-        to.name,
-        to.address,
-        to.city,
-        late,
-      ])
-      add(sheet.take_text())
+  emit("\u{feff}{sheet.take_text()}", add)  // Without this mark, Excel garbles accented names.
+  for pack_at, pack in packs {
+    invariant list_page.calls.size == packs[..pack_at].sum(it => it.pages.size)
+
+    for at, page in pack.pages {
+      invariant list_page.calls.size == packs[..pack_at].sum(it => it.pages.size) + at
+
+      list_page(program, plans, page, edit sheet, add)
     }
   }
 }

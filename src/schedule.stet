@@ -74,9 +74,13 @@ pub fn plan_jobs(program: Program, names: [Text]) -> List<Plan> {
     .map(job => plan_job(program, job))
 }
 
+pub spec fn Plan.has_late_notice(self) -> Bool {
+  any delivery in @deliveries { delivery.timing.is_late }
+}
+
 // Says which of the job's notices can no longer go out in time.
 pub fn Plan.late_warnings(self) -> List<Text> {
-  claim result.is_empty() == every delivery in @deliveries { not delivery.timing.is_late }
+  claim result.is_empty() == not @has_late_notice()
 
   var counts = Map<Text, Int>()
   for at, delivery in @deliveries {
