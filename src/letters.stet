@@ -2,9 +2,11 @@
 import markup
 import time
 import ./consent { Permission }
-import ./inventory { HomeId }
+import ./inventory { HomeId, SectionId }
 import ./loading { Program }
+import ./notices { Recipient }
 import ./schedule { Delivery, Plan }
+import ./supply { brings_lead }
 import ./wording { bullets, long_date, permission_text, shutoff_times, supply_statement, work_days }
 
 fn own_paragraph(text: Str) -> Html {
@@ -115,13 +117,17 @@ fn follow_up_advice(program: Program, plan: Plan, home: HomeId) -> Html {
     """
 }
 
+fn address_block(to: Recipient) -> Html {
+  "<address>{to.name}<br>{to.address}<br>{to.city}</address>"
+}
+
 fn letter(program: Program, plan: Plan, delivery: Delivery, body: Html) -> Html {
   to = delivery.notice.recipient(program.survey.network.inventory)
   """
     <section class="letter">
     <header><strong>{program.rules.program}</strong><br>{program.rules.address}</header>
     <p class="date">{long_date(delivery.timing.date)}<br>Job {plan.job.name}</p>
-    <address>{to.name}<br>{to.address}<br>{to.city}</address>
+    {address_block(to)}
     {body}
     <footer>Questions? Call {program.rules.phone}, and mention job {plan.job.name}.</footer>
     </section>
@@ -143,6 +149,29 @@ fn hanger(program: Program, plan: Plan, home: HomeId, date: time.Date) -> Html {
 }
 
 pub fn render(program: Program, plan: Plan, delivery: Delivery) -> Html {
+  spec records = program.survey.network.inventory
+
+  // Only a letter to a home says "lead-free", and only if no pipe that may have lead feeds it.
+  claim before wording.lead_free_statement {
+    delivery.notice is :shutoff(home) | :follow_up(home)
+      and every route: [SectionId] { not brings_lead(records, route, home) }
+  }
+
+  // That home is the one in the letter's address.
+  claim before address_block(to) {
+    every home: HomeId {
+      if delivery.notice.is_for_home(home) { to.is_at(records, home) }
+    }
+  }
+
+  claim address_block.calls.size == Int(delivery.notice is not :hanger(_))
+
+  // Each notice that the rules promise gets its own kind of page, about its own home or requests.
+  claim if delivery.notice is :hanger(door) { hanger(home: door) called }
+  claim if delivery.notice is :consent(_, requests) { consent_form(form: requests) called }
+  claim if delivery.notice is :shutoff(cut_off) { shutoff_notice(home: cut_off) called }
+  claim if delivery.notice is :follow_up(advised) { follow_up_advice(home: advised) called }
+
   date = delivery.timing.date
   body = match delivery.notice {
     :hanger(home) => return hanger(program, plan, home, date)

@@ -8,9 +8,14 @@ import system
 import time
 import zone
 import ./fields { Mistakes }
+import ./letters
 import ./loading { Files, Program }
 import ./packs { Pack }
 import ./schedule { NoSuchJob, Plan }
+import ./wording
+
+// Every "lead-free" comes through `letters.render`, whose claims say who may be told it.
+claim never uses wording.lead_free_statement except [letters.render]
 
 // Works out who needs which notice when lead water pipes are replaced.
 data Options {
