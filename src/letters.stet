@@ -4,9 +4,10 @@ import time
 import ./consent { Permission }
 import ./inventory { HomeId, SectionId }
 import ./loading { Program }
+import ./network { Route }
 import ./notices { Recipient }
 import ./schedule { Delivery, Plan }
-import ./supply { brings_lead }
+import ./supply { brings_lead, may_get_lead }
 import ./wording { bullets, long_date, permission_text, shutoff_times, supply_statement, work_days }
 
 fn own_paragraph(text: Str) -> Html {
@@ -62,16 +63,22 @@ fn shutoff_notice(program: Program, plan: Plan, home: HomeId) -> Html {
     """
 }
 
-fn landlord_notice(program: Program, plan: Plan, homes: [HomeId]) -> Html {
-  addresses = homes.map(id => {
-    address = program.survey.network.inventory.homes[id].address.line()
-    if program.survey.is_lead_free(id) {
-      address
-    } else {
-      "{address} (its supply may contain lead)"
-    }
-  })
+fn rental_line(program: Program, home: HomeId) -> Text {
+  spec records = program.survey.network.inventory
+  claim result
+    == records.homes[home].address.line()
+      + if may_get_lead(records, home) { " (its supply may contain lead)" } else { "" }
 
+  address = program.survey.network.inventory.homes[home].address.line()
+  if program.survey.is_lead_free(home) {
+    address
+  } else {
+    "{address} (its supply may contain lead)"
+  }
+}
+
+fn landlord_notice(program: Program, plan: Plan, homes: [HomeId]) -> Html {
+  addresses = homes.map(home => rental_line(program, home))
   """
     <h1>Water will be shut off at a property that you own</h1>
     <p class="callout">Expect these homes to be without water {shutoff_times(plan.job)}.</p>
@@ -154,7 +161,7 @@ pub fn render(program: Program, plan: Plan, delivery: Delivery) -> Html {
   // Only a letter to a home says "lead-free", and only if no pipe that may have lead feeds it.
   claim before wording.lead_free_statement {
     delivery.notice is :shutoff(home) | :follow_up(home)
-      and every route: [SectionId] { not brings_lead(records, route, home) }
+      and every route: Route { not brings_lead(records, route, home) }
   }
 
   // That home is the one in the letter's address.

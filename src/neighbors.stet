@@ -26,6 +26,8 @@ pub fn Streets.new(homes: [Home]) -> Streets {
 
 // Returns the other homes on the same streets whose numbers are within `distance` of one of these.
 pub fn Streets.homes_near(self, homes: [Home], affected: [HomeId], distance: Size) -> List<HomeId> {
+  claim every home in result { not affected.has(home) }
+
   var buildings = Set<(Street, Int)>(), near = Set<HomeId>()
   for id in affected {
     address = homes[Int(id)].address

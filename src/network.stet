@@ -28,14 +28,23 @@ spec fn is_linked<T: Equal>(links: Map<SectionId, List<T>>, from: SectionId, to:
   links.get(from) is some(targets) and targets.has(to)
 }
 
+// A route of any length, which starts at `first` and runs through the `rest` in order.
+pub spec data Route { first: SectionId, rest: List<SectionId> }
+
+pub spec fn Route.end(self) -> SectionId {
+  if @rest.size == 0 { @first } else { @rest[@rest.size - 1] }
+}
+
 // Whether each section of the route feeds the next.
-pub spec fn is_route(inventory: Inventory, route: [SectionId]) -> Bool {
-  route.size > 0 and every i in 1..route.size { feeds_section(inventory, route[i - 1], route[i]) }
+pub spec fn is_route(inventory: Inventory, route: Route) -> Bool {
+  every i, next in route.rest {
+    feeds_section(inventory, if i == 0 { route.first } else { route.rest[i - 1] }, next)
+  }
 }
 
 // Whether water can run along the route, from its first section, into the home.
-pub spec fn leads_to(inventory: Inventory, route: [SectionId], home: HomeId) -> Bool {
-  is_route(inventory, route) and feeds_home(inventory, route[route.size - 1], home)
+pub spec fn leads_to(inventory: Inventory, route: Route, home: HomeId) -> Bool {
+  is_route(inventory, route) and feeds_home(inventory, route.end(), home)
 }
 
 fn link<T: Plain + Equal>(edit links: Map<SectionId, List<T>>, feeders: [SectionId], target: T) {
@@ -99,15 +108,56 @@ spec fn is_closed(inventory: Inventory, sections: Set<SectionId>) -> Bool {
   }
 }
 
-proof fn route_stays_inside(inventory: Inventory, sections: Set<SectionId>, route: [SectionId]) {
+proof fn route_stays_inside(inventory: Inventory, sections: Set<SectionId>, route: Route) {
   claim if is_closed(inventory, sections)
       and is_route(inventory, route)
-      and sections.has(route[0]) {
-    sections.has(route[route.size - 1])
+      and sections.has(route.first) {
+    sections.has(route.end())
   }
 
-  if route.size > 1 {
-    route_stays_inside(inventory, sections, route[..route.size - 1])
+  decreases route.rest.size
+
+  if route.rest.size > 0 {
+    route_stays_inside(inventory, sections, Route {
+      ..route,
+      rest: route.rest[..route.rest.size - 1],
+    })
+  }
+}
+
+spec fn runs_between(
+  inventory: Inventory,
+  starts: [SectionId],
+  route: Route,
+  end: SectionId,
+) -> Bool {
+  is_route(inventory, route) and starts.has(route.first) and route.end() == end
+}
+
+// Whether the section is one of these, or gets water from one.
+spec fn is_below(inventory: Inventory, starts: [SectionId], section: SectionId) -> Bool {
+  any route: Route { runs_between(inventory, starts, route, section) }
+}
+
+proof fn starts_are_below(inventory: Inventory, starts: [SectionId]) {
+  claim every start in starts { is_below(inventory, starts, start) }
+
+  prove every start in starts {
+    runs_between(inventory, starts, Route { first: start, rest: [] }, start)
+  }
+}
+
+proof fn route_goes_on(inventory: Inventory, starts: [SectionId], from: SectionId) {
+  claim every to: SectionId {
+    if is_below(inventory, starts, from) and feeds_section(inventory, from, to) {
+      is_below(inventory, starts, to)
+    }
+  }
+
+  prove every route: Route, to: SectionId {
+    if runs_between(inventory, starts, route, from) and feeds_section(inventory, from, to) {
+      runs_between(inventory, starts, Route { ..route, rest: route.rest + [to] }, to)
+    }
   }
 }
 
@@ -115,7 +165,11 @@ proof fn route_stays_inside(inventory: Inventory, sections: Set<SectionId>, rout
 pub fn Network.sections_below(self, starts: [SectionId]) -> Set<SectionId> {
   claim every start in starts { result.has(start) }
   claim is_closed(@inventory, result)
+  claim every section: SectionId {
+    if result.has(section) { is_below(@inventory, starts, section) }
+  }
 
+  proof starts_are_below(@inventory, starts)
   var reached = Set.of(starts), waiting = copy starts
   while waiting.size > 0 {
     invariant every start in starts { reached.has(start) }
@@ -125,7 +179,13 @@ pub fn Network.sections_below(self, starts: [SectionId]) -> Set<SectionId> {
       }
     }
 
+    invariant every it in waiting { reached.has(it) }
+    invariant every it: SectionId {
+      if reached.has(it) { is_below(@inventory, starts, it) }
+    }
+
     section = waiting.remove(waiting.size - 1)
+    proof route_goes_on(@inventory, starts, section)
     new_sections = @sections_on(section).filter(next => not reached.has(next))
     reached.extend(new_sections)
     waiting.extend(new_sections)
@@ -136,13 +196,21 @@ pub fn Network.sections_below(self, starts: [SectionId]) -> Set<SectionId> {
 
 // Returns the homes that get any of their water through any of these sections.
 pub fn Network.homes_below(self, starts: [SectionId]) -> Set<HomeId> {
-  claim every route: [SectionId], home: HomeId {
-    if leads_to(@inventory, route, home) and starts.has(route[0]) { result.has(home) }
+  claim every route: Route, home: HomeId {
+    if leads_to(@inventory, route, home) and starts.has(route.first) { result.has(home) }
+  }
+
+  claim every home: HomeId {
+    if result.has(home) {
+      any route: Route {
+        leads_to(@inventory, route, home) and starts.has(route.first)
+      }
+    }
   }
 
   sections = @sections_below(starts)
-  prove every route: [SectionId] {
-    if is_route(@inventory, route) and starts.has(route[0]) { sections.has(route[route.size - 1]) }
+  prove every route: Route {
+    if is_route(@inventory, route) and starts.has(route.first) { sections.has(route.end()) }
   } by {
     route_stays_inside(@inventory, sections, route)
   }

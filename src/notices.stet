@@ -4,7 +4,7 @@ import ./consent { Permission, forms_for, must_give }
 import ./inventory { HomeId, Inventory, OwnerId, SectionId }
 import ./jobs { Job }
 import ./loading { Program }
-import ./network { leads_to }
+import ./network { Route, leads_to }
 import ./supply { Survey, brings_lead }
 
 pub type Notice =
@@ -27,17 +27,16 @@ pub fn Notice.title(self) -> Str {
 }
 
 // Whether the route takes water from one of these sections to the home.
-spec fn runs_from(
-  records: Inventory,
-  starts: [SectionId],
-  route: [SectionId],
-  home: HomeId,
-) -> Bool {
-  leads_to(records, route, home) and starts.has(route[0])
+spec fn runs_from(records: Inventory, starts: [SectionId], route: Route, home: HomeId) -> Bool {
+  leads_to(records, route, home) and starts.has(route.first)
 }
 
-spec fn is_cut_off(records: Inventory, job: Job, route: [SectionId], home: HomeId) -> Bool {
+spec fn is_cut_off(records: Inventory, job: Job, route: Route, home: HomeId) -> Bool {
   runs_from(records, job.replaces, route, home) or runs_from(records, job.only_cuts, route, home)
+}
+
+spec fn loses_water(records: Inventory, job: Job, home: HomeId) -> Bool {
+  any route: Route { is_cut_off(records, job, route, home) }
 }
 
 spec fn forms_sent(notices: [Notice], owner: OwnerId) -> Int {
@@ -52,9 +51,11 @@ spec fn is_asked(notices: [Notice], owner: OwnerId, permission: Permission) -> B
 
 // Returns them in walking order.
 pub fn homes_losing_water(program: Program, job: Job) -> List<HomeId> {
-  claim every route: [SectionId], home: HomeId {
+  claim every route: Route, home: HomeId {
     if is_cut_off(program.survey.network.inventory, job, route, home) { result.has(home) }
   }
+
+  claim every home in result { loses_water(program.survey.network.inventory, job, home) }
 
   program.survey.network.homes_below(job.cuts())
     .keys()
@@ -99,6 +100,8 @@ fn landlord_notices(program: Program, losing_water: [HomeId]) -> List<Notice> {
 
 // These homes keep their water, but will see the digging.
 fn nearby_homes(program: Program, losing_water: [HomeId]) -> List<HomeId> {
+  claim every home in result { not losing_water.has(home) }
+
   distance = program.rules.neighbor_distance else return []
   program.streets.homes_near(program.survey.network.inventory.homes, losing_water, distance)
     .sorted_by(home => program.walk.position(home))
@@ -107,6 +110,10 @@ fn nearby_homes(program: Program, losing_water: [HomeId]) -> List<HomeId> {
 fn warnings(program: Program, losing_water: [HomeId]) -> List<Notice> {
   claim every home in losing_water { result.has(:shutoff(home)) and result.has(:hanger(home)) }
   claim every notice in result { notice is not :consent(_, _) }
+  claim every notice in result {
+    (if notice is :shutoff(home) | :hanger(home) { losing_water.has(home) })
+      and (if notice is :neighbor(home) { not losing_water.has(home) })
+  }
 
   losing_water.map(home => Notice.shutoff(home))
     + landlord_notices(program, losing_water)
@@ -119,10 +126,19 @@ pub fn notices_for(program: Program, job: Job) -> List<Notice> {
   spec records = program.survey.network.inventory
 
   // Every home downstream of a cut is warned, by letter and at its door.
-  claim every route: [SectionId], home: HomeId {
+  claim every route: Route, home: HomeId {
     if job.status == :planned and is_cut_off(records, job, route, home) {
       result.has(:shutoff(home)) and result.has(:hanger(home))
     }
+  }
+
+  // No other home is, and none that loses water is told, as a neighbor, that it won't.
+  claim every notice in result {
+    if notice is :shutoff(home) | :hanger(home) { loses_water(records, job, home) }
+  }
+
+  claim every notice in result {
+    if notice is :neighbor(home) { not loses_water(records, job, home) }
   }
 
   // No owner gets two forms, and each is asked for just what the job needs from them.
@@ -133,13 +149,13 @@ pub fn notices_for(program: Program, job: Job) -> List<Notice> {
   }
 
   // Advice goes to every home below a new pipe, and every home that's cut off and may have lead.
-  claim every route: [SectionId], home: HomeId {
+  claim every route: Route, home: HomeId {
     if job.status != :closed and runs_from(records, job.replaces, route, home) {
       result.has(:follow_up(home))
     }
   }
 
-  claim every route: [SectionId], lead_route: [SectionId], home: HomeId {
+  claim every route: Route, lead_route: Route, home: HomeId {
     if job.status != :closed
         and is_cut_off(records, job, route, home)
         and brings_lead(records, lead_route, home) {

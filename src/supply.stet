@@ -1,7 +1,7 @@
 // Decides whether a home's supply may be called lead-free.
 import ./inventory { HomeId, Inventory, SectionId }
 import ./jobs { Job }
-import ./network { Network, leads_to }
+import ./network { Network, Route, leads_to }
 
 // The pipes as they are now, and what lies downstream of any that may have lead.
 pub type Survey {
@@ -9,8 +9,11 @@ pub type Survey {
   sections_at_risk: Set<SectionId>,
   homes_at_risk: Set<HomeId>,
 }
-  claim every route: [SectionId], home: HomeId {
+  claim every route: Route, home: HomeId {
     if brings_lead(@network.inventory, route, home) { @homes_at_risk.has(home) }
+  }
+  claim every home: HomeId {
+    if @homes_at_risk.has(home) { may_get_lead(@network.inventory, home) }
   }
 
 pub spec fn is_suspect(records: Inventory, id: SectionId) -> Bool {
@@ -19,8 +22,12 @@ pub spec fn is_suspect(records: Inventory, id: SectionId) -> Bool {
 }
 
 // Whether the route starts at a section that may have lead, and ends at the home.
-pub spec fn brings_lead(records: Inventory, route: [SectionId], home: HomeId) -> Bool {
-  leads_to(records, route, home) and is_suspect(records, route[0])
+pub spec fn brings_lead(records: Inventory, route: Route, home: HomeId) -> Bool {
+  leads_to(records, route, home) and is_suspect(records, route.first)
+}
+
+pub spec fn may_get_lead(records: Inventory, home: HomeId) -> Bool {
+  any route: Route { brings_lead(records, route, home) }
 }
 
 // Updates the materials for the jobs that are finished. A planned job counts for nothing, even if
@@ -69,9 +76,11 @@ pub fn Survey.new(take records: Inventory) -> Survey {
 }
 
 pub fn Survey.is_lead_free(self, home: HomeId) -> Bool {
-  claim every route: [SectionId] {
+  claim every route: Route {
     if brings_lead(@network.inventory, route, home) { not result }
   }
+
+  claim result == not may_get_lead(@network.inventory, home)
 
   not @homes_at_risk.has(home)
 }

@@ -6,6 +6,7 @@ import ./consent { Permission }
 import ./inventory { HomeId, Inventory, Section, SectionId }
 import ./jobs { Job }
 import ./loading { Program }
+import ./network { Route }
 import ./schedule { Plan }
 import ./supply { brings_lead }
 
@@ -63,7 +64,7 @@ fn lead_free_statement(as_of: Str) -> Html {
 
 // Says what the home's supply is made of. It goes by the records, and never by the job's dates.
 pub fn supply_statement(program: Program, plan: Plan, home: HomeId) -> Html {
-  claim every route: [SectionId] {
+  claim every route: Route {
     if brings_lead(program.survey.network.inventory, route, home) {
       lead_free_statement never called
     }
