@@ -14,7 +14,7 @@ pub fn Problem.text(self) -> Text {
   }
 }
 
-pub type Problems { found: List<Problem> = [] }
+pub type Problems { pub readonly found: List<Problem> = [] }
 
 // The failure of anything that reads the program's files.
 pub data Mistakes { problems: List<Problem> }
@@ -26,6 +26,8 @@ pub fn Problems.add(edit self, place: Place, message: Str) {
 }
 
 pub fn Problems.fail_if_any(self) {
+  claim succeeds == @found.is_empty()
+
   if not @found.is_empty() {
     fail Mistakes { problems: @found.sorted_by(it => (it.place.file[..], it.place.line else 0)) }
   }

@@ -115,6 +115,9 @@ fn read_status(field: Field, edit problems: Problems) -> Status? {
 }
 
 fn read_job(row: Row, directory: Directory, edit problems: Problems) -> Job? {
+  claim problems.found.size >= old problems.found.size
+  claim result is not none or problems.found.size > old problems.found.size
+
   status = read_status(row.field("status"), edit problems)
   first_day = row.field("first_day").date(edit problems)
   last_day = row.field("last_day").date(edit problems)
@@ -192,6 +195,17 @@ fn reject_dry_sections(rows: [Row], pipes: Network, edit problems: Problems) {
 // Each stage reports all its mistakes, but ends the load if it has any, since later ones would only
 // be their echoes.
 pub fn load(files: Files, today: time.Date) -> Program {
+  // No home or job that was read is left out.
+  claim if succeeds {
+    any read_rows(file: name) returned rows {
+      name == "homes.csv" and rows.size == result.survey.network.inventory.homes.size
+    }
+  }
+
+  claim if succeeds {
+    any read_rows(file: name) returned rows { name == "jobs.csv" and rows.size == result.jobs.size }
+  }
+
   rules = policy.parse(files.rules)
   days = Calendar { today, holidays: rules.holidays }
 
@@ -242,11 +256,14 @@ pub fn load(files: Files, today: time.Date) -> Program {
   reject_unknown_streets(rules, records.homes, edit problems)
 
   _ = Names("jobs.csv", job_rows, "job", none, edit problems)
-  all_jobs = job_rows.filter_map(row => {
-    job = try read_job(row, directory, edit problems)
+  var all_jobs = List<Job>()
+  for at, row in job_rows {
+    invariant all_jobs.size == at or not problems.found.is_empty()
+
+    job = read_job(row, directory, edit problems) else continue
     if date_mistake(job, rules, days) is some(mistake) { problems.add(row.place, mistake) }
-    job
-  })
+    all_jobs.push(job)
+  }
 
   problems.fail_if_any()
 

@@ -69,10 +69,27 @@ pub fn Names.new(
   Names { file, positions }
 }
 
+spec fn Names.accounts_for(self, item: Field, reserved: Str?, found: [Size]) -> Bool {
+  key = unicode.name_key(item.text)
+  if @positions.get(key) is some(position) { found.has(position) } else { key == reserved }
+}
+
 // Returns the position of each row that the field lists, once each, and passes over `reserved`.
 pub fn Names.find_all(self, field: Field, reserved: Str?, edit problems: Problems) -> List<Size> {
+  // No name is passed over in silence.
+  claim problems.found.size >= old problems.found.size
+  claim if problems.found.size == old problems.found.size {
+    every item in field.items() { @accounts_for(item, reserved, result) }
+  }
+
   var found = Set<Size>()
-  for item in field.items() {
+  items = field.items()
+  for at, item in items {
+    invariant problems.found.size >= old problems.found.size
+    invariant if problems.found.size == old problems.found.size {
+      every i in 0..at { @accounts_for(items[i], reserved, found.keys()) }
+    }
+
     key = unicode.name_key(item.text)
     if @positions.get(key) is some(position) {
       found.add(position)

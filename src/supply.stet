@@ -1,5 +1,5 @@
 // Decides whether a home's supply may be called lead-free.
-import ./inventory { HomeId, Inventory, SectionId }
+import ./inventory { HomeId, Inventory, Section, SectionId }
 import ./jobs { Job }
 import ./network { Network, Route, leads_to }
 
@@ -36,7 +36,11 @@ pub fn record_finished_work(edit records: Inventory, jobs: [Job]) {
   claim records.owners == old records.owners and records.homes == old records.homes
   claim records.sections.size == old records.sections.size
   claim every at, section in records.sections {
-    section.fed_by == (old records.sections)[at].fed_by
+    section == Section { ..(old records.sections)[at], material: section.material }
+  }
+
+  claim every job in jobs {
+    every id in job.replaces { job.status == :planned or not is_suspect(records, id) }
   }
 
   claim every at, section in records.sections {
@@ -45,7 +49,15 @@ pub fn record_finished_work(edit records: Inventory, jobs: [Job]) {
   }
 
   replaced = Set.of(jobs.filter(job => job.status != :planned).flat_map(job => job.replaces))
+  prove every job in jobs {
+    every id in job.replaces { job.status == :planned or replaced.has(id) }
+  }
+
   for at, edit section in records.sections {
+    invariant every id: SectionId {
+      if Int(id) < at and replaced.has(id) { not is_suspect(records, id) }
+    }
+
     if section.material.may_have_lead and replaced.has(SectionId(at)) {
       section.material = :non_lead
     }
