@@ -1,3 +1,4 @@
+import csv
 import ./example { example_files, load_today }
 import ./letters
 import ./samples { day, owner_ids, section_ids }
@@ -124,22 +125,15 @@ test "the walk can only list streets that have homes" {
   expect mistakes_in(files) == ["rules.txt: street_order: \"Elm Street\" isn't in homes.csv"]
 }
 
-type Damaged = rules | owners | sections | homes | jobs
+type FileName = rules | owners | sections | homes | jobs
 
 test "a damaged file is refused, or else all its letters can be written" (
-  which: Damaged,
+  which: FileName,
   position: u16,
   new_byte: u8?,
 ) {
   var files = example_files()
-  edit text = match which {
-    :rules => files.rules
-    :owners => files.owners
-    :sections => files.sections
-    :homes => files.homes
-    :jobs => files.jobs
-  }
-
+  edit text = files.file(which)
   var bytes = copy text.bytes
   at = Int(position) % bytes.size
   if new_byte is some(byte) { bytes[at] = byte } else { bytes.truncate(at) }
@@ -155,4 +149,93 @@ test "a damaged file is refused, or else all its letters can be written" (
       expect letters.render(program, plan, delivery).text().ends_with("</section>")
     }
   }
+}
+
+fn Files.file(edit self, which: FileName) -> edit Text {
+  match which {
+    :rules => @rules
+    :owners => @owners
+    :sections => @sections
+    :homes => @homes
+    :jobs => @jobs
+  }
+}
+
+// Returns the example with one cell changed. Row 0 has the headings.
+fn with_cell(which: FileName, row: Int, column: Str, value: Str) -> Files {
+  var files = example_files(), sheet = csv.Writer.for_programs(',')
+  var rows = csv.rows(files.file(which), ',')
+  at = rows[0].find_where(heading => heading == column) else panic("there's no such column")
+  rows[row][at] = value
+  for cells in rows { sheet.write_row(cells) }
+  files.file(which) = sheet.take_text()
+  files
+}
+
+test "no column that a notice depends on can be left out" {
+  (which, columns) = each(
+    (FileName.owners, "owner name address city"),
+    (FileName.sections, "section fed_by material owner land_owner"),
+    (FileName.homes, "number street unit city fed_by owner occupancy"),
+    (FileName.jobs, "job status first_day last_day replace cut"),
+  )
+  for column in columns.words() {
+    expect mistakes_in(with_cell(which, 0, column, "notes"))
+      == ["{which.name}.csv: there's no {column} column"]
+  }
+}
+
+test "no cell that a notice depends on can be blank" {
+  (which, columns) = each(
+    (FileName.owners, "name address city"),
+    (FileName.sections, "fed_by owner"),
+    (FileName.homes, "street city fed_by owner"),
+    (FileName.jobs, "job"),
+  )
+  for column in columns.words() {
+    expect mistakes_in(with_cell(which, 2, column, " "))
+      == ["{which.name}.csv:3: {column}: can't be blank"]
+  }
+}
+
+test "one wrong name in any list stops the run" {
+  (which, column, good, target) = each(
+    (FileName.sections, "fed_by", "elm-main", "sections"),
+    (FileName.sections, "owner", "tran", "owners"),
+    (FileName.sections, "land_owner", "tran", "owners"),
+    (FileName.homes, "fed_by", "elm-12", "sections"),
+    (FileName.homes, "owner", "tran", "owners"),
+    (FileName.jobs, "replace", "elm-12", "sections"),
+    (FileName.jobs, "cut", "elm-18", "sections"),
+  )
+  expect mistakes_in(with_cell(which, 2, column, "{good}; typo"))
+    == ["{which.name}.csv:3: {column}: \"typo\" isn't in {target}.csv"]
+}
+
+test "namesakes at other addresses, and one address in two cities, aren't repeats" {
+  var files = example_files()
+  files.owners += "tran2,Minh Tran,1 Ash St,\"Alder, OH 44001\",\ntran3,Minh Tran,18 Elm St,Canton,\n"
+  files.homes += "12,Elm St,,Canton,elm-12,tran2,owner,\n"
+  expect mistakes_in(files).is_empty()
+}
+
+test "a closed job can't count work that's still to come" {
+  expect mistakes_in(with_cell(:jobs, 2, "status", "closed"))
+    == ["jobs.csv:3: the job can't be finished, since its last_day is still to come"]
+}
+
+test "a job's hours can't call a supply lead-free" {
+  expect mistakes_in(with_cell(:jobs, 2, "hours", "lead-free by 4 p.m."))
+    == ["jobs.csv:3: hours: can't say \"lead-free\", since it may be sent to a home that isn't"]
+}
+
+test "the walk follows the rules' street_order" {
+  var files = example_files()
+  (elm, oak) = (inventory.HomeId(0), inventory.HomeId(7))
+  by_name = load_today(files).walk
+  expect by_name.position(elm) < by_name.position(oak)
+
+  files.rules += "street_order = oak ave"
+  as_listed = load_today(files).walk
+  expect as_listed.position(oak) < as_listed.position(elm)
 }

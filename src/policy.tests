@@ -34,7 +34,8 @@ test "a form can't be due before it's sent" {
 
 test "the program's own wording can't call a supply lead-free" {
   rule = each("consent_wording", "shutoff_wording", "follow_up_wording")
-  phrase = each("lead-free", "LEAD FREE", "lead\u{2011}free", "free of lead")
+  phrase =
+    each("lead-free", "LEAD FREE", "lead\u{2011}free", "leadfree", "free of lead", "free from lead")
   expect mistakes_in("{rules_text}\n{rule} = Your water is now {phrase}!")
     == ["rules.txt:10: {rule}: can't say \"lead-free\", since it may be sent to a home that isn't"]
 }

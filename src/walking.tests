@@ -31,3 +31,13 @@ test "a building's units are visited in number order" {
 test "listed streets come first, and then the others by name" {
   expect_order(["1|Oak", "1|Elm", "1|9th St", "1|10th St", "1|Ash"], ["oak", "Elm", "Oak"])
 }
+
+test "a street of the same name in another city is walked on its own" {
+  homes = [("1", "Alder"), ("3", "Canton"), ("5", "Alder")].map(((number, city)) => Home {
+    address: Address { number, street: "Elm St", city },
+    fed_by: [],
+    owners: [],
+  })
+
+  expect Walk(homes, []).positions == [0, 2, 1]
+}
