@@ -27,6 +27,8 @@
 - A vacant home gets its notices too. Mail for a home with no `resident` goes to "Current resident".
 - Names, headings and keywords match in any case. An owner with the same name and address as another
   is refused, and so is a second home at the same address and unit.
+- A value with no heading is refused if the nearest heading on its left is a required column's, since
+  it may be the rest of that column's list. Anywhere else it's ignored.
 - A planned job whose last day has passed is refused, and so is a finished one whose last day is
   still to come. A mistake in any job stops the run, even with `--job`.
 - A finished job's `replace` overrides the material in sections.csv.

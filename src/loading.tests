@@ -239,3 +239,14 @@ test "the walk follows the rules' street_order" {
   as_listed = load_today(files).walk
   expect as_listed.position(oak) < as_listed.position(elm)
 }
+
+test "a cut that has spilled into a column with no heading stops the run" {
+  jobs = """
+    ,job,notes,,status,first_day,last_day,replace,cut,
+    1,J,shared line,ask Bo,planned,2027-03-15,2027-03-15,,elm-11,elm-18
+    """
+  expect mistakes_in(Files { ..example_files(), jobs })
+    == ["jobs.csv:2: \"elm-18\" has no heading, so move it into cut or give its column one"]
+  expect mistakes_in(Files { ..example_files(), jobs: jobs.replace(",elm-18", ";elm-18,") })
+    .is_empty()
+}

@@ -19,6 +19,12 @@ pub fn read_rows(file: Str, text: Str, required: [Str], edit problems: Problems)
   }
 }
 
+// A value with no heading may be the rest of a list in the nearest column on its left.
+fn spills_from(headings: [Text], at: Size) -> Str? {
+  if not headings[at].is_empty() { return none }
+  try headings[..at].last_where(heading => not heading.is_empty())
+}
+
 fn parse_rows(file: Str, text: Str, required: [Str], edit problems: Problems) -> List<Row> {
   var reader = csv.named_reader(text, ',')
   reader.rename_columns(name => keyword(name))
@@ -28,15 +34,23 @@ fn parse_rows(file: Str, text: Str, required: [Str], edit problems: Problems) ->
 
   var rows = List<Row>()
   while reader.next() {
+    place = Place { file, line: reader.line }
     var cells = Map<Text, Text>()
     for at, cell in reader.row {
       tidied = tidy(cell)
-      if not tidied.is_empty() { cells[reader.names[at]] = tidied }
+      if tidied.is_empty() { continue }
+
+      if spills_from(reader.names, at) is some(column) and required.has(column) {
+        problems.add(
+          place,
+          "\"{tidied}\" has no heading, so move it into {column} or give its column one",
+        )
+      }
+
+      cells[reader.names[at]] = tidied
     }
 
-    if not cells.is_empty() {
-      rows.push(Row { place: Place { file, line: reader.line }, cells })
-    }
+    if not cells.is_empty() { rows.push(Row { place, cells }) }
   }
 
   rows
