@@ -133,3 +133,57 @@ test "the homes next door and across the street hear of the digging" {
   expect notice_to(each("11 Elm St", "18 Elm St"), "neighbor notice")
     .contains("work near your home from Monday, March 15")
 }
+
+// The example, with one piece of text in its files replaced.
+fn example_with(before: Str, after: Str) -> Program {
+  files = example_files()
+  load_today(Files {
+    rules: files.rules.replace(before, after),
+    owners: files.owners,
+    sections: files.sections.replace(before, after),
+    homes: files.homes.replace(before, after),
+    jobs: files.jobs.replace(before, after),
+  })
+}
+
+test "a pipe that's only cut is never said to be replaced" {
+  program = example_with("elm-12,\n", "elm-12,elm-16\n")
+  notice = notice_to("16 Elm St, Apt 1", "shutoff notice", program)
+  expect notice.contains("Your own pipe is not being replaced")
+  expect notice.contains("leaves the following in place") and notice.contains("pipe elm-16")
+}
+
+test "a home with two feeds is told if either is replaced" {
+  program = example_with("elm-12,okafor", "elm-11;elm-12,okafor")
+  expect notice_to("12 Elm St", "shutoff notice", program)
+    .contains("replace a pipe that runs to your")
+}
+
+test "a one-day job with no hours gives just its day" {
+  program = example_with("2027-03-16,8 a.m. to 4 p.m.", "2027-03-15,")
+  expect notice_to("14 Elm St", each("shutoff notice", "door hanger"), program)
+    .contains("without water on Monday, March 15, 2027. ")
+}
+
+test "advice says that the work is finished only if it is, and when the records were read" {
+  expect notice_to("12 Elm St", "follow-up advice").contains("prepared before it was finished")
+  expect notice_to("3 Oak Ave", "follow-up advice")
+    .contains("We finished work on the pipes that supply your home on Thursday, January 7, 2027.")
+  expect notice_to(each("12 Elm St", "3 Oak Ave"), "follow-up advice")
+    .contains("As of Friday, January 8, 2027, our records show")
+}
+
+test "the rules add a paragraph to the shutoff notice, and can leave out the filter" {
+  program =
+    example_with("filter_months = 6", "filter_months = 0\nshutoff_wording = We bring water.")
+  expect notice_to("12 Elm St", "shutoff notice", program).contains("We bring water.")
+  expect not notice_to("12 Elm St", "follow-up advice", program).contains("For at least")
+}
+
+test "exactly five pipes are named with no talk of more" {
+  var rows = "up5,source,,utility,,\n"
+  for step in 1..5 { rows += "up{step},up{step + 1},,utility,,\n" }
+  program = example_with("oak-main,source", "{rows}oak-main,up1")
+  expect notice_to("3 Oak Ave", "follow-up advice", program)
+    .contains("up5: unknown material Questions?")
+}

@@ -47,6 +47,50 @@ test "a notice whose day has passed is dated today, with a warning" with scenari
   })
 }
 
+test "--job can be repeated, and naming a job twice doesn't double its mail" with scenarios {
+  with_example(() => {
+    write_file(
+      "in/jobs.csv",
+      example_files().jobs + "ELM-2,planned,2027-04-01,2027-04-01,,,elm-18\n",
+    )
+    expect run_command("plan in --today 2027-01-08 --job elm-1 --job OAK-1 --job ELM-1")
+      == CommandResult { stdout: example_plan }
+  })
+}
+
+test "without --today, the plan starts from the machine's date" with scenarios {
+  with_example(() => {
+    expect run_command("plan in") == run_command("plan in --today {time.date(Clock.now())}")
+  })
+}
+
+test "a run with only closed jobs says so" with scenarios {
+  with_example(() => {
+    write_file(
+      "in/jobs.csv",
+      example_files().jobs.replace("planned", "done").replace("done", "closed"),
+    )
+    expect run_command("plan in --today 2027-04-01")
+      == CommandResult { stdout: "There are no open jobs.\n" }
+  })
+}
+
+test "a name can't send commands to the terminal" with scenarios {
+  with_example(() => {
+    write_file("in/homes.csv", example_files().homes.replace("Jo Park", "Jo\u{1b}[2JPark"))
+    listing = run_command("plan in --today 2027-01-08").stdout
+    expect listing.contains("[2JPark, 5 Oak Ave") and not listing.contains("\u{1b}")
+  })
+}
+
+test "a mistake in the records writes no packs, even if it's in another job" with scenarios {
+  with_example(() => {
+    write_file("in/jobs.csv", example_files().jobs.replace("elm-12", "elm-21"))
+    expect run_command("{write_example} --job OAK-1").exit_code == 1
+    expect read_file("out/mailing-list.csv") is none
+  })
+}
+
 test "a mistake in the records exits with 1" with scenarios {
   with_example(() => {
     write_file("in/jobs.csv", example_files().jobs.replace("elm-12", "elm-21"))

@@ -46,4 +46,6 @@ expect_count "$(cat packs/*-letters.html | grep -c 'Your water will be shut off'
 expect_count "$(cat packs/*-letters.html | grep -c 'We need your permission')" 30 'consent forms'
 expect_count "$(cat packs/*-hangers.html | grep -c 'class="hanger"')" 120 'hangers'
 expect_count "$(cat packs/*-crew.html | grep -c 'Crew sheet for job')" 10 'crew sheets'
+expect_count "$(grep -c 'shutoff notice' packs/mailing-list.csv)" 120 'listed shutoff notices'
+expect_count "$(grep -c 'consent form' packs/mailing-list.csv)" 30 'listed consent forms'
 expect_count "$(cat packs/*.html | grep -c 'lead-free')" 0 'lead-free statements'
