@@ -178,6 +178,9 @@ pub fn render(program: Program, plan: Plan, delivery: Delivery) -> Html {
   claim if delivery.notice is :consent(_, requests) { consent_form(form: requests) called }
   claim if delivery.notice is :shutoff(cut_off) { shutoff_notice(home: cut_off) called }
   claim if delivery.notice is :follow_up(advised) { follow_up_advice(home: advised) called }
+  claim if delivery.notice is :landlord(_, rentals) {
+    every rental in rentals { rental_line(home: rental) called }
+  }
 
   date = delivery.timing.date
   body = match delivery.notice {

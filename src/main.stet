@@ -17,6 +17,11 @@ import ./wording
 // Every "lead-free" comes through `letters.render`, whose claims say who may be told it.
 claim never uses wording.lead_free_statement except [letters.render]
 
+// A letter gets into a file only as a page of its pack, so it can't be printed twice.
+claim never uses letters.render except [packs.write_page]
+claim never uses packs.write_page except [Pack.write]
+claim never uses Pack.write except [add_pack]
+
 // Works out who needs which notice when lead water pipes are replaced.
 data Options {
   jobs: List<Text>,   // only this job

@@ -3,7 +3,6 @@ import csv
 import markup
 import time
 import ./crew_sheet
-import ./inventory { HomeId }
 import ./letters
 import ./loading { Program }
 import ./notices { Recipient }
@@ -188,16 +187,17 @@ pub fn Pack.write<E>(self, program: Program, plans: [Plan], add: fn([u8]) fails 
   for page in @pages { write_page(program, plans, page, add) }
 }
 
+fn sheet_with_headings() -> csv.Writer {
+  var sheet = csv.Writer.for_people(',', [:general, :words])
+  sheet.write_row(["date", "job", "notice", "name", "address", "city", "late"])
+  sheet
+}
+
 fn mailing_row(program: Program, plan: Plan, delivery: Delivery) -> List<Text> {
   claim result.size == 7 and result[0] == "{delivery.timing.date}" and result[1] == plan.job.name
   claim (result[6] == "yes") == delivery.timing.is_late
-  claim every home: HomeId {
-    if delivery.notice.is_for_home(home) {
-      Recipient { name: result[3], address: result[4], city: result[5] }.is_at(
-        program.survey.network.inventory, home,
-      )
-    }
-  }
+  claim Recipient { name: result[3], address: result[4], city: result[5] }
+    == delivery.notice.recipient(program.survey.network.inventory)
 
   to = delivery.notice.recipient(program.survey.network.inventory)
   late = if delivery.timing.is_late { "yes" } else { "no" }
@@ -253,8 +253,9 @@ pub fn write_mailing_list<E>(
 
   claim if succeeds { list_page.calls.size == packs.sum(pack => pack.pages.size) } except [add]
 
-  var sheet = csv.Writer.for_people(',', [:general, :words])
-  sheet.write_row(["date", "job", "notice", "name", "address", "city", "late"])
+  claim never uses csv.Writer.write_row except [sheet_with_headings, list_page, add]
+
+  var sheet = sheet_with_headings()
   emit("\u{feff}{sheet.take_text()}", add)  // Without this mark, Excel garbles accented names.
   for pack_at, pack in packs {
     invariant list_page.calls.size == packs[..pack_at].sum(it => it.pages.size)
