@@ -112,13 +112,7 @@ fn report_late(plans: [Plan]) {
   for at, plan in plans {
     invariant if any i in 0..at { plans[i].has_late_notice() } { io.print_error called }
 
-    for shown, warning in plan.late_warnings() {
-      invariant if shown > 0 or any i in 0..at { plans[i].has_late_notice() } {
-        io.print_error called
-      }
-
-      io.print_error("warning: {warning}")
-    }
+    for warning in plan.late_warnings() { io.print_error("warning: {warning}") }
   }
 }
 

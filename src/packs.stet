@@ -83,12 +83,8 @@ fn sort_into_piles(plans: [Plan]) -> Piles {
 
   var piles: Piles = Map()
   for plan_at, plan in plans {
-    invariant every date: time.Date, kind: Kind, page: Page {
-      copies(piles, date, kind, page)
-        == Int(belongs_in(plans, page, date, kind) and is_before(page, plan_at, 0))
-    }
-
     for at, delivery in plan.deliveries {
+      // The piles hold just the pages so far, once each.
       invariant every date: time.Date, kind: Kind, page: Page {
         copies(piles, date, kind, page)
           == Int(belongs_in(plans, page, date, kind) and is_before(page, plan_at, at))

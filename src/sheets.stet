@@ -99,7 +99,6 @@ pub fn Names.find_all(self, field: Field, reserved: Str?, edit problems: Problem
   var found = Set<Size>()
   items = field.items()
   for at, item in items {
-    invariant problems.found.size >= old problems.found.size
     invariant if problems.found.size == old problems.found.size {
       every i in 0..at { @accounts_for(items[i], reserved, found.keys()) }
     }

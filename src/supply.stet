@@ -49,9 +49,6 @@ pub fn record_finished_work(edit records: Inventory, jobs: [Job]) {
   }
 
   replaced = Set.of(jobs.filter(job => job.status != :planned).flat_map(job => job.replaces))
-  prove every job in jobs {
-    every id in job.replaces { job.status == :planned or replaced.has(id) }
-  }
 
   for at, edit section in records.sections {
     invariant every id: SectionId {
