@@ -171,6 +171,7 @@ pub fn render(program: Program, plan: Plan, delivery: Delivery) -> Html {
     }
   }
 
+  claim before address_block(to) { to == delivery.notice.recipient(records) }
   claim address_block.calls.size == Int(delivery.notice is not :hanger(_))
 
   // Each notice that the rules promise gets its own kind of page, about its own home or requests.
