@@ -33,6 +33,7 @@
   still to come. A mistake in any job stops the run, even with `--job`.
 - A finished job's `replace` overrides the material in sections.csv.
 - Late notices don't change the exit code. They're also shown on the crew sheet and the mailing list.
+- A crew sheet is filed under its job's first day, even if the job is already under way.
 - A notice goes out today, even on a weekend, if no working day is left before its deadline.
 - Landlord and neighbor notices go out with the shutoff notices. Landlords get no follow-up advice.
 - A consent form that's dated on or after its return day asks to be returned "as soon as you can".

@@ -24,7 +24,8 @@ if the packs couldn't be written.
 
 ## Your program's folder
 Copy example/ and edit it. The files are UTF-8, dates look like 2027-03-15, and `;` separates the
-items of a list. Columns in brackets may be left out, and other columns are ignored.
+items of a list. Columns in brackets may be left out, and columns with other headings are
+ignored.
 
 **owners.csv:** `owner` (a short name that the other files use), `name`, `address`, `city`, [`phone`].
 
@@ -63,21 +64,52 @@ items of a list. Columns in brackets may be left out, and other columns are igno
 The letters' standard health advice is general, so have it checked against your own regulations.
 
 ## What's proved, and what's tested
-Proved, for any records once they're loaded:
-- A planned job's notices include a shutoff notice and a hanger for every home downstream of a cut.
+### Proved, for any records once they're loaded
+Who gets what:
+- Every open job is planned once, or with `--job`, every job that's named.
+- A planned job has a shutoff notice and a hanger for every home downstream of a cut, and for no other
+  home. A home that loses water never gets the neighbor's notice for that job.
 - No owner has two consent forms for a job. A planned job's forms ask each owner for exactly what it
   needs from them.
-- The lead-free statement is never chosen for a home that any lead, unknown or galvanized section
-  feeds. A section's material changes only if a finished job replaces it.
-- Until a job is closed, its notices include follow-up advice for every home below a replaced
-  section, and for every home that loses water and may have lead.
-- A date is never before today, and a warning is marked late exactly when it gives fewer days than
-  were asked for.
+- Until a job is closed, it has follow-up advice for every home below a replaced section, and for
+  every home that loses water and may have lead.
+- A home's letters are addressed to that home's own street address and city, and an owner's to theirs.
 
-Only tested: reading the files, applying the right rule's days to each notice, that no other home
-gets a shutoff notice, the landlord and neighbor notices, walking order, putting notices into packs,
-and all that the pages say, including that no other sentence says "lead-free". Tests also cover a
-crash or a second run during a write, and a city of 60,000 homes, which takes about 3 seconds.
+Lead:
+- The lead-free statement is only chosen for a shutoff notice or follow-up advice, and only if no
+  lead, unknown or galvanized section feeds the home that the letter is addressed to.
+- A landlord's line for a home says "its supply may contain lead" exactly when such a section feeds it.
+- Recording finished jobs changes only the materials of the sections that they replace, and none of
+  those still counts as lead.
 
-Checked on every run: your own paragraphs, locations and hours are refused if they say "lead-free"
-or "free of lead". Other ways of saying that aren't caught, and names are printed as they stand.
+Dates:
+- No notice is dated before today, and no advice sooner than `follow_up_days` after the last day.
+- A warning is marked late exactly when it gives fewer days than its own rule asks for. A run that
+  succeeds with a late notice prints a warning.
+
+Packs, when `write` succeeds:
+- Each notice is in exactly one pack, the one for its date and kind, and is rendered once.
+- It's on one row of the mailing list, with its date, job and recipient, and `late` is "yes" exactly
+  if it's late.
+
+### Where the proofs stop
+- **At the input.** Loading is proved to keep as many homes and jobs as it read rows, and the lookup of
+  a list of names to report any that it can't find. Splitting the files into rows, what each cell
+  means, and that every mistake stops the run are only tested.
+- **At the words.** The proofs follow which page, address and statement are chosen. That they appear
+  in the page is only tested, as is all else that the pages say: how a number, street and unit are
+  joined, that a consent form prints all its requests, and that no other sentence says "lead-free".
+- **At the disk.** The proofs end where a page or a row is handed on to be saved. The files' names and
+  bytes are only tested, including after a crash or a second run during a write.
+- They don't rule out a panic, which would stop the run.
+
+### Only tested
+Generated towns go through the whole command, and their mailing lists, pages, crew sheets and
+warnings are compared with a slow model's (src/town.tests). That and fixed examples cover all of the
+above, and also: that a home gets no notice twice and no advice that it isn't owed, which landlords
+and neighbors are told, weekends and holidays, when advice is late, what `plan` prints, the crew
+sheets and walking order. A city of 60,000 homes is tested too, and takes about 2 seconds.
+
+### Checked on every run
+Your own paragraphs, locations and hours are refused if they say "lead-free" or "free of lead". Other
+ways of saying that aren't caught, and names are printed as they stand.
