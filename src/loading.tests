@@ -250,3 +250,14 @@ test "a cut that has spilled into a column with no heading stops the run" {
   expect mistakes_in(Files { ..example_files(), jobs: jobs.replace(",elm-18", ";elm-18,") })
     .is_empty()
 }
+
+test "ditto marks can't fold two jobs into one" {
+  jobs = """
+    job,status,first_day,last_day,hours,replace,cut
+    A,planned,2027-03-15,2027-03-15,8 to 4,,elm-11
+    B,planned,2027-03-16,2027-03-16,",,elm-18
+    C,planned,2027-03-17,2027-03-17,",,oak-3
+    """
+  expect mistakes_in(Files { ..example_files(), jobs })
+    == ["jobs.csv:3: a stray \" seems to join this row to the next, so remove it or the line break"]
+}
