@@ -40,3 +40,25 @@ test "names are found in any case, and have to be distinct" {
     "a.csv:7: id: \"x;y\" can't be used as a name",
   ]
 }
+
+type Typed = plain | blank | ditto | opens_quote | closes_quote
+type Lines = List<[Typed; 2]> where 1 <= it.size <= 5
+
+table typed_as(cell: Typed) -> Str {
+  :plain        => "x"
+  :blank        => ""
+  :ditto        => "\""
+  :opens_quote  => "\"x"
+  :closes_quote => "x\""
+}
+
+// The first line has the headings.
+test "wherever quotes stray, each line is read as a row or else the file is refused" (
+  lines: Lines,
+) {
+  var text = "", problems = Problems()
+  for at, cells in lines { text += "{typed_as(cells[0])},{at},{typed_as(cells[1])}\n" }
+
+  rows = read_rows("a.csv", text, [], edit problems)
+  if messages(problems).is_empty() { expect rows.size == lines.size - 1 }
+}
