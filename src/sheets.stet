@@ -25,8 +25,23 @@ fn spills_from(headings: [Text], at: Size) -> Str? {
   try headings[..at].last_where(heading => not heading.is_empty())
 }
 
+const stray_quote = "a stray \" seems to join this row to the next, so remove it or the line break"
+
+// Two stray quotes, such as ditto marks, make one cell of all that lies between them. The row only
+// keeps the right number of cells if that cell has the commas of whole rows.
+fn holds_rows(cell: Str, columns: Size) -> Bool {
+  if not cell.has('\n') { return false }
+
+  commas = cell.count(",")
+  1 < columns <= commas + 1 and commas % (columns - 1) == 0
+}
+
 fn parse_rows(file: Str, text: Str, required: [Str], edit problems: Problems) -> List<Row> {
   var reader = csv.named_reader(text, ',')
+  if reader.names.any(name => name.has('\n')) {
+    problems.add(Place { file, line: reader.line }, stray_quote)
+  }
+
   reader.rename_columns(name => keyword(name))
   for column in required {
     if not reader.names.has(column) { problems.add(Place { file }, "there's no {column} column") }
@@ -35,6 +50,10 @@ fn parse_rows(file: Str, text: Str, required: [Str], edit problems: Problems) ->
   var rows = List<Row>()
   while reader.next() {
     place = Place { file, line: reader.line }
+    if reader.row.any(cell => holds_rows(cell, reader.row.size)) {
+      problems.add(place, stray_quote)
+    }
+
     var cells = Map<Text, Text>()
     for at, cell in reader.row {
       tidied = tidy(cell)

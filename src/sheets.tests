@@ -62,3 +62,10 @@ test "wherever quotes stray, each line is read as a row or else the file is refu
   rows = read_rows("a.csv", text, [], edit problems)
   if messages(problems).is_empty() { expect rows.size == lines.size - 1 }
 }
+
+test "a heading can't take in a row, but a note can run over several lines" {
+  var problems = Problems()
+  _ = read_rows("a.csv", ",0,\"x\nx\",1,x\n", [], edit problems)
+  expect read_rows("b.csv", "a,b,c\n1,2,\"Ask Bo,\nthen Cy\"\n", [], edit problems).size == 1
+  expect messages(problems) == ["a.csv:1: {stray_quote}"]
+}
