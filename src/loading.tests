@@ -261,3 +261,12 @@ test "ditto marks can't fold two jobs into one" {
   expect mistakes_in(Files { ..example_files(), jobs })
     == ["jobs.csv:3: a stray \" seems to join this row to the next, so remove it or the line break"]
 }
+
+test "a second cut in a numbered column stops the run" {
+  jobs = """
+    job,status,first_day,last_day,replace,cut,Cut 2
+    J,planned,2027-03-15,2027-03-15,,elm-11,oak-3
+    """
+  expect mistakes_in(Files { ..example_files(), jobs })
+    == ["jobs.csv:2: \"oak-3\" is in a second cut column, which isn't read, so move it into cut"]
+}
