@@ -270,3 +270,29 @@ test "a second cut in a numbered column stops the run" {
   expect mistakes_in(Files { ..example_files(), jobs })
     == ["jobs.csv:2: \"oak-3\" is in a second cut column, which isn't read, so move it into cut"]
 }
+
+test "no more of a required column can hide under a numbered heading" {
+  (which, columns) = each(
+    (FileName.owners, "owner name address city"),
+    (FileName.sections, "section fed_by material owner land_owner"),
+    (FileName.homes, "number street unit city fed_by owner occupancy"),
+    (FileName.jobs, "job status first_day last_day replace cut"),
+  )
+  suffix = each("2", " 2", "_10", ".1", " #2", " (2)")
+  for column in columns.words() {
+    expect mistakes_in(with_column(which, "{column}{suffix}", "more")).size == 1
+    expect mistakes_in(with_column(which, "{column}{suffix}", "")).is_empty()
+    expect mistakes_in(with_column(which, "{column} notes{suffix}", "more")).is_empty()
+  }
+}
+
+// Returns the example with one more column, which has the value in its first row.
+fn with_column(which: FileName, heading: Str, value: Str) -> Files {
+  var files = example_files(), text = ""
+  for at, line in files.file(which).lines() {
+    text += "{if at == 0 { heading } else if at == 1 { value } else { "" }},{line}\n"
+  }
+
+  files.file(which) = text
+  files
+}
