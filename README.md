@@ -25,7 +25,7 @@ if the packs couldn't be written.
 ## Your program's folder
 Copy example/ and edit it. The files are UTF-8, dates look like 2027-03-15, and `;` separates the
 items of a list. Columns in brackets may be left out, and columns with other headings are
-ignored.
+ignored. But a value under a numbered heading, such as `cut 2` or `address2`, stops the run.
 
 **owners.csv:** `owner` (a short name that the other files use), `name`, `address`, `city`, [`phone`].
 

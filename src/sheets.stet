@@ -19,10 +19,15 @@ pub fn read_rows(file: Str, text: Str, required: [Str], edit problems: Problems)
   }
 }
 
+const numbering = ascii_set("0123456789_.#()")
+
+// The "cut" of "cut2", "cut_2" or "cut_(2)".
+fn unnumbered(heading: Str) -> Str { heading.trim_chars(numbering) }
+
 // A value with no heading may be the rest of a list in the nearest column on its left.
 fn spills_from(headings: [Text], at: Size) -> Str? {
   if not headings[at].is_empty() { return none }
-  try headings[..at].last_where(heading => not heading.is_empty())
+  unnumbered(try headings[..at].last_where(heading => not heading.is_empty()))
 }
 
 const stray_quote = "a stray \" seems to join this row to the next, so remove it or the line break"
@@ -66,7 +71,16 @@ fn parse_rows(file: Str, text: Str, required: [Str], edit problems: Problems) ->
         )
       }
 
-      cells[reader.names[at]] = tidied
+      heading = reader.names[at]
+      stem = unnumbered(heading)
+      if stem != heading and required.has(stem) {
+        problems.add(
+          place,
+          "\"{tidied}\" is in a second {stem} column, which isn't read, so move it into {stem}",
+        )
+      }
+
+      cells[heading] = tidied
     }
 
     if not cells.is_empty() { rows.push(Row { place, cells }) }
