@@ -296,3 +296,14 @@ fn with_column(which: FileName, heading: Str, value: Str) -> Files {
   files.file(which) = text
   files
 }
+
+test "a lead pipe that's still to be replaced can't also count as replaced" {
+  files = with_jobs("OAK-2,planned,2027-03-15,2027-03-15,,oak-shared,")
+  expect mistakes_in(files) == [
+    "jobs.csv:4: replace: job OAK-1 has already replaced \"oak-shared\", so correct that job, or else the pipe's material in sections.csv",
+  ]
+
+  // A new pipe can be dug up again, once sections.csv says what it is.
+  sections = files.sections.replace("oak-main,lead", "oak-main,copper")
+  expect mistakes_in(Files { ..files, sections }).is_empty()
+}
