@@ -48,6 +48,13 @@ pub fn record_finished_work(edit records: Inventory, jobs: [Job]) {
       or any job in jobs { job.status != :planned and job.replaces.has(SectionId(at)) }
   }
 
+  // A pipe that may have lead, and is still to be replaced, never stops counting as lead.
+  claim every job in jobs {
+    every id in job.replaces {
+      if job.status == :planned and is_suspect(old records, id) { is_suspect(records, id) }
+    }
+  }
+
   replaced = Set.of(jobs.filter(job => job.status != :planned).flat_map(job => job.replaces))
 
   for at, edit section in records.sections {
