@@ -33,7 +33,8 @@
   do, since it's then likely to be rows between two stray quotes. A heading has to be on one line.
 - A planned job whose last day has passed is refused, and so is a finished one whose last day is
   still to come. A mistake in any job stops the run, even with `--job`.
-- A finished job's `replace` overrides the material in sections.csv.
+- A finished job's `replace` overrides the material in sections.csv. But the run stops if a planned
+  job would replace the same section again, while sections.csv still says that it may have lead.
 - Late notices don't change the exit code. They're also shown on the crew sheet and the mailing list.
 - A crew sheet is filed under its job's first day, even if the job is already under way.
 - A notice goes out today, even on a weekend, if no working day is left before its deadline.

@@ -11,7 +11,7 @@ import ./neighbors { Streets }
 import ./network { Network }
 import ./policy { Policy }
 import ./sheets { Names, Row, read_rows }
-import ./supply { Survey, record_finished_work }
+import ./supply { Survey, is_contradicted, record_finished_work, replaced_already }
 import ./walking { Walk }
 
 // What feeds the topmost sections. It's spelled out, since a blank could hide a lead pipe upstream.
@@ -192,6 +192,37 @@ fn reject_dry_sections(rows: [Row], pipes: Network, edit problems: Problems) {
   }
 }
 
+// One of the two jobs is wrong, and to believe the finished one could call a lead pipe lead-free.
+fn reject_replaced_twice(
+  rows: [Row],
+  records: Inventory,
+  all_jobs: [Job],
+  edit problems: Problems,
+) {
+  claim if problems.found.is_empty() {
+    every job in all_jobs { not is_contradicted(records, all_jobs, job) }
+  }
+
+  replaced = replaced_already(all_jobs)
+  for at, job in all_jobs {
+    invariant if problems.found.is_empty() {
+      every i in 0..at { not is_contradicted(records, all_jobs, all_jobs[i]) }
+    }
+
+    if job.status != :planned { continue }
+
+    id = job.replaces.first_where(
+      it => replaced.has(it) and records.sections[it].material.may_have_lead
+    ) else continue
+    finished = all_jobs.first_where(it => it.status != :planned and it.replaces.has(id))
+      else panic("a finished job replaced it")
+    rows[at].field("replace").reject(
+      edit problems,
+      "job {finished.name} has already replaced \"{records.sections[id].name}\", so correct that job, or else the pipe's material in sections.csv",
+    )
+  }
+}
+
 // Each stage reports all its mistakes, but ends the load if it has any, since later ones would only
 // be their echoes.
 pub fn load(files: Files, today: time.Date) -> Program {
@@ -265,6 +296,9 @@ pub fn load(files: Files, today: time.Date) -> Program {
     all_jobs.push(job)
   }
 
+  problems.fail_if_any()
+
+  reject_replaced_twice(job_rows, records, all_jobs, edit problems)
   problems.fail_if_any()
 
   record_finished_work(edit records, all_jobs)

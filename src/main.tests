@@ -250,10 +250,17 @@ fn listed_mail(town: Town) -> List<Mail> {
   rows[1..].map(row => owed[row])
 }
 
+fn expect_contradiction(outcome: CommandResult) {
+  expect outcome.exit_code == 1 and outcome.stdout == ""
+  expect outcome.stderr.contains("has already replaced")
+  expect read_file("out/mailing-list.csv") is none
+}
+
 test "a town's packs hold just the mail that it's owed, in the mailing list's order" (town: Town)
     with scenarios {
   with_files(town.files(), () => {
     outcome = run_command("write in --out out --today {town.date(0)}")
+    if town.is_contradictory() { return expect_contradiction(outcome) }
     expect outcome.exit_code == 0
 
     expected_packs = listed_mail(town).group_by(
@@ -300,6 +307,7 @@ test "plan lists the mail that a town is owed, and warns of all that's late" (to
     with scenarios {
   with_files(town.files(), () => {
     outcome = run_command("plan in --today {town.date(0)}")
+    if town.is_contradictory() { return expect_contradiction(outcome) }
     expect outcome.exit_code == 0
 
     var listed = List<Text>(), job = ""

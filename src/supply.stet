@@ -30,9 +30,26 @@ pub spec fn may_get_lead(records: Inventory, home: HomeId) -> Bool {
   any route: Route { brings_lead(records, route, home) }
 }
 
+// Whether a finished job has replaced a pipe that this job is to replace, and that may have lead.
+pub spec fn is_contradicted(records: Inventory, jobs: [Job], job: Job) -> Bool {
+  job.status == :planned and any id in job.replaces {
+    is_suspect(records, id)
+      and any other in jobs { other.status != :planned and other.replaces.has(id) }
+  }
+}
+
+pub fn replaced_already(jobs: [Job]) -> Set<SectionId> {
+  claim every id: SectionId {
+    result.has(id) == any job in jobs { job.status != :planned and job.replaces.has(id) }
+  }
+
+  Set.of(jobs.filter(job => job.status != :planned).flat_map(job => job.replaces))
+}
+
 // Updates the materials for the jobs that are finished. A planned job counts for nothing, even if
 // its dates have passed, since the digging may have been put off.
 pub fn record_finished_work(edit records: Inventory, jobs: [Job]) {
+  proved require every job in jobs { not is_contradicted(records, jobs, job) }
   claim records.owners == old records.owners and records.homes == old records.homes
   claim records.sections.size == old records.sections.size
   claim every at, section in records.sections {
@@ -55,7 +72,7 @@ pub fn record_finished_work(edit records: Inventory, jobs: [Job]) {
     }
   }
 
-  replaced = Set.of(jobs.filter(job => job.status != :planned).flat_map(job => job.replaces))
+  replaced = replaced_already(jobs)
 
   for at, edit section in records.sections {
     invariant every id: SectionId {

@@ -148,11 +148,24 @@ fn Town.upstream(self, house: House) -> Set<Int> {
   pipes
 }
 
-fn Town.may_have_lead(self, house: House) -> Bool {
-  @upstream(house).any(
-    pipe => @pipes[pipe].material is :lead | :unknown | :galvanized
-      and not @digs.any(dig => dig.status != :planned and dig.replaced().has(pipe))
+fn Town.is_listed_as_lead(self, pipe: Int) -> Bool {
+  @pipes[pipe].material is :lead | :unknown | :galvanized
+}
+
+fn Town.was_replaced(self, pipe: Int) -> Bool {
+  @digs.any(dig => dig.status != :planned and dig.replaced().has(pipe))
+}
+
+// Whether the program has to refuse these records.
+pub fn Town.is_contradictory(self) -> Bool {
+  @digs.any(
+    dig => dig.status == :planned
+      and dig.replaced().any(pipe => @is_listed_as_lead(pipe) and @was_replaced(pipe))
   )
+}
+
+fn Town.may_have_lead(self, house: House) -> Bool {
+  @upstream(house).any(pipe => @is_listed_as_lead(pipe) and not @was_replaced(pipe))
 }
 
 fn Town.is_below_new_pipe(self, dig: Dig, house: House) -> Bool {
