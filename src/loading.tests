@@ -307,3 +307,9 @@ test "a lead pipe that's still to be replaced can't also count as replaced" {
   sections = files.sections.replace("oak-main,lead", "oak-main,copper")
   expect mistakes_in(Files { ..files, sections }).is_empty()
 }
+
+test "a pipe's name can't call it lead-free" {
+  expect mistakes_in(with_sections("lead-free-tap,elm-main,,utility,,")) == [
+    "sections.csv:14: section: can't say \"lead-free\", since it may be sent to a home that isn't",
+  ]
+}
