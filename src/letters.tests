@@ -1,3 +1,4 @@
+import csv
 import ./example { example_files, load_today, visible_text }
 import ./jobs
 import ./loading { Files }
@@ -186,4 +187,25 @@ test "exactly five pipes are named with no talk of more" {
   program = example_with("oak-main,source", "{rows}oak-main,up1")
   expect notice_to("3 Oak Ave", "follow-up advice", program)
     .contains("up5: unknown material Questions?")
+}
+
+// The letterhead, the address and the footer are left out, since they only hold names.
+test "no cell of the records can put lead-free into what a home with lead is told" {
+  files = example_files()
+  cells = csv.rows(each(files.sections, files.homes, files.jobs), ',').flat_map(row => row)
+  for cell in Set.of(cells) {
+    if cell.is_empty() { continue }
+
+    program = example_with(cell, "{cell} lead-free") catch _ { continue }
+    for plan in schedule.plan_jobs(program, []) {
+      for delivery in plan.deliveries {
+        :shutoff(home) | :follow_up(home) = delivery.notice else continue
+        if program.survey.is_lead_free(home) { continue }
+
+        page = render(program, plan, delivery).text()
+        (_, some(rest)) = page.cut_text("<h1>") else panic("it has a heading")
+        expect not rest.cut_text("<footer>").0.contains("lead-free")
+      }
+    }
+  }
 }
