@@ -111,5 +111,6 @@ and neighbors are told, weekends and holidays, when advice is late, what `plan` 
 sheets and walking order. A city of 60,000 homes is tested too, and takes about 2 seconds.
 
 ### Checked on every run
-Your own paragraphs, locations and hours are refused if they say "lead-free" or "free of lead". Other
-ways of saying that aren't caught, and names are printed as they stand.
+Your own paragraphs, sections' names and locations, and hours are refused if they say "lead-free" or
+"free of lead". Other ways of saying that, such as "no lead", aren't caught. Addresses, and the names
+of people, jobs and your program, are printed as they stand.

@@ -70,7 +70,7 @@ fn read_material(field: Field, edit problems: Problems) -> Material {
 
 fn read_section(row: Row, directory: Directory, edit problems: Problems) -> Section {
   Section {
-    name: row.field("section").text,
+    name: row.field("section").wording(edit problems),
     fed_by: directory.find_sections(
       required_list(row, "fed_by", edit problems),
       source,
