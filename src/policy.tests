@@ -39,3 +39,8 @@ test "the program's own wording can't call a supply lead-free" {
   expect mistakes_in("{rules_text}\n{rule} = Your water is now {phrase}!")
     == ["rules.txt:10: {rule}: can't say \"lead-free\", since it may be sent to a home that isn't"]
 }
+
+test "a sentence that ends in lead can be followed by one about free filters" {
+  wording = "Boiling does not remove lead. Free filters are at the library."
+  expect mistakes_in("{rules_text}\nshutoff_wording = {wording}").is_empty()
+}
