@@ -44,3 +44,10 @@ test "a sentence that ends in lead can be followed by one about free filters" {
   wording = "Boiling does not remove lead. Free filters are at the library."
   expect mistakes_in("{rules_text}\nshutoff_wording = {wording}").is_empty()
 }
+
+test "the words only say lead-free if they're in one clause" {
+  (first, second) = each(("lead", "free of charge"), ("free", "of lead"), ("free", "from lead"))
+  start = "{rules_text}\nconsent_wording = Call us, it's {first}"
+  expect mistakes_in("{start}{each(". ", ", ", "; ", ": ", "! ", "? ")}{second}.").is_empty()
+  expect mistakes_in("{start}{each(" ", "-", " - ", "_", ".", "\u{2014}")}{second}.").size == 1
+}
