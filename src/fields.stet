@@ -99,13 +99,24 @@ pub fn Field.is_yes(self, edit problems: Problems) -> Bool {
   word == "yes"
 }
 
+const clause_ends = ascii_set(".,;:!?")
+
+// Only the letters count, but a phrase doesn't run on past a clause, as in "lead. Free filters".
+fn says_lead_free(text: Str) -> Bool {
+  var words = ""
+  for word in unicode.lower(text).words() {
+    letters = word.bytes.map(byte => if byte.is_letter() { byte } else { ' ' })
+    words += " {letters.utf8_lossy()}"
+    if clause_ends.has(word[word.size - 1]) { words += " ." }
+  }
+
+  spaced = " {tidy(words)} "
+  [" lead free ", " leadfree ", " free of lead ", " free from lead "].any(it => spaced.contains(it))
+}
+
 // Reads text that's printed as it stands in many letters, whatever their homes' pipes are made of.
 pub fn Field.wording(self, edit problems: Problems) -> Text {
-  words = unicode.lower(@text).bytes.map(byte => if byte.is_letter() { byte } else { ' ' })
-  spaced = " {tidy(words.utf8_lossy())} "
-  if [" lead free ", " leadfree ", " free of lead ", " free from lead "].any(
-    it => spaced.contains(it)
-  ) {
+  if says_lead_free(@text) {
     @reject(edit problems, "can't say \"lead-free\", since it may be sent to a home that isn't")
   }
 
