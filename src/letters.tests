@@ -209,3 +209,8 @@ test "no cell of the records can put lead-free into what a home with lead is tol
     }
   }
 }
+
+test "a neighbor on Elm St. is on Elm St" {
+  program = example_with("18,Elm St,", "18,Elm St.,")
+  expect notice_to("18 Elm St.", "neighbor notice", program).contains("work near your home")
+}

@@ -313,3 +313,10 @@ test "a pipe's name can't call it lead-free" {
     "sections.csv:14: section: can't say \"lead-free\", since it may be sent to a home that isn't",
   ]
 }
+
+test "an owner can't be listed again with other punctuation" {
+  var files = example_files()
+  files.owners += "birch2,\"Birch Rentals, L.L.C.\",900 Market St.,Canton OH 44702,\n"
+  expect mistakes_in(files)
+    == ["owners.csv:8: Birch Rentals, L.L.C., 900 Market St., Canton OH 44702 is listed twice"]
+}
