@@ -320,3 +320,66 @@ test "an owner can't be listed again with other punctuation" {
   expect mistakes_in(files)
     == ["owners.csv:8: Birch Rentals, L.L.C., 900 Market St., Canton OH 44702 is listed twice"]
 }
+
+type Style = periods | initials | commas | no_commas | apostrophes
+
+fn Style.respell(self, text: Str) -> Text {
+  match self {
+    :periods => "{text.replace(" ", ". ")}."
+    :initials => text.replace("St", "S.t.").replace("OH", "O.H.")
+    :commas => text.replace(" ", ",")
+    :no_commas => text.replace(",", "")
+    :apostrophes => text.replace("l", "l'").replace("a", "a\u{2019}")
+  }
+}
+
+fn cell_at(which: FileName, row: Int, column: Str) -> Text {
+  var files = example_files()
+  rows = csv.rows(files.file(which), ',')
+  rows[row][rows[0].find_where(heading => heading == column) else panic("there's no such column")]
+}
+
+test "punctuation never makes a second owner or home" {
+  (which, column) = each(
+    (FileName.owners, "name"),
+    (FileName.owners, "address"),
+    (FileName.owners, "city"),
+    (FileName.homes, "street"),
+    (FileName.homes, "unit"),
+    (FileName.homes, "city"),
+  )
+  row = each(1..7)
+  written = cell_at(which, row, column)
+  if written.is_empty() { return }
+
+  var files = example_files()
+  var respelled = with_cell(which, row, column, each(Style.all).respell(written))
+  prefix = if which == :owners { "other-" } else { "" }
+  files.file(which) += "{prefix}{respelled.file(which).lines()[row]}\n"
+  expect mistakes_in(files) is [mistake] and mistake.ends_with(" is listed twice")
+}
+
+test "punctuation never moves a home to another street" {
+  (row, column) = (each(1..10), each("street", "city"))
+  style = each(Style.all)
+  var plain = example_files()
+  var respelled = with_cell(:homes, row, column, style.respell(cell_at(:homes, row, column)))
+  plain.rules += "street_order = Oak Ave"
+  respelled.rules += "street_order = {style.respell("Oak Ave")}"
+
+  (expected, found) = (load_today(plain), load_today(respelled))
+  expect schedule.plan_jobs(found, []).map(plan => plan.deliveries)
+    == schedule.plan_jobs(expected, []).map(plan => plan.deliveries)
+  for home: inventory.HomeId, _ in found.survey.network.inventory.homes {
+    expect found.walk.position(home) == expected.walk.position(home)
+  }
+}
+
+test "punctuation inside a number still tells homes apart" {
+  var files = example_files()
+  for unit in ["11", "1.1", "1-1"] {
+    files.homes += "20,Elm St,{unit},Alder,elm-12,tran,tenant,\n"
+  }
+
+  expect mistakes_in(files).is_empty()
+}
