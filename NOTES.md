@@ -27,6 +27,8 @@
 - A vacant home gets its notices too. Mail for a home with no `resident` goes to "Current resident".
 - Names, headings and keywords match in any case. An owner with the same name and address as another
   is refused, and so is a second home at the same address and unit.
+- Periods, commas and apostrophes don't count when owners' names, addresses, streets and cities are
+  compared.
 - A value with no heading is refused if the nearest heading on its left is a required column's, since
   it may be the rest of that column's list. Anywhere else it's ignored.
 - A cell may run over several lines, but is refused if it also has just as many commas as whole rows

@@ -1,4 +1,6 @@
 // The program's records of who owns what, and of how the pipes are joined.
+import unicode
+import ./fields { tidy }
 
 pub type OwnerId = index of Inventory.owners
 pub type SectionId = index of Inventory.sections
@@ -45,4 +47,21 @@ pub data Address { number: Text, street: Text, unit: Text = "", city: Text }
 pub fn Address.line(self) -> Text {
   building = if @number.is_empty() { @street } else { "{@number} {@street}" }
   if @unit.is_empty() { building } else { "{building}, {@unit}" }
+}
+
+// The key for comparing names and addresses as they're written on mail, where "P.O. Box 1, Alder"
+// is "PO Box 1 Alder". A period before a digit is a gap, so that unit 1.1 isn't unit 11.
+pub fn postal_key(text: Str) -> Text {
+  characters = unicode.name_key(text).char_list()
+  var key = ""
+  for at, character in characters {
+    match character {
+      ',' => key.push(' ')
+      '.' if characters.get(at + 1) is some('0'..='9') => key.push(' ')
+      '.' | '\'' | '\u{2019}' => {}
+      else => key.push_char(character)
+    }
+  }
+
+  tidy(key)
 }

@@ -4,7 +4,7 @@ import unicode
 import ./calendar { Calendar }
 import ./fields { Field, Place, Problems, keyword }
 import ./inventory {
-  Address, Home, Inventory, Material, Occupancy, Owner, OwnerId, Section, SectionId,
+  Address, Home, Inventory, Material, Occupancy, Owner, OwnerId, Section, SectionId, postal_key,
 }
 import ./jobs { Job, Status }
 import ./neighbors { Streets }
@@ -157,16 +157,16 @@ fn date_mistake(job: Job, rules: Policy, days: Calendar) -> Str? {
 fn reject_repeats(rows: [Row], descriptions: [Text], edit problems: Problems) {
   var seen = Set<Text>()
   for at, description in descriptions {
-    if not seen.add(unicode.name_key(description)) {
+    if not seen.add(postal_key(description)) {
       problems.add(rows[at].place, "{description} is listed twice")
     }
   }
 }
 
 fn reject_unknown_streets(rules: Policy, homes: [Home], edit problems: Problems) {
-  streets = Set.of(homes.map(home => unicode.name_key(home.address.street)))
+  streets = Set.of(homes.map(home => postal_key(home.address.street)))
   for street in rules.street_order {
-    if not streets.has(unicode.name_key(street)) {
+    if not streets.has(postal_key(street)) {
       problems.add(
         Place { file: policy.file_name },
         "street_order: \"{street}\" isn't in homes.csv",

@@ -1,6 +1,5 @@
 // Finds the homes that are near a job, by their house numbers.
-import unicode
-import ./inventory { Address, Home, HomeId }
+import ./inventory { Address, Home, HomeId, postal_key }
 import ./walking { house_number }
 
 data Street { name: Text, city: Text }
@@ -10,7 +9,7 @@ data Door { number: Int, home: HomeId }
 pub type Streets { doors: Map<Street, List<Door>> }
 
 fn street_of(address: Address) -> Street {
-  Street { name: unicode.name_key(address.street), city: unicode.name_key(address.city) }
+  Street { name: postal_key(address.street), city: postal_key(address.city) }
 }
 
 pub fn Streets.new(homes: [Home]) -> Streets {

@@ -1,7 +1,6 @@
 // Puts homes in the order that a person on foot would visit them: a street at a time, up the odd
 // side and back down the even side.
-import unicode
-import ./inventory { Address, Home, HomeId }
+import ./inventory { Address, Home, HomeId, postal_key }
 
 type Side = odd | even | unnumbered
 
@@ -21,7 +20,7 @@ pub Stop is Ordered
 // A key that sorts "Apt 2" before "Apt 10", by putting each run of digits after its length.
 fn natural_key(text: Str) -> List<u8> {
   var key = List<u8>()
-  for run in unicode.name_key(text).bytes.chunks_by(byte => byte.is_digit()) {
+  for run in postal_key(text).bytes.chunks_by(byte => byte.is_digit()) {
     if run[0].is_digit() { key.extend(run.size.zero_pad(20)) }
     key.extend(run)
   }
@@ -43,9 +42,9 @@ fn stop_at(address: Address, street_ranks: Map<Text, Int>, unlisted_rank: Int) -
   }
 
   Stop {
-    street_rank: street_ranks.get(unicode.name_key(address.street)) else unlisted_rank,
+    street_rank: street_ranks.get(postal_key(address.street)) else unlisted_rank,
     street: natural_key(address.street),
-    city: unicode.name_key(address.city),
+    city: postal_key(address.city),
     side: Int(side),
     distance,
     number: natural_key(address.number),
@@ -58,7 +57,7 @@ pub type Walk { positions: List<Int> }
 // The streets in `street_order` come first, and the others follow by name.
 pub fn Walk.new(homes: [Home], street_order: [Text]) -> Walk {
   var street_ranks = Map<Text, Int>()
-  for rank, street in reverse street_order { street_ranks[unicode.name_key(street)] = rank }
+  for rank, street in reverse street_order { street_ranks[postal_key(street)] = rank }
 
   var stops = List<(Stop, Int)>()
   for at, home in homes {
