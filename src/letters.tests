@@ -214,3 +214,14 @@ test "a neighbor on Elm St. is on Elm St" {
   program = example_with("18,Elm St,", "18,Elm St.,")
   expect notice_to("18 Elm St.", "neighbor notice", program).contains("work near your home")
 }
+
+test "an owner who's asked to let us replace their pipe isn't told that it stays" {
+  program = example_with(
+    "elm-14,elm-shared,copper,reyes,,",
+    "yard-14,elm-main,lead,reyes,reyes,\nelm-14,yard-14,copper,reyes,,",
+  )
+  program_with_job = Program { ..program, jobs: [job_on([4])] }
+  expect notice_to("14 Elm St", "consent form", program_with_job).contains("Replace pipe yard-14")
+  expect not notice_to("14 Elm St", "shutoff notice", program_with_job)
+    .contains("Your own pipe is not being replaced")
+}
