@@ -240,6 +240,8 @@ fn expect_page(page: Str, mail: Mail) {
   if mail.bullets.size > 0 { expect bullets_in(page) == mail.bullets.sorted() }
   expect text.contains("lead-free") == (mail.is_lead_free == true)
   expect text.contains("pipe that may contain lead") == (mail.is_lead_free == false)
+  expect text.contains("We plan to replace a pipe") == (mail.gets_new_pipe == true)
+  expect text.contains("is not being replaced") == (mail.gets_new_pipe == false)
 }
 
 // Returns the model's mail in the order of the mailing list, which has to have it all, once.

@@ -259,6 +259,7 @@ pub data Mail {
   to: To,
   bullets: List<Text> = [],
   is_lead_free: Bool? = none,  // none if it doesn't say
+  gets_new_pipe: Bool? = none,
 }
 
 fn Town.mail_for(self, job: Str, dig: Dig) -> List<Mail> {
@@ -293,9 +294,18 @@ fn Town.mail_for(self, job: Str, dig: Dig) -> List<Mail> {
     if not @loses_water(dig, house) { continue }
 
     is_lead_free = not @may_have_lead(house)
-    mail.push(Mail { when: shutoff_day, job, title: "shutoff notice", to, is_lead_free })
+    gets_new_pipe = @is_below_new_pipe(dig, house)
+    mail.push(Mail {
+      when: shutoff_day,
+      job,
+      title: "shutoff notice",
+      to,
+      is_lead_free,
+      gets_new_pipe,
+    })
+
     mail.push(Mail { when: hanger_day, job, title: "door hanger", to })
-    if @follow_up_everyone or @is_below_new_pipe(dig, house) or not is_lead_free {
+    if @follow_up_everyone or gets_new_pipe or not is_lead_free {
       mail.push(Mail { when: @advice_day(dig), job, title: "follow-up advice", to, is_lead_free })
     }
   }
