@@ -46,6 +46,8 @@ fn shutoff_notice(program: Program, plan: Plan, home: HomeId) -> Html {
   feeds = program.survey.network.inventory.homes[home].fed_by
   reason = if feeds.any(section => plan.replaced.has(section)) {
     "We plan to replace a pipe that runs to your home."
+  } else if plan.below_new_pipe.has(home) {
+    "We plan to replace a pipe that your water comes through, though not the last length into your home."
   } else {
     "Your own pipe is not being replaced in this job, but your water comes through a pipe that we have to cut."
   }

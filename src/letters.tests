@@ -42,7 +42,11 @@ test "a shutoff notice says when, and whether the home's own pipe is replaced" {
   when = "from Monday, March 15, 2027 to Tuesday, March 16, 2027 (8 a.m. to 4 p.m.)"
   expect notice_to("14 Elm St", each("shutoff notice", "door hanger")).contains(when)
   expect notice_to("12 Elm St", "shutoff notice").contains("replace a pipe that runs to your home")
-  expect notice_to("14 Elm St", "shutoff notice").contains("Your own pipe is not being replaced")
+  expect notice_to("14 Elm St", "shutoff notice").contains("not the last length into your home")
+
+  only_cut = example_with("elm-12,\n", "elm-12,elm-18\n")
+  expect notice_to("18 Elm St", "shutoff notice", only_cut)
+    .contains("Your own pipe is not being replaced")
 }
 
 test "advice that's printed ahead of the work doesn't take it as done" {
@@ -150,7 +154,7 @@ fn example_with(before: Str, after: Str) -> Program {
 test "a pipe that's only cut is never said to be replaced" {
   program = example_with("elm-12,\n", "elm-12,elm-16\n")
   notice = notice_to("16 Elm St, Apt 1", "shutoff notice", program)
-  expect notice.contains("Your own pipe is not being replaced")
+  expect notice.contains("not the last length into your home")
   expect notice.contains("leaves the following in place") and notice.contains("pipe elm-16")
 }
 

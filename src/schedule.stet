@@ -1,7 +1,7 @@
 // Lists every notice to send, for the chosen jobs.
 import unicode
 import ./calendar { Timing }
-import ./inventory { SectionId }
+import ./inventory { HomeId, SectionId }
 import ./jobs { Job }
 import ./loading { Program }
 import ./notices { Notice, notices_for }
@@ -9,7 +9,12 @@ import ./notices { Notice, notices_for }
 pub data Delivery { notice: Notice, timing: Timing }
 
 // A job, and its notices in the order of their dates.
-pub data Plan { job: Job, replaced: Set<SectionId>, deliveries: List<Delivery> }
+pub data Plan {
+  job: Job,
+  replaced: Set<SectionId>,
+  below_new_pipe: Set<HomeId>,
+  deliveries: List<Delivery>,
+}
 
 pub data NoSuchJob { name: Text }
 
@@ -24,6 +29,7 @@ fn plan_job(program: Program, job: Job) -> Plan {
   Plan {
     job,
     replaced: Set.of(job.replaces),
+    below_new_pipe: program.survey.network.homes_below(job.replaces),
     deliveries: deliveries.sorted_by(delivery => delivery.timing.date),
   }
 }
