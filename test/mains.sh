@@ -1,0 +1,38 @@
+#!/bin/sh
+# Writes the packs for 60,000 homes on 10,000 blocks of iron main, below a trunk of unknown material
+# that every letter has to name. It takes seconds, or minutes if each letter traces the mains.
+set -eu
+ulimit -t 40
+
+mkdir city
+cp "$(dirname "$0")/../example/rules.txt" city
+awk 'BEGIN {
+  owners = "city/owners.csv"; sections = "city/sections.csv"
+  homes = "city/homes.csv"; jobs = "city/jobs.csv"
+  print "owner,name,address,city\nowner,Owner,PO Box 1,Alder" > owners
+  print "section,fed_by,material,owner,land_owner\ntrunk,source,unknown,utility," > sections
+  print "number,street,unit,city,fed_by,owner,occupancy" > homes
+  print "job,status,first_day,last_day,replace,cut" > jobs
+
+  for (block = 0; block < 10000; block++) {
+    # A grid, in which water can flow either way.
+    feeds = block == 0 ? "trunk" : ""
+    if (block % 100 > 0) feeds = feeds ";" block - 1
+    if (block % 100 < 99) feeds = feeds ";" block + 1
+    if (block >= 100) feeds = feeds ";" block - 100
+    if (block < 9900) feeds = feeds ";" block + 100
+    print block "," feeds ",iron,utility," > sections
+
+    lines = ""
+    for (house = 1; house <= 6; house++) {
+      print block "-" house "," block ",lead,utility," > sections
+      print house ",Street " block ",,Alder," block "-" house ",owner,owner" > homes
+      lines = lines ";" block "-" house
+    }
+    print block ",planned,2027-04-01,2027-04-01," lines "," > jobs
+  }
+}'
+
+"$PROGRAM" write city --out packs --today 2027-01-08 > summary
+named=$(cat packs/*-letters.html | grep -c 'pipe trunk: unknown material')
+[ "$named" -eq 120000 ] || { echo "the trunk is named in $named letters"; exit 1; }
