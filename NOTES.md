@@ -43,6 +43,6 @@
 - Landlord and neighbor notices go out with the shutoff notices. Landlords get no follow-up advice.
 - A consent form that's dated on or after its return day asks to be returned "as soon as you can".
 - A letter names the five nearest pipes that may have lead and that the job leaves, and says if there
-  are more.
+  are more. Of two that are equally near, the one that's higher in sections.csv comes first.
 - A street is the same street only under the same `city`. Homes with no number are walked last on
   their street, and get no neighbor notices.

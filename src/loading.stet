@@ -12,6 +12,7 @@ import ./network { Network }
 import ./policy { Policy }
 import ./sheets { Names, Row, read_rows }
 import ./supply { Survey, is_contradicted, record_finished_work, replaced_already }
+import ./suspects { Suspects }
 import ./walking { Walk }
 
 // What feeds the topmost sections. It's spelled out, since a blank could hide a lead pipe upstream.
@@ -24,6 +25,7 @@ pub data Program {
   rules: Policy,
   days: Calendar,
   survey: Survey,
+  suspects: Suspects,
   walk: Walk,
   streets: Streets,
   jobs: List<Job>,
@@ -308,5 +310,6 @@ pub fn load(files: Files, today: time.Date) -> Program {
   reject_dry_sections(section_rows, survey.network, edit problems)
   problems.fail_if_any()
 
-  Program { rules, days, survey, walk, streets, jobs: all_jobs }
+  suspects = Suspects(survey.network)
+  Program { rules, days, survey, suspects, walk, streets, jobs: all_jobs }
 }

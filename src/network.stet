@@ -88,7 +88,7 @@ pub fn Network.new(take inventory: Inventory) -> Network {
 }
 
 // Returns the sections that are joined directly below this one.
-fn Network.sections_on(self, section: SectionId) -> List<SectionId> {
+pub fn Network.sections_on(self, section: SectionId) -> List<SectionId> {
   claim every next: SectionId { result.has(next) == feeds_section(@inventory, section, next) }
 
   copy @sections_fed.get(section) else []

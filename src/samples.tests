@@ -9,6 +9,7 @@ import ./loading { Program }
 import ./neighbors { Streets }
 import ./policy
 import ./supply { Survey }
+import ./suspects { Suspects }
 import ./walking { Walk }
 
 pub fn day(text: Str) -> time.Date { time.Date.parse(text) else panic("that isn't a date") }
@@ -126,10 +127,12 @@ pub const rules_text = """
   """
 
 pub fn program_of(records: Inventory) -> Program {
+  survey = Survey(records)
   Program {
     rules: policy.parse(rules_text),
     days: Calendar { today: day("2027-01-08") },
-    survey: Survey(records),
+    suspects: Suspects(survey.network),
+    survey,
     walk: Walk(records.homes, []),
     streets: Streets(records.homes),
     jobs: [],

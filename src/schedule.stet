@@ -5,6 +5,7 @@ import ./inventory { HomeId, SectionId }
 import ./jobs { Job }
 import ./loading { Program }
 import ./notices { Notice, notices_for }
+import ./suspects { Remaining }
 
 pub data Delivery { notice: Notice, timing: Timing }
 
@@ -13,6 +14,7 @@ pub data Plan {
   job: Job,
   replaced: Set<SectionId>,
   below_new_pipe: Set<HomeId>,
+  remaining: Remaining,
   deliveries: List<Delivery>,
 }
 
@@ -30,6 +32,7 @@ fn plan_job(program: Program, job: Job) -> Plan {
     job,
     replaced: Set.of(job.replaces),
     below_new_pipe: program.survey.network.homes_below(job.replaces),
+    remaining: program.suspects.after_replacing(program.survey.network, job.replaces),
     deliveries: deliveries.sorted_by(delivery => delivery.timing.date),
   }
 }

@@ -3,12 +3,8 @@ import ./inventory { HomeId, Inventory, Section, SectionId }
 import ./jobs { Job }
 import ./network { Network, Route, leads_to }
 
-// The pipes as they are now, and what lies downstream of any that may have lead.
-pub type Survey {
-  pub readonly network: Network,
-  sections_at_risk: Set<SectionId>,
-  homes_at_risk: Set<HomeId>,
-}
+// The pipes as they are now, and the homes downstream of any that may have lead.
+pub type Survey { pub readonly network: Network, homes_at_risk: Set<HomeId> }
   claim every route: Route, home: HomeId {
     if brings_lead(@network.inventory, route, home) { @homes_at_risk.has(home) }
   }
@@ -101,11 +97,7 @@ pub fn Survey.new(take records: Inventory) -> Survey {
 
   suspects = suspect_sections(records)
   pipes = Network(records)
-  Survey {
-    sections_at_risk: pipes.sections_below(suspects),
-    homes_at_risk: pipes.homes_below(suspects),
-    network: pipes,
-  }
+  Survey { homes_at_risk: pipes.homes_below(suspects), network: pipes }
 }
 
 pub fn Survey.is_lead_free(self, home: HomeId) -> Bool {
@@ -116,27 +108,4 @@ pub fn Survey.is_lead_free(self, home: HomeId) -> Bool {
   claim result == not may_get_lead(@network.inventory, home)
 
   not @homes_at_risk.has(home)
-}
-
-// Returns up to `count` of the sections that feed the home and may have lead, nearest first. It
-// passes over those in `except`.
-pub fn Survey.suspects_above(
-  self,
-  home: HomeId,
-  count: Size,
-  except: Set<SectionId> = Set(),
-) -> List<SectionId> {
-  records = @network.inventory
-  var suspects = List<SectionId>(), feeders = Set.of(records.homes[home].fed_by), visited = 0
-  while visited < feeders.size and suspects.size < count {
-    id = feeders.key_at(visited)
-    visited += 1
-    if not @sections_at_risk.has(id) { continue }  // There's nothing to find from here up.
-
-    section = records.sections[id]
-    if section.material.may_have_lead and not except.has(id) { suspects.push(id) }
-    feeders.extend(section.fed_by)
-  }
-
-  suspects
 }

@@ -32,13 +32,6 @@ test "one lead feed of two is enough" {
   expect lead_free_homes(records, []).is_empty()
 }
 
-test "suspect sections are listed nearest first" {
-  survey = Survey(shared_line())
-  expect survey.suspects_above(HomeId(2), 9) == section_ids([4, 1])
-  expect survey.suspects_above(HomeId(2), 1) == section_ids([4])
-  expect survey.suspects_above(HomeId(2), 1, Set.of(section_ids([4]))) == section_ids([1])
-}
-
 test "a supply is lead-free just when all that feeds it is" (sketch: Sketch) {
   records = sketch.inventory()
   survey = Survey(records)
@@ -46,6 +39,5 @@ test "a supply is lead-free just when all that feeds it is" (sketch: Sketch) {
     suspects = slow_feeders(records, id)
       .filter(feeder => records.sections[feeder].material is :lead | :unknown | :galvanized)
     expect survey.is_lead_free(id) == suspects.is_empty()
-    expect Set.of(survey.suspects_above(id, 9)) == suspects
   }
 }

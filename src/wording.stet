@@ -9,9 +9,7 @@ import ./loading { Program }
 import ./network { Route }
 import ./schedule { Plan }
 import ./supply { brings_lead }
-
-// A home far down an unsurveyed main could have hundreds, so a letter names only the nearest.
-const pipes_named = 5
+import ./suspects { pipes_named }
 
 pub fn long_date(date: time.Date) -> Text { zone.format("%A, %B %-d, %Y", date.start_of_day()) }
 
@@ -47,7 +45,7 @@ pub fn bullets(items: [Text]) -> Html {
 // Describes the pipes that may have lead and will still feed the home after the job.
 pub fn pipes_staying(program: Program, plan: Plan, home: HomeId) -> List<Text> {
   records = program.survey.network.inventory
-  staying = program.survey.suspects_above(home, pipes_named + 1, plan.replaced)
+  staying = program.suspects.above(program.survey.network, home, plan.remaining)
   var lines = staying.first_items(pipes_named)
     .map(id => "{pipe_name(records.sections[id])}: {records.sections[id].material.description}")
   if staying.size > pipes_named { lines.push("more pipe further up the line") }
