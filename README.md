@@ -72,7 +72,7 @@ Who gets what:
 - No owner has two consent forms for a job. A planned job's forms ask each owner for exactly what it
   needs from them.
 - Until a job is closed, it has follow-up advice for every home below a replaced section, and for
-  every home that loses water and may have lead.
+  every home that loses water and may have lead. A done job has nothing else, and a closed one nothing.
 - A home's letters are addressed to that home's own street address and city, and an owner's to theirs.
 
 Lead:
@@ -80,12 +80,12 @@ Lead:
   lead, unknown or galvanized section feeds the home that the letter is addressed to.
 - A landlord's line for a home says "its supply may contain lead" exactly when such a section feeds it.
 - Recording finished jobs changes only the materials of the sections that they replace, and none of
-  those still counts as lead.
+  those still counts as lead. A pipe that may have lead, and that a planned job replaces, still does.
 
 Dates:
 - No notice is dated before today, and no advice sooner than `follow_up_days` after the last day.
-- A warning is marked late exactly when it gives fewer days than its own rule asks for. A run that
-  succeeds with a late notice prints a warning.
+- A warning is marked late exactly when it gives fewer days than its own rule asks for. A late notice
+  is dated today, and a run that succeeds with one prints a warning.
 
 Packs, when `write` succeeds:
 - Each notice is in exactly one pack, the one for its date and kind, and is rendered once.

@@ -30,6 +30,7 @@ pub fn Calendar.days_before(self, event: Date, days: Size) -> Timing {
 pub fn Calendar.days_after(self, event: Date, days: Size) -> Timing? {
   claim if result is some(timing) { timing.date.day_number() >= @today.day_number() }
   claim if result is some(timing) { timing.date.day_number() >= event.day_number() + days }
+  claim if result is some(timing) and timing.is_late { timing.date == @today }
 
   var due = try event.plus_days(days)
   while not @is_working_day(due) { due = try due.plus_days(1) }

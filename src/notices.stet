@@ -163,6 +163,11 @@ pub fn notices_for(program: Program, job: Job) -> List<Notice> {
     }
   }
 
+  // Nobody is warned of work that's over.
+  claim every notice in result {
+    job.status == :planned or (job.status == :done and notice is :follow_up(_))
+  }
+
   if job.status == :closed { return [] }
 
   losing_water = homes_losing_water(program, job)
@@ -179,12 +184,15 @@ spec fn warns(timing: Timing, job: Job, days: Int) -> Bool {
 
 pub spec fn Notice.is_well_timed(self, timing: Timing, program: Program, job: Job) -> Bool {
   rules = program.rules
-  timing.date.day_number() >= program.days.today.day_number() and match self {
-    :consent(_, _) => warns(timing, job, rules.consent_days)
-    :shutoff(_) | :landlord(_, _) | :neighbor(_) => warns(timing, job, rules.shutoff_days)
-    :hanger(_) => warns(timing, job, rules.hanger_days)
-    :follow_up(_) => timing.date.day_number() >= job.last_day.day_number() + rules.follow_up_days
-  }
+  today = program.days.today
+  timing.date.day_number() >= today.day_number()
+    and (not timing.is_late or timing.date == today)
+    and match self {
+      :consent(_, _) => warns(timing, job, rules.consent_days)
+      :shutoff(_) | :landlord(_, _) | :neighbor(_) => warns(timing, job, rules.shutoff_days)
+      :hanger(_) => warns(timing, job, rules.hanger_days)
+      :follow_up(_) => timing.date.day_number() >= job.last_day.day_number() + rules.follow_up_days
+    }
 }
 
 pub fn Notice.timing(self, program: Program, job: Job) -> Timing {
