@@ -5,11 +5,26 @@
   lead from a pipe upstream, so a home that it feeds isn't called lead-free either.
 - **Which owners must consent?** The spec says "each owner". Here that's whoever owns a section that
   is replaced or cut, the land over it, or a home that's joined directly to a replaced section. An
-  owner whose home only loses water is told, but isn't asked.
+  owner whose home only loses water isn't asked, and one who lives elsewhere is only told if the rules
+  say `tell_landlords`.
 - **When does a replaced pipe stop counting as lead?** Only when its job is recorded as finished.
   Letters are printed ahead, and digging gets put off, so a planned date isn't enough.
 - **Should the program remember what was mailed?** It doesn't. "One form per job" holds within a
   run, and a later run prints a planned job's notices again, as late "unless already sent".
+- **Should a finished job outrank sections.csv?** It does, so a pipe that's wrongly left in a done job's
+  `replace` is called lead-free, unless it's planned again. The alternative is to count a pipe as lead
+  until its material is changed too.
+- **Are "900 Market St" and "900 Market Street" one address?** Here they're two, so an owner listed at
+  both gets two forms, and a neighbor on a street that's spelled both ways can be missed. The
+  alternative is a list of abbreviations, or a warning for owners of the same name.
+- **May a program or a job be called "Lead-Free Alder"?** It may, and that name is then on letters to
+  homes with lead. Your own paragraphs may also say "no lead" or "non-lead". Either could be refused.
+- **Should a job that looks incomplete get a warning?** There's none for a cut with no homes on record
+  below it, or for a job that's closed before its advice is due, which then sends none.
+- **Should hangers and lists of homes give the city?** They don't, so the same address in two cities
+  can only be told apart on its letters and the mailing list.
+- **Where does the crew sheet of a job that's under way belong?** It's filed under the job's first day,
+  which has passed, and so could be overlooked. The alternative is today.
 
 ## Rules that must always hold
 1. If my home is downstream of a cut, I get a shutoff notice, whether or not my own pipe is replaced.
@@ -38,7 +53,7 @@
 - A finished job's `replace` overrides the material in sections.csv. But the run stops if a planned
   job would replace the same section again, while sections.csv still says that it may have lead.
 - Late notices don't change the exit code. They're also shown on the crew sheet and the mailing list.
-- A crew sheet is filed under its job's first day, even if the job is already under way.
+- `--out` can't be `.` or a link, and an input file can't be a link that leads out of its folder.
 - A notice goes out today, even on a weekend, if no working day is left before its deadline.
 - Landlord and neighbor notices go out with the shutoff notices. Landlords get no follow-up advice.
 - A consent form that's dated on or after its return day asks to be returned "as soon as you can".

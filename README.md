@@ -41,8 +41,10 @@ ignored. But a value under a numbered heading, such as `cut 2` or `address2`, st
 **jobs.csv:** `job`, `status`, `first_day`, `last_day`, [`hours`], `replace`, `cut`.
 - `replace` lists the sections to replace, and `cut` any others that are cut but stay.
 - A `planned` job gets every notice. Its follow-up advice doesn't assume that the work was done.
-- When it's finished, correct `replace` to what was really replaced, mark it `done` and run again.
-  Those sections now count as non-lead, and the follow-up advice gives the result.
+- When it's finished, correct `replace` to what was really replaced. **Move any section that was cut
+  but stayed to `cut`,** or the homes below it get no advice. Then mark the job `done`, and run again
+  with `--job`, so that other jobs' letters aren't printed twice. The replaced sections now count as
+  non-lead, and the follow-up advice gives the result.
 - Once that's mailed, mark it `closed`. Its work still counts, and it sends nothing more.
 
 **rules.txt** has a `name = value` on each line. The first five rows here are required.
@@ -69,8 +71,8 @@ Who gets what:
 - Every open job is planned once, or with `--job`, every job that's named.
 - A planned job has a shutoff notice and a hanger for every home downstream of a cut, and for no other
   home. A home that loses water never gets the neighbor's notice for that job.
-- No owner has two consent forms for a job. A planned job's forms ask each owner for exactly what it
-  needs from them.
+- No owner in owners.csv has two consent forms for a job. A planned job's forms ask each owner for
+  exactly what it needs from them.
 - Until a job is closed, it has follow-up advice for every home below a replaced section, and for
   every home that loses water and may have lead. A done job has nothing else, and a closed one nothing.
 - A home's letters are addressed to that home's own street address and city, and an owner's to theirs.
@@ -95,10 +97,12 @@ Packs, when `write` succeeds:
 ### Where the proofs stop
 - **At the input.** Loading is proved to keep as many homes and jobs as it read rows, and the lookup of
   a list of names to report any that it can't find. Splitting the files into rows, what each cell
-  means, and that every mistake stops the run are only tested.
+  means, and that a mistake stops the run are only tested. Some mistakes can't be seen: a home that's
+  missing, or an owner who's listed twice in different words, as with "St" and "Street".
 - **At the words.** The proofs follow which page, address and statement are chosen. That they appear
   in the page is only tested, as is all else that the pages say: how a number, street and unit are
-  joined, that a consent form prints all its requests, and that no other sentence says "lead-free".
+  joined, that a consent form prints all its requests, which pipes a letter says are replaced or left,
+  and that no other sentence says "lead-free".
 - **At the disk.** The proofs end where a page or a row is handed on to be saved. The files' names and
   bytes are only tested, including after a crash or a second run during a write.
 - They don't rule out a panic, which would stop the run.
@@ -108,7 +112,8 @@ Generated towns go through the whole command, and their mailing lists, pages, cr
 warnings are compared with a slow model's (src/town.tests). That and fixed examples cover all of the
 above, and also: that a home gets no notice twice and no advice that it isn't owed, which landlords
 and neighbors are told, weekends and holidays, when advice is late, what `plan` prints, the crew
-sheets and walking order. A city of 60,000 homes is tested too, and takes about 2 seconds.
+sheets and walking order. Cities of 60,000 homes, on a line or a grid of mains, are tested too, and
+take about 2 seconds.
 
 ### Checked on every run
 Your own paragraphs, sections' names and locations, and hours are refused if they say "lead-free" or
