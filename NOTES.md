@@ -46,8 +46,8 @@
   compared.
 - A value with no heading is refused if the nearest heading on its left is a required column's, since
   it may be the rest of that column's list. Anywhere else it's ignored.
-- A cell may run over several lines, but is refused if it also has just as many commas as whole rows
-  do, since it's then likely to be rows between two stray quotes. A heading has to be on one line.
+- A cell may run over several lines, unless its row's cells also hold enough commas for another row,
+  as they would between two stray quotes. A heading has to be on one line.
 - A planned job whose last day has passed is refused, and so is a finished one whose last day is
   still to come. A mistake in any job stops the run, even with `--job`.
 - A finished job's `replace` overrides the material in sections.csv. But the run stops if a planned

@@ -32,13 +32,10 @@ fn spills_from(headings: [Text], at: Size) -> Str? {
 
 const stray_quote = "a stray \" seems to join this row to the next, so remove it or the line break"
 
-// Two stray quotes, such as ditto marks, make one cell of all that lies between them. The row only
-// keeps the right number of cells if that cell has the commas of whole rows.
-fn holds_rows(cell: Str, columns: Size) -> Bool {
-  if not cell.has('\n') { return false }
-
-  commas = cell.count(",")
-  1 < columns <= commas + 1 and commas % (columns - 1) == 0
+// Two stray quotes, such as ditto marks, make one cell of all that lies between them. Joined rows
+// only have the right number of cells if those hold a whole row's commas.
+fn may_be_joined(cells: [Text]) -> Bool {
+  cells.any(cell => cell.has('\n')) and cells.sum(cell => cell.count(",")) >= cells.size - 1
 }
 
 fn parse_rows(file: Str, text: Str, required: [Str], edit problems: Problems) -> List<Row> {
@@ -55,9 +52,7 @@ fn parse_rows(file: Str, text: Str, required: [Str], edit problems: Problems) ->
   var rows = List<Row>()
   while reader.next() {
     place = Place { file, line: reader.line }
-    if reader.row.any(cell => holds_rows(cell, reader.row.size)) {
-      problems.add(place, stray_quote)
-    }
+    if may_be_joined(reader.row) { problems.add(place, stray_quote) }
 
     var cells = Map<Text, Text>()
     for at, cell in reader.row {

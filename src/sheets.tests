@@ -69,3 +69,10 @@ test "a heading can't take in a row, but a note can run over several lines" {
   expect read_rows("b.csv", "a,b,c\n1,2,\"Ask Bo,\nthen Cy\"\n", [], edit problems).size == 1
   expect messages(problems) == ["a.csv:1: {stray_quote}"]
 }
+
+test "rows are refused however the stray quotes share out their commas" {
+  var problems = Problems()
+  text = each("\",0,\"\n\",1,\n,2,\"\n", "a,b,c,d\n1,\",x,x\n2,x,\",\"\n3,x,\",x\n")
+  _ = read_rows("a.csv", text, [], edit problems)
+  expect messages(problems) == ["a.csv:2: {stray_quote}"]
+}
