@@ -337,3 +337,102 @@ test "plan lists the mail that a town is owed, and warns of all that's late" (to
     }
   })
 }
+
+fn unrecorded(line: Int, job: Str, status: Str, pipe: Str, material: Str) -> Text {
+  mistake = "job {job} is {status}, but sections.csv gives \"{pipe}\" as {material}"
+  remedies = "record its new material, or move it to cut if it stayed"
+  "jobs.csv:{line}: replace: {mistake}, so {remedies}\n"
+}
+
+test "a job that's marked done can't make lead pipes lead-free" with scenarios {
+  with_example(() => {
+    write_file("in/jobs.csv", example_files().jobs.replace("planned", "done"))
+    expect run_command("write in --out out --today 2027-03-17") == CommandResult {
+      exit_code: 1,
+      stderr: ["elm-tap", "elm-shared", "elm-12"]
+        .map(pipe => unrecorded(3, "ELM-1", "done", pipe, "lead"))
+        .join(""),
+    }
+
+    expect read_file("out/2027-03-17-letters.html") is none
+  })
+}
+
+const ada_home = "12,Elm St,,Alder,branch12,ada,owner,Ada Okafor\n"
+const ben_home = "14,Elm St,,Alder,branch14,ben,owner,Ben Reyes\n"
+
+// Two houses on one shared pipe, with each pipe's material, and these rows of jobs.csv.
+fn two_houses(shared_pipe: Str, branch12: Str, branch14: Str, jobs: [Str]) -> Files {
+  Files {
+    rules: """
+      program = Alder Water
+      phone = 555-0100
+      address = 1 Waterworks Rd
+      consent_days = 28
+      consent_return_days = 7
+      shutoff_days = 7
+      hanger_days = 3
+      follow_up_days = 1
+      filter_months = 6
+      """,
+    owners: """
+      owner,name,address,city
+      ada,Ada Okafor,12 Elm St,Alder
+      ben,Ben Reyes,14 Elm St,Alder
+      """,
+    sections: """
+      section,fed_by,material,owner,land_owner
+      main,source,iron,utility,
+      shared,main,{shared_pipe},utility,
+      branch12,shared,{branch12},ada,
+      branch14,shared,{branch14},ben,
+      """,
+    homes: "number,street,unit,city,fed_by,owner,occupancy,resident\n{ada_home}{ben_home}",
+    jobs: "job,status,first_day,last_day,replace,cut\n{jobs.join("\n")}\n",
+  }
+}
+
+test "a done job's pipe that's still on record as lead stops the run" with scenarios {
+  files =
+    two_houses("copper", "lead", "copper", ["J1,done,2027-03-15,2027-03-16,shared; branch12,"])
+  with_files(files, () => {
+    expect run_command("plan in --today 2027-03-17")
+      == CommandResult { exit_code: 1, stderr: unrecorded(2, "J1", "done", "branch12", "lead") }
+  })
+}
+
+test "a closed job's pipe with no material stops a run for another job" with scenarios {
+  jobs = ["J1,closed,2026-06-01,2026-06-01,shared,", "J2,planned,2027-03-15,2027-03-15,,branch14"]
+  with_files(two_houses("", "copper", "copper", jobs), () => {
+    expect run_command("plan in --today 2027-01-08 --job J2")
+      == CommandResult { exit_code: 1, stderr: unrecorded(2, "J1", "closed", "shared", "unknown") }
+  })
+}
+
+test "each pipe whose new material isn't recorded gets a line, and nothing is written"
+    with scenarios {
+  jobs = ["J1,done,2027-03-15,2027-03-16,shared; branch12; branch14,"]
+  with_files(two_houses("lead", "copper", "galvanized", jobs), () => {
+    expect run_command("write in --out out --today 2027-03-17") == CommandResult {
+      exit_code: 1,
+      stderr: unrecorded(2, "J1", "done", "shared", "lead")
+        + unrecorded(2, "J1", "done", "branch14", "galvanized"),
+    }
+
+    expect read_file("out/mailing-list.csv") is none
+  })
+}
+
+test "a lead pipe that stayed can be moved to cut" with scenarios {
+  files = two_houses("copper", "lead", "copper", ["J1,done,2027-03-15,2027-03-16,shared,branch12"])
+  with_files(files, () => {
+    expect run_command("plan in --today 2027-03-17") == CommandResult {
+      stdout: """
+        J1 (done), 2027-03-15 to 2027-03-16
+          2027-03-17  follow-up advice  Ben Reyes, 14 Elm St
+          2027-03-17  follow-up advice  Ada Okafor, 12 Elm St
+
+        """,
+    }
+  })
+}
