@@ -11,7 +11,7 @@ import ./neighbors { Streets }
 import ./network { Network }
 import ./policy { Policy }
 import ./sheets { Names, Row, read_rows }
-import ./supply { Survey, is_contradicted, record_finished_work, replaced_already }
+import ./supply { Survey, is_contradicted, is_suspect, record_finished_work, replaced_already }
 import ./suspects { Suspects }
 import ./walking { Walk }
 
@@ -83,6 +83,20 @@ fn read_section(row: Row, directory: Directory, edit problems: Problems) -> Sect
     land_owners: directory.find_owners(row.field("land_owner"), edit problems),
     location: row.field("location").wording(edit problems),
   }
+}
+
+// Whether this row of sections.csv gives a material that may have lead.
+spec fn lists_lead(row: Row) -> Bool {
+  keyword(row.field("material").text) is "lead" | "unknown" | "galvanized" | ""
+}
+
+fn read_sections(rows: [Row], directory: Directory, edit problems: Problems) -> List<Section> {
+  claim result.size == rows.size
+  claim every at, row in rows {
+    if lists_lead(row) { result[at].material is :lead | :unknown | :galvanized }
+  }
+
+  rows.map(row => read_section(row, directory, edit problems))
 }
 
 fn read_occupancy(field: Field, edit problems: Problems) -> Occupancy {
@@ -239,6 +253,15 @@ pub fn load(files: Files, today: time.Date) -> Program {
     any read_rows(file: name) returned rows { name == "jobs.csv" and rows.size == result.jobs.size }
   }
 
+  // A pipe counts as lead if sections.csv says so, whatever the other files say.
+  claim if succeeds {
+    any read_rows(file: name, text: contents) returned rows {
+      name == "sections.csv" and contents == files.sections and every at, row in rows {
+        if lists_lead(row) { is_suspect(result.survey.network.inventory, SectionId(at)) }
+      }
+    }
+  }
+
   rules = policy.parse(files.rules)
   days = Calendar { today, holidays: rules.holidays }
 
@@ -272,7 +295,7 @@ pub fn load(files: Files, today: time.Date) -> Program {
 
   var records = Inventory {
     owners: owner_rows.map(row => read_owner(row, edit problems)),
-    sections: section_rows.map(row => read_section(row, directory, edit problems)),
+    sections: read_sections(section_rows, directory, edit problems),
     homes: home_rows.map(row => read_home(row, directory, edit problems)),
   }
 

@@ -252,17 +252,11 @@ fn listed_mail(town: Town) -> List<Mail> {
   rows[1..].map(row => owed[row])
 }
 
-fn expect_contradiction(outcome: CommandResult) {
-  expect outcome.exit_code == 1 and outcome.stdout == ""
-  expect outcome.stderr.contains("has already replaced")
-  expect read_file("out/mailing-list.csv") is none
-}
-
-test "a town's packs hold just the mail that it's owed, in the mailing list's order" (town: Town)
+test "a town's packs hold just the mail that it's owed, in the mailing list's order" (drawn: Town)
     with scenarios {
+  town = drawn.with_work_recorded()
   with_files(town.files(), () => {
     outcome = run_command("write in --out out --today {town.date(0)}")
-    if town.is_contradictory() { return expect_contradiction(outcome) }
     expect outcome.exit_code == 0
 
     expected_packs = listed_mail(town).group_by(
@@ -305,11 +299,11 @@ fn expect_crew_sheet(sheet: Str, job: Str, all_mail: [Mail]) {
   for shutoff in shutoffs { expect rest.count(shutoff.to.address) == 1 }
 }
 
-test "plan lists the mail that a town is owed, and warns of all that's late" (town: Town)
+test "plan lists the mail that a town is owed, and warns of all that's late" (drawn: Town)
     with scenarios {
+  town = drawn.with_work_recorded()
   with_files(town.files(), () => {
     outcome = run_command("plan in --today {town.date(0)}")
-    if town.is_contradictory() { return expect_contradiction(outcome) }
     expect outcome.exit_code == 0
 
     var listed = List<Text>(), job = ""
@@ -342,6 +336,23 @@ fn unrecorded(line: Int, job: Str, status: Str, pipe: Str, material: Str) -> Tex
   mistake = "job {job} is {status}, but sections.csv gives \"{pipe}\" as {material}"
   remedies = "record its new material, or move it to cut if it stayed"
   "jobs.csv:{line}: replace: {mistake}, so {remedies}\n"
+}
+
+test "a town is refused for just the replaced pipes that it lists as lead" (town: Town)
+    with scenarios {
+  mistakes = town.unrecorded_work()
+    .map(it => unrecorded(it.job + 2, "J{it.job}", it.status.name, "s{it.pipe}", it.material.name))
+  with_files(town.files(), () => {
+    for command in ["plan in", "write in --out out"] {
+      outcome = run_command("{command} --today {town.date(0)}")
+      if mistakes.is_empty() {
+        expect outcome.exit_code == 0
+      } else {
+        expect outcome == CommandResult { exit_code: 1, stderr: mistakes.join("") }
+        expect read_file("out/mailing-list.csv") is none
+      }
+    }
+  })
 }
 
 test "a job that's marked done can't make lead pipes lead-free" with scenarios {

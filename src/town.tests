@@ -152,20 +152,31 @@ fn Town.is_listed_as_lead(self, pipe: Int) -> Bool {
   @pipes[pipe].material is :lead | :unknown | :galvanized
 }
 
-fn Town.was_replaced(self, pipe: Int) -> Bool {
-  @digs.any(dig => dig.status != :planned and dig.replaced().has(pipe))
+// A pipe that a finished job has replaced, though it's listed as one that may have lead.
+pub data Unrecorded { job: Int, status: Status, pipe: Int, material: Material }
+
+// The program has to refuse records that have any.
+pub fn Town.unrecorded_work(self) -> List<Unrecorded> {
+  var found = List<Unrecorded>()
+  for job, dig in @digs {
+    for pipe in Set.of(dig.replaced()) {
+      if dig.status != :planned and @is_listed_as_lead(pipe) {
+        found.push(Unrecorded { job, status: dig.status, pipe, material: @pipes[pipe].material })
+      }
+    }
+  }
+
+  found
 }
 
-// Whether the program has to refuse these records.
-pub fn Town.is_contradictory(self) -> Bool {
-  @digs.any(
-    dig => dig.status == :planned
-      and dig.replaced().any(pipe => @is_listed_as_lead(pipe) and @was_replaced(pipe))
-  )
+pub fn Town.with_work_recorded(self) -> Town {
+  var town = self
+  for it in @unrecorded_work() { town.pipes[it.pipe].material = :copper }
+  town
 }
 
 fn Town.may_have_lead(self, house: House) -> Bool {
-  @upstream(house).any(pipe => @is_listed_as_lead(pipe) and not @was_replaced(pipe))
+  @upstream(house).any(pipe => @is_listed_as_lead(pipe))
 }
 
 fn Town.is_below_new_pipe(self, dig: Dig, house: House) -> Bool {
