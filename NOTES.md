@@ -7,13 +7,8 @@
   is replaced or cut, the land over it, or a home that's joined directly to a replaced section. An
   owner whose home only loses water isn't asked, and one who lives elsewhere is only told if the rules
   say `tell_landlords`.
-- **When does a replaced pipe stop counting as lead?** Only when its job is recorded as finished.
-  Letters are printed ahead, and digging gets put off, so a planned date isn't enough.
 - **Should the program remember what was mailed?** It doesn't. "One form per job" holds within a
   run, and a later run prints a planned job's notices again, as late "unless already sent".
-- **Should a finished job outrank sections.csv?** It does, so a pipe that's wrongly left in a done job's
-  `replace` is called lead-free, unless it's planned again. The alternative is to count a pipe as lead
-  until its material is changed too.
 - **Are "900 Market St" and "900 Market Street" one address?** Here they're two, so an owner listed at
   both gets two forms, and a neighbor on a street that's spelled both ways can be missed. The
   alternative is a list of abbreviations, or a warning for owners of the same name.
@@ -30,7 +25,8 @@
 1. If my home is downstream of a cut, I get a shutoff notice, whether or not my own pipe is replaced.
 2. If a job needs my permission, I get exactly one consent form for it, however much I own, and the
    form covers all that the job needs from me.
-3. No letter calls my supply lead-free while any section that feeds it is lead or unknown.
+3. No letter calls my supply lead-free while sections.csv gives any section that feeds it as lead,
+   unknown or galvanized, whatever jobs.csv says.
 4. If my pipe is replaced, or a cut disturbs a supply that may have lead, I get follow-up advice.
 5. I get as much warning as the program's rules promise, or else the program is told that my notice
    is late. No letter is backdated.
@@ -50,8 +46,6 @@
   as they would between two stray quotes. A heading has to be on one line.
 - A planned job whose last day has passed is refused, and so is a finished one whose last day is
   still to come. A mistake in any job stops the run, even with `--job`.
-- A finished job's `replace` overrides the material in sections.csv. But the run stops if a planned
-  job would replace the same section again, while sections.csv still says that it may have lead.
 - Late notices don't change the exit code. They're also shown on the crew sheet and the mailing list.
 - `--out` can't be `.` or a link, and an input file can't be a link that leads out of its folder.
 - A notice goes out today, even on a weekend, if no working day is left before its deadline.

@@ -41,11 +41,13 @@ ignored. But a value under a numbered heading, such as `cut 2` or `address2`, st
 **jobs.csv:** `job`, `status`, `first_day`, `last_day`, [`hours`], `replace`, `cut`.
 - `replace` lists the sections to replace, and `cut` any others that are cut but stay.
 - A `planned` job gets every notice. Its follow-up advice doesn't assume that the work was done.
-- When it's finished, correct `replace` to what was really replaced. **Move any section that was cut
+- When it's finished, correct `replace` to what was really replaced, and **record each new pipe's
+  material in sections.csv,** which alone says what a pipe is made of. **Move any section that was cut
   but stayed to `cut`,** or the homes below it get no advice. Then mark the job `done`, and run again
-  with `--job`, so that other jobs' letters aren't printed twice. The replaced sections now count as
-  non-lead, and the follow-up advice gives the result.
-- Once that's mailed, mark it `closed`. Its work still counts, and it sends nothing more.
+  with `--job`, so that other jobs' letters aren't printed twice. The follow-up advice gives the result.
+- Once that's mailed, mark it `closed`, and it sends nothing more.
+- If a `done` or `closed` job's `replace` lists a section that sections.csv gives as lead, unknown,
+  blank or galvanized, every run stops until you record its new material, or move it to `cut`.
 
 **rules.txt** has a `name = value` on each line. The first five rows here are required.
 
@@ -81,8 +83,8 @@ Lead:
 - The lead-free statement is only chosen for a shutoff notice or follow-up advice, and only if no
   lead, unknown or galvanized section feeds the home that the letter is addressed to.
 - A landlord's line for a home says "its supply may contain lead" exactly when such a section feeds it.
-- Recording finished jobs changes only the materials of the sections that they replace, and none of
-  those still counts as lead. A pipe that may have lead, and that a planned job replaces, still does.
+- A section whose row in sections.csv says lead, unknown or galvanized, or gives no material, counts
+  as such a section whatever jobs.csv says. Records don't load if a finished job has replaced one.
 
 Dates:
 - No notice is dated before today, and no advice sooner than `follow_up_days` after the last day.

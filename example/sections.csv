@@ -8,6 +8,6 @@ elm-16,elm-shared,unknown,birch,,the branch to 16 Elm St
 elm-11,elm-main,copper,novak,,from the main to 11 Elm St
 elm-18,elm-main,copper,tran,,from the main to 18 Elm St
 oak-main,source,iron,utility,,the main under Oak Ave
-oak-shared,oak-main,lead,walsh; birch,,the shared pipe between 3 and 5 Oak Ave
+oak-shared,oak-main,copper,walsh; birch,,the shared pipe between 3 and 5 Oak Ave
 oak-3,oak-shared,copper,walsh,,the branch to 3 Oak Ave
 oak-5,oak-shared,galvanized,birch,,the branch to 5 Oak Ave

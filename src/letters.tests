@@ -3,7 +3,6 @@ import ./example { example_files, load_today, visible_text }
 import ./jobs
 import ./loading { Files }
 import ./samples { Sketch, SectionNumber, day, job_on, program_of, slow_feeders }
-import ./supply
 
 // Returns the text of the one notice with this title that goes to this address.
 fn notice_to(address: Str, title: Str, program: Program = load_today(example_files())) -> Text {
@@ -87,18 +86,15 @@ test "no page says lead-free to a home that may have lead" (
   cuts: List<SectionNumber>,
   is_done: Bool,
 ) {
-  var records = sketch.inventory()
+  records = sketch.inventory()
   job = jobs.Job { ..job_on(replaces, cuts), status: if is_done { :done } else { :planned } }
-  supply.record_finished_work(edit records, [job])
   program = Program { ..program_of(records), jobs: [job] }
 
   plan = schedule.plan_jobs(program, [])[0]
   for delivery in plan.deliveries {
     may_say_so = match delivery.notice {
-      :shutoff(home) | :follow_up(home) => slow_feeders(records, home).all(
-        id => sketch.sections[Int(id)].material is :copper | :plastic | :iron | :non_lead
-          or (is_done and replaces.has(Int(id)))
-      )
+      :shutoff(home) | :follow_up(home) => slow_feeders(records, home)
+        .all(id => sketch.sections[Int(id)].material is :copper | :plastic | :iron | :non_lead)
       else => false
     }
 

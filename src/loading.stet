@@ -11,7 +11,7 @@ import ./neighbors { Streets }
 import ./network { Network }
 import ./policy { Policy }
 import ./sheets { Names, Row, read_rows }
-import ./supply { Survey, is_contradicted, is_suspect, record_finished_work, replaced_already }
+import ./supply { Survey, is_suspect }
 import ./suspects { Suspects }
 import ./walking { Walk }
 
@@ -208,34 +208,34 @@ fn reject_dry_sections(rows: [Row], pipes: Network, edit problems: Problems) {
   }
 }
 
-// One of the two jobs is wrong, and to believe the finished one could call a lead pipe lead-free.
-fn reject_replaced_twice(
+// Whether sections.csv rules out lead in each pipe that the job has already replaced.
+spec fn is_work_recorded(records: Inventory, job: Job) -> Bool {
+  job.status == :planned or every id in job.replaces { not is_suspect(records, id) }
+}
+
+// Either the job or sections.csv is wrong, and only the office can tell which.
+fn reject_unrecorded_work(
   rows: [Row],
   records: Inventory,
   all_jobs: [Job],
   edit problems: Problems,
 ) {
-  claim if problems.found.is_empty() {
-    every job in all_jobs { not is_contradicted(records, all_jobs, job) }
-  }
+  claim problems.found.is_empty()
+    == ((old problems).found.is_empty()
+      and every job in all_jobs { is_work_recorded(records, job) })
 
-  replaced = replaced_already(all_jobs)
   for at, job in all_jobs {
-    invariant if problems.found.is_empty() {
-      every i in 0..at { not is_contradicted(records, all_jobs, all_jobs[i]) }
+    if job.status == :planned { continue }
+
+    for id in job.replaces {
+      pipe = records.sections[id]
+      if not pipe.material.may_have_lead { continue }
+
+      rows[at].field("replace").reject(
+        edit problems,
+        "job {job.name} is {job.status.name}, but sections.csv gives \"{pipe.name}\" as {pipe.material.name}, so record its new material, or move it to cut if it stayed",
+      )
     }
-
-    if job.status != :planned { continue }
-
-    id = job.replaces.first_where(
-      it => replaced.has(it) and records.sections[it].material.may_have_lead
-    ) else continue
-    finished = all_jobs.first_where(it => it.status != :planned and it.replaces.has(id))
-      else panic("a finished job replaced it")
-    rows[at].field("replace").reject(
-      edit problems,
-      "job {finished.name} has already replaced \"{records.sections[id].name}\", so correct that job, or else the pipe's material in sections.csv",
-    )
   }
 }
 
@@ -260,6 +260,11 @@ pub fn load(files: Files, today: time.Date) -> Program {
         if lists_lead(row) { is_suspect(result.survey.network.inventory, SectionId(at)) }
       }
     }
+  }
+
+  // No finished job is taken to have replaced a pipe that still counts as lead.
+  claim if succeeds {
+    every job in result.jobs { is_work_recorded(result.survey.network.inventory, job) }
   }
 
   rules = policy.parse(files.rules)
@@ -293,7 +298,7 @@ pub fn load(files: Files, today: time.Date) -> Program {
     sections: Names("sections.csv", section_rows, "section", source, edit problems),
   }
 
-  var records = Inventory {
+  records = Inventory {
     owners: owner_rows.map(row => read_owner(row, edit problems)),
     sections: read_sections(section_rows, directory, edit problems),
     homes: home_rows.map(row => read_home(row, directory, edit problems)),
@@ -323,10 +328,8 @@ pub fn load(files: Files, today: time.Date) -> Program {
 
   problems.fail_if_any()
 
-  reject_replaced_twice(job_rows, records, all_jobs, edit problems)
-  problems.fail_if_any()
+  reject_unrecorded_work(job_rows, records, all_jobs, edit problems)
 
-  record_finished_work(edit records, all_jobs)
   walk = Walk(records.homes, rules.street_order)
   streets = Streets(records.homes)
   survey = Survey(records)

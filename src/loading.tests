@@ -93,9 +93,14 @@ test "a section that's both replaced and cut is only replaced" {
   }
 }
 
-test "finished work changes the materials, and planned work doesn't" {
-  sections = load_today(example_files()).survey.network.inventory.sections
-  expect sections[9].material == :non_lead and sections[2].material == :lead
+test "no job changes what a pipe is made of" {
+  job = each(
+    "planned,2027-01-08,2027-01-08,,elm-14;elm-shared,elm-16",
+    "done,2027-01-08,2027-01-08,,elm-14,elm-shared;elm-16",
+    "closed,2027-01-08,2027-01-08,,elm-14,elm-shared;elm-16",
+  )
+  sections = load_today(with_jobs("J,{job}")).survey.network.inventory.sections
+  expect sections[2..6].map(it => it.material) == [:lead, :lead, :copper, :unknown]
 }
 
 test "a job with a mistake is refused" {
@@ -297,15 +302,14 @@ fn with_column(which: FileName, heading: Str, value: Str) -> Files {
   files
 }
 
-test "a lead pipe that's still to be replaced can't also count as replaced" {
+test "a new pipe can be dug up again, but lead that's found there is the finished job's mistake" {
   files = with_jobs("OAK-2,planned,2027-03-15,2027-03-15,,oak-shared,")
-  expect mistakes_in(files) == [
-    "jobs.csv:4: replace: job OAK-1 has already replaced \"oak-shared\", so correct that job, or else the pipe's material in sections.csv",
-  ]
+  expect mistakes_in(files).is_empty()
 
-  // A new pipe can be dug up again, once sections.csv says what it is.
-  sections = files.sections.replace("oak-main,lead", "oak-main,copper")
-  expect mistakes_in(Files { ..files, sections }).is_empty()
+  sections = files.sections.replace("oak-main,copper", "oak-main,lead")
+  expect mistakes_in(Files { ..files, sections }) == [
+    "jobs.csv:2: replace: job OAK-1 is done, but sections.csv gives \"oak-shared\" as lead, so record its new material, or move it to cut if it stayed",
+  ]
 }
 
 test "a pipe's name can't call it lead-free" {

@@ -66,6 +66,7 @@ test "without --today, the plan starts from the machine's date" with scenarios {
 
 test "a run with only closed jobs says so" with scenarios {
   with_example(() => {
+    write_file("in/sections.csv", example_files().sections.replace(",lead,", ",copper,"))
     write_file(
       "in/jobs.csv",
       example_files().jobs.replace("planned", "done").replace("done", "closed"),

@@ -1,7 +1,6 @@
-import ./samples { Sketch, job_on, section_ids, shared_line, slow_feeders }
+import ./samples { Sketch, section_ids, shared_line, slow_feeders }
 
-fn lead_free_homes(take records: Inventory, work: [Job]) -> List<Int> {
-  record_finished_work(edit records, work)
+fn lead_free_homes(take records: Inventory) -> List<Int> {
   survey = Survey(records)
   var homes = List<Int>()
   for id: HomeId, _ in survey.network.inventory.homes {
@@ -12,24 +11,13 @@ fn lead_free_homes(take records: Inventory, work: [Job]) -> List<Int> {
 }
 
 test "a copper branch of a lead pipe isn't lead-free" {
-  expect lead_free_homes(shared_line(), []) == [4]
-}
-
-test "a replacement counts only once it's finished" {
-  expect lead_free_homes(shared_line(), [job_on([1, 2])]) == [4]
-
-  finished = Job { ..job_on([1, 2]), status: each(:done, :closed) }
-  expect lead_free_homes(shared_line(), [finished]) == [0, 1, 4]
-}
-
-test "a section that was only cut is still lead" {
-  expect lead_free_homes(shared_line(), [Job { ..job_on([2], [1]), status: :done }]) == [4]
+  expect lead_free_homes(shared_line()) == [4]
 }
 
 test "one lead feed of two is enough" {
   var records = shared_line()
   records.homes[4].fed_by = section_ids([5, 3])
-  expect lead_free_homes(records, []).is_empty()
+  expect lead_free_homes(records).is_empty()
 }
 
 test "a supply is lead-free just when all that feeds it is" (sketch: Sketch) {
