@@ -259,6 +259,7 @@ test "a town's packs hold just the mail that it's owed, in the mailing list's or
   with_files(town.files(), () => {
     outcome = run_command("write in --out out --today {town.date(0)}")
     expect outcome.exit_code == 0
+    expect_warnings(outcome.stderr, town)
 
     expected_packs = listed_mail(town).group_by(
       mail => "{mail.when.date}-{if mail.title == "door hanger" { "hangers" } else { "letters" }}.html"
@@ -273,7 +274,7 @@ test "a town's packs hold just the mail that it's owed, in the mailing list's or
     for name, planned in crew_packs {
       sheets = pages_in(name)
       expect sheets.size == planned.size
-      for at, (job, _) in planned { expect_crew_sheet(sheets[at], job, town.mail()) }
+      for at, (job, _) in planned { expect_crew_sheet(sheets[at], job, town) }
     }
 
     announced =
@@ -282,10 +283,15 @@ test "a town's packs hold just the mail that it's owed, in the mailing list's or
   })
 }
 
-fn expect_crew_sheet(sheet: Str, job: Str, all_mail: [Mail]) {
-  mail = all_mail.filter(it => it.job == job)
+fn expect_crew_sheet(sheet: Str, job: Str, town: Town) {
+  mail = town.mail().filter(it => it.job == job)
   expect sheet.contains("Crew sheet for job {job}<")
   expect sheet.contains(" is late for ") == mail.any(it => it.when.is_late)
+  if town.missing_home_warnings().get(job) is some(warning) {
+    expect sheet.count("<p class=\"callout\">{warning}.</p>") == 1
+  } else {
+    expect not sheet.contains("no home on record")
+  }
 
   (permissions, some(rest)) = sheet.cut_text("<h2>Work</h2>") else panic("it lists the work")
   rows = permissions.split_text("<tr><td>").list()
@@ -300,7 +306,7 @@ fn expect_crew_sheet(sheet: Str, job: Str, all_mail: [Mail]) {
   for shutoff in shutoffs { expect rest.count(shutoff.to.address) == 1 }
 }
 
-test "plan lists the mail that a town is owed, and warns of all that's late" (drawn: Town)
+test "plan lists the mail that a town is owed, and gives all its warnings" (drawn: Town)
     with scenarios {
   town = drawn.with_work_recorded()
   with_files(town.files(), () => {
@@ -323,14 +329,19 @@ test "plan lists the mail that a town is owed, and warns of all that's late" (dr
           "{mail.job} {mail.when.date} {mail.title} {mail.to.name}, {mail.to.address}{mark}"
         })
         .sorted()
-
-    late =
-      town.mail().filter(mail => mail.when.is_late).group_by(mail => "{mail.job}: {mail.title}")
-    expect outcome.stderr.lines().size == late.size
-    for kind, mail in late {
-      expect outcome.stderr.contains("warning: {kind} is late for {mail.size} recipient")
-    }
+    expect_warnings(outcome.stderr, town)
   })
+}
+
+fn expect_warnings(stderr: Str, town: Town) {
+  late = town.mail().filter(mail => mail.when.is_late).group_by(mail => "{mail.job}: {mail.title}")
+  missing = town.missing_home_warnings()
+  expect stderr.lines().size == late.size + missing.size
+  for kind, mail in late {
+    expect stderr.contains("warning: {kind} is late for {mail.size} recipient")
+  }
+
+  for _, warning in missing { expect stderr.contains("warning: {warning}\n") }
 }
 
 fn unrecorded(line: Int, job: Str, status: Str, pipe: Str, material: Str) -> Text {

@@ -139,8 +139,10 @@ pub fn Town.files(self) -> Files {
   files
 }
 
-fn Town.upstream(self, house: House) -> Set<Int> {
-  var pipes = Set.of(house.feeds())
+fn Town.upstream(self, house: House) -> Set<Int> { @with_feeders(house.feeds()) }
+
+fn Town.with_feeders(self, lowest: [Int]) -> Set<Int> {
+  var pipes = Set.of(lowest)
   for _ in @pipes {
     for pipe in pipes.keys() { pipes.extend(@pipe_feeds(pipe).filter(feed => feed >= 0)) }
   }
@@ -332,6 +334,24 @@ pub fn Town.mail(self) -> List<Mail> {
   var mail = List<Mail>()
   for at, dig in @digs { mail += @mail_for("J{at}", dig) }
   mail
+}
+
+// The warning for each open job that stops the water in a pipe that leads to no home, by job.
+pub fn Town.missing_home_warnings(self) -> Map<Text, Text> {
+  var warnings = Map<Text, Text>()
+  for at, dig in @digs {
+    var pipes = List<Text>()
+    for pipe, _ in @pipes {
+      is_dry = @with_feeders([pipe]).any(it => it == dig.cuts or dig.replaced().has(it))
+      if is_dry and not @houses.any(house => @upstream(house).has(pipe)) { pipes.push("s{pipe}") }
+    }
+
+    if dig.status != :closed and pipes.size > 0 {
+      warnings["J{at}"] = "J{at}: no home on record gets its water through {pipes.join(", ")}"
+    }
+  }
+
+  warnings
 }
 
 // The name and the first day of each job that needs a crew sheet.
