@@ -14,8 +14,8 @@
   alternative is a list of abbreviations, or a warning for owners of the same name.
 - **May a program or a job be called "Lead-Free Alder"?** It may, and that name is then on letters to
   homes with lead. Your own paragraphs may also say "no lead" or "non-lead". Either could be refused.
-- **Should a job that looks incomplete get a warning?** There's none for a cut with no homes on record
-  below it, or for a job that's closed before its advice is due, which then sends none.
+- **Should a job that's closed before its advice is due get a warning?** It gets none, and then sends
+  no advice.
 - **Should hangers and lists of homes give the city?** They don't, so the same address in two cities
   can only be told apart on its letters and the mailing list.
 - **Where does the crew sheet of a job that's under way belong?** It's filed under the job's first day,
@@ -31,6 +31,7 @@
 5. I get as much warning as the program's rules promise, or else the program is told that my notice
    is late. No letter is backdated.
 6. A mistake in the records stops the run. It never quietly leaves me out.
+7. If an open job stops the water in a pipe that leads to no home on record, the office is told.
 
 ## Other rules
 - A home with two feeds counts as downstream of both, so a cut in either one sends it a notice.
@@ -46,7 +47,9 @@
   as they would between two stray quotes. A heading has to be on one line.
 - A planned job whose last day has passed is refused, and so is a finished one whose last day is
   still to come. A mistake in any job stops the run, even with `--job`.
-- Late notices don't change the exit code. They're also shown on the crew sheet and the mailing list.
+- Late notices are also marked on the mailing list.
+- A job's warning of pipes that lead to no home comes after its warnings of late notices. It names each
+  pipe once, in the order of sections.csv.
 - `--out` can't be `.` or a link, and an input file can't be a link that leads out of its folder.
 - A notice goes out today, even on a weekend, if no working day is left before its deadline.
 - Landlord and neighbor notices go out with the shutoff notices. Landlords get no follow-up advice.

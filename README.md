@@ -18,9 +18,14 @@ Leave out `--today` to plan from the real date. `--job ELM-1` picks one job, and
 | `DATE-crew.html` | For each job that starts that day: permissions, work, and homes that lose water |
 | `mailing-list.csv` | A row for every letter and hanger |
 
-A notice whose day has passed is dated today, with a warning. The exit code is 1 for mistakes in the
-records, which are listed by file and line, 2 for a wrong option or a file that can't be read, and 3
-if the packs couldn't be written.
+A notice whose day has passed is dated today, with a warning. A planned or done job also gets one if
+it stops the water in a pipe that leads to no home on record. That may be a shop's or an empty lot's,
+or a home may be missing from homes.csv. Warnings go to standard error, and on the job's crew sheet:
+
+    warning: ELM-1: no home on record gets its water through elm-12, elm-16
+
+They don't change the exit code. That's 1 for mistakes in the records, which are listed by file and
+line, 2 for a wrong option or a file that can't be read, and 3 if the packs couldn't be written.
 
 ## Your program's folder
 Copy example/ and edit it. The files are UTF-8, dates look like 2027-03-15, and `;` separates the
@@ -77,6 +82,8 @@ Who gets what:
   exactly what it needs from them.
 - Until a job is closed, it has follow-up advice for every home below a replaced section, and for
   every home that loses water and may have lead. A done job has nothing else, and a closed one nothing.
+- For each open job in the run, the pipes that it cuts or that lie below a cut, and that lead to no home
+  on record, are all found, and no others. A run that succeeds with any prints that job's warning.
 - A home's letters are addressed to that home's own street address and city, and an owner's to theirs.
 
 Lead:
@@ -100,7 +107,8 @@ Packs, when `write` succeeds:
 - **At the input.** Loading is proved to keep as many homes and jobs as it read rows, and the lookup of
   a list of names to report any that it can't find. Splitting the files into rows, what each cell
   means, and that a mistake stops the run are only tested. Some mistakes can't be seen: a home that's
-  missing, or an owner who's listed twice in different words, as with "St" and "Street".
+  missing from a pipe that still leads to another, such as one apartment of several, or an owner
+  who's listed twice in different words, as with "St" and "Street".
 - **At the words.** The proofs follow which page, address and statement are chosen. That they appear
   in the page is only tested, as is all else that the pages say: how a number, street and unit are
   joined, that a consent form prints all its requests, which pipes a letter says are replaced or left,
@@ -113,9 +121,9 @@ Packs, when `write` succeeds:
 Generated towns go through the whole command, and their mailing lists, pages, crew sheets and
 warnings are compared with a slow model's (src/town.tests). That and fixed examples cover all of the
 above, and also: that a home gets no notice twice and no advice that it isn't owed, which landlords
-and neighbors are told, weekends and holidays, when advice is late, what `plan` prints, the crew
-sheets and walking order. Cities of 60,000 homes, on a line or a grid of mains, are tested too, and
-take about 2 seconds.
+and neighbors are told, weekends and holidays, when advice is late, what `plan` prints, the words
+of a warning and the pipes' names in it, the crew sheets and walking order. Cities of 60,000 homes,
+on a line or a grid of mains, are tested too, and take about 2 seconds.
 
 ### Checked on every run
 Your own paragraphs, sections' names and locations, and hours are refused if they say "lead-free" or

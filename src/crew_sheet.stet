@@ -48,7 +48,8 @@ pub fn render(program: Program, plan: Plan) -> Html {
     }
   }
 
-  warnings: List<Html> = plan.late_warnings().map(warning => "<p class=\"callout\">{warning}.</p>")
+  warnings: List<Html> =
+    plan.warnings(records).map(warning => "<p class=\"callout\">{warning}.</p>")
   """
     <section class="crew">
     <header><strong>{program.rules.program}</strong>, {program.rules.phone}. Prepared on {long_date(program.days.today)}.</header>

@@ -106,13 +106,31 @@ fn write_packs(program: Program, plans: [Plan], out: Path) {
   for pack in all_packs { Console.print(pack.summary()) }
 }
 
-fn report_late(plans: [Plan]) {
-  claim if any plan in plans { plan.has_late_notice() } { io.print_error called }
+fn warn(warning: Str) {
+  claim io.print_error called
+
+  io.print_error("warning: {warning}")
+}
+
+fn report_warnings(program: Program, plans: [Plan]) {
+  claim if any plan in plans {
+    plan.has_late_notice() or not plan.pipes_without_homes.is_empty()
+  } {
+    io.print_error called
+  }
+
+  claim every plan in plans {
+    every listed in plan.warnings(program.survey.network.inventory) { warn(listed) called }
+  }
 
   for at, plan in plans {
-    invariant if any i in 0..at { plans[i].has_late_notice() } { io.print_error called }
+    invariant if any i in 0..at {
+      plans[i].has_late_notice() or not plans[i].pipes_without_homes.is_empty()
+    } {
+      io.print_error called
+    }
 
-    for warning in plan.late_warnings() { io.print_error("warning: {warning}") }
+    for warning in plan.warnings(program.survey.network.inventory) { warn(warning) }
   }
 }
 
@@ -132,11 +150,8 @@ fn run(options: Options) {
   claim before packs.write_page(program, plans) { are_planned(program, plans) }
   claim before packs.list_page(program, plans) { are_planned(program, plans) }
   claim if succeeds and options.command is :write(_, _) { write_packs returned _ }
-  claim before report_late(plans) {
-    last schedule.plan_jobs returned planned and identical(planned, plans)
-  }
-
-  claim if succeeds { report_late called }
+  claim before report_warnings(program, plans) { are_planned(program, plans) }
+  claim if succeeds { report_warnings called }
 
   folder = match options.command {
     :plan(named) | :write(named, _) => named
@@ -150,7 +165,7 @@ fn run(options: Options) {
   }
 
   if plans.is_empty() { Console.print("There are no open jobs.") }
-  report_late(plans)
+  report_warnings(program, plans)
 }
 
 fn main() -> u8 {

@@ -512,3 +512,12 @@ test "a done job is warned of a missing home, and a closed one isn't" with scena
       == CommandResult { stdout: "J1 (closed), 2027-03-15 to 2027-03-16\n" }
   })
 }
+
+test "pipes that lead to no home are named once each, in the order of sections.csv" with scenarios {
+  var files = example_without(["11,Elm St", "12,Elm St", "18,Elm St"])
+  files.jobs += "MAIN,planned,2027-04-01,2027-04-01,,elm-18,elm-11; elm-main\n"
+  with_files(files, () => {
+    expect run_command("plan in --today 2027-01-08 --job MAIN").stderr
+      == "warning: MAIN: no home on record gets its water through elm-12, elm-11, elm-18\n"
+  })
+}

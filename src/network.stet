@@ -135,7 +135,7 @@ spec fn runs_between(
 }
 
 // Whether the section is one of these, or gets water from one.
-spec fn is_below(inventory: Inventory, starts: [SectionId], section: SectionId) -> Bool {
+pub spec fn is_below(inventory: Inventory, starts: [SectionId], section: SectionId) -> Bool {
   any route: Route { runs_between(inventory, starts, route, section) }
 }
 
@@ -165,9 +165,7 @@ proof fn route_goes_on(inventory: Inventory, starts: [SectionId], from: SectionI
 pub fn Network.sections_below(self, starts: [SectionId]) -> Set<SectionId> {
   claim every start in starts { result.has(start) }
   claim is_closed(@inventory, result)
-  claim every section: SectionId {
-    if result.has(section) { is_below(@inventory, starts, section) }
-  }
+  claim every section: SectionId { result.has(section) == is_below(@inventory, starts, section) }
 
   proof starts_are_below(@inventory, starts)
   var reached = Set.of(starts), waiting = copy starts
@@ -189,6 +187,12 @@ pub fn Network.sections_below(self, starts: [SectionId]) -> Set<SectionId> {
     new_sections = @sections_on(section).filter(next => not reached.has(next))
     reached.extend(new_sections)
     waiting.extend(new_sections)
+  }
+
+  prove every route: Route {
+    if is_route(@inventory, route) and starts.has(route.first) { reached.has(route.end()) }
+  } by {
+    route_stays_inside(@inventory, reached, route)
   }
 
   reached
@@ -216,4 +220,112 @@ pub fn Network.homes_below(self, starts: [SectionId]) -> Set<HomeId> {
   }
 
   Set.of(sections.keys().flat_map(section => @homes_on(section)))
+}
+
+// Whether any home on record gets water through the section.
+pub spec fn serves_a_home(inventory: Inventory, section: SectionId) -> Bool {
+  any route: Route, home: HomeId { leads_to(inventory, route, home) and route.first == section }
+}
+
+// Whether no pipe leads into these sections.
+spec fn has_all_feeders(inventory: Inventory, sections: Set<SectionId>) -> Bool {
+  every from: SectionId, to: SectionId {
+    if sections.has(to) and feeds_section(inventory, from, to) { sections.has(from) }
+  }
+}
+
+proof fn route_starts_inside(inventory: Inventory, sections: Set<SectionId>, route: Route) {
+  claim if has_all_feeders(inventory, sections)
+      and is_route(inventory, route)
+      and sections.has(route.end()) {
+    sections.has(route.first)
+  }
+
+  decreases route.rest.size
+
+  if route.rest.size > 0 {
+    route_starts_inside(inventory, sections, Route {
+      ..route,
+      rest: route.rest[..route.rest.size - 1],
+    })
+  }
+}
+
+proof fn last_sections_serve(inventory: Inventory) {
+  claim every section: SectionId, home: HomeId {
+    if feeds_home(inventory, section, home) { serves_a_home(inventory, section) }
+  }
+
+  prove every section: SectionId, home: HomeId {
+    if feeds_home(inventory, section, home) {
+      leads_to(inventory, Route { first: section, rest: [] }, home)
+    }
+  }
+}
+
+proof fn feeders_serve(inventory: Inventory, to: SectionId) {
+  claim every from: SectionId {
+    if serves_a_home(inventory, to) and feeds_section(inventory, from, to) {
+      serves_a_home(inventory, from)
+    }
+  }
+
+  prove every route: Route, home: HomeId, from: SectionId {
+    if leads_to(inventory, route, home)
+        and route.first == to
+        and feeds_section(inventory, from, to) {
+      leads_to(inventory, Route { first: from, rest: [to] + route.rest }, home)
+    }
+  }
+}
+
+// Returns the sections that a home is joined to directly.
+fn Network.last_sections(self) -> Set<SectionId> {
+  claim every section: SectionId {
+    result.has(section) == any home: HomeId { feeds_home(@inventory, section, home) }
+  }
+
+  prove every section, homes in @homes_fed {
+    homes.is_empty() or feeds_home(@inventory, section, homes[0])
+  }
+
+  Set.of(@homes_fed.keys().filter(section => not @homes_fed[section].is_empty()))
+}
+
+// Returns the sections that have a home downstream, by working up from all the homes at once.
+pub fn Network.sections_above_homes(self) -> Set<SectionId> {
+  claim every section: SectionId { result.has(section) == serves_a_home(@inventory, section) }
+
+  proof last_sections_serve(@inventory)
+  var reached = @last_sections(), waiting = reached.keys()
+  while waiting.size > 0 {
+    invariant every it: SectionId, home: HomeId {
+      if feeds_home(@inventory, it, home) { reached.has(it) }
+    }
+
+    invariant every from: SectionId, to: SectionId {
+      if reached.has(to) and feeds_section(@inventory, from, to) {
+        reached.has(from) or waiting.has(to)
+      }
+    }
+
+    invariant every it in waiting { reached.has(it) }
+    invariant every it: SectionId {
+      if reached.has(it) { serves_a_home(@inventory, it) }
+    }
+
+    section = waiting.remove(waiting.size - 1)
+    proof feeders_serve(@inventory, section)
+    new_sections = @inventory.sections[section].fed_by.filter(feeder => not reached.has(feeder))
+    reached.extend(new_sections)
+    waiting.extend(new_sections)
+  }
+
+  prove every route: Route, home: HomeId {
+    if leads_to(@inventory, route, home) { reached.has(route.first) }
+  } by {
+    route_starts_inside(@inventory, reached, route)
+  }
+
+  reached
 }

@@ -1,9 +1,10 @@
 // Lists every notice to send, for the chosen jobs.
 import unicode
 import ./calendar { Timing }
-import ./inventory { HomeId, SectionId }
+import ./inventory { HomeId, Inventory, SectionId }
 import ./jobs { Job }
 import ./loading { Program }
+import ./network { is_below, serves_a_home }
 import ./notices { Notice, notices_for }
 import ./suspects { Remaining }
 
@@ -15,16 +16,28 @@ pub data Plan {
   replaced: Set<SectionId>,
   below_new_pipe: Set<HomeId>,
   remaining: Remaining,
+  pipes_without_homes: List<SectionId>,
   deliveries: List<Delivery>,
 }
 
 pub data NoSuchJob { name: Text }
+
+// Whether the plan has just the pipes that an open job leaves dry, and that lead to no home.
+spec fn Plan.has_pipes_without_homes(self, records: Inventory) -> Bool {
+  every id: SectionId {
+    @pipes_without_homes.has(id)
+      == (@job.status != :closed
+        and is_below(records, @job.replaces + @job.only_cuts, id)
+        and not serves_a_home(records, id))
+  }
+}
 
 fn plan_job(program: Program, job: Job) -> Plan {
   // Dating the notices neither loses nor repeats one.
   claim is_permutation(result.deliveries.map(it => it.notice), notices_for(program, job))
   claim every it in result.deliveries { it.notice.is_well_timed(it.timing, program, job) }
   claim result.job == job
+  claim result.has_pipes_without_homes(program.survey.network.inventory)
 
   deliveries = notices_for(program, job)
     .map(notice => Delivery { notice, timing: notice.timing(program, job) })
@@ -33,6 +46,11 @@ fn plan_job(program: Program, job: Job) -> Plan {
     replaced: Set.of(job.replaces),
     below_new_pipe: program.survey.network.homes_below(job.replaces),
     remaining: program.suspects.after_replacing(program.survey.network, job.replaces),
+    pipes_without_homes: if job.status == :closed {
+      []
+    } else {
+      program.survey.pipes_without_homes(job.cuts())
+    },
     deliveries: deliveries.sorted_by(delivery => delivery.timing.date),
   }
 }
@@ -68,6 +86,12 @@ pub fn plan_jobs(program: Program, names: [Text]) -> List<Plan> {
     }
   }
 
+  claim if succeeds {
+    every plan in result {
+      plan.has_pipes_without_homes(program.survey.network.inventory)
+    }
+  }
+
   for name in names {
     key = unicode.name_key(name)
     if not program.jobs.any(job => unicode.name_key(job.name) == key) { fail NoSuchJob { name } }
@@ -88,7 +112,7 @@ pub spec fn Plan.has_late_notice(self) -> Bool {
 }
 
 // Says which of the job's notices can no longer go out in time.
-pub fn Plan.late_warnings(self) -> List<Text> {
+fn Plan.late_warnings(self) -> List<Text> {
   claim result.is_empty() == not @has_late_notice()
 
   var counts = Map<Text, Int>()
@@ -104,6 +128,23 @@ pub fn Plan.late_warnings(self) -> List<Text> {
       count,
     ) => "{@job.name}: {title} is late for {count.with_noun("recipient", "recipients")}, unless already sent"
   )
+}
+
+// It's only a warning, since such a pipe may serve a shop or an empty lot.
+fn Plan.missing_home_warning(self, records: Inventory) -> Text {
+  names = @pipes_without_homes.map(id => records.sections[id].name)
+  "{@job.name}: no home on record gets its water through {names.join(", ")}"
+}
+
+// All that the office and the crew have to be told about the job.
+pub fn Plan.warnings(self, records: Inventory) -> List<Text> {
+  claim result.is_empty() == (not @has_late_notice() and @pipes_without_homes.is_empty())
+  claim every warning in @late_warnings() { result.has(warning) }
+  claim @pipes_without_homes.is_empty() or result.has(@missing_home_warning(records))
+
+  var warnings = @late_warnings()
+  if not @pipes_without_homes.is_empty() { warnings.push(@missing_home_warning(records)) }
+  warnings
 }
 
 pub fn Plan.listing(self, program: Program) -> List<Text> {

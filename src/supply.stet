@@ -1,15 +1,20 @@
-// Decides whether a home's supply may be called lead-free.
+// Decides whether a home's supply may be called lead-free, and which pipes supply no home.
 import ./inventory { HomeId, Inventory, SectionId }
-import ./network { Network, Route, leads_to }
+import ./network { Network, Route, is_below, leads_to, serves_a_home }
 
-// The pipes as they are now, and the homes downstream of any that may have lead.
-pub type Survey { pub readonly network: Network, homes_at_risk: Set<HomeId> }
+// The pipes, the homes downstream of any that may have lead, and the pipes that lead to a home.
+pub type Survey {
+  pub readonly network: Network,
+  homes_at_risk: Set<HomeId>,
+  in_use: Set<SectionId>,
+}
   claim every route: Route, home: HomeId {
     if brings_lead(@network.inventory, route, home) { @homes_at_risk.has(home) }
   }
   claim every home: HomeId {
     if @homes_at_risk.has(home) { may_get_lead(@network.inventory, home) }
   }
+  claim every id: SectionId { @in_use.has(id) == serves_a_home(@network.inventory, id) }
 
 pub spec fn is_suspect(records: Inventory, id: SectionId) -> Bool {
   records.sections.get(Int(id)) is some(section)
@@ -41,7 +46,11 @@ pub fn Survey.new(take records: Inventory) -> Survey {
 
   suspects = suspect_sections(records)
   pipes = Network(records)
-  Survey { homes_at_risk: pipes.homes_below(suspects), network: pipes }
+  Survey {
+    homes_at_risk: pipes.homes_below(suspects),
+    in_use: pipes.sections_above_homes(),
+    network: pipes,
+  }
 }
 
 pub fn Survey.is_lead_free(self, home: HomeId) -> Bool {
@@ -52,4 +61,14 @@ pub fn Survey.is_lead_free(self, home: HomeId) -> Bool {
   claim result == not may_get_lead(@network.inventory, home)
 
   not @homes_at_risk.has(home)
+}
+
+// Of these sections and all below them, returns those that lead to no home, in the records' order.
+pub fn Survey.pipes_without_homes(self, starts: [SectionId]) -> List<SectionId> {
+  claim every id: SectionId {
+    result.has(id)
+      == (is_below(@network.inventory, starts, id) and not serves_a_home(@network.inventory, id))
+  }
+
+  @network.sections_below(starts).keys().filter(id => not @in_use.has(id)).sorted()
 }
