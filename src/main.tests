@@ -521,3 +521,26 @@ test "pipes that lead to no home are named once each, in the order of sections.c
       == "warning: MAIN: no home on record gets its water through elm-12, elm-11, elm-18\n"
   })
 }
+
+test "a job that's under way has its crew sheet in today's file" with scenarios {
+  jobs = [
+    "J1,planned,2027-03-15,2027-03-16,branch12,", "J2,planned,2027-03-16,2027-03-16,branch14,",
+  ]
+  with_files(two_houses("copper", "lead", "lead", jobs), () => {
+    outcome = run_command("write in --out out --today 2027-03-16 {each("", "--job J2 --job J1")}")
+    expect outcome.exit_code == 0 and outcome.stderr.contains("late")
+    expect outcome.stdout == """
+      2027-03-16-letters.html: 4 letters
+      2027-03-16-hangers.html: 2 door hangers
+      2027-03-16-crew.html: 2 crew sheets
+      2027-03-17-letters.html: 2 letters
+
+      """
+
+    sheets = pages_in("2027-03-16-crew.html").map(sheet => visible_text(sheet))
+    expect sheets[0].contains(
+      "job J1 Water is off from Monday, March 15, 2027 to Tuesday, March 16"
+    )
+    expect sheets[1].contains("job J2 Water is off on Tuesday, March 16, 2027")
+  })
+}
