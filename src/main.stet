@@ -153,6 +153,11 @@ fn run(options: Options) {
   claim before report_warnings(program, plans) { are_planned(program, plans) }
   claim if succeeds { report_warnings called }
 
+  // No pack is dated before today.
+  claim before add_pack(_, _, _, pack) {
+    last loading.load(_, today) returned _ and pack.date.day_number() >= today.day_number()
+  }
+
   folder = match options.command {
     :plan(named) | :write(named, _) => named
   }

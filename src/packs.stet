@@ -15,7 +15,7 @@ type Kind = letters | hangers | crew
 // A page is rendered only as it's written, so a large program's packs needn't fit in memory.
 type Page = notice(plan: Size, delivery: Size) | crew_sheet(plan: Size)
 
-pub type Pack { date: time.Date, kind: Kind, pages: List<Page> }
+pub type Pack { pub readonly date: time.Date, kind: Kind, pages: List<Page> }
 
 fn kind_of(delivery: Delivery) -> Kind {
   if delivery.notice is :hanger(_) { :hangers } else { :letters }

@@ -37,6 +37,7 @@ data Dig {
   status: Status,
   days_away: Days,
   extra_days: Few,
+  head_start: Few,  // This can put a planned job under way.
   replaces: SectionNumber?,
   also_replaces: SectionNumber?,
   cuts: SectionNumber,
@@ -88,7 +89,11 @@ pub fn Town.date(self, days: Int) -> Date {
 }
 
 fn Dig.first_day(self) -> Int {
-  if @status == :planned { @days_away } else { -@days_away - @extra_days }
+  if @status == :planned {
+    @days_away - min(@head_start, @extra_days)
+  } else {
+    -@days_away - @extra_days
+  }
 }
 
 fn Dig.last_day(self) -> Int { @first_day() + @extra_days }
@@ -354,11 +359,11 @@ pub fn Town.missing_home_warnings(self) -> Map<Text, Text> {
   warnings
 }
 
-// The name and the first day of each job that needs a crew sheet.
+// The name of each job that needs a crew sheet, and the day that it's filed under.
 pub fn Town.planned_jobs(self) -> List<(Text, Date)> {
   var planned = List<(Text, Date)>()
   for at, dig in @digs {
-    if dig.status == :planned { planned.push(("J{at}", @date(dig.first_day()))) }
+    if dig.status == :planned { planned.push(("J{at}", @date(max(dig.first_day(), 0)))) }
   }
 
   planned
