@@ -18,8 +18,6 @@
   no advice.
 - **Should hangers and lists of homes give the city?** They don't, so the same address in two cities
   can only be told apart on its letters and the mailing list.
-- **Where does the crew sheet of a job that's under way belong?** It's filed under the job's first day,
-  which has passed, and so could be overlooked. The alternative is today.
 
 ## Rules that must always hold
 1. If my home is downstream of a cut, I get a shutoff notice, whether or not my own pipe is replaced.
@@ -29,7 +27,7 @@
    unknown or galvanized, whatever jobs.csv says.
 4. If my pipe is replaced, or a cut disturbs a supply that may have lead, I get follow-up advice.
 5. I get as much warning as the program's rules promise, or else the program is told that my notice
-   is late. No letter is backdated.
+   is late. No letter is backdated, and no pack is dated before today.
 6. A mistake in the records stops the run. It never quietly leaves me out.
 7. If an open job stops the water in a pipe that leads to no home on record, the office is told.
 

@@ -18,6 +18,9 @@ Leave out `--today` to plan from the real date. `--job ELM-1` picks one job, and
 | `DATE-crew.html` | For each job that starts that day: permissions, work, and homes that lose water |
 | `mailing-list.csv` | A row for every letter and hanger |
 
+Once a planned job's first day has passed, its sheet is in today's crew file, and still gives the
+job's real days. A file's sheets are in the order of jobs.csv.
+
 A notice whose day has passed is dated today, with a warning. A planned or done job also gets one if
 it stops the water in a pipe that leads to no home on record. That may be a shop's or an empty lot's,
 or a home may be missing from homes.csv. Warnings go to standard error, and on the job's crew sheet:
@@ -94,14 +97,15 @@ Lead:
   as such a section whatever jobs.csv says. Records don't load if a finished job has replaced one.
 
 Dates:
-- No notice is dated before today, and no advice sooner than `follow_up_days` after the last day.
+- No notice or pack is dated before today, and no advice sooner than `follow_up_days` after the last day.
 - A warning is marked late exactly when it gives fewer days than its own rule asks for. A late notice
   is dated today, and a run that succeeds with one prints a warning.
 
 Packs, when `write` succeeds:
 - Each notice is in exactly one pack, the one for its date and kind, and is rendered once.
-- It's on one row of the mailing list, with its date, job and recipient, and `late` is "yes" exactly
-  if it's late.
+- A planned job's crew sheet is in exactly one pack: its first day's, or today's if that has passed.
+- Each notice is on one row of the mailing list, with its date, job and recipient, and `late` is
+  "yes" exactly if it's late.
 
 ### Where the proofs stop
 - **At the input.** Loading is proved to keep as many homes and jobs as it read rows, and the lookup of

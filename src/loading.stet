@@ -267,6 +267,8 @@ pub fn load(files: Files, today: time.Date) -> Program {
     every job in result.jobs { is_work_recorded(result.survey.network.inventory, job) }
   }
 
+  claim if succeeds { result.days.today == today }
+
   rules = policy.parse(files.rules)
   days = Calendar { today, holidays: rules.holidays }
 

@@ -48,14 +48,23 @@ spec fn is_owed(plans: [Plan], page: Page) -> Bool {
   }
 }
 
-spec fn belongs_in(plans: [Plan], page: Page, date: time.Date, kind: Kind) -> Bool {
+spec fn belongs_in(
+  plans: [Plan],
+  today: time.Date,
+  page: Page,
+  date: time.Date,
+  kind: Kind,
+) -> Bool {
   is_owed(plans, page) and match page {
     :notice(plan, at) => {
       delivery = plans[plan].deliveries[at]
       date == delivery.timing.date
         and if delivery.notice is :hanger(_) { kind == :hangers } else { kind == :letters }
     }
-    :crew_sheet(plan) => date == plans[plan].job.first_day and kind == :crew
+    :crew_sheet(plan) => {
+      first_day = plans[plan].job.first_day
+      kind == :crew and date == if first_day < today { today } else { first_day }
+    }
   }
 }
 
@@ -73,12 +82,24 @@ fn add_page(edit piles: Piles, to_date: time.Date, to_kind: Kind, added: Page) {
         + Int(date == to_date and kind == to_kind and page == added)
   }
 
+  claim every key, _ in piles { (old piles).has(key) or key == (to_date, to_kind) }
+
   piles.get_or_insert((to_date, to_kind), []).push(added)
 }
 
-fn sort_into_piles(plans: [Plan]) -> Piles {
+spec fn none_is_backdated(plans: [Plan], today: time.Date) -> Bool {
+  every plan in plans {
+    every it in plan.deliveries { it.timing.date.day_number() >= today.day_number() }
+  }
+}
+
+fn sort_into_piles(plans: [Plan], today: time.Date) -> Piles {
   claim every date: time.Date, kind: Kind, page: Page {
-    copies(result, date, kind, page) == Int(belongs_in(plans, page, date, kind))
+    copies(result, date, kind, page) == Int(belongs_in(plans, today, page, date, kind))
+  }
+
+  claim if none_is_backdated(plans, today) {
+    every (date, _), _ in result { date.day_number() >= today.day_number() }
   }
 
   var piles: Piles = Map()
@@ -87,14 +108,14 @@ fn sort_into_piles(plans: [Plan]) -> Piles {
       // The piles hold just the pages so far, once each.
       invariant every date: time.Date, kind: Kind, page: Page {
         copies(piles, date, kind, page)
-          == Int(belongs_in(plans, page, date, kind) and is_before(page, plan_at, at))
+          == Int(belongs_in(plans, today, page, date, kind) and is_before(page, plan_at, at))
       }
 
       add_page(edit piles, delivery.timing.date, kind_of(delivery), :notice(plan_at, at))
     }
 
     if plan.job.status == :planned {
-      add_page(edit piles, plan.job.first_day, :crew, :crew_sheet(plan_at))
+      add_page(edit piles, max(plan.job.first_day, today), :crew, :crew_sheet(plan_at))
     }
   }
 
@@ -122,20 +143,26 @@ pub fn gather(program: Program, plans: [Plan]) -> List<Pack> {
   // A pack has each page of its date and kind once, and no other.
   claim every pack in result {
     every page: Page {
-      pack.pages.count_of(page) == Int(belongs_in(plans, page, pack.date, pack.kind))
+      pack.pages.count_of(page)
+        == Int(belongs_in(plans, program.days.today, page, pack.date, pack.kind))
     }
   }
 
   // Each page has a pack to go in, and only one.
   claim every page: Page, date: time.Date, kind: Kind {
-    if belongs_in(plans, page, date, kind) {
+    if belongs_in(plans, program.days.today, page, date, kind) {
       any pack in result { pack.date == date and pack.kind == kind }
     }
   }
 
   claim result.all_distinct(pack => (pack.date, pack.kind))
 
-  piles = sort_into_piles(plans)
+  // No pack is dated before today, unless a notice is.
+  claim if none_is_backdated(plans, program.days.today) {
+    every pack in result { pack.date.day_number() >= program.days.today.day_number() }
+  }
+
+  piles = sort_into_piles(plans, program.days.today)
   packs = piles.map(((date, kind), pile) => {
     Pack { date, kind, pages: in_walking_order(program, plans, kind, pile) }
   })
