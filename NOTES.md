@@ -1,23 +1,7 @@
 # Notes
 
 ## Open questions
-- **Is galvanized pipe lead-free?** The spec names only lead and unknown. Galvanized pipe can hold
-  lead from a pipe upstream, so a home that it feeds isn't called lead-free either.
-- **Which owners must consent?** The spec says "each owner". Here that's whoever owns a section that
-  is replaced or cut, the land over it, or a home that's joined directly to a replaced section. An
-  owner whose home only loses water isn't asked, and one who lives elsewhere is only told if the rules
-  say `tell_landlords`.
-- **Should the program remember what was mailed?** It doesn't. "One form per job" holds within a
-  run, and a later run prints a planned job's notices again, as late "unless already sent".
-- **Are "900 Market St" and "900 Market Street" one address?** Here they're two, so an owner listed at
-  both gets two forms, and a neighbor on a street that's spelled both ways can be missed. The
-  alternative is a list of abbreviations, or a warning for owners of the same name.
-- **May a program or a job be called "Lead-Free Alder"?** It may, and that name is then on letters to
-  homes with lead. Your own paragraphs may also say "no lead" or "non-lead". Either could be refused.
-- **Should a job that's closed before its advice is due get a warning?** It gets none, and then sends
-  no advice.
-- **Should hangers and lists of homes give the city?** They don't, so the same address in two cities
-  can only be told apart on its letters and the mailing list.
+None.
 
 ## Rules that must always hold
 1. If my home is downstream of a cut, I get a shutoff notice, whether or not my own pipe is replaced.
@@ -39,10 +23,6 @@
   is refused, and so is a second home at the same address and unit.
 - Periods, commas and apostrophes don't count when owners' names, addresses, streets and cities are
   compared.
-- A value with no heading is refused if the nearest heading on its left is a required column's, since
-  it may be the rest of that column's list. Anywhere else it's ignored.
-- A cell may run over several lines, unless its row's cells also hold enough commas for another row,
-  as they would between two stray quotes. A heading has to be on one line.
 - A planned job whose last day has passed is refused, and so is a finished one whose last day is
   still to come. A mistake in any job stops the run, even with `--job`.
 - Late notices are also marked on the mailing list.

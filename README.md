@@ -33,7 +33,11 @@ line, 2 for a wrong option or a file that can't be read, and 3 if the packs coul
 ## Your program's folder
 Copy example/ and edit it. The files are UTF-8, dates look like 2027-03-15, and `;` separates the
 items of a list. Columns in brackets may be left out, and columns with other headings are
-ignored. But a value under a numbered heading, such as `cut 2` or `address2`, stops the run.
+ignored. But these stop the run, since each could hide a home, a job or part of a list:
+- a value under a required column's heading with a number added, such as `cut 2` or `address2`
+- a value with no heading, if the nearest heading on its left is a required column's
+- a line break in a heading, or in a row whose cells also hold enough commas for another row, as
+  they would between two stray quotes
 
 **owners.csv:** `owner` (a short name that the other files use), `name`, `address`, `city`, [`phone`].
 
@@ -41,6 +45,7 @@ ignored. But a value under a numbered heading, such as `cut 2` or `address2`, st
 - `section` is its name, and [`location`] describes it in letters.
 - `fed_by` lists the sections that feed it, or is `source` for the topmost.
 - `material` is `lead`, `unknown` (or blank), `galvanized`, `copper`, `plastic`, `iron` or `non-lead`.
+  Galvanized pipe can hold lead from a pipe upstream, so a home that it feeds isn't called lead-free.
 - `owner` lists its owners, or is `utility`. `land_owner` lists the owners of any private land over it.
 
 **homes.csv** has a row for each dwelling, so one for each apartment: `number`, `street`, `unit`,
@@ -49,6 +54,8 @@ ignored. But a value under a numbered heading, such as `cut 2` or `address2`, st
 **jobs.csv:** `job`, `status`, `first_day`, `last_day`, [`hours`], `replace`, `cut`.
 - `replace` lists the sections to replace, and `cut` any others that are cut but stay.
 - A `planned` job gets every notice. Its follow-up advice doesn't assume that the work was done.
+- It needs the consent of whoever owns a section that's replaced or cut, the land over it, or a home
+  that's joined directly to a replaced section. An owner whose home only loses water isn't asked.
 - When it's finished, correct `replace` to what was really replaced, and **record each new pipe's
   material in sections.csv,** which alone says what a pipe is made of. **Move any section that was cut
   but stayed to `cut`,** or the homes below it get no advice. Then mark the job `done`, and run again
@@ -74,6 +81,17 @@ ignored. But a value under a numbered heading, such as `cut 2` or `address2`, st
 | `consent_wording`, `shutoff_wording`, `follow_up_wording` | A paragraph of your own for that letter |
 
 The letters' standard health advice is general, so have it checked against your own regulations.
+
+## Limits
+- The program doesn't remember what was mailed. "One form per job" holds within a run, and a later run
+  prints a planned job's notices again, as late "unless already sent".
+- A job may be closed before its advice is due. It then sends none, and there's no warning.
+- "St" and "Street" are different, so an owner who's listed at both gets two forms, and a neighbor on
+  a street that's spelled both ways can be missed.
+- Hangers and lists of homes give no city, so the same address in two cities can only be told apart on
+  its letters and the mailing list.
+- A program or a job may be named "Lead-Free Alder", and that name is then on letters to homes with
+  lead. Your own paragraphs may say "no lead".
 
 ## What's proved, and what's tested
 ### Proved, for any records once they're loaded
