@@ -98,6 +98,11 @@ pub fn plan_jobs(program: Program, names: [Text]) -> List<Plan> {
   }
 
   wanted = Set.of(names.map(name => unicode.name_key(name)))
+  prove wanted.is_empty() == names.is_empty()
+  prove every job in program.jobs {
+    wanted.has(unicode.name_key(job.name)) == names.any(name => is_named(job, name))
+  }
+
   program.jobs
     .filter(job => if wanted.is_empty() {
       job.status != :closed
