@@ -115,7 +115,8 @@ Lead:
   as such a section whatever jobs.csv says. Records don't load if a finished job has replaced one.
 
 Dates:
-- No notice or pack is dated before today, and no advice sooner than `follow_up_days` after the last day.
+- No notice or pack is dated before today, and no advice sooner than `follow_up_days` after the
+  last day.
 - A warning is marked late exactly when it gives fewer days than its own rule asks for. A late notice
   is dated today, and a run that succeeds with one prints a warning.
 
@@ -129,8 +130,8 @@ Packs, when `write` succeeds:
 - **At the input.** Loading is proved to keep as many homes and jobs as it read rows, and the lookup of
   a list of names to report any that it can't find. Splitting the files into rows, what each cell
   means, and that a mistake stops the run are only tested. Some mistakes can't be seen: a home that's
-  missing from a pipe that still leads to another, such as one apartment of several, or an owner
-  who's listed twice in different words, as with "St" and "Street".
+  missing along with its pipe, or from a pipe that leads to another home, as with one apartment of
+  several, or an owner who's listed twice in different words, as with "St" and "Street".
 - **At the words.** The proofs follow which page, address and statement are chosen. That they appear
   in the page is only tested, as is all else that the pages say: how a number, street and unit are
   joined, that a consent form prints all its requests, which pipes a letter says are replaced or left,
