@@ -1,19 +1,29 @@
 # Notes
 
 ## Open questions
-None.
+1. A job that moves earlier needs no new consent form, and a form that holds has no late warning. So
+   an owner can get fewer than `consent_days` of warning with nothing said. Should the office be told?
+2. answers.csv can't tell apart two forms that went to one owner for one job under the same date. For
+   now, a signature counts only if both would do. The office can delete the other's row in sent.csv.
+3. A home that's dropped from a job may get the neighbor's notice. If it's then put back, and the days
+   are the same, its first shutoff notice still holds, and it gets no other. Should it?
 
 ## Rules that must always hold
 1. If my home is downstream of a cut, I get a shutoff notice, whether or not my own pipe is replaced.
-2. If a job needs my permission, I get exactly one consent form for it, however much I own, and the
-   form covers all that the job needs from me.
+2. If a job needs my permission, I get one consent form for it, however much I own, and the form
+   covers all that the job needs from me. Once it's recorded as sent, I get another only if the job
+   needs more from me, or my name has changed.
 3. No letter calls my supply lead-free while sections.csv gives any section that feeds it as lead,
    unknown or galvanized, whatever jobs.csv says.
 4. If my pipe is replaced, or a cut disturbs a supply that may have lead, I get follow-up advice.
 5. I get as much warning as the program's rules promise, or else the program is told that my notice
-   is late. No letter is backdated, and no pack is dated before today.
+   is late, both when it's written and when it's recorded as sent. No letter is backdated, and no
+   pack is dated before today.
 6. A mistake in the records stops the run. It never quietly leaves me out.
 7. If an open job stops the water in a pipe that leads to no home on record, the office is told.
+8. A notice that I'm owed is left out only if I was sent one that still holds.
+9. The crew is never told that I've signed for work that wasn't on the form that I signed.
+10. A failure or a crash never leaves sent.csv half written.
 
 ## Other rules
 - A home with two feeds counts as downstream of both, so a cut in either one sends it a notice.
@@ -36,3 +46,16 @@ None.
   are more. Of two that are equally near, the one that's higher in sections.csv comes first.
 - A street is the same street only under the same `city`. Homes with no number are walked last on
   their street, and get no neighbor notices.
+- In sent.csv, an owner is known by their short name in owners.csv, a home by its address and city, and
+  a pipe by its name. A new mailing address for an owner, or a new `location` for a pipe, changes
+  nothing. A form that asks to replace a pipe doesn't cover cutting it.
+- The last notice sent is the one with the latest day in sent.csv, or of that day's, the lowest row.
+- A notice to a new name is a first notice. It has its usual date, and replaces nothing.
+- `sent` judges lateness by the job's days and the rules as they were when the pack was written, and
+  warns only of the notices that it records.
+- Two notices that differ in their date, or in anything else that sent.csv keeps of them, are both
+  recorded. So is a replacement that says just what an earlier notice said.
+- An unreadable row of sent.csv is a mistake even if its job is gone. An empty sent.csv has no rows.
+- Every row of answers.csv is checked, even one that a later row overrules.
+- A refusal stands until a later row, even if the form or the owner's name has changed.
+- The return day is `consent_return_days` before the job's present first day.
