@@ -25,16 +25,22 @@ pub fn Calendar.days_before(self, event: Date, days: Size) -> Timing {
   Timing { date: @today, is_late: deadline < @today.day_number() }
 }
 
-// Times a letter that follows an event. A weekend or a holiday moves it later. Returns none if that
-// would be after the year 9999.
+// The day on which a letter that follows an event is due. A weekend or a holiday moves it later.
+// Returns none if that would be after the year 9999.
+pub fn Calendar.due_after(self, event: Date, days: Size) -> Date? {
+  var due = try event.plus_days(days)
+  while not @is_working_day(due) { due = try due.plus_days(1) }
+
+  due
+}
+
+// Times a letter that follows an event. Returns none if it has no day to be due on.
 pub fn Calendar.days_after(self, event: Date, days: Size) -> Timing? {
   claim if result is some(timing) { timing.date.day_number() >= @today.day_number() }
   claim if result is some(timing) { timing.date.day_number() >= event.day_number() + days }
   claim if result is some(timing) and timing.is_late { timing.date == @today }
 
-  var due = try event.plus_days(days)
-  while not @is_working_day(due) { due = try due.plus_days(1) }
-
+  due = try @due_after(event, days)
   is_late = due.day_number() < @today.day_number()
   Timing { date: if is_late { @today } else { due }, is_late }
 }

@@ -8,7 +8,7 @@ pub type HomeId = index of Inventory.homes
 
 pub data Inventory { owners: List<Owner>, sections: List<Section>, homes: List<Home> }
 
-pub data Owner { name: Text, address: Text, city: Text, phone: Text = "" }
+pub data Owner { short_name: Text, name: Text, address: Text, city: Text, phone: Text = "" }
 
 // Galvanized pipe can hold lead from a pipe upstream, even after that pipe is gone.
 pub table Material | may_have_lead: Bool | description: Str {

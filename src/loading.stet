@@ -54,6 +54,7 @@ fn required_list(row: Row, column: Str, edit problems: Problems) -> Field {
 
 fn read_owner(row: Row, edit problems: Problems) -> Owner {
   Owner {
+    short_name: row.field("owner").text,
     name: row.field("name").required(edit problems),
     address: row.field("address").required(edit problems),
     city: row.field("city").required(edit problems),

@@ -5,6 +5,7 @@ import server/scenarios {
   write_file,
 }
 import ./example { example_files, visible_text }
+import ./stamps { Stamp, read_stamps }
 import ./town { Mail, Town }
 
 // Runs a test's commands on a machine that has these files in the folder `in`.
@@ -245,6 +246,17 @@ fn expect_page(page: Str, mail: Mail) {
   expect text.contains("is not being replaced") == (mail.gets_new_pipe == false)
 }
 
+fn expect_stamp(stamp: Stamp, mail: Mail) {
+  summary = stamp.notice.summary
+  expect (stamp.notice.date, summary.job, summary.kind.title)
+    == (mail.when.date, mail.job, mail.title)
+  expect [summary.to.name, summary.to.address, summary.to.city]
+    == [mail.to.name, mail.to.address, mail.to.city]
+  expect summary.items.size == mail.bullets.size
+  expect summary.says_lead_free == (mail.is_lead_free == true)
+  expect (stamp.deadline is some(day) and day >= mail.when.date) == not mail.when.is_late
+}
+
 // Returns the model's mail in the order of the mailing list, which has to have it all, once.
 fn listed_mail(town: Town) -> List<Mail> {
   rows = csv.rows(written("mailing-list.csv"), ',')
@@ -268,6 +280,9 @@ test "a town's packs hold just the mail that it's owed, in the mailing list's or
       pages = pages_in(name)
       expect pages.size == contents.size
       for at, page in pages { expect_page(page, contents[at]) }
+
+      stamped = read_stamps(written(name)) else panic("each page has a stamp")
+      for at, mail in contents { expect_stamp(stamped[at], mail) }
     }
 
     crew_packs = town.planned_jobs().group_by(((_, date)) => "{date}-crew.html")

@@ -1,4 +1,5 @@
 // Decides who gets which notice for a job, and when.
+import time
 import ./calendar { Timing }
 import ./consent { Permission, forms_for, must_give }
 import ./inventory { HomeId, Inventory, OwnerId, SectionId }
@@ -15,16 +16,27 @@ pub type Notice =
   | hanger(HomeId)
   | follow_up(HomeId)
 
-pub fn Notice.title(self) -> Str {
+pub table NoticeKind | title: Str {
+  consent            | "consent form"
+  shutoff            | "shutoff notice"
+  landlord           | "landlord notice"
+  neighbor           | "neighbor notice"
+  hanger             | "door hanger"
+  follow_up          | "follow-up advice"
+}
+
+pub fn Notice.kind(self) -> NoticeKind {
   match self {
-    :consent(_, _) => "consent form"
-    :shutoff(_) => "shutoff notice"
-    :landlord(_, _) => "landlord notice"
-    :neighbor(_) => "neighbor notice"
-    :hanger(_) => "door hanger"
-    :follow_up(_) => "follow-up advice"
+    :consent(_, _) => :consent
+    :shutoff(_) => :shutoff
+    :landlord(_, _) => :landlord
+    :neighbor(_) => :neighbor
+    :hanger(_) => :hanger
+    :follow_up(_) => :follow_up
   }
 }
+
+pub fn Notice.title(self) -> Str { @kind().title }
 
 // Whether the route takes water from one of these sections to the home.
 spec fn runs_from(records: Inventory, starts: [SectionId], route: Route, home: HomeId) -> Bool {
@@ -206,6 +218,17 @@ pub fn Notice.timing(self, program: Program, job: Job) -> Timing {
     :hanger(_) => program.days.days_before(job.first_day, rules.hanger_days)
     :follow_up(_) => program.days.days_after(job.last_day, rules.follow_up_days)
       else panic("loading refuses a job whose follow-up has no date")
+  }
+}
+
+// The last day on which it can go out and not be late, or none if the calendar has no such day.
+pub fn Notice.deadline(self, program: Program, job: Job) -> time.Date? {
+  rules = program.rules
+  match self {
+    :consent(_, _) => job.first_day.plus_days(-rules.consent_days)
+    :shutoff(_) | :landlord(_, _) | :neighbor(_) => job.first_day.plus_days(-rules.shutoff_days)
+    :hanger(_) => job.first_day.plus_days(-rules.hanger_days)
+    :follow_up(_) => program.days.due_after(job.last_day, rules.follow_up_days)
   }
 }
 

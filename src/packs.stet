@@ -7,6 +7,7 @@ import ./letters
 import ./loading { Program }
 import ./notices { Recipient }
 import ./schedule { Delivery, Plan }
+import ./stamps { stamp_for }
 
 const style: Html = embed "style.html"
 
@@ -192,6 +193,9 @@ fn write_page<E>(program: Program, plans: [Plan], page: Page, add: fn([u8]) fail
 
   emit(rendered.text(), add)
   emit("\n", add)
+  if page is :notice(plan, at) {
+    emit(stamp_for(program, plans[plan], plans[plan].deliveries[at]).line(), add)
+  }
 }
 
 pub fn Pack.write<E>(self, program: Program, plans: [Plan], add: fn([u8]) fails E) {

@@ -28,7 +28,9 @@ pub fn job_on(replaces: [Int], only_cuts: [Int] = []) -> Job {
 pub fn section_ids(numbers: [Int]) -> List<SectionId> { numbers.map(number => SectionId(number)) }
 pub fn owner_ids(numbers: [Int]) -> List<OwnerId> { numbers.map(number => OwnerId(number)) }
 
-fn owner(name: Str) -> Owner { Owner { name, address: "{name}'s address", city: "Alder" } }
+fn owner(name: Str) -> Owner {
+  Owner { short_name: name, name, address: "{name}'s address", city: "Alder" }
+}
 
 fn section(name: Str, fed_by: [Int], material: Material, owners: [Int]) -> Section {
   Section { name, fed_by: section_ids(fed_by), material, owners: owner_ids(owners) }

@@ -1,0 +1,66 @@
+// Sums up what a notice says, in terms that outlast any change to the records that it came from.
+import time
+import unicode
+import ./consent { Permission }
+import ./inventory { HomeId, Inventory, postal_key }
+import ./jobs { Job }
+import ./loading { Program }
+import ./notices { Notice, NoticeKind, Recipient }
+
+// Whom a notice is for, and all that it says that a change to the records could make untrue.
+pub data Summary {
+  job: Text,
+  kind: NoticeKind,
+  to: Recipient,
+  owner: Text,  // the owner's short name, or blank in a notice to a home
+  first_day: time.Date,
+  last_day: time.Date,
+  hours: Text,
+  is_planned: Bool,
+  says_lead_free: Bool,
+  items: Set<Text>,  // a consent form's requests, or a landlord's homes
+}
+
+pub data Printed { date: time.Date, summary: Summary }
+
+// A list in a cell is split at its semicolons. A postal key has no commas, so those can stand in.
+fn home_item(action: Str, records: Inventory, id: HomeId) -> Text {
+  address = records.homes[id].address
+  postal_key("{action} {address.line()}, {address.city}").replace(";", ",")
+}
+
+pub fn rental_item(records: Inventory, id: HomeId) -> Text { home_item("home", records, id) }
+
+pub fn request_item(records: Inventory, permission: Permission) -> Text {
+  match permission {
+    :replace_pipe(id) => "replace {unicode.name_key(records.sections[id].name)}"
+    :cut_pipe(id) => "cut {unicode.name_key(records.sections[id].name)}"
+    :dig_land(id) => "dig over {unicode.name_key(records.sections[id].name)}"
+    :enter_home(id) => home_item("enter", records, id)
+  }
+}
+
+pub fn summarize(program: Program, job: Job, notice: Notice) -> Summary {
+  records = program.survey.network.inventory
+  Summary {
+    job: job.name,
+    kind: notice.kind(),
+    to: notice.recipient(records),
+    owner: if notice is :consent(id, _) | :landlord(id, _) {
+      records.owners[id].short_name
+    } else {
+      ""
+    },
+    first_day: job.first_day,
+    last_day: job.last_day,
+    hours: job.hours,
+    is_planned: job.status == :planned,
+    says_lead_free: notice is :shutoff(home) | :follow_up(home)
+      and program.survey.is_lead_free(home),
+    items: match notice {
+      :consent(_, form) => Set.of(form.keys().map(permission => request_item(records, permission)))
+      :landlord(_, homes) => Set.of(homes.map(home => rental_item(records, home)))
+      :shutoff(_) | :neighbor(_) | :hanger(_) | :follow_up(_) => Set()
+    },
+  }
+}

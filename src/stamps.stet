@@ -1,0 +1,41 @@
+// Each notice in a pack is followed by a comment that sums it up. The pack alone then says what was
+// printed, whatever becomes of the records, or of the mailing list in a spreadsheet.
+import bytes { Bytes }
+import codec
+import time
+import ./loading { Program }
+import ./printed { Printed, summarize }
+import ./schedule { Delivery, Plan }
+
+// `deadline` is as `Notice.deadline` gave it.
+pub data Stamp { notice: Printed, deadline: time.Date? }
+
+pub Stamp is Bytes { is_saved = true }
+
+const opening = "<!-- notice "
+const closing = " -->"
+
+pub fn stamp_for(program: Program, plan: Plan, delivery: Delivery) -> Stamp {
+  Stamp {
+    notice: Printed {
+      date: delivery.timing.date,
+      summary: summarize(program, plan.job, delivery.notice),
+    },
+    deadline: delivery.notice.deadline(program, plan.job),
+  }
+}
+
+// Base64 has no character that could end the comment.
+pub fn Stamp.line(self) -> Text { "{opening}{codec.base64(bytes.encode(self))}{closing}\n" }
+
+// Returns none unless each page has its stamp.
+pub fn read_stamps(pack: Str) -> List<Stamp>? {
+  var stamps = List<Stamp>()
+  for line in pack.lines() {
+    rest = line.strip_prefix(opening) else continue
+    encoded = try codec.from_base64(try rest.strip_suffix(closing))
+    stamps.push(try bytes.try_decode<Stamp>(encoded))
+  }
+
+  if stamps.size == pack.count("</section>") { stamps } else { none }
+}
