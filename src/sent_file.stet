@@ -1,0 +1,145 @@
+// Reads and adds to sent.csv, which has a row for each notice that went out.
+import csv
+import time
+import ./fields { Field, Problems, keyword }
+import ./notices { NoticeKind, Recipient }
+import ./printed { Printed, Summary }
+import ./sheets { Row, read_rows }
+
+pub const file_name = "sent.csv"
+
+pub data Sent { day: time.Date, notice: Printed }
+
+table Column {
+  sent
+  job
+  notice
+  name
+  address
+  city
+  dated
+  owner
+  first_day
+  last_day
+  hours
+  planned
+  said_lead_free
+  listed
+}
+
+fn yes_or_no(answer: Bool) -> Text {
+  if answer { "yes" } else { "no" }
+}
+
+fn Sent.cell(self, column: Column) -> Text {
+  summary = @notice.summary
+  match column {
+    :sent => @day.text()
+    :job => summary.job
+    :notice => summary.kind.title
+    :name => summary.to.name
+    :address => summary.to.address
+    :city => summary.to.city
+    :dated => @notice.date.text()
+    :owner => summary.owner
+    :first_day => summary.first_day.text()
+    :last_day => summary.last_day.text()
+    :hours => summary.hours
+    :planned => yes_or_no(summary.is_planned)
+    :said_lead_free => yes_or_no(summary.says_lead_free)
+    :listed => summary.items.keys().join("; ")
+  }
+}
+
+// Takes off any mark that kept a spreadsheet from running the cell as a formula.
+fn field_of(row: Row, column: Column) -> Field {
+  field = row.field(column.name)
+  Field { ..field, text: csv.unescape_formula(field.text) }
+}
+
+fn read_kind(field: Field, edit problems: Problems) -> NoticeKind? {
+  word = keyword(field.text)
+  for kind in NoticeKind.all {
+    if keyword(kind.title) == word { return kind }
+  }
+
+  field.expected(edit problems, "one of {NoticeKind.all.map(kind => kind.title).join(", ")}")
+  none
+}
+
+// A blank can't mean no here, since it could hide that a notice has become untrue.
+fn read_flag(field: Field, edit problems: Problems) -> Bool {
+  _ = field.required(edit problems)
+  field.is_yes(edit problems)
+}
+
+fn read_row(row: Row, edit problems: Problems) -> Sent? {
+  day = field_of(row, :sent).date(edit problems)
+  job = field_of(row, :job).required(edit problems)
+  kind = read_kind(field_of(row, :notice), edit problems)
+  to = Recipient {
+    name: field_of(row, :name).required(edit problems),
+    address: field_of(row, :address).required(edit problems),
+    city: field_of(row, :city).required(edit problems),
+  }
+
+  date = field_of(row, :dated).date(edit problems)
+  owner = if kind is some(:consent | :landlord) {
+    field_of(row, :owner).required(edit problems)
+  } else {
+    ""
+  }
+
+  first_day = field_of(row, :first_day).date(edit problems)
+  last_day = field_of(row, :last_day).date(edit problems)
+  is_planned = read_flag(field_of(row, :planned), edit problems)
+  says_lead_free = read_flag(field_of(row, :said_lead_free), edit problems)
+  summary = Summary {
+    job,
+    kind: try kind,
+    to,
+    owner,
+    first_day: try first_day,
+    last_day: try last_day,
+    hours: field_of(row, :hours).text,
+    is_planned,
+    says_lead_free,
+    items: Set.of(field_of(row, :listed).items().map(item => item.text)),
+  }
+
+  Sent { day: try day, notice: Printed { date: try date, summary } }
+}
+
+pub fn read_sent(text: Str, edit problems: Problems) -> List<Sent> {
+  if text.is_blank() { return [] }
+
+  read_rows(file_name, text, Column.all.map(column => column.name), edit problems)
+    .filter_map(row => read_row(row, edit problems))
+}
+
+// Returns `text` with these rows at its end. It has to be a text that `read_sent` accepts. The
+// office may have moved its columns, or added some of its own.
+pub fn with_rows(text: Str, rows: [Sent]) -> Text {
+  // Without this mark, Excel garbles accented names.
+  before: Text = if text.is_blank() {
+    "\u{feff}{Column.all.map(column => column.name).join(",")}\r\n"
+  } else {
+    text
+  }
+
+  {
+    columns = csv.named_reader(before, ',').names.map(name => Column.from_name(keyword(name)))
+    formats = columns.map(column => if column is some(:sent | :dated | :first_day | :last_day) {
+      csv.ColumnFormat.general
+    } else {
+      :words
+    })
+
+    added = rows.map(
+      row => csv.Change.append(columns.map(column => column.map(it => row.cell(it)) else ""))
+    )
+    csv.with_changes(before, csv.Writer.for_people(',', formats), added)
+  } catch _ {
+    panic("the text has been read already")
+  }
+}

@@ -1,0 +1,105 @@
+import ./fields { tidy }
+import ./samples { day }
+
+fn form() -> Sent {
+  summary = Summary {
+    job: "J1",
+    kind: :consent,
+    to: Recipient { name: "Ada Okafor", address: "12 Elm St", city: "Alder, OH" },
+    owner: "ada",
+    first_day: day("2027-03-15"),
+    last_day: day("2027-03-16"),
+    hours: "8 to 4",
+    is_planned: true,
+    says_lead_free: false,
+    items: Set.of(["replace shared", "dig over shared"]),
+  }
+
+  Sent { day: day("2027-02-16"), notice: Printed { date: day("2027-02-15"), summary } }
+}
+
+fn rows_in(text: Str) -> List<Sent> {
+  var problems = Problems()
+  rows = read_sent(text, edit problems)
+  expect problems.found.is_empty()
+  rows
+}
+
+fn mistakes_in(text: Str) -> List<Text> {
+  var problems = Problems()
+  _ = read_sent(text, edit problems)
+  problems.found.map(problem => problem.text())
+}
+
+test "a new file has headings, and a readable row for each notice" {
+  text = with_rows("", [form()])
+  expect text.starts_with("\u{feff}")
+  expect csv.rows(text, ',').map(cells => cells.join("|")) == [
+    "sent|job|notice|name|address|city|dated|owner|first_day|last_day|hours|planned|said_lead_free|listed",
+    "2027-02-16|J1|consent form|Ada Okafor|12 Elm St|Alder, OH|2027-02-15|ada|2027-03-15|2027-03-16|8 to 4|yes|no|replace shared; dig over shared",
+  ]
+  expect rows_in(each("", "\r\n")).is_empty()
+}
+
+fn reads_back(kind: NoticeKind, word: Str, flag: Bool) -> Bool {
+  var row = form()
+  row.notice.summary = Summary {
+    ..row.notice.summary,
+    job: word,
+    kind,
+    to: Recipient { name: word, address: word, city: word },
+    owner: if kind is :consent | :landlord { word } else { "" },
+    hours: word,
+    is_planned: flag,
+    says_lead_free: not flag,
+    items: Set.of(["cut {word}".replace(";", ","), "cut b"]),
+  }
+
+  rows_in(with_rows(with_rows("", [row]), [form(), row])) == [row, form(), row]
+}
+
+test "a row reads back as it was written" (kind: NoticeKind, text: Text, flag: Bool) {
+  expect tidy(text).is_empty() or reads_back(kind, tidy(text), flag)
+}
+
+test "so does one that a spreadsheet would run or change" {
+  word = each("=1+1", "'=1", "007", "'007", "3-4", "-x", "a, @b", "a;=b", "true", "'tis", "\"")
+  expect reads_back(each(NoticeKind.consent, :hanger), word, true)
+}
+
+test "a name can't become a formula" {
+  var row = form()
+  row.notice.summary.to.name = "=1+1"
+  expect with_rows("", [row]).contains("'=1+1")
+}
+
+test "rows are added under the office's own headings, and the rest stays as it was" {
+  var sheet = csv.Writer.for_programs(',', line_ending: :lf)
+  for at, cells in csv.rows(with_rows("", [form()]), ',') {
+    sheet.write_row([if at == 0 { "Notes" } else { "by hand" }] + cells.reversed())
+  }
+
+  edited = copy sheet.take_text().replace("first_day", "First day").trim()
+  text = with_rows(edited, [form()])
+  expect text.starts_with("{edited}\n") and rows_in(text) == [form(), form()]
+}
+
+test "a cell that can't be read is a mistake" {
+  text = with_rows("", [form()])
+  expect mistakes_in(text.replace("2027-02-16", "2/16/2027"))
+    == ["sent.csv:2: sent: expected a date such as 2027-03-15, but found \"2/16/2027\""]
+  expect mistakes_in(text.replace("consent form", "form"))[0].contains("one of consent form, shut")
+  expect mistakes_in(text.replace("yes", "maybe"))[0].contains("expected yes or no")
+  expect mistakes_in(text.replace("said_lead_free", "said"))
+    .has("sent.csv: there's no said_lead_free column")
+  expect mistakes_in("{text}2027-02-16,J1\r\n")
+    == ["sent.csv:3: a row has a different number of cells than the header"]
+}
+
+test "only a form's hours and its list may be blank" {
+  column = each(Column.all)
+  var rows = csv.rows(with_rows("", [form()]), ','), sheet = csv.Writer.for_programs(',')
+  rows[1][Int(column)] = ""
+  for cells in rows { sheet.write_row(cells) }
+  expect mistakes_in(sheet.take_text()).size == Int(column is not :hours | :listed)
+}
