@@ -11,7 +11,9 @@ import ./fields { Mistakes }
 import ./letters
 import ./loading { Files, Program }
 import ./packs { Pack }
+import ./recording { WrongPack }
 import ./schedule { NoSuchJob, Plan }
+import ./stamps { Stamp }
 import ./wording
 
 // Every "lead-free" comes through `letters.render`, whose claims say who may be told it.
@@ -28,10 +30,13 @@ data Options {
   today: time.Date?,  // the day to plan from, such as 2027-01-08
   command: Command,
 }
+  where jobs.is_empty() or command is not :sent(_, _),
+    "sent records a whole pack, so it takes no --job"
 
 type Command =
-  | plan(folder: cli.File)           // list who gets what, and when
-  | write(folder: cli.File, Output)  // write the packs, ready to print
+  | plan(folder: cli.File)                  // list who gets what, and when
+  | write(folder: cli.File, Output)         // write the packs, ready to print
+  | sent(folder: cli.File, pack: cli.File)  // record a letters or hangers file as sent today
 
 data Output {
   out: cli.File,  // the folder to create for them
@@ -134,6 +139,33 @@ fn report_warnings(program: Program, plans: [Plan]) {
   }
 }
 
+data NotRecorded { cause: io.Error }
+
+// Returns the notices that sent.csv didn't have yet. Runs at the same time take turns.
+fn add_to_sent(folder: Path, stamps: [Stamp], today: time.Date) -> List<Stamp> {
+  path: Path = "{folder}/sent.csv"
+  var added = List<Stamp>()
+  io.update(path, had => {
+    before = (had else []).utf8() else fail io.error(path, :not_utf8)
+    recorded = recording.record(before, stamps, today)
+    added = recorded.added
+    copy recorded.text.bytes
+  }) catch io.Error(cause) {
+    if cause.reason is :missing | :not_folder | :not_utf8 { fail cause }
+    fail NotRecorded { cause }
+  }
+
+  added
+}
+
+fn record_pack(folder: Path, pack: cli.File, today: time.Date) {
+  name = pack.setting().path_text().split('/').last() else panic("a split has a part")
+  stamps = recording.notices_to_record(name, io.read_text(pack.path()), today)
+  added = add_to_sent(folder, stamps, today)
+  Console.print("Recorded {added.size.with_noun("notice", "notices")}.")
+  for warning in recording.late_warnings(added, today) { warn(warning) }
+}
+
 // Whether these are the records that were loaded, and all the plans that were made from them.
 spec fn are_planned(program: Program, plans: [Plan]) -> Bool {
   (last loading.load returned loaded and identical(loaded, program))
@@ -151,7 +183,7 @@ fn run(options: Options) {
   claim before packs.list_page(program, plans) { are_planned(program, plans) }
   claim if succeeds and options.command is :write(_, _) { write_packs returned _ }
   claim before report_warnings(program, plans) { are_planned(program, plans) }
-  claim if succeeds { report_warnings called }
+  claim if succeeds and options.command is not :sent(_, _) { report_warnings called }
 
   // No pack is dated before today.
   claim before add_pack(_, _, _, pack) {
@@ -160,13 +192,15 @@ fn run(options: Options) {
 
   folder = match options.command {
     :plan(named) | :write(named, _) => named
+    :sent(named, pack) => return record_pack(named.path(), pack, options.today else local_date())
   }
 
   program = loading.load(read_files(folder.path()), options.today else local_date())
   plans = schedule.plan_jobs(program, options.jobs)
-  match options.command {
-    :plan(_) => print_plans(program, plans)
-    :write(_, output) => write_packs(program, plans, output.out.path())
+  if options.command is :write(_, output) {
+    write_packs(program, plans, output.out.path())
+  } else {
+    print_plans(program, plans)
   }
 
   if plans.is_empty() { Console.print("There are no open jobs.") }
@@ -182,6 +216,11 @@ fn main() -> u8 {
         1
       }
       NoSuchJob(job) => io.report(2, "notice-packs: jobs.csv has no job {job.name}")
+      WrongPack(:not_a_pack) =>
+        io.report(2, "notice-packs: that isn't a letters or hangers file as write left it")
+      WrongPack(:too_early(date)) =>
+        io.report(2, "notice-packs: that pack is dated {date}, so it can't have been sent yet")
+      NotRecorded(it) => io.report(3, "notice-packs: sent.csv couldn't be saved: {it.cause}")
       io.Error(reason) => io.report(2, "notice-packs: {reason}")
       error.Error(reason) => io.report(3, "notice-packs: the packs weren't written: {reason}")
       zone.UnknownZone(reason) => io.report(2, "notice-packs: {reason}, so give --today")

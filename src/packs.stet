@@ -5,7 +5,7 @@ import time
 import ./crew_sheet
 import ./letters
 import ./loading { Program }
-import ./notices { Recipient }
+import ./notices { NoticeKind, Recipient }
 import ./schedule { Delivery, Plan }
 import ./stamps { stamp_for }
 
@@ -18,11 +18,16 @@ type Page = notice(plan: Size, delivery: Size) | crew_sheet(plan: Size)
 
 pub type Pack { pub readonly date: time.Date, kind: Kind, pages: List<Page> }
 
-fn kind_of(delivery: Delivery) -> Kind {
-  if delivery.notice is :hanger(_) { :hangers } else { :letters }
+fn kind_of(notice: NoticeKind) -> Kind {
+  if notice == :hanger { :hangers } else { :letters }
 }
 
-pub fn Pack.file_name(self) -> Text { "{@date}-{@kind.name}.html" }
+fn name_of(date: time.Date, kind: Kind) -> Text { "{date}-{kind.name}.html" }
+
+pub fn Pack.file_name(self) -> Text { name_of(@date, @kind) }
+
+// The name of the file that has that day's notices of that kind.
+pub fn file_for(date: time.Date, notice: NoticeKind) -> Text { name_of(date, kind_of(notice)) }
 
 pub fn Pack.summary(self) -> Text {
   count = match @kind {
@@ -112,7 +117,12 @@ fn sort_into_piles(plans: [Plan], today: time.Date) -> Piles {
           == Int(belongs_in(plans, today, page, date, kind) and is_before(page, plan_at, at))
       }
 
-      add_page(edit piles, delivery.timing.date, kind_of(delivery), :notice(plan_at, at))
+      add_page(
+        edit piles,
+        delivery.timing.date,
+        kind_of(delivery.notice.kind()),
+        :notice(plan_at, at),
+      )
     }
 
     if plan.job.status == :planned {

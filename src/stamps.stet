@@ -25,6 +25,10 @@ pub fn stamp_for(program: Program, plan: Plan, delivery: Delivery) -> Stamp {
   }
 }
 
+pub fn Stamp.is_late_on(self, day: time.Date) -> Bool {
+  if @deadline is some(last_day) { day > last_day } else { true }
+}
+
 // Base64 has no character that could end the comment.
 pub fn Stamp.line(self) -> Text { "{opening}{codec.base64(bytes.encode(self))}{closing}\n" }
 

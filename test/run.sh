@@ -28,6 +28,13 @@ expect_exit 0 "$PROGRAM" write example --out packs --today 2027-01-08
 expect_text packs/2027-01-29-letters.html 'Luis &amp; Marta Reyes'
 expect_exit 3 "$PROGRAM" write example --out packs --today 2027-01-08
 
+expect_exit 0 "$PROGRAM" sent example packs/2027-01-29-letters.html --today 2027-01-29
+expect_text out 'Recorded 3 notices.'
+expect_text example/sent.csv 'Luis & Marta Reyes'
+expect_exit 0 "$PROGRAM" sent example packs/2027-01-08-letters.html --today 2027-01-29
+expect_text err 'went out late'
+expect_exit 2 "$PROGRAM" sent missing packs/2027-01-29-letters.html --today 2027-01-29
+
 expect_exit 2 "$PROGRAM" plan missing
 expect_text err 'no such file or folder'
 
