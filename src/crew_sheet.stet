@@ -1,5 +1,5 @@
-// Writes the sheet that a crew checks before it digs. It's made from the notices in the plan, so it
-// can't disagree with what was sent.
+// Writes the sheet that a crew checks before it digs. It's made from all the notices that the job
+// owes, so it can't disagree with them, and leaves out nobody whose notice has already gone.
 import markup
 import ./consent { Permission }
 import ./inventory { Inventory, OwnerId, SectionId }
@@ -33,12 +33,10 @@ pub fn render(program: Program, plan: Plan) -> Html {
     + job.only_cuts.map(id => work_row(records, "Cut and rejoin", id))
 
   var permissions = List<Html>(), homes = List<Html>()
-  for delivery in plan.deliveries {
-    if delivery.notice is :consent(owner, form) {
-      permissions.push(permission_row(records, owner, form))
-    }
+  for notice in plan.owed {
+    if notice is :consent(owner, form) { permissions.push(permission_row(records, owner, form)) }
 
-    if delivery.notice is :shutoff(id) {
+    if notice is :shutoff(id) {
       home = records.homes[id]
       staying = pipes_staying(program, plan, id)
       remaining: Html = if staying.is_empty() { "None" } else { bullets(staying) }

@@ -40,3 +40,24 @@ pub fn History.about(self, topic: Topic) -> List<Sent> {
 pub fn History.has(self, notice: Printed) -> Bool {
   @about(topic_of(notice.summary)).any(row => row.notice == notice)
 }
+
+// Whether the notice bore this name. A new owner or tenant hasn't seen the last one's mail.
+pub fn bears_name(summary: Summary, name: Str) -> Bool {
+  postal_key(summary.to.name) == postal_key(name)
+}
+
+// The last notice of this kind that went to the same owner or home for this job, under this name.
+pub fn History.last_like(self, now: Summary) -> Sent? {
+  var latest: Sent? = none
+  for row in @about(topic_of(now)) {
+    if not bears_name(row.notice.summary, now.to.name) { continue }
+    if latest is some(other) and other.day > row.day { continue }
+    latest = row
+  }
+
+  latest
+}
+
+pub fn History.next_edition(self, now: Summary) -> Int {
+  1 + (@about(topic_of(now)).map(row => row.notice.edition).max() else 0)
+}

@@ -130,6 +130,11 @@ fn address_block(to: Recipient) -> Html {
   "<address>{to.name}<br>{to.address}<br>{to.city}</address>"
 }
 
+fn replacement_note(delivery: Delivery) -> Html {
+  date = delivery.replaces else return ""
+  "<p><strong>This replaces our {delivery.notice.title()} dated {long_date(date)}.</strong></p>"
+}
+
 fn letter(program: Program, plan: Plan, delivery: Delivery, body: Html) -> Html {
   to = delivery.notice.recipient(program.survey.network.inventory)
   """
@@ -137,22 +142,22 @@ fn letter(program: Program, plan: Plan, delivery: Delivery, body: Html) -> Html 
     <header><strong>{program.rules.program}</strong><br>{program.rules.address}</header>
     <p class="date">{long_date(delivery.timing.date)}<br>Job {plan.job.name}</p>
     {address_block(to)}
-    {body}
+    {replacement_note(delivery)}{body}
     <footer>Questions? Call {program.rules.phone}, and mention job {plan.job.name}.</footer>
     </section>
     """
 }
 
 // Hangers are read at the door, so they say only what can't wait.
-fn hanger(program: Program, plan: Plan, home: HomeId, date: time.Date) -> Html {
+fn hanger(program: Program, plan: Plan, delivery: Delivery, home: HomeId) -> Html {
   """
     <section class="hanger">
     <div class="hole"></div>
     <address>{program.survey.network.inventory.homes[home].address.line()}</address>
-    <h1>Your water will be shut off</h1>
+    {replacement_note(delivery)}<h1>Your water will be shut off</h1>
     <p class="callout">Expect to be without water {shutoff_times(plan.job)}.</p>
     <p>Set aside water before we start. When it is back, run the cold taps for 30 minutes before you use it.</p>
-    <footer><strong>{program.rules.program}</strong><br>{program.rules.phone}<br>Job {plan.job.name}, {long_date(date)}</footer>
+    <footer><strong>{program.rules.program}</strong><br>{program.rules.phone}<br>Job {plan.job.name}, {long_date(delivery.timing.date)}</footer>
     </section>
     """
 }
@@ -185,10 +190,9 @@ pub fn render(program: Program, plan: Plan, delivery: Delivery) -> Html {
     every rental in rentals { rental_line(home: rental) called }
   }
 
-  date = delivery.timing.date
   body = match delivery.notice {
-    :hanger(home) => return hanger(program, plan, home, date)
-    :consent(_, form) => consent_form(program, plan, form, date)
+    :hanger(home) => return hanger(program, plan, delivery, home)
+    :consent(_, form) => consent_form(program, plan, form, delivery.timing.date)
     :shutoff(home) => shutoff_notice(program, plan, home)
     :landlord(_, homes) => landlord_notice(program, plan, homes)
     :neighbor(_) => neighbor_notice(plan)

@@ -3,6 +3,7 @@ import time
 import unicode
 import ./calendar { Calendar }
 import ./fields { Field, Place, Problems, keyword }
+import ./history { History }
 import ./inventory {
   Address, Home, Inventory, Material, Occupancy, Owner, OwnerId, Section, SectionId, postal_key,
 }
@@ -10,6 +11,7 @@ import ./jobs { Job, Status }
 import ./neighbors { Streets }
 import ./network { Network }
 import ./policy { Policy }
+import ./sent_file { read_sent }
 import ./sheets { Names, Row, read_rows }
 import ./supply { Survey, is_suspect }
 import ./suspects { Suspects }
@@ -19,7 +21,14 @@ import ./walking { Walk }
 const source = "source"
 const utility = "utility"
 
-pub data Files { rules: Text, owners: Text, sections: Text, homes: Text, jobs: Text }
+pub data Files {
+  rules: Text,
+  owners: Text,
+  sections: Text,
+  homes: Text,
+  jobs: Text,
+  sent: Text = "",
+}
 
 pub data Program {
   rules: Policy,
@@ -29,6 +38,7 @@ pub data Program {
   walk: Walk,
   streets: Streets,
   jobs: List<Job>,
+  history: History,
 }
 
 type Directory { owners: Names, sections: Names }
@@ -294,6 +304,7 @@ pub fn load(files: Files, today: time.Date) -> Program {
     ["job", "status", "first_day", "last_day", "replace", "cut"],
     edit problems,
   )
+  history = History(read_sent(files.sent, edit problems))
   problems.fail_if_any()
 
   directory = Directory {
@@ -340,5 +351,5 @@ pub fn load(files: Files, today: time.Date) -> Program {
   problems.fail_if_any()
 
   suspects = Suspects(survey.network)
-  Program { rules, days, survey, suspects, walk, streets, jobs: all_jobs }
+  Program { rules, days, survey, suspects, walk, streets, jobs: all_jobs, history }
 }

@@ -48,6 +48,10 @@ Options is cli.Cli {
 
 Output is cli.Cli { out as "--out FOLDER" }
 
+fn read_if_kept(path: Path) -> Text? {
+  io.read_text(path) catch io.Error { reason: :missing, .. } { none }
+}
+
 fn read_files(folder: Path) -> Files {
   Files {
     rules: io.read_text("{folder}/rules.txt"),
@@ -55,6 +59,7 @@ fn read_files(folder: Path) -> Files {
     sections: io.read_text("{folder}/sections.csv"),
     homes: io.read_text("{folder}/homes.csv"),
     jobs: io.read_text("{folder}/jobs.csv"),
+    sent: read_if_kept("{folder}/sent.csv") else "",
   }
 }
 

@@ -709,3 +709,216 @@ test "two runs at once lose no row, and record none twice" with scenarios {
     check_concurrent(send_forms, each(send_forms, send_hangers))
   })
 }
+
+fn plan_on(today: Str) -> CommandResult { run_command("plan in --today {today}") }
+
+// Writes the packs, and records those of these days as sent on their days.
+fn mail_packs(today: Str, out: Str, packs: [Str]) {
+  write_on(today, out)
+  for pack in packs { expect send("{out}/{pack}.html", pack[..10]).exit_code == 0 }
+}
+
+fn due_on(today: Str) -> List<Text> {
+  outcome = plan_on(today)
+  expect outcome.exit_code == 0
+  outcome.stdout.lines().filter(line => line.starts_with("  2")).map(line => fields.tidy(line))
+}
+
+test "forms that were sent aren't printed again, or called late, but the crew has them all"
+    with scenarios {
+  with_example(() => {
+    mail_packs("2027-01-08", "first", [
+      "2027-01-08-letters", "2027-01-29-letters", "2027-03-01-letters",
+    ])
+    expect run_command("write in --out out --today 2027-03-02") == CommandResult {
+      stdout: """
+        2027-03-12-hangers.html: 5 door hangers
+        2027-03-15-crew.html: 1 crew sheet
+        2027-03-17-letters.html: 5 letters
+
+        """,
+    }
+
+    expect written("mailing-list.csv").lines().size == 11
+    expect written("2027-03-15-crew.html").replace("Tuesday, March 2", "Friday, January 8")
+      == read_file("first/2027-03-15-crew.html")
+  })
+}
+
+test "deleting a row forgets its notice, and rows for other jobs are kept" with scenarios {
+  with_example(() => {
+    mail_packs("2027-01-08", "first", ["2027-01-08-letters", "2027-01-29-letters"])
+    rows = (read_file("in/sent.csv") else panic("it was saved")).lines().map(line => copy line)
+    write_file("in/sent.csv", rows.filter(row => not row.contains("Reyes")).join("\n"))
+    write_file(
+      "in/jobs.csv",
+      example_files().jobs.lines().filter(line => not line.starts_with("OAK")).join("\n"),
+    )
+    expect due_on("2027-02-01").filter(line => line.contains("consent"))
+      == ["2027-02-01 consent form Luis & Marta Reyes, 14 Elm St (late)"]
+
+    mail_packs("2027-02-01", "out", ["2027-02-01-letters"])
+    expect not written("2027-02-01-letters.html").contains("replaces")
+    expect sent_rows().size == 5 and sent_rows().count(row => row.contains("OAK-1")) == 2
+  })
+}
+
+test "a row of sent.csv that can't be read stops the run" with scenarios {
+  with_files(ada_and_ben(), () => {
+    mail_packs("2027-01-08", "first", ["2027-02-15-letters"])
+    write_file(
+      "in/sent.csv",
+      (read_file("in/sent.csv") else panic("it was saved")).replace("Ben Reyes", ""),
+    )
+    expect plan_on("2027-03-01")
+      == CommandResult { exit_code: 1, stderr: "sent.csv:3: name: can't be blank\n" }
+  })
+}
+
+test "a job that moves has new notices today, new hangers on their day, and no new forms"
+    with scenarios {
+  with_files(ada_and_ben(), () => {
+    mail_packs("2027-01-08", "first", [
+      "2027-02-15-letters", "2027-03-08-letters", "2027-03-12-hangers",
+    ])
+    write_file("in/jobs.csv", ada_and_ben().jobs.replace("03-15,2027-03-16", "04-12,2027-04-13"))
+    expect run_command("write in --out out --today 2027-03-13") == CommandResult {
+      stdout: """
+        2027-03-13-letters.html: 2 letters
+        2027-04-09-hangers.html: 2 door hangers
+        2027-04-12-crew.html: 1 crew sheet
+        2027-04-14-letters.html: 2 letters
+
+        """,
+    }
+
+    expect written("2027-03-13-letters.html")
+        .count("This replaces our shutoff notice dated Monday, March 8, 2027.")
+      == 2
+    expect written("2027-04-09-hangers.html")
+        .count("This replaces our door hanger dated Friday, March 12, 2027.")
+      == 2
+  })
+}
+
+test "a job that moves back and forth in one day has each notice recorded" with scenarios {
+  with_files(ada_and_ben(), () => {
+    mail_packs("2027-01-08", "first", ["2027-02-15-letters"])
+    for at, last_day in ["03-16", "03-17", "03-16", "03-17"] {
+      write_file("in/jobs.csv", ada_and_ben().jobs.replace("03-16", last_day))
+      write_on("2027-03-08", "out{at}")
+      expect send("out{at}/2027-03-08-letters.html", "2027-03-08").stdout == "Recorded 2 notices.\n"
+      expect not due_on("2027-03-08").any(line => line.contains("shutoff"))
+    }
+
+    expect send("out0/2027-03-08-letters.html", "2027-03-08").stdout == "Recorded 0 notices.\n"
+  })
+}
+
+test "a stale pack that goes out after a fresh one has to be replaced, however the rows are sorted"
+    with scenarios {
+  with_files(ada_and_ben(), () => {
+    mail_packs("2027-01-08", "stale", ["2027-02-15-letters"])
+    write_file("in/jobs.csv", ada_and_ben().jobs.replace("03-16", "03-17"))
+    mail_packs("2027-03-01", "fresh", ["2027-03-08-letters"])
+    expect send("stale/2027-03-08-letters.html", "2027-03-09").stdout == "Recorded 2 notices.\n"
+    if each(false, true) {
+      lines = (read_file("in/sent.csv") else panic("it was saved")).lines().map(line => copy line)
+      write_file("in/sent.csv", "{lines[0]}\n{lines[1..].reversed().join("\n")}")
+    }
+
+    expect due_on("2027-03-09").count(line => line.starts_with("2027-03-09 shutoff")) == 2
+  })
+}
+
+// Sends all of the example's mail, changes one piece of text in its records, and lists what's due.
+fn due_after_change(before: Str, after: Str) -> List<Text> {
+  mail_packs("2027-01-08", "first", [
+    "2027-01-08-letters", "2027-01-29-letters", "2027-03-01-letters", "2027-03-12-hangers",
+    "2027-03-17-letters",
+  ])
+  files = example_files()
+  write_file("in/owners.csv", files.owners.replace(before, after))
+  write_file("in/sections.csv", files.sections.replace(before, after))
+  write_file("in/homes.csv", files.homes.replace(before, after))
+  write_file("in/jobs.csv", files.jobs.replace(before, after))
+  due_on("2027-01-20")
+}
+
+test "a change of spelling, of an owner's address or to less work needs no new notice"
+    with scenarios {
+  (before, after) = each(
+    ("Ada Okafor", "ADA OKAFOR."),
+    ("Elm St", "elm st."),
+    ("ELM-1", "elm-1"),
+    ("elm-shared", "Elm-Shared"),
+    ("900 Market St", "1 High St"),
+    ("the branch to", "the line to"),
+    ("; elm-12", ""),
+    ("oak-5,oak-shared,galvanized", "oak-5,oak-shared,copper"),
+  )
+  with_example(() => { expect due_after_change(before, after).is_empty() })
+}
+
+test "new hours replace every warning but the form" with scenarios {
+  with_example(() => {
+    due = due_after_change("4 p.m.", "5 p.m.")
+    expect [
+      "2027-01-20 shutoff",
+      "2027-01-20 landlord",
+      "2027-01-20 neighbor",
+      "2027-03-12 door",
+    ].map(start => due.count(line => line.starts_with(start))) == [5, 1, 2, 5]
+    expect due.size == 13
+  })
+}
+
+test "a new tenant gets first notices, on their usual days" with scenarios {
+  with_example(() => {
+    expect due_after_change("Sam Idris", "Lee Chan") == [
+      "2027-03-01 shutoff notice Lee Chan, 16 Elm St, Apt 1",
+      "2027-03-12 door hanger Lee Chan, 16 Elm St, Apt 1",
+      "2027-03-17 follow-up advice Lee Chan, 16 Elm St, Apt 1",
+    ]
+  })
+}
+
+test "a form or a landlord's notice that lacks something is replaced whole" with scenarios {
+  with_example(() => {
+    expect due_after_change("elm-14,reyes,owner", "elm-14;elm-12,birch,tenant") == [
+      "2027-01-20 consent form Birch Rentals LLC, 900 Market St",
+      "2027-01-20 landlord notice Birch Rentals LLC, 900 Market St",
+    ]
+    write_on("2027-01-20")
+    pages = pages_in("2027-01-20-letters.html")
+    expect pages[0].contains("replaces our consent form dated Friday, January 29, 2027")
+    expect pages.map(page => bullets_in(page).size) == [2, 4]
+  })
+}
+
+test "advice that said lead-free is replaced if lead is found" with scenarios {
+  with_example(() => {
+    expect due_after_change("oak-3,oak-shared,copper", "oak-3,oak-shared,lead")
+      == ["2027-01-20 follow-up advice Dee Walsh, 3 Oak Ave (late)"]
+  })
+}
+
+test "advice that was written ahead of the work is replaced once, when it's done" with scenarios {
+  with_files(
+    two_houses("copper", "copper", "lead", ["J1,planned,2027-03-15,2027-03-16,branch12,"]),
+    () => {
+      mail_packs("2027-01-08", "first", ["2027-03-17-letters"])
+      write_file(
+        "in/jobs.csv",
+        two_houses("", "", "", ["J1,done,2027-03-15,2027-03-18,branch12,"]).jobs,
+      )
+      expect due_on("2027-03-18") == ["2027-03-19 follow-up advice Ada Okafor, 12 Elm St"]
+
+      mail_packs("2027-03-18", "out", ["2027-03-19-letters"])
+      expect written("2027-03-19-letters.html")
+        .contains("replaces our follow-up advice dated Wednesday, March 17")
+      expect plan_on("2027-03-22")
+        == CommandResult { stdout: "J1 (done), 2027-03-15 to 2027-03-18\n" }
+    },
+  )
+}

@@ -221,6 +221,19 @@ pub fn Notice.timing(self, program: Program, job: Job) -> Timing {
   }
 }
 
+// A replacement goes out at once, so that nobody prepares for the wrong day. But a hanger is a
+// reminder, and advice is for after the work.
+pub fn Notice.replacement_timing(self, program: Program, job: Job) -> Timing {
+  claim @is_well_timed(result, program, job)
+
+  usual = @timing(program, job)
+  if self is :hanger(_) | :follow_up(_) {
+    usual
+  } else {
+    Timing { ..usual, date: program.days.today }
+  }
+}
+
 // The last day on which it can go out and not be late, or none if the calendar has no such day.
 pub fn Notice.deadline(self, program: Program, job: Job) -> time.Date? {
   rules = program.rules

@@ -21,7 +21,21 @@ pub data Summary {
   items: Set<Text>,  // a consent form's requests, or a landlord's homes
 }
 
-pub data Printed { date: time.Date, summary: Summary }
+// Whether a notice that said this can stand for one of its kind that would say `now`.
+pub fn Summary.still_holds(self, now: Summary) -> Bool {
+  has_moved = @first_day != now.first_day or @last_day != now.last_day or @hours != now.hours
+  is_outdated = match now.kind {
+    :shutoff | :landlord | :neighbor | :hanger => has_moved
+    :consent => false
+    :follow_up => @is_planned and not now.is_planned
+  }
+
+  not is_outdated and @items.has_all(now.items) and (now.says_lead_free or not @says_lead_free)
+}
+
+// A replacement has a higher `edition` than any notice before it. If a job moves and then moves
+// back within a day, nothing else tells the third notice from the first.
+pub data Printed { date: time.Date, edition: Int, summary: Summary }
 
 // A list in a cell is split at its semicolons. A postal key has no commas, so those can stand in.
 fn home_item(action: Str, records: Inventory, id: HomeId) -> Text {

@@ -1,6 +1,7 @@
 // Inventories for the tests, and a slow way to trace them.
 import time
 import ./calendar { Calendar }
+import ./history { History }
 import ./inventory {
   Address, Home, HomeId, Inventory, Material, Owner, OwnerId, Section, SectionId,
 }
@@ -138,5 +139,6 @@ pub fn program_of(records: Inventory) -> Program {
     walk: Walk(records.homes, []),
     streets: Streets(records.homes),
     jobs: [],
+    history: History([]),
   }
 }

@@ -1,4 +1,5 @@
 // Lists every notice to send, for the chosen jobs.
+import time
 import unicode
 import ./calendar { Timing }
 import ./inventory { HomeId, Inventory, SectionId }
@@ -6,17 +7,25 @@ import ./jobs { Job }
 import ./loading { Program }
 import ./network { is_below, serves_a_home }
 import ./notices { Notice, notices_for }
+import ./printed { summarize }
 import ./suspects { Remaining }
 
-pub data Delivery { notice: Notice, timing: Timing }
+pub data Delivery {
+  notice: Notice,
+  timing: Timing,
+  replaces: time.Date? = none,  // the date on an earlier notice that no longer holds
+  edition: Int = 1,
+}
 
-// A job, and its notices in the order of their dates.
+// A job, all the notices that it owes, and those that are still to send in the order of their
+// dates.
 pub data Plan {
   job: Job,
   replaced: Set<SectionId>,
   below_new_pipe: Set<HomeId>,
   remaining: Remaining,
   pipes_without_homes: List<SectionId>,
+  owed: List<Notice>,
   deliveries: List<Delivery>,
 }
 
@@ -32,15 +41,46 @@ spec fn Plan.has_pipes_without_homes(self, records: Inventory) -> Bool {
   }
 }
 
+// Whether the last one like it that was sent still holds.
+spec fn is_covered(program: Program, job: Job, notice: Notice) -> Bool {
+  now = summarize(program, job, notice)
+  program.history.last_like(now) is some(earlier) and earlier.notice.summary.still_holds(now)
+}
+
+spec fn still_due(program: Program, job: Job, owed: [Notice]) -> [Notice] {
+  owed.filter(notice => not is_covered(program, job, notice))
+}
+
+// Returns none if one that still holds has been sent.
+fn delivery_of(program: Program, job: Job, notice: Notice) -> Delivery? {
+  // This only saves the time that a summary takes.
+  if program.history.rows.is_empty() {
+    return Delivery { notice, timing: notice.timing(program, job) }
+  }
+
+  now = summarize(program, job, notice)
+  earlier = program.history.last_like(now)
+    else return Delivery { notice, timing: notice.timing(program, job) }
+  if earlier.notice.summary.still_holds(now) { return none }
+
+  Delivery {
+    notice,
+    timing: notice.replacement_timing(program, job),
+    replaces: earlier.notice.date,
+    edition: program.history.next_edition(now),
+  }
+}
+
 fn plan_job(program: Program, job: Job) -> Plan {
-  // Dating the notices neither loses nor repeats one.
-  claim is_permutation(result.deliveries.map(it => it.notice), notices_for(program, job))
+  // Dating the notices neither loses nor repeats one that's still due.
+  claim result.owed == notices_for(program, job)
+  claim is_permutation(result.deliveries.map(it => it.notice), still_due(program, job, result.owed))
   claim every it in result.deliveries { it.notice.is_well_timed(it.timing, program, job) }
   claim result.job == job
   claim result.has_pipes_without_homes(program.survey.network.inventory)
 
-  deliveries = notices_for(program, job)
-    .map(notice => Delivery { notice, timing: notice.timing(program, job) })
+  owed = notices_for(program, job)
+  deliveries = owed.filter_map(notice => delivery_of(program, job, notice))
   Plan {
     job,
     replaced: Set.of(job.replaces),
@@ -51,6 +91,7 @@ fn plan_job(program: Program, job: Job) -> Plan {
     } else {
       program.survey.pipes_without_homes(job.cuts())
     },
+    owed,
     deliveries: deliveries.sorted_by(delivery => delivery.timing.date),
   }
 }
@@ -73,10 +114,14 @@ pub fn plan_jobs(program: Program, names: [Text]) -> List<Plan> {
 
   claim fails == any name in names { not program.jobs.any(job => is_named(job, name)) }
 
-  // Each plan has its job's notices, once each, and dated by their own rules.
+  // Each plan has its job's notices that are still due, once each, and dated by their own rules.
   claim if succeeds {
     every plan in result {
-      is_permutation(plan.deliveries.map(it => it.notice), notices_for(program, plan.job))
+      plan.owed == notices_for(program, plan.job)
+        and is_permutation(
+          plan.deliveries.map(it => it.notice),
+          still_due(program, plan.job, plan.owed),
+        )
     }
   }
 

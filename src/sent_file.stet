@@ -19,6 +19,7 @@ table Column {
   city
   dated
   owner
+  edition
   first_day
   last_day
   hours
@@ -42,6 +43,7 @@ fn Sent.cell(self, column: Column) -> Text {
     :city => summary.to.city
     :dated => @notice.date.text()
     :owner => summary.owner
+    :edition => "{@notice.edition}"
     :first_day => summary.first_day.text()
     :last_day => summary.last_day.text()
     :hours => summary.hours
@@ -90,6 +92,7 @@ fn read_row(row: Row, edit problems: Problems) -> Sent? {
     ""
   }
 
+  edition = field_of(row, :edition).count(edit problems)
   first_day = field_of(row, :first_day).date(edit problems)
   last_day = field_of(row, :last_day).date(edit problems)
   is_planned = read_flag(field_of(row, :planned), edit problems)
@@ -107,7 +110,7 @@ fn read_row(row: Row, edit problems: Problems) -> Sent? {
     items: Set.of(field_of(row, :listed).items().map(item => item.text)),
   }
 
-  Sent { day: try day, notice: Printed { date: try date, summary } }
+  Sent { day: try day, notice: Printed { date: try date, edition: try edition, summary } }
 }
 
 pub fn read_sent(text: Str, edit problems: Problems) -> List<Sent> {

@@ -15,7 +15,7 @@ fn form() -> Sent {
     items: Set.of(["replace shared", "dig over shared"]),
   }
 
-  Sent { day: day("2027-02-16"), notice: Printed { date: day("2027-02-15"), summary } }
+  Sent { day: day("2027-02-16"), notice: Printed { date: day("2027-02-15"), edition: 2, summary } }
 }
 
 fn rows_in(text: Str) -> List<Sent> {
@@ -35,8 +35,8 @@ test "a new file has headings, and a readable row for each notice" {
   text = with_rows("", [form()])
   expect text.starts_with("\u{feff}")
   expect csv.rows(text, ',').map(cells => cells.join("|")) == [
-    "sent|job|notice|name|address|city|dated|owner|first_day|last_day|hours|planned|said_lead_free|listed",
-    "2027-02-16|J1|consent form|Ada Okafor|12 Elm St|Alder, OH|2027-02-15|ada|2027-03-15|2027-03-16|8 to 4|yes|no|replace shared; dig over shared",
+    "sent|job|notice|name|address|city|dated|owner|edition|first_day|last_day|hours|planned|said_lead_free|listed",
+    "2027-02-16|J1|consent form|Ada Okafor|12 Elm St|Alder, OH|2027-02-15|ada|2|2027-03-15|2027-03-16|8 to 4|yes|no|replace shared; dig over shared",
   ]
   expect rows_in(each("", "\r\n")).is_empty()
 }

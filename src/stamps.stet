@@ -19,6 +19,7 @@ pub fn stamp_for(program: Program, plan: Plan, delivery: Delivery) -> Stamp {
   Stamp {
     notice: Printed {
       date: delivery.timing.date,
+      edition: delivery.edition,
       summary: summarize(program, plan.job, delivery.notice),
     },
     deadline: delivery.notice.deadline(program, plan.job),
