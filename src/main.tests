@@ -5,6 +5,7 @@ import server/scenarios {
   write_file,
 }
 import ./example { example_files, visible_text }
+import ./office { Office, Round }
 import ./stamps { Stamp, read_stamps }
 import ./town { Mail, Town }
 
@@ -118,7 +119,9 @@ test "an unknown job or a missing file exits with 2" with scenarios {
 
 const write_example = "write in --out out --today 2027-01-08"
 
-fn written(name: Str) -> Text { read_file("out/{name}") else panic("{name} wasn't written") }
+fn written(name: Str, out: Str = "out") -> Text {
+  read_file("{out}/{name}") else panic("{name} wasn't written")
+}
 
 test "write makes a pack for each day, and a list of what's in them" with scenarios {
   with_example(() => {
@@ -217,8 +220,8 @@ const headings: Map<Text, Text> = Map.of_pairs([
   ("follow-up advice", "What to do after the work"),
 ])
 
-fn pages_in(name: Str) -> List<Text> {
-  pack = written(name)
+fn pages_in(name: Str, out: Str = "out") -> List<Text> {
+  pack = written(name, out)
   pack.split_text("<section ").list()[1..].map(page => "<section {page}")
 }
 
@@ -226,10 +229,13 @@ fn bullets_in(page: Str) -> List<Text> {
   page.split_text("<li>").map(part => copy part.cut('<').0)[1..].sorted()
 }
 
+fn in_words(date: time.Date) -> Text { zone.format("%A, %B %-d, %Y", date.start_of_day()) }
+
 fn expect_page(page: Str, mail: Mail) {
   text = visible_text(page)
-  date = zone.format("%A, %B %-d, %Y", mail.when.date.start_of_day())
-  heading = headings[mail.title]
+  date = in_words(mail.when.date)
+  note = mail.replaces.map(it => "This replaces our {mail.title} dated {in_words(it)}. ") else ""
+  heading = "{note}{headings[mail.title]}"
   if mail.title == "door hanger" {
     expect text.starts_with("{mail.to.address} {heading}")
     expect text.ends_with("Job {mail.job}, {date}")
@@ -258,50 +264,90 @@ fn expect_stamp(stamp: Stamp, mail: Mail) {
 }
 
 // Returns the model's mail in the order of the mailing list, which has to have it all, once.
-fn listed_mail(town: Town) -> List<Mail> {
-  rows = csv.rows(written("mailing-list.csv"), ',')
-  owed = Map.of(town.mail(), mail => (mail.row(), mail))
+fn listed_mail(office: Office, out: Str) -> List<Mail> {
+  rows = csv.rows(written("mailing-list.csv", out), ',')
+  owed = Map.of(office.mail(), mail => (mail.row(), mail))
   expect rows[1..].sorted() == owed.keys().sorted()
   rows[1..].map(row => owed[row])
+}
+
+// Writes the packs and checks them. Returns the mail in each, by its file's name.
+fn expect_packs(office: Office, out: Str) -> Map<Text, List<Mail>> {
+  outcome = run_command("write in --out {out} --today {office.date()}")
+  expect outcome.exit_code == 0
+  expect_warnings(outcome.stderr, office)
+
+  expected_packs = listed_mail(office, out).group_by(
+    mail => "{mail.when.date}-{if mail.title == "door hanger" { "hangers" } else { "letters" }}.html"
+  )
+  for name, contents in expected_packs {
+    pages = pages_in(name, out)
+    expect pages.size == contents.size
+    for at, page in pages { expect_page(page, contents[at]) }
+
+    stamped = read_stamps(written(name, out)) else panic("each page has a stamp")
+    for at, mail in contents { expect_stamp(stamped[at], mail) }
+  }
+
+  crew_packs = office.town.planned_jobs(office.today).group_by(((_, date)) => "{date}-crew.html")
+  for name, planned in crew_packs {
+    sheets = pages_in(name, out)
+    expect sheets.size == planned.size
+    for at, (job, _) in planned { expect_crew_sheet(sheets[at], job, office) }
+  }
+
+  announced = outcome.stdout.lines().filter(line => line.has(':')).map(line => copy line.cut(':').0)
+  expect announced.sorted() == (expected_packs.keys() + crew_packs.keys()).sorted()
+  expected_packs
 }
 
 test "a town's packs hold just the mail that it's owed, in the mailing list's order" (drawn: Town)
     with scenarios {
   town = drawn.with_work_recorded()
+  with_files(town.files(), () => { _ = expect_packs(Office { town }, "out") })
+}
+
+fn write_records(files: Files) {
+  write_file("in/owners.csv", files.owners)
+  write_file("in/sections.csv", files.sections)
+  write_file("in/homes.csv", files.homes)
+  write_file("in/jobs.csv", files.jobs)
+}
+
+test "as the records change, just what hasn't been sent or no longer holds is due" (
+  town: Town,
+  rounds: [Round; 4],
+) with scenarios {
+  set_time_limit(120s)
   with_files(town.files(), () => {
-    outcome = run_command("write in --out out --today {town.date(0)}")
-    expect outcome.exit_code == 0
-    expect_warnings(outcome.stderr, town)
+    var office = Office { town }
+    for at, round in rounds {
+      office.change_records(round)
+      write_records(office.town.files())
+      expect_plan(office)
+      all_packs = expect_packs(office, "out{at}")
 
-    expected_packs = listed_mail(town).group_by(
-      mail => "{mail.when.date}-{if mail.title == "door hanger" { "hangers" } else { "letters" }}.html"
-    )
-    for name, contents in expected_packs {
-      pages = pages_in(name)
-      expect pages.size == contents.size
-      for at, page in pages { expect_page(page, contents[at]) }
+      office.today += round.wait
+      for name, contents in all_packs {
+        if contents[0].when.date > office.date()
+            or (round.forgets_hangers and name.contains("hangers")) {
+          continue
+        }
 
-      stamped = read_stamps(written(name)) else panic("each page has a stamp")
-      for at, mail in contents { expect_stamp(stamped[at], mail) }
+        expect send("out{at}/{name}", "{office.date()}").stdout
+          .starts_with("Recorded {contents.size} notice")
+        office.sent += contents
+      }
     }
-
-    crew_packs = town.planned_jobs().group_by(((_, date)) => "{date}-crew.html")
-    for name, planned in crew_packs {
-      sheets = pages_in(name)
-      expect sheets.size == planned.size
-      for at, (job, _) in planned { expect_crew_sheet(sheets[at], job, town) }
-    }
-
-    announced =
-      outcome.stdout.lines().filter(line => line.has(':')).map(line => copy line.cut(':').0)
-    expect announced.sorted() == (expected_packs.keys() + crew_packs.keys()).sorted()
   })
 }
 
-fn expect_crew_sheet(sheet: Str, job: Str, town: Town) {
+fn expect_crew_sheet(sheet: Str, job: Str, office: Office) {
+  town = office.town
   mail = town.mail().filter(it => it.job == job)
   expect sheet.contains("Crew sheet for job {job}<")
-  expect sheet.contains(" is late for ") == mail.any(it => it.when.is_late)
+  expect sheet.contains(" is late for ")
+    == office.mail().any(it => it.job == job and it.when.is_late)
   if town.missing_home_warnings().get(job) is some(warning) {
     expect sheet.count("<p class=\"callout\">{warning}.</p>") == 1
   } else {
@@ -321,36 +367,39 @@ fn expect_crew_sheet(sheet: Str, job: Str, town: Town) {
   for shutoff in shutoffs { expect rest.count(shutoff.to.address) == 1 }
 }
 
+fn expect_plan(office: Office) {
+  outcome = run_command("plan in --today {office.date()}")
+  expect outcome.exit_code == 0
+
+  var listed = List<Text>(), job = ""
+  for line in outcome.stdout.lines() {
+    if line.starts_with(" ") {
+      listed.push("{job} {fields.tidy(line)}")
+    } else {
+      job = line.cut(' ').0
+    }
+  }
+
+  expect listed.sorted()
+    == office.mail()
+      .map(mail => {
+        mark = if mail.when.is_late { " (late)" } else { "" }
+        "{mail.job} {mail.when.date} {mail.title} {mail.to.name}, {mail.to.address}{mark}"
+      })
+      .sorted()
+  expect_warnings(outcome.stderr, office)
+}
+
 test "plan lists the mail that a town is owed, and gives all its warnings" (drawn: Town)
     with scenarios {
   town = drawn.with_work_recorded()
-  with_files(town.files(), () => {
-    outcome = run_command("plan in --today {town.date(0)}")
-    expect outcome.exit_code == 0
-
-    var listed = List<Text>(), job = ""
-    for line in outcome.stdout.lines() {
-      if line.starts_with(" ") {
-        listed.push("{job} {fields.tidy(line)}")
-      } else {
-        job = line.cut(' ').0
-      }
-    }
-
-    expect listed.sorted()
-      == town.mail()
-        .map(mail => {
-          mark = if mail.when.is_late { " (late)" } else { "" }
-          "{mail.job} {mail.when.date} {mail.title} {mail.to.name}, {mail.to.address}{mark}"
-        })
-        .sorted()
-    expect_warnings(outcome.stderr, town)
-  })
+  with_files(town.files(), () => expect_plan(Office { town }))
 }
 
-fn expect_warnings(stderr: Str, town: Town) {
-  late = town.mail().filter(mail => mail.when.is_late).group_by(mail => "{mail.job}: {mail.title}")
-  missing = town.missing_home_warnings()
+fn expect_warnings(stderr: Str, office: Office) {
+  late =
+    office.mail().filter(mail => mail.when.is_late).group_by(mail => "{mail.job}: {mail.title}")
+  missing = office.town.missing_home_warnings()
   expect stderr.lines().size == late.size + missing.size
   for kind, mail in late {
     expect stderr.contains("warning: {kind} is late for {mail.size} recipient")

@@ -41,6 +41,7 @@ data Dig {
   replaces: SectionNumber?,
   also_replaces: SectionNumber?,
   cuts: SectionNumber,
+  has_hours: Bool,
 }
 
 pub type Town {
@@ -56,6 +57,53 @@ pub type Town {
   follow_up_everyone: Bool,
   tell_landlords: Bool,
   neighbor_distance: Few?,
+  renamed_owner: OwnerNumber?,
+}
+
+// A change to the records between two runs. A position wraps around its list.
+pub type Edit =
+  | pipe(SectionNumber, Pipe)
+  | all_pipes(Material)
+  | household(SectionNumber, House)
+  | days(Few, Days, extra_days: Few)
+  | hours(Few)
+  | work(Few, replaces: SectionNumber?, cuts: SectionNumber)
+  | status(Few, Status)
+  | rename(OwnerNumber?)
+
+pub fn Town.apply(edit self, change: Edit) {
+  match change {
+    :pipe(at, pipe) => @pipes[at] = pipe
+    :all_pipes(material) => for edit pipe in @pipes { pipe.material = material }
+    :household(at, other) => if @houses.size > 0 {
+      edit house = @houses[at % @houses.size]
+      house = House {
+        ..other,
+        number: house.number,
+        is_on_elm: house.is_on_elm,
+        is_in_alder: house.is_in_alder,
+      }
+    }
+    :rename(owner) => @renamed_owner = owner
+    :days(at, _, _) | :hours(at) | :work(at, _, _) | :status(at, _) => if @digs.size > 0 {
+      edit dig = @digs[at % @digs.size]
+      if change is :days(_, days_away, extra_days) { dig = Dig { ..dig, days_away, extra_days } }
+      if change is :hours(_) { dig.has_hours = not dig.has_hours }
+      if change is :work(_, replaces, cuts) { dig = Dig { ..dig, replaces, cuts } }
+      if change is :status(_, status) { dig.status = status }
+    }
+  }
+}
+
+// The program refuses a planned job whose days have passed, so it's finished or put off.
+pub fn Town.without_overdue_jobs(self, today: Int, are_finished: Bool) -> Town {
+  var town = self
+  for edit dig in town.digs {
+    if dig.status != :planned or dig.last_day() >= today { continue }
+    if are_finished { dig.status = :done } else { dig.days_away = 20 }
+  }
+
+  town
 }
 
 fn present(numbers: [Int?]) -> List<Int> { numbers.filter_map(number => number) }
@@ -83,7 +131,7 @@ fn Town.pipe_feeds(self, at: Int) -> List<Int> {
   present([at - 1 - @pipes[at].above % (at + 1), @pipes[at].also_fed_by])
 }
 
-// The model counts days from today.
+// The model counts days from that of the first run.
 pub fn Town.date(self, days: Int) -> Date {
   day("2027-01-08").plus_days(@days_after_friday + days) else panic("it's within weeks")
 }
@@ -97,6 +145,10 @@ fn Dig.first_day(self) -> Int {
 }
 
 fn Dig.last_day(self) -> Int { @first_day() + @extra_days }
+
+fn Dig.hours(self) -> Text {
+  if @has_hours { "9 to 5" } else { "" }
+}
 
 pub fn Town.files(self) -> Files {
   var files = Files {
@@ -118,10 +170,13 @@ pub fn Town.files(self) -> Files {
     owners: "owner,name,address,city\n",
     sections: "section,fed_by,material,owner,land_owner\n",
     homes: "number,street,unit,city,fed_by,owner,occupancy,resident\n",
-    jobs: "job,status,first_day,last_day,replace,cut\n",
+    jobs: "job,status,first_day,last_day,hours,replace,cut\n",
   }
 
-  for at in 0..4 { files.owners += "o{at},Owner {at},PO Box {at},Town {at}\n" }
+  for at in 0..4 {
+    files.owners += "o{at},{@to_owner(at).name},PO Box {at},Town {at}\n"
+  }
+
   for at, pipe in @pipes {
     feeds = names("s", @pipe_feeds(at)).replace("s-1", "source")
     owner = pipe.owner.map(it => "o{it}") else "utility"
@@ -137,7 +192,7 @@ pub fn Town.files(self) -> Files {
   }
 
   for at, dig in @digs {
-    days = "{@date(dig.first_day())},{@date(dig.last_day())}"
+    days = "{@date(dig.first_day())},{@date(dig.last_day())},{dig.hours()}"
     files.jobs += "J{at},{dig.status.name},{days},{names("s", dig.replaced())},s{dig.cuts}\n"
   }
 
@@ -210,16 +265,16 @@ fn Town.is_mail_day(self, days: Int) -> Bool {
 
 pub data When { date: Date, is_late: Bool }
 
-fn Town.warning_day(self, deadline: Int) -> When {
+fn Town.warning_day(self, deadline: Int, today: Int) -> When {
   var days = deadline
   while not @is_mail_day(days) { days -= 1 }
-  When { date: @date(max(days, 0)), is_late: deadline < 0 }
+  When { date: @date(max(days, today)), is_late: deadline < today }
 }
 
-fn Town.advice_day(self, dig: Dig) -> When {
+fn Town.advice_day(self, dig: Dig, today: Int) -> When {
   var days = dig.last_day() + @follow_up_days
   while not @is_mail_day(days) { days += 1 }
-  When { date: @date(max(days, 0)), is_late: days < 0 }
+  When { date: @date(max(days, today)), is_late: days < today }
 }
 
 pub data To { name: Text, address: Text, city: Text }
@@ -233,8 +288,9 @@ fn Town.to_home(self, at: Int) -> To {
   }
 }
 
-fn to_owner(at: Int) -> To {
-  To { name: "Owner {at}", address: "PO Box {at}", city: "Town {at}" }
+fn Town.to_owner(self, at: Int) -> To {
+  name = if @renamed_owner == at { "Buyer {at}" } else { "Owner {at}" }
+  To { name, address: "PO Box {at}", city: "Town {at}" }
 }
 
 fn Town.requests(self, dig: Dig, owner: Int) -> List<Text> {
@@ -278,15 +334,18 @@ pub data Mail {
   bullets: List<Text> = [],
   is_lead_free: Bool? = none,  // none if it doesn't say
   gets_new_pipe: Bool? = none,
+  times: Text = "",  // its job's days and hours
+  is_planned: Bool = true,
+  replaces: Date? = none,
 }
 
-fn Town.mail_for(self, job: Str, dig: Dig) -> List<Mail> {
+fn Town.mail_for(self, job: Str, dig: Dig, today: Int) -> List<Mail> {
   var mail = List<Mail>()
-  consent_day = @warning_day(dig.first_day() - @consent_days)
-  shutoff_day = @warning_day(dig.first_day() - @shutoff_days)
-  hanger_day = @warning_day(dig.first_day() - @hanger_days)
+  consent_day = @warning_day(dig.first_day() - @consent_days, today)
+  shutoff_day = @warning_day(dig.first_day() - @shutoff_days, today)
+  hanger_day = @warning_day(dig.first_day() - @hanger_days, today)
   for owner in 0..4 {
-    to = to_owner(owner)
+    to = @to_owner(owner)
     form = Mail {
       when: consent_day,
       job,
@@ -324,8 +383,19 @@ fn Town.mail_for(self, job: Str, dig: Dig) -> List<Mail> {
 
     mail.push(Mail { when: hanger_day, job, title: "door hanger", to })
     if @follow_up_everyone or gets_new_pipe or not is_lead_free {
-      mail.push(Mail { when: @advice_day(dig), job, title: "follow-up advice", to, is_lead_free })
+      mail.push(Mail {
+        when: @advice_day(dig, today),
+        job,
+        title: "follow-up advice",
+        to,
+        is_lead_free,
+      })
     }
+  }
+
+  for edit it in mail {
+    it.times = "{dig.first_day()} {dig.last_day()} {dig.hours()}"
+    it.is_planned = dig.status == :planned
   }
 
   match dig.status {
@@ -335,9 +405,9 @@ fn Town.mail_for(self, job: Str, dig: Dig) -> List<Mail> {
   }
 }
 
-pub fn Town.mail(self) -> List<Mail> {
+pub fn Town.mail(self, today: Int = 0) -> List<Mail> {
   var mail = List<Mail>()
-  for at, dig in @digs { mail += @mail_for("J{at}", dig) }
+  for at, dig in @digs { mail += @mail_for("J{at}", dig, today) }
   mail
 }
 
@@ -360,10 +430,10 @@ pub fn Town.missing_home_warnings(self) -> Map<Text, Text> {
 }
 
 // The name of each job that needs a crew sheet, and the day that it's filed under.
-pub fn Town.planned_jobs(self) -> List<(Text, Date)> {
+pub fn Town.planned_jobs(self, today: Int = 0) -> List<(Text, Date)> {
   var planned = List<(Text, Date)>()
   for at, dig in @digs {
-    if dig.status == :planned { planned.push(("J{at}", @date(max(dig.first_day(), 0)))) }
+    if dig.status == :planned { planned.push(("J{at}", @date(max(dig.first_day(), today)))) }
   }
 
   planned
