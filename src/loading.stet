@@ -1,6 +1,7 @@
 // Turns the text of the program's files into checked records.
 import time
 import unicode
+import ./answers { Answers, read_answers }
 import ./calendar { Calendar }
 import ./fields { Field, Place, Problems, keyword }
 import ./history { History }
@@ -28,6 +29,7 @@ pub data Files {
   homes: Text,
   jobs: Text,
   sent: Text = "",
+  answers: Text? = none,
 }
 
 pub data Program {
@@ -39,6 +41,7 @@ pub data Program {
   streets: Streets,
   jobs: List<Job>,
   history: History,
+  answers: Answers? = none,  // none if the office keeps no answers.csv
 }
 
 type Directory { owners: Names, sections: Names }
@@ -304,6 +307,9 @@ pub fn load(files: Files, today: time.Date) -> Program {
     ["job", "status", "first_day", "last_day", "replace", "cut"],
     edit problems,
   )
+  answer_rows = files.answers.map(
+    text => read_rows("answers.csv", text, ["job", "owner", "form_date", "answer"], edit problems)
+  )
   history = History(read_sent(files.sent, edit problems))
   problems.fail_if_any()
 
@@ -330,7 +336,10 @@ pub fn load(files: Files, today: time.Date) -> Program {
   )
   reject_unknown_streets(rules, records.homes, edit problems)
 
-  _ = Names("jobs.csv", job_rows, "job", none, edit problems)
+  job_names = Names("jobs.csv", job_rows, "job", none, edit problems)
+  answers =
+    answer_rows.map(rows => read_answers(rows, job_names, directory.owners, history, edit problems))
+
   var all_jobs = List<Job>()
   for at, row in job_rows {
     invariant all_jobs.size == at or not problems.found.is_empty()
@@ -351,5 +360,5 @@ pub fn load(files: Files, today: time.Date) -> Program {
   problems.fail_if_any()
 
   suspects = Suspects(survey.network)
-  Program { rules, days, survey, suspects, walk, streets, jobs: all_jobs, history }
+  Program { rules, days, survey, suspects, walk, streets, jobs: all_jobs, history, answers }
 }

@@ -60,6 +60,7 @@ fn read_files(folder: Path) -> Files {
     homes: io.read_text("{folder}/homes.csv"),
     jobs: io.read_text("{folder}/jobs.csv"),
     sent: read_if_kept("{folder}/sent.csv") else "",
+    answers: read_if_kept("{folder}/answers.csv"),
   }
 }
 

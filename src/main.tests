@@ -971,3 +971,94 @@ test "advice that was written ahead of the work is replaced once, when it's done
     },
   )
 }
+
+fn write_answers(rows: [Str]) {
+  write_file("in/answers.csv", "job,owner,form_date,answer\n{rows.join("\n")}\n")
+}
+
+fn standings_on(today: Str) -> List<Text> {
+  outcome = plan_on(today)
+  expect outcome.exit_code == 0
+  outcome.stdout.lines().filter(line => line.contains(": ")).map(line => copy line.trim())
+}
+
+test "plan ends a planned job with each owner who is asked, in the order of owners.csv"
+    with scenarios {
+  with_example(() => {
+    write_file(
+      "in/jobs.csv",
+      example_files().jobs.replace("elm-tap; elm-shared; elm-12", "elm-16; elm-shared; elm-12"),
+    )
+    mail_packs("2027-01-08", "first", ["2027-01-29-letters"])
+    before = plan_on("2027-02-01").stdout
+    write_answers([
+      "elm-1,BIRCH,2027-01-29,Refused", "ELM-1,okafor,2027-01-29,refused",
+      "ELM-1,okafor,2027-01-29,signed",
+    ])
+    expect plan_on("2027-02-01").stdout
+      == before
+        + "  signed: Ada Okafor\n  waiting: Luis & Marta Reyes\n  refused: Birch Rentals LLC\n"
+  })
+}
+
+test "a signature counts only while its form bears the owner's name and covers the job"
+    with scenarios {
+  files = ada_and_ben()
+  with_files(files, () => {
+    mail_packs("2027-01-08", "first", ["2027-02-15-letters"])
+    write_answers(["J1,ada,2027-02-15,signed", "J1,ben,2027-02-15,signed"])
+    write_file("in/owners.csv", files.owners.replace("Ada Okafor", "Cy Doe"))
+    write_file("in/jobs.csv", files.jobs.replace("branch12", "branch12; branch14"))
+    expect standings_on("2027-02-20") == ["waiting: Cy Doe", "waiting: Ben Reyes"]
+
+    // Sending the new forms doesn't make the old signatures count for them.
+    mail_packs("2027-02-20", "second", ["2027-02-20-letters"])
+    expect standings_on("2027-02-20") == ["waiting: Cy Doe", "waiting: Ben Reyes"]
+
+    write_records(files)
+    expect standings_on("2027-02-20") == ["signed: Ada Okafor", "signed: Ben Reyes"]
+  })
+}
+
+test "of two forms with one date, a signature isn't taken to be on the fuller" with scenarios {
+  with_files(ada_and_ben(), () => {
+    mail_packs("2027-02-15", "first", ["2027-02-15-letters"])
+    write_file("in/jobs.csv", ada_and_ben().jobs.replace("branch12", "branch12; branch14"))
+    mail_packs("2027-02-15", "second", ["2027-02-15-letters"])
+    write_answers(["J1,ben,2027-02-15,signed"])
+    expect standings_on("2027-02-20")[1] == "waiting: Ben Reyes"
+
+    rows = (read_file("in/sent.csv") else panic("it was saved")).lines().map(line => copy line)
+    write_file("in/sent.csv", [rows[0], rows[1], rows[3]].join("\n"))
+    expect standings_on("2027-02-20")[1] == "signed: Ben Reyes"
+  })
+}
+
+test "every mistake in answers.csv is reported, even in a row that's overruled" with scenarios {
+  with_files(ada_and_ben(), () => {
+    mail_packs("2027-01-08", "first", ["2027-02-15-letters", "2027-03-08-letters"])
+    write_answers([
+      "J2,ada,2027-02-15,signed",
+      "J1,ada; ben,2027-02-15,signed",
+      "J1,ada,2027-03-08,refused",
+      "J1,,Feb 15,yes",
+      "J1,ada,2027-02-15,signed",
+    ])
+    expect plan_on("2027-03-09") == CommandResult {
+      exit_code: 1,
+      stderr: """
+        answers.csv:2: job: "J2" isn't in jobs.csv
+        answers.csv:3: owner: "ada; ben" isn't in owners.csv
+        answers.csv:4: sent.csv has no consent form dated 2027-03-08 to "ada" for job J1
+        answers.csv:5: owner: can't be blank
+        answers.csv:5: form_date: expected a date such as 2027-03-15, but found "Feb 15"
+        answers.csv:5: answer: expected signed or refused, but found "yes"
+
+        """,
+    }
+
+    write_file("in/answers.csv", "job,owner,answer\n")
+    expect plan_on("2027-03-09")
+      == CommandResult { exit_code: 1, stderr: "answers.csv: there's no form_date column\n" }
+  })
+}

@@ -1,8 +1,9 @@
 // Lists every notice to send, for the chosen jobs.
 import time
 import unicode
+import ./answers { Standing, standings_for }
 import ./calendar { Timing }
-import ./inventory { HomeId, Inventory, SectionId }
+import ./inventory { HomeId, Inventory, OwnerId, SectionId }
 import ./jobs { Job }
 import ./loading { Program }
 import ./network { is_below, serves_a_home }
@@ -27,6 +28,7 @@ pub data Plan {
   pipes_without_homes: List<SectionId>,
   owed: List<Notice>,
   deliveries: List<Delivery>,
+  standings: List<(OwnerId, Standing)>,
 }
 
 pub data NoSuchJob { name: Text }
@@ -91,6 +93,7 @@ fn plan_job(program: Program, job: Job) -> Plan {
     } else {
       program.survey.pipes_without_homes(job.cuts())
     },
+    standings: standings_for(program, job, owed),
     owed,
     deliveries: deliveries.sorted_by(delivery => delivery.timing.date),
   }
@@ -204,6 +207,10 @@ pub fn Plan.listing(self, program: Program) -> List<Text> {
     title = delivery.notice.title().pad_end(16)
     mark = if delivery.timing.is_late { " (late)" } else { "" }
     lines.push("  {delivery.timing.date}  {title}  {to.name}, {to.address}{mark}")
+  }
+
+  for (owner, standing) in @standings {
+    lines.push("  {standing.name}: {program.survey.network.inventory.owners[owner].name}")
   }
 
   lines

@@ -111,6 +111,18 @@ pub fn Names.new(
   Names { file, positions }
 }
 
+// Returns the position of the one row that the field names.
+pub fn Names.find(self, field: Field, edit problems: Problems) -> Size? {
+  if field.required(edit problems).is_empty() { return none }
+
+  position = @positions.get(unicode.name_key(field.text))
+  if position is none {
+    field.reject(edit problems, "\"{field.text}\" isn't in {@file}")
+  }
+
+  position
+}
+
 spec fn Names.accounts_for(self, item: Field, reserved: Str?, found: [Size]) -> Bool {
   key = unicode.name_key(item.text)
   if @positions.get(key) is some(position) { found.has(position) } else { key == reserved }
