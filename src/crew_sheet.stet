@@ -1,6 +1,7 @@
 // Writes the sheet that a crew checks before it digs. It's made from all the notices that the job
 // owes, so it can't disagree with them, and leaves out nobody whose notice has already gone.
 import markup
+import ./answers { Standing }
 import ./consent { Permission }
 import ./inventory { Inventory, OwnerId, SectionId }
 import ./loading { Program }
@@ -20,10 +21,21 @@ fn work_row(records: Inventory, action: Str, id: SectionId) -> Html {
   "<tr><td>{action}</td><td>{pipe_name(section)}</td><td>{section.material.description}</td></tr>\n"
 }
 
-fn permission_row(records: Inventory, id: OwnerId, form: Set<Permission>) -> Html {
+fn permission_row(
+  records: Inventory,
+  id: OwnerId,
+  form: Set<Permission>,
+  standing: Standing?,
+) -> Html {
   owner = records.owners[id]
+  mark: Html = if standing is some(it) { "{it.name}" } else { tick_box }
   requests = bullets(form.map(permission => permission_text(records, permission)))
-  "<tr><td>{tick_box}</td><td><strong>{owner.name}</strong><br>{owner.address}<br>{owner.phone}</td><td>{requests}</td></tr>\n"
+  "<tr><td>{mark}</td><td><strong>{owner.name}</strong><br>{owner.address}<br>{owner.phone}</td><td>{requests}</td></tr>\n"
+}
+
+fn hold_notice(plan: Plan) -> Html {
+  if plan.standings.all(((_, standing)) => standing == :signed) { return "" }
+  "<h1 class=\"callout\">Do not dig yet</h1>"
 }
 
 pub fn render(program: Program, plan: Plan) -> Html {
@@ -32,9 +44,12 @@ pub fn render(program: Program, plan: Plan) -> Html {
   work = job.replaces.map(id => work_row(records, "Replace", id))
     + job.only_cuts.map(id => work_row(records, "Cut and rejoin", id))
 
+  standings = Map.of_pairs(plan.standings)
   var permissions = List<Html>(), homes = List<Html>()
   for notice in plan.owed {
-    if notice is :consent(owner, form) { permissions.push(permission_row(records, owner, form)) }
+    if notice is :consent(owner, form) {
+      permissions.push(permission_row(records, owner, form, standings.get(owner)))
+    }
 
     if notice is :shutoff(id) {
       home = records.homes[id]
@@ -51,7 +66,7 @@ pub fn render(program: Program, plan: Plan) -> Html {
   """
     <section class="crew">
     <header><strong>{program.rules.program}</strong>, {program.rules.phone}. Prepared on {long_date(program.days.today)}.</header>
-    <h1>Crew sheet for job {job.name}</h1>
+    {hold_notice(plan)}<h1>Crew sheet for job {job.name}</h1>
     <p>Water is off {shutoff_times(job)}.</p>
     {warnings}
     <h2>Permissions to have in hand before you dig</h2>

@@ -314,7 +314,7 @@ fn write_records(files: Files) {
   write_file("in/jobs.csv", files.jobs)
 }
 
-test "as the records change, just what hasn't been sent or no longer holds is due" (
+test "as the records change, the mail that's due and the owners who have signed match the model" (
   town: Town,
   rounds: [Round; 4],
 ) with scenarios {
@@ -338,6 +338,9 @@ test "as the records change, just what hasn't been sent or no longer holds is du
           .starts_with("Recorded {contents.size} notice")
         office.sent += contents
       }
+
+      office.take_replies(round)
+      if office.answers_file() is some(text) { write_file("in/answers.csv", text) }
     }
   })
 }
@@ -362,6 +365,13 @@ fn expect_crew_sheet(sheet: Str, job: Str, office: Office) {
     expect rows.any(row => row.contains(form.to.name) and bullets_in(row) == form.bullets.sorted())
   }
 
+  asked = office.asked().filter(it => it.job == job)
+  expect sheet.contains("Do not dig yet") == asked.any(it => it.word != "signed")
+  expect permissions.count("class=\"box\"") == forms.size - asked.size
+  for it in asked {
+    expect permissions.contains("<td>{it.word}</td><td><strong>{it.name}<")
+  }
+
   shutoffs = mail.filter(it => it.title == "shutoff notice")
   expect rest.contains("Homes that lose water: {shutoffs.size}<")
   for shutoff in shutoffs { expect rest.count(shutoff.to.address) == 1 }
@@ -371,10 +381,12 @@ fn expect_plan(office: Office) {
   outcome = run_command("plan in --today {office.date()}")
   expect outcome.exit_code == 0
 
-  var listed = List<Text>(), job = ""
+  var listed = List<Text>(), standings = List<Text>(), job = ""
   for line in outcome.stdout.lines() {
-    if line.starts_with(" ") {
+    if line.starts_with("  2") {
       listed.push("{job} {fields.tidy(line)}")
+    } else if line.starts_with(" ") {
+      standings.push("{job}{line}")
     } else {
       job = line.cut(' ').0
     }
@@ -387,6 +399,7 @@ fn expect_plan(office: Office) {
         "{mail.job} {mail.when.date} {mail.title} {mail.to.name}, {mail.to.address}{mark}"
       })
       .sorted()
+  expect standings == office.asked().map(it => "{it.job}  {it.word}: {it.name}")
   expect_warnings(outcome.stderr, office)
 }
 
@@ -400,7 +413,9 @@ fn expect_warnings(stderr: Str, office: Office) {
   late =
     office.mail().filter(mail => mail.when.is_late).group_by(mail => "{mail.job}: {mail.title}")
   missing = office.town.missing_home_warnings()
-  expect stderr.lines().size == late.size + missing.size
+  unsigned = office.asked().filter_map(it => office.warning_about(it)).map(it => "warning: {it}")
+  expect stderr.lines().size == late.size + missing.size + unsigned.size
+  expect stderr.lines().filter(line => line.contains(" has ")).map(line => copy line) == unsigned
   for kind, mail in late {
     expect stderr.contains("warning: {kind} is late for {mail.size} recipient")
   }
@@ -972,7 +987,7 @@ test "advice that was written ahead of the work is replaced once, when it's done
   )
 }
 
-fn write_answers(rows: [Str]) {
+fn write_answers(rows: [Text]) {
   write_file("in/answers.csv", "job,owner,form_date,answer\n{rows.join("\n")}\n")
 }
 
@@ -1060,5 +1075,120 @@ test "every mistake in answers.csv is reported, even in a row that's overruled" 
     write_file("in/answers.csv", "job,owner,answer\n")
     expect plan_on("2027-03-09")
       == CommandResult { exit_code: 1, stderr: "answers.csv: there's no form_date column\n" }
+  })
+}
+
+test "the crew is held back until all have signed, and these warnings come last" with scenarios {
+  with_files(example_without(["16,Elm St"]), () => {
+    mail_packs("2027-01-08", "first", ["2027-01-29-letters"])
+    write_answers(["ELM-1,birch,2027-01-29,refused", "ELM-1,okafor,2027-01-29,signed"])
+    expect not plan_on("2027-03-01").stderr.contains("has not signed")
+    expect run_command("write in --out out --today 2027-03-02 --job ELM-1").stderr.ends_with("""
+      warning: ELM-1: no home on record gets its water through elm-16
+      warning: ELM-1: Luis & Marta Reyes has not signed
+      warning: ELM-1: Birch Rentals LLC has refused
+
+      """)
+
+    sheet = visible_text(pages_in("2027-03-15-crew.html")[0])
+    for phrase in [
+      "Do not dig yet Crew sheet for job ELM-1",
+      "signed Ada Okafor",
+      "waiting Luis & Marta Reyes",
+      "refused Birch",
+    ] {
+      expect sheet.contains(phrase)
+    }
+
+    write_answers(["okafor", "reyes", "birch"].map(owner => "ELM-1,{owner},2027-01-29,signed"))
+    write_on("2027-03-02", "last")
+    expect not written("2027-03-15-crew.html", "last").contains("Do not dig")
+  })
+}
+
+test "an office records a pack, takes answers, moves the job and then adds to it" with scenarios {
+  files = ada_and_ben()
+  with_files(files, () => {
+    first = run_command("write in --out out --today 2027-03-08")
+    expect first.exit_code == 0 and first.stderr.contains("late")
+    expect first.stdout == """
+      2027-03-08-letters.html: 4 letters
+      2027-03-12-hangers.html: 2 door hangers
+      2027-03-15-crew.html: 1 crew sheet
+      2027-03-17-letters.html: 2 letters
+
+      """
+
+    early = send("out/2027-03-12-hangers.html", "2027-03-08")
+    expect early.exit_code == 2 and early.stdout == ""
+    expect send("out/2027-03-08-letters.html", "2027-03-08") == CommandResult {
+      stdout: "Recorded 4 notices.\n",
+      stderr: "warning: J1: consent form went out late for 2 recipients\n",
+    }
+
+    expect send("out/2027-03-08-letters.html", "2027-03-09")
+      == CommandResult { stdout: "Recorded 0 notices.\n" }
+
+    write_answers(["J1,ada,2027-03-08,signed"])
+    expect plan_on("2027-03-09") == CommandResult {
+      stdout: """
+        J1 (planned), 2027-03-15 to 2027-03-16
+          2027-03-12  door hanger       Ben Reyes, 14 Elm St
+          2027-03-12  door hanger       Ada Okafor, 12 Elm St
+          2027-03-17  follow-up advice  Ben Reyes, 14 Elm St
+          2027-03-17  follow-up advice  Ada Okafor, 12 Elm St
+          signed: Ada Okafor
+          waiting: Ben Reyes
+
+        """,
+      stderr: "warning: J1: Ben Reyes has not signed\n",
+    }
+
+    write_file("in/jobs.csv", files.jobs.replace("03-15,2027-03-16", "04-12,2027-04-13"))
+    write_answers(["J1,ada,2027-03-08,signed", "J1,ben,2027-03-08,refused"])
+    expect plan_on("2027-03-10") == CommandResult {
+      stdout: """
+        J1 (planned), 2027-04-12 to 2027-04-13
+          2027-03-10  shutoff notice    Ben Reyes, 14 Elm St
+          2027-03-10  shutoff notice    Ada Okafor, 12 Elm St
+          2027-04-09  door hanger       Ben Reyes, 14 Elm St
+          2027-04-09  door hanger       Ada Okafor, 12 Elm St
+          2027-04-14  follow-up advice  Ben Reyes, 14 Elm St
+          2027-04-14  follow-up advice  Ada Okafor, 12 Elm St
+          signed: Ada Okafor
+          refused: Ben Reyes
+
+        """,
+      stderr: "warning: J1: Ben Reyes has refused\n",
+    }
+
+    write_file("in/jobs.csv", files.jobs.replace("branch12", "branch12; branch14"))
+    write_answers([
+      "J1,ada,2027-03-08,signed", "J1,ben,2027-03-08,refused", "J1,ben,2027-03-08,signed",
+    ])
+    expect plan_on("2027-03-11") == CommandResult {
+      stdout: """
+        J1 (planned), 2027-03-15 to 2027-03-16
+          2027-03-11  consent form      Ben Reyes, 14 Elm St (late)
+          2027-03-12  door hanger       Ben Reyes, 14 Elm St
+          2027-03-12  door hanger       Ada Okafor, 12 Elm St
+          2027-03-17  follow-up advice  Ben Reyes, 14 Elm St
+          2027-03-17  follow-up advice  Ada Okafor, 12 Elm St
+          signed: Ada Okafor
+          waiting: Ben Reyes
+
+        """,
+      stderr: """
+        warning: J1: consent form is late for 1 recipient, unless already sent
+        warning: J1: Ben Reyes has not signed
+
+        """,
+    }
+
+    write_answers(["J1,ada,2027-03-08,signed", "J1,ben,2027-03-11,signed"])
+    expect plan_on("2027-03-11") == CommandResult {
+      exit_code: 1,
+      stderr: "answers.csv:3: sent.csv has no consent form dated 2027-03-11 to \"ben\" for job J1\n",
+    }
   })
 }

@@ -6,9 +6,21 @@ import ./town { Edit, Mail, Town, When }
 type Wait = Int where 0 <= it <= 6
 
 // The records change, the packs are written, some days pass, and those that are due by then go out.
-pub data Round { edits: [Edit?; 2], wait: Wait, finishes_work: Bool, forgets_hangers: Bool }
+// Then some owners answer.
+pub data Round {
+  edits: [Edit?; 2],
+  wait: Wait,
+  finishes_work: Bool,
+  forgets_hangers: Bool,
+  replies: [Reply?; 3],
+}
 
-pub data Office { town: Town, today: Int = 0, sent: List<Mail> = [] }
+// `form` picks one of all the forms that have been sent.
+pub data Reply { form: u8, is_signed: Bool }
+
+pub data Answer { form: Mail, is_signed: Bool }
+
+pub data Office { town: Town, today: Int = 0, sent: List<Mail> = [], answers: List<Answer> = [] }
 
 pub fn Office.date(self) -> Date { @town.date(@today) }
 
@@ -51,4 +63,71 @@ pub fn Office.mail(self) -> List<Mail> {
   }
 
   due
+}
+
+pub fn Office.take_replies(edit self, round: Round) {
+  forms = @sent.filter(mail => mail.title == "consent form")
+  for reply in round.replies {
+    if reply is some(it) and forms.size > 0 {
+      @answers.push(Answer { form: forms[Int(it.form) % forms.size], is_signed: it.is_signed })
+    }
+  }
+}
+
+// The office starts answers.csv with its first answer.
+pub fn Office.answers_file(self) -> Text? {
+  if @answers.is_empty() { return none }
+
+  var text = "job,owner,form_date,answer\n"
+  for answer in @answers {
+    form = answer.form
+    owner = form.to.address.replace("PO Box ", "o")
+    text += "{form.job},{owner},{form.when.date},{if answer.is_signed { "signed" } else { "refused" }}\n"
+  }
+
+  text
+}
+
+fn goes_to_same_owner(a: Mail, b: Mail) -> Bool {
+  (a.job, a.title) == (b.job, b.title) and a.to.address == b.to.address
+}
+
+fn is_good_for(form: Mail, asked: Mail) -> Bool {
+  form.to.name == asked.to.name and asked.bullets.all(request => form.bullets.has(request))
+}
+
+fn Office.word_for(self, asked: Mail) -> Text {
+  answer = @answers.last_where(it => goes_to_same_owner(it.form, asked)) else return "waiting"
+  if not answer.is_signed { return "refused" }
+
+  // The model knows which form was signed, and the program has to allow for any of that date.
+  if not is_good_for(answer.form, asked) { return "waiting" }
+  is_in_doubt = @sent.any(
+    it => goes_to_same_owner(it, asked)
+      and it.when.date == answer.form.when.date
+      and not is_good_for(it, asked)
+  )
+  if is_in_doubt { "waiting" } else { "signed" }
+}
+
+pub data Asked { job: Text, name: Text, word: Text }
+
+// Each owner whom a job asks, by job and then in the order of owners.csv.
+pub fn Office.asked(self) -> List<Asked> {
+  if @answers.is_empty() { return [] }
+
+  @town.mail(@today)
+    .filter(mail => mail.title == "consent form")
+    .map(form => Asked { job: form.job, name: form.to.name, word: @word_for(form) })
+}
+
+pub fn Office.warning_about(self, asked: Asked) -> Text? {
+  if asked.word == "refused" { return "{asked.job}: {asked.name} has refused" }
+
+  job = asked.job.trim_prefix("J").to_int() else panic("jobs are numbered")
+  if asked.word == "waiting" and @today > @town.return_day(job) {
+    return "{asked.job}: {asked.name} has not signed"
+  }
+
+  none
 }

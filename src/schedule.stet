@@ -29,6 +29,7 @@ pub data Plan {
   owed: List<Notice>,
   deliveries: List<Delivery>,
   standings: List<(OwnerId, Standing)>,
+  is_past_return_day: Bool,
 }
 
 pub data NoSuchJob { name: Text }
@@ -94,6 +95,8 @@ fn plan_job(program: Program, job: Job) -> Plan {
       program.survey.pipes_without_homes(job.cuts())
     },
     standings: standings_for(program, job, owed),
+    is_past_return_day: time.days_between(program.days.today, job.first_day)
+      < program.rules.consent_return_days,
     owed,
     deliveries: deliveries.sorted_by(delivery => delivery.timing.date),
   }
@@ -189,15 +192,26 @@ fn Plan.missing_home_warning(self, records: Inventory) -> Text {
   "{@job.name}: no home on record gets its water through {names.join(", ")}"
 }
 
+fn Plan.answer_warnings(self, records: Inventory) -> List<Text> {
+  @standings.filter_map(((owner, standing)) => match standing {
+    :refused => "{@job.name}: {records.owners[owner].name} has refused"
+    :waiting if @is_past_return_day => "{@job.name}: {records.owners[owner].name} has not signed"
+    :waiting | :signed => none
+  })
+}
+
 // All that the office and the crew have to be told about the job.
 pub fn Plan.warnings(self, records: Inventory) -> List<Text> {
-  claim result.is_empty() == (not @has_late_notice() and @pipes_without_homes.is_empty())
+  claim result.is_empty()
+    == (not @has_late_notice()
+      and @pipes_without_homes.is_empty()
+      and @answer_warnings(records).is_empty())
   claim every warning in @late_warnings() { result.has(warning) }
   claim @pipes_without_homes.is_empty() or result.has(@missing_home_warning(records))
 
   var warnings = @late_warnings()
   if not @pipes_without_homes.is_empty() { warnings.push(@missing_home_warning(records)) }
-  warnings
+  warnings + @answer_warnings(records)
 }
 
 pub fn Plan.listing(self, program: Program) -> List<Text> {

@@ -150,6 +150,11 @@ fn Dig.hours(self) -> Text {
   if @has_hours { "9 to 5" } else { "" }
 }
 
+fn Town.return_days(self) -> Int { @consent_days / 2 }
+
+// The day by which the forms for the job at this position are due back.
+pub fn Town.return_day(self, job: Int) -> Int { @digs[job].first_day() - @return_days() }
+
 pub fn Town.files(self) -> Files {
   var files = Files {
     rules: """
@@ -157,7 +162,7 @@ pub fn Town.files(self) -> Files {
       phone = 555-0100
       address = 1 Works Rd
       consent_days = {@consent_days}
-      consent_return_days = 0
+      consent_return_days = {@return_days()}
       shutoff_days = {@shutoff_days}
       hanger_days = {@hanger_days}
       follow_up_days = {@follow_up_days}
