@@ -3,13 +3,12 @@ import time
 import unicode
 import ./consent { Permission }
 import ./fields { Field, Problems, keyword }
-import ./history { History, Topic, bears_name }
+import ./history { History, Topic, bears_name, is_about }
 import ./inventory { OwnerId }
 import ./jobs { Job }
 import ./loading { Program }
 import ./notices { Notice }
-import ./printed { summarize }
-import ./sent_file { Sent }
+import ./printed { request_item, summarize }
 import ./sheets { Names, Row }
 
 pub data Answer { form_date: time.Date, is_signed: Bool }
@@ -19,10 +18,20 @@ pub type Answers = Map<(Text, OwnerId), Answer>
 
 pub type Standing = signed | refused | waiting
 
+fn form_topic(job: Str, owner: Str) -> Topic {
+  Topic { job: unicode.name_key(job), kind: :consent, whom: unicode.name_key(owner) }
+}
+
+// Whether this row of sent.csv is a form of that date, to that owner, for that job.
+spec fn is_form(history: History, at: Size, job: Str, owner: Str, date: time.Date) -> Bool {
+  is_about(history.rows, at, form_topic(job, owner)) and history.rows[at].notice.date == date
+}
+
 // There can be several, if the job changed on the day that its forms went out.
-fn forms_dated(history: History, job: Str, owner: Str, date: time.Date) -> List<Sent> {
-  topic = Topic { job: unicode.name_key(job), kind: :consent, whom: unicode.name_key(owner) }
-  history.about(topic).filter(row => row.notice.date == date)
+fn forms_dated(history: History, job: Str, owner: Str, date: time.Date) -> List<Size> {
+  claim every at: Size { result.has(at) == is_form(history, at, job, owner, date) }
+
+  history.about(form_topic(job, owner)).filter(at => history.rows[at].notice.date == date)
 }
 
 fn read_is_signed(field: Field, edit problems: Problems) -> Bool {
@@ -63,34 +72,72 @@ pub fn read_answers(
   answers
 }
 
-// An answer gives only its form's date, so a signature has to be good for every form of that date.
-fn standing_of(
+// Whether the owner's answer is a signature on a form that was sent, and whichever form of that
+// date they signed, it bore their present name and listed all of these requests.
+pub spec fn has_signed_for(
   program: Program,
-  answers: Answers,
   job: Job,
-  owner: OwnerId,
+  id: OwnerId,
   asked: Set<Permission>,
-) -> Standing {
-  answer = answers.get((unicode.name_key(job.name), owner)) else return :waiting
+) -> Bool {
+  records = program.survey.network.inventory
+  rows = program.history.rows
+  records.owners.get(Int(id)) is some(owner)
+    and program.answers is some(answers)
+    and answers.get((unicode.name_key(job.name), id)) is some(answer)
+    and answer.is_signed
+    and (any at: Size {
+      is_form(program.history, at, job.name, owner.short_name, answer.form_date)
+    })
+    and every at: Size {
+      if is_form(program.history, at, job.name, owner.short_name, answer.form_date) {
+        bears_name(rows[at].notice.summary, owner.name) and every permission in asked {
+          rows[at].notice.summary.items.has(request_item(records, permission))
+        }
+      }
+    }
+}
+
+// An answer gives only its form's date, so a signature has to be good for every form of that date.
+fn standing_of(program: Program, job: Job, owner: OwnerId, asked: Set<Permission>) -> Standing {
+  claim (result == :signed) == has_signed_for(program, job, owner, asked)
+
+  answer = program.answers?.get((unicode.name_key(job.name), owner)) else return :waiting
   if not answer.is_signed { return :refused }
 
   now = summarize(program, job, :consent(owner, asked))
   forms = forms_dated(program.history, now.job, now.owner, answer.form_date)
-  is_covered = not forms.is_empty()
-    and forms.all(
-      form => bears_name(form.notice.summary, now.to.name)
-        and form.notice.summary.items.has_all(now.items)
-    )
+  is_covered = not forms.is_empty() and forms.all(at => {
+    form = program.history.rows[at].notice.summary
+    bears_name(form, now.to.name) and form.items.has_all(now.items)
+  })
+
   if is_covered { :signed } else { :waiting }
 }
 
 // Has each owner whom these notices ask, in the order of owners.csv, or nobody if the office keeps
 // no answers.
 pub fn standings_for(program: Program, job: Job, owed: [Notice]) -> List<(OwnerId, Standing)> {
-  answers = program.answers else return []
+  claim if program.answers is not none {
+    every notice in owed {
+      if notice is :consent(owner, asked) {
+        result.has((owner, standing_of(program, job, owner, asked)))
+      }
+    }
+  }
+
+  claim every (owner, standing) in result {
+    any notice in owed {
+      notice is :consent(to, asked)
+        and to == owner
+        and standing == standing_of(program, job, owner, asked)
+    }
+  }
+
+  if program.answers is none { return [] }
   owed
     .filter_map(notice => if notice is :consent(owner, asked) {
-      (owner, standing_of(program, answers, job, owner, asked))
+      (owner, standing_of(program, job, owner, asked))
     } else {
       none
     })

@@ -21,24 +21,42 @@ pub fn topic_of(summary: Summary) -> Topic {
 }
 
 pub type History { pub readonly rows: List<Sent>, positions: Map<Topic, List<Size>> }
+  claim every topic: Topic, at: Size {
+    is_indexed(@positions, topic, at) == is_about(@rows, at, topic)
+  }
+
+spec fn is_indexed(positions: Map<Topic, List<Size>>, topic: Topic, at: Size) -> Bool {
+  positions.get(topic) is some(found) and found.has(at)
+}
+
+pub spec fn is_about(rows: [Sent], at: Int, topic: Topic) -> Bool {
+  rows.get(at) is some(row) and topic_of(row.notice.summary) == topic
+}
 
 pub fn History.new(take rows: List<Sent>) -> History {
+  claim identical(result.rows, old rows)
+
   var positions = Map<Topic, List<Size>>()
-  for at, row in rows {
-    positions.get_or_insert(topic_of(row.notice.summary), []).push(at)
+  for next, row in rows {
+    invariant every topic: Topic, at: Size {
+      is_indexed(positions, topic, at) == (at < next and is_about(rows, at, topic))
+    }
+
+    positions.get_or_insert(topic_of(row.notice.summary), []).push(next)
   }
 
   History { rows, positions }
 }
 
-// Returns them in the file's order.
-pub fn History.about(self, topic: Topic) -> List<Sent> {
-  found = @positions.get(topic) else return []
-  found.map(at => @rows[at])
+// Returns the rows' positions.
+pub fn History.about(self, topic: Topic) -> [Size] {
+  claim every at: Size { result.has(at) == is_about(@rows, at, topic) }
+
+  @positions.get(topic) else []
 }
 
 pub fn History.has(self, notice: Printed) -> Bool {
-  @about(topic_of(notice.summary)).any(row => row.notice == notice)
+  @about(topic_of(notice.summary)).any(at => @rows[at].notice == notice)
 }
 
 // Whether the notice bore this name. A new owner or tenant hasn't seen the last one's mail.
@@ -46,18 +64,49 @@ pub fn bears_name(summary: Summary, name: Str) -> Bool {
   postal_key(summary.to.name) == postal_key(name)
 }
 
-// The last notice of this kind that went to the same owner or home for this job, under this name.
-pub fn History.last_like(self, now: Summary) -> Sent? {
-  var latest: Sent? = none
-  for row in @about(topic_of(now)) {
-    if not bears_name(row.notice.summary, now.to.name) { continue }
-    if latest is some(other) and other.day > row.day { continue }
-    latest = row
+spec fn History.is_like(self, at: Size, topic: Topic, name: Str) -> Bool {
+  is_about(@rows, at, topic) and bears_name(@rows[at].notice.summary, name)
+}
+
+spec fn History.is_no_later(self, at: Size, other: Size) -> Bool {
+  @rows.get(at) is some(row)
+    and @rows.get(other) is some(other_row)
+    and (row.day.day_number() < other_row.day.day_number()
+      or (row.day.day_number() == other_row.day.day_number() and at <= other))
+}
+
+// The position of the last notice on this topic that was sent under this name. The day decides
+// before the position does, so that the office can sort the rows.
+pub fn History.find_last(self, topic: Topic, name: Str) -> Size? {
+  claim if result is some(at) { @is_like(at, topic, name) }
+  claim every other: Size {
+    if @is_like(other, topic, name) { result is some(at) and @is_no_later(other, at) }
+  }
+
+  var latest: Size? = none
+  found = @about(topic)
+  for done, at in found {
+    invariant if latest is some(best) { @is_like(best, topic, name) }
+    invariant every other in found[..done] {
+      if @is_like(other, topic, name) { latest is some(best) and @is_no_later(other, best) }
+    }
+
+    if not bears_name(@rows[at].notice.summary, name) { continue }
+    if latest is some(best)
+        and (@rows[best].day.day_number(), best) > (@rows[at].day.day_number(), at) {
+      continue
+    }
+
+    latest = at
+  }
+
+  prove every other: Size {
+    if @is_like(other, topic, name) { found.has(other) }
   }
 
   latest
 }
 
-pub fn History.next_edition(self, now: Summary) -> Int {
-  1 + (@about(topic_of(now)).map(row => row.notice.edition).max() else 0)
+pub fn History.next_edition(self, topic: Topic) -> Int {
+  1 + (@about(topic).map(at => @rows[at].notice.edition).max() else 0)
 }

@@ -24,6 +24,9 @@ claim never uses letters.render except [packs.write_page]
 claim never uses packs.write_page except [Pack.write]
 claim never uses Pack.write except [add_pack]
 
+// sent.csv is only ever replaced whole.
+claim never uses io.update except [add_to_sent]
+
 // Works out who needs which notice when lead water pipes are replaced.
 data Options {
   jobs: List<Text>,   // only this job
@@ -149,6 +152,8 @@ data NotRecorded { cause: io.Error }
 
 // Returns the notices that sent.csv didn't have yet. Runs at the same time take turns.
 fn add_to_sent(folder: Path, stamps: [Stamp], today: time.Date) -> List<Stamp> {
+  claim never uses files except [io.update]
+
   path: Path = "{folder}/sent.csv"
   var added = List<Stamp>()
   io.update(path, had => {
@@ -190,6 +195,8 @@ fn run(options: Options) {
   claim if succeeds and options.command is :write(_, _) { write_packs returned _ }
   claim before report_warnings(program, plans) { are_planned(program, plans) }
   claim if succeeds and options.command is not :sent(_, _) { report_warnings called }
+
+  claim if options.command is not :sent(_, _) { add_to_sent never called }
 
   // No pack is dated before today.
   claim before add_pack(_, _, _, pack) {

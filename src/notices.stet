@@ -236,6 +236,13 @@ pub fn Notice.replacement_timing(self, program: Program, job: Job) -> Timing {
 
 // The last day on which it can go out and not be late, or none if the calendar has no such day.
 pub fn Notice.deadline(self, program: Program, job: Job) -> time.Date? {
+  // It's the same rule as the one by which a warning is marked late.
+  claim every timing: Timing {
+    if self is not :follow_up(_) and @is_well_timed(timing, program, job) {
+      timing.is_late == not (result is some(day) and timing.date.day_number() <= day.day_number())
+    }
+  }
+
   rules = program.rules
   match self {
     :consent(_, _) => job.first_day.plus_days(-rules.consent_days)

@@ -6,6 +6,7 @@ import ./inventory { HomeId, Inventory, postal_key }
 import ./jobs { Job }
 import ./loading { Program }
 import ./notices { Notice, NoticeKind, Recipient }
+import ./supply { may_get_lead }
 
 // Whom a notice is for, and all that it says that a change to the records could make untrue.
 pub data Summary {
@@ -23,14 +24,15 @@ pub data Summary {
 
 // Whether a notice that said this can stand for one of its kind that would say `now`.
 pub fn Summary.still_holds(self, now: Summary) -> Bool {
-  has_moved = @first_day != now.first_day or @last_day != now.last_day or @hours != now.hours
-  is_outdated = match now.kind {
-    :shutoff | :landlord | :neighbor | :hanger => has_moved
-    :consent => false
-    :follow_up => @is_planned and not now.is_planned
+  has_times = @first_day == now.first_day and @last_day == now.last_day and @hours == now.hours
+  is_supply_right = now.says_lead_free or not @says_lead_free
+  match now.kind {
+    :consent => @items.has_all(now.items)
+    :landlord => has_times and @items.has_all(now.items)
+    :neighbor | :hanger => has_times
+    :shutoff => has_times and is_supply_right
+    :follow_up => is_supply_right and (now.is_planned or not @is_planned)
   }
-
-  not is_outdated and @items.has_all(now.items) and (now.says_lead_free or not @says_lead_free)
 }
 
 // A replacement has a higher `edition` than any notice before it. If a job moves and then moves
@@ -54,7 +56,49 @@ pub fn request_item(records: Inventory, permission: Permission) -> Text {
   }
 }
 
+spec fn gives_times(said: Summary, job: Job) -> Bool {
+  said.first_day == job.first_day and said.last_day == job.last_day and said.hours == job.hours
+}
+
+// Whether someone who was told `said` isn't misled about this notice's subject, or missing any of
+// it.
+pub spec fn is_still_true(said: Summary, records: Inventory, job: Job, notice: Notice) -> Bool {
+  match notice {
+    :consent(_, form) => every permission in form {
+      said.items.has(request_item(records, permission))
+    }
+    :landlord(_, homes) => gives_times(said, job)
+      and every home in homes { said.items.has(rental_item(records, home)) }
+    :neighbor(_) | :hanger(_) => gives_times(said, job)
+    :shutoff(home) =>
+      gives_times(said, job) and not (said.says_lead_free and may_get_lead(records, home))
+    :follow_up(home) => not (said.is_planned and job.status != :planned)
+      and not (said.says_lead_free and may_get_lead(records, home))
+  }
+}
+
 pub fn summarize(program: Program, job: Job, notice: Notice) -> Summary {
+  claim result.job == job.name
+    and result.kind == notice.kind()
+    and result.to == notice.recipient(program.survey.network.inventory)
+  claim if notice is :consent(id, _) | :landlord(id, _) {
+    result.owner == program.survey.network.inventory.owners[id].short_name
+  }
+
+  // A summary never says that a notice gave other days, or listed more, than it did.
+  claim gives_times(result, job) and result.is_planned == (job.status == :planned)
+  claim if notice is :consent(_, form) {
+    every item in result.items {
+      any permission in form {
+        item == request_item(program.survey.network.inventory, permission)
+      }
+    }
+  }
+
+  claim every said: Summary {
+    said.still_holds(result) == is_still_true(said, program.survey.network.inventory, job, notice)
+  }
+
   records = program.survey.network.inventory
   Summary {
     job: job.name,

@@ -10,6 +10,10 @@ pub type WrongPack = not_a_pack | too_early(time.Date)
 
 // Returns the notices in the pack that has this file name and this text.
 pub fn notices_to_record(name: Str, text: Str, today: time.Date) -> List<Stamp> {
+  claim if succeeds {
+    every stamp in result { stamp.notice.date <= today }
+  }
+
   stamps = read_stamps(text) else fail WrongPack.not_a_pack
   if stamps.is_empty() { fail WrongPack.not_a_pack }
 

@@ -3,12 +3,13 @@ import time
 import unicode
 import ./answers { Standing, standings_for }
 import ./calendar { Timing }
+import ./history { topic_of }
 import ./inventory { HomeId, Inventory, OwnerId, SectionId }
 import ./jobs { Job }
 import ./loading { Program }
 import ./network { is_below, serves_a_home }
 import ./notices { Notice, notices_for }
-import ./printed { summarize }
+import ./printed { is_still_true, summarize }
 import ./suspects { Remaining }
 
 pub data Delivery {
@@ -44,46 +45,68 @@ spec fn Plan.has_pipes_without_homes(self, records: Inventory) -> Bool {
   }
 }
 
-// Whether the last one like it that was sent still holds.
-spec fn is_covered(program: Program, job: Job, notice: Notice) -> Bool {
+// The position in sent.csv of the last notice like this one.
+fn find_last_sent(program: Program, job: Job, notice: Notice) -> Size? {
+  spec summary = summarize(program, job, notice)
+  claim result == program.history.find_last(topic_of(summary), summary.to.name)
+
+  // This only saves the time that a summary takes.
+  if program.history.rows.is_empty() { return none }
+
   now = summarize(program, job, notice)
-  program.history.last_like(now) is some(earlier) and earlier.notice.summary.still_holds(now)
+  program.history.find_last(topic_of(now), now.to.name)
 }
 
-spec fn still_due(program: Program, job: Job, owed: [Notice]) -> [Notice] {
+// Whether the last notice like it that was sent still holds.
+fn is_covered(program: Program, job: Job, notice: Notice) -> Bool {
+  spec records = program.survey.network.inventory
+  claim result
+    == (find_last_sent(program, job, notice) is some(at)
+      and is_still_true(program.history.rows[at].notice.summary, records, job, notice))
+
+  find_last_sent(program, job, notice) is some(at)
+    and program.history.rows[at].notice.summary.still_holds(summarize(program, job, notice))
+}
+
+fn still_due(program: Program, job: Job, owed: [Notice]) -> List<Notice> {
+  claim identical(result, owed.filter(notice => not is_covered(program, job, notice)))
+
   owed.filter(notice => not is_covered(program, job, notice))
 }
 
-// Returns none if one that still holds has been sent.
-fn delivery_of(program: Program, job: Job, notice: Notice) -> Delivery? {
-  // This only saves the time that a summary takes.
-  if program.history.rows.is_empty() {
-    return Delivery { notice, timing: notice.timing(program, job) }
+fn delivery_of(program: Program, job: Job, notice: Notice) -> Delivery {
+  claim identical(result.notice, notice) and notice.is_well_timed(result.timing, program, job)
+
+  // A replacement gives the last one's date, and goes out today unless it's a hanger or advice.
+  claim if find_last_sent(program, job, notice) is some(at) {
+    result.replaces == program.history.rows[at].notice.date
+      and (notice is :hanger(_) | :follow_up(_) or result.timing.date == program.days.today)
   }
 
-  now = summarize(program, job, notice)
-  earlier = program.history.last_like(now)
+  at = find_last_sent(program, job, notice)
     else return Delivery { notice, timing: notice.timing(program, job) }
-  if earlier.notice.summary.still_holds(now) { return none }
-
+  earlier = program.history.rows[at].notice
   Delivery {
     notice,
     timing: notice.replacement_timing(program, job),
-    replaces: earlier.notice.date,
-    edition: program.history.next_edition(now),
+    replaces: earlier.date,
+    edition: program.history.next_edition(topic_of(earlier.summary)),
   }
 }
 
 fn plan_job(program: Program, job: Job) -> Plan {
   // Dating the notices neither loses nor repeats one that's still due.
-  claim result.owed == notices_for(program, job)
+  claim identical(result.owed, notices_for(program, job))
   claim is_permutation(result.deliveries.map(it => it.notice), still_due(program, job, result.owed))
   claim every it in result.deliveries { it.notice.is_well_timed(it.timing, program, job) }
+  claim result.standings == standings_for(program, job, result.owed)
   claim result.job == job
   claim result.has_pipes_without_homes(program.survey.network.inventory)
 
   owed = notices_for(program, job)
-  deliveries = owed.filter_map(notice => delivery_of(program, job, notice))
+  due = still_due(program, job, owed)
+  deliveries = due.map(notice => delivery_of(program, job, notice))
+  prove identical(deliveries.map(it => it.notice), due)
   Plan {
     job,
     replaced: Set.of(job.replaces),
@@ -123,7 +146,7 @@ pub fn plan_jobs(program: Program, names: [Text]) -> List<Plan> {
   // Each plan has its job's notices that are still due, once each, and dated by their own rules.
   claim if succeeds {
     every plan in result {
-      plan.owed == notices_for(program, plan.job)
+      identical(plan.owed, notices_for(program, plan.job))
         and is_permutation(
           plan.deliveries.map(it => it.notice),
           still_due(program, plan.job, plan.owed),
@@ -134,6 +157,12 @@ pub fn plan_jobs(program: Program, names: [Text]) -> List<Plan> {
   claim if succeeds {
     every plan in result {
       every it in plan.deliveries { it.notice.is_well_timed(it.timing, program, plan.job) }
+    }
+  }
+
+  claim if succeeds {
+    every plan in result {
+      plan.standings == standings_for(program, plan.job, plan.owed)
     }
   }
 
