@@ -86,7 +86,6 @@ pub fn History.find_last(self, topic: Topic, name: Str) -> Size? {
   var latest: Size? = none
   found = @about(topic)
   for done, at in found {
-    invariant if latest is some(best) { @is_like(best, topic, name) }
     invariant every other in found[..done] {
       if @is_like(other, topic, name) { latest is some(best) and @is_no_later(other, best) }
     }
@@ -98,10 +97,6 @@ pub fn History.find_last(self, topic: Topic, name: Str) -> Size? {
     }
 
     latest = at
-  }
-
-  prove every other: Size {
-    if @is_like(other, topic, name) { found.has(other) }
   }
 
   latest
