@@ -49,3 +49,20 @@ expect_count "$(cat packs/*-crew.html | grep -c 'Crew sheet for job')" 10 'crew 
 expect_count "$(grep -c 'shutoff notice' packs/mailing-list.csv)" 120 'listed shutoff notices'
 expect_count "$(grep -c 'consent form' packs/mailing-list.csv)" 30 'listed consent forms'
 expect_count "$(cat packs/*.html | grep -c 'lead-free')" 0 'lead-free statements'
+
+# Run again with all the work on one day, so that four packs hold all the mail, and send them.
+sed -E 's/2027-[0-9-]+,2027-[0-9-]+/2027-04-01,2027-04-01/' city/jobs.csv > jobs.csv
+mv jobs.csv city
+rm -r packs
+"$PROGRAM" write city --out packs --today 2027-01-08 > summary
+for pack in packs/*-letters.html packs/*-hangers.html; do
+  "$PROGRAM" sent city "$pack" --today "$(basename "$pack" | cut -c 1-10)"
+done > recorded
+expect_count "$(awk '{ gsub(",", ""); total += $2 } END { print total }' recorded)" 420 'recorded notices'
+
+awk -F, 'NR == 1 { print "job,owner,form_date,answer" }
+  NR > 1 { print substr($1, 1, length($1) - 2) "," $1 ",2027-02-12,signed" }' \
+  city/owners.csv > city/answers.csv
+"$PROGRAM" plan city --today 2027-04-01 > plan
+expect_count "$(grep -c '^  signed: ' plan)" 30 'signatures'
+expect_count "$(grep -c '^  2027' plan)" 0 'notices left to send'
