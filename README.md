@@ -2,7 +2,7 @@
 
 Works out which owners, tenants and neighbors need which letters when lead water pipes are replaced,
 including homes that share a line. It writes dated letter packs, door hangers in walking order, and
-a crew sheet of the permissions that each job needs.
+a crew sheet of the permissions that each job needs. It remembers what was sent, and who has signed.
 
     stet build                                                   # writes tmp/main
     tmp/main plan example --today 2027-01-08                     # lists who gets what, and when
@@ -29,6 +29,37 @@ or a home may be missing from homes.csv. Warnings go to standard error, and on t
 
 They don't change the exit code. That's 1 for mistakes in the records, which are listed by file and
 line, 2 for a wrong option or a file that can't be read, and 3 if the packs couldn't be written.
+
+## The office's routine
+1. On each mailing day, bring the records up to date and `write` to a new folder.
+2. Print and send the letters and hangers that are dated today.
+3. Record each of those files, as `write` left it. Later runs leave its notices out.
+
+       tmp/main sent my-program tmp/packs/2027-01-08-letters.html
+       Recorded 2 notices.
+
+4. When a form comes back, add a row to answers.csv. When mail is returned, delete its row in sent.csv.
+5. Before the crew goes out, `write` again, so that its sheet says who has signed.
+
+`sent` records what the pack says as sent today, whatever the records say by now. It skips notices that
+it has recorded before, and warns of any that went out late. It exits with 2 for any other file, a pack
+that's dated after today, or `--job`, and with 3 if sent.csv couldn't be saved.
+
+A notice and its late warning are left out if the last of its kind that was sent for that job, to that
+owner or home and under the same name, still holds. It no longer holds if it's:
+- a shutoff, landlord or neighbor notice or a hanger, and the job's days or hours have changed
+- a consent form or a landlord notice that lacks a request or a home that it would now list
+- a letter that called a supply lead-free that no longer is
+- advice that was written while the job was planned, and the job is now done
+
+A whole new notice is then due, which says that it replaces the old one, and gives its date. It's dated
+today, though hangers and advice keep their usual dates, and it's late by the usual rule. The crew
+sheet always lists every permission and home.
+
+If there's an answers.csv, each owner whom a planned job asks is `signed`, `refused` or `waiting`. `plan`
+lists them after the job's notices. The crew sheet has that word in place of their tick box, and says
+"Do not dig yet" unless all have signed. There's a warning for each who has refused, and for each
+who's still waiting after the return day. Answers change no notices.
 
 ## Your program's folder
 Copy example/ and edit it. The files are UTF-8, dates look like 2027-03-15, and `;` separates the
@@ -58,11 +89,24 @@ ignored. But these stop the run, since each could hide a home, a job or part of 
   that's joined directly to a replaced section. An owner whose home only loses water isn't asked.
 - When it's finished, correct `replace` to what was really replaced, and **record each new pipe's
   material in sections.csv,** which alone says what a pipe is made of. **Move any section that was cut
-  but stayed to `cut`,** or the homes below it get no advice. Then mark the job `done`, and run again
-  with `--job`, so that other jobs' letters aren't printed twice. The follow-up advice gives the result.
+  but stayed to `cut`,** or the homes below it get no advice. Then mark the job `done`, and run again.
+  The follow-up advice gives the result.
 - Once that's mailed, mark it `closed`, and it sends nothing more.
 - If a `done` or `closed` job's `replace` lists a section that sections.csv gives as lead, unknown,
   blank or galvanized, every run stops until you record its new material, or move it to `cut`.
+
+**sent.csv** is written by `sent`, with a row for each notice: the day it was `sent`, its `job`, `notice`,
+`name`, `address` and `city`, and the day it was `dated`. The other columns keep what it said. You may
+delete rows, sort them and add columns, but a spreadsheet has to save the dates as they were. Rows for
+jobs that are no longer in jobs.csv are kept, and ignored.
+
+**answers.csv** is optional: `job`, `owner`, `form_date` (as printed on the form), `answer` (`signed` or
+`refused`).
+- An owner's last row for a job stands. A signature counts only while that form bears their present
+  name and covers all that's now asked of them.
+- If two forms went to an owner under one date, the signature counts only if both would do. See which
+  one they signed, and delete the other's row in sent.csv.
+- An unknown job or owner, or an answer to a form that sent.csv lacks, stops the run.
 
 **rules.txt** has a `name = value` on each line. The first five rows here are required.
 
@@ -83,8 +127,13 @@ ignored. But these stop the run, since each could hide a home, a job or part of 
 The letters' standard health advice is general, so have it checked against your own regulations.
 
 ## Limits
-- The program doesn't remember what was mailed. "One form per job" holds within a run, and a later run
-  prints a planned job's notices again, as late "unless already sent".
+- A home that's dropped from a job is sent no cancellation.
+- The program only knows of mail that `sent` has recorded. It prints the rest again, as late "unless
+  already sent". `sent` takes the whole file, so delete the rows of any pages that you held back.
+  Recording that file again would bring them back.
+- `sent` reads a comment after each page of a pack. Packs from before it existed have none. To record
+  one, `write` it again with the records and the `--today` that it had.
+- Give each new job a new name. One that takes an old job's name takes its mail and answers too.
 - A job may be closed before its advice is due. It then sends none, and there's no warning.
 - "St" and "Street" are different, so an owner who's listed at both gets two forms, and a neighbor on
   a street that's spelled both ways can be missed.
@@ -95,7 +144,7 @@ The letters' standard health advice is general, so have it checked against your 
 
 ## What's proved, and what's tested
 ### Proved, for any records once they're loaded
-Who gets what:
+Who is owed what:
 - Every open job is planned once, or with `--job`, every job that's named.
 - A planned job has a shutoff notice and a hanger for every home downstream of a cut, and for no other
   home. A home that loses water never gets the neighbor's notice for that job.
@@ -106,6 +155,16 @@ Who gets what:
 - For each open job in the run, the pipes that it cuts or that lie below a cut, and that lead to no home
   on record, are all found, and no others. A run that succeeds with any prints that job's warning.
 - A home's letters are addressed to that home's own street address and city, and an owner's to theirs.
+
+What was sent, and who has signed:
+- A notice that's owed is left out exactly when the last row of sent.csv for its kind, job, owner or
+  home, and name still holds by the four rules above.
+- A replacement carries that row's date, and is dated today unless it's a hanger or advice.
+- With an answers.csv, every owner whom a planned job asks has a standing. It's `signed` exactly if
+  their answer is a signature, sent.csv has a form of that date, and every such form bears their
+  present name and lists all that's now asked of them.
+- The summary that a pack keeps of a form lists no request that the form wasn't written from.
+- sent.csv is changed only by `sent`, and only by the library's call that replaces a file whole.
 
 Lead:
 - The lead-free statement is only chosen for a shutoff notice or follow-up advice, and only if no
@@ -121,9 +180,9 @@ Dates:
   is dated today, and a run that succeeds with one prints a warning.
 
 Packs, when `write` succeeds:
-- Each notice is in exactly one pack, the one for its date and kind, and is rendered once.
+- Each notice that's due is in exactly one pack, the one for its date and kind, and is rendered once.
 - A planned job's crew sheet is in exactly one pack: its first day's, or today's if that has passed.
-- Each notice is on one row of the mailing list, with its date, job and recipient, and `late` is
+- Each such notice is on one row of the mailing list, with its date, job and recipient, and `late` is
   "yes" exactly if it's late.
 
 ### Where the proofs stop
@@ -132,21 +191,28 @@ Packs, when `write` succeeds:
   means, and that a mistake stops the run are only tested. Some mistakes can't be seen: a home that's
   missing along with its pipe, or from a pipe that leads to another home, as with one apartment of
   several, or an owner who's listed twice in different words, as with "St" and "Street".
+- **At what's remembered.** That a notice's summary comes through its pack and sent.csv unchanged, and
+  that an owner's last row in answers.csv is the one that's used, are only tested. So is the spelling by
+  which a job, a name, a home or a request is matched to a row, which the claims share with the code.
 - **At the words.** The proofs follow which page, address and statement are chosen. That they appear
   in the page is only tested, as is all else that the pages say: how a number, street and unit are
   joined, that a consent form prints all its requests, which pipes a letter says are replaced or left,
-  and that no other sentence says "lead-free".
+  that no other sentence says "lead-free", and that the crew sheet shows each standing and "Do not
+  dig yet".
 - **At the disk.** The proofs end where a page or a row is handed on to be saved. The files' names and
-  bytes are only tested, including after a crash or a second run during a write.
+  bytes are only tested, including after a crash or a second run during `write` or `sent`.
 - They don't rule out a panic, which would stop the run.
 
 ### Only tested
-Generated towns go through the whole command, and their mailing lists, pages, crew sheets and
-warnings are compared with a slow model's (src/town.tests). That and fixed examples cover all of the
-above, and also: that a home gets no notice twice and no advice that it isn't owed, which landlords
-and neighbors are told, weekends and holidays, when advice is late, what `plan` prints, the words
-of a warning and the pipes' names in it, the crew sheets and walking order. Cities of 60,000 homes,
-on a line or a grid of mains, are tested too, and take about 2 seconds.
+Generated towns go through the whole command, and their mailing lists, pages, crew sheets and warnings
+are compared with a slow model's (src/town.tests), through rounds of changing the records, mailing and
+answering (src/office.tests). That and fixed examples cover all of the above, and also: which files
+`sent` takes, which notices it skips or calls late, the warnings about answers, that a home gets no
+notice twice and no advice that it isn't owed, which landlords and neighbors are told, weekends and
+holidays, when advice is late, what `plan` prints, the words of a warning and the pipes' names in it,
+the crew sheets and walking order. Cities of 60,000 homes, on a line or a grid of mains, are tested
+too, and take about 2 seconds. With all 210,000 of such a city's notices in sent.csv, a run takes
+about as long, and 600 MB of memory.
 
 ### Checked on every run
 Your own paragraphs, sections' names and locations, and hours are refused if they say "lead-free" or
