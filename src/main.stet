@@ -55,6 +55,9 @@ fn read_if_kept(path: Path) -> Text? {
   io.read_text(path) catch io.Error { reason: :missing, .. } { none }
 }
 
+// The limits name this file, so by themselves they'd let it be a link that leads anywhere.
+fn sent_path(folder: Path) -> Path { folder.inside("sent.csv") else panic("it's a plain name") }
+
 fn read_files(folder: Path) -> Files {
   Files {
     rules: io.read_text("{folder}/rules.txt"),
@@ -62,7 +65,7 @@ fn read_files(folder: Path) -> Files {
     sections: io.read_text("{folder}/sections.csv"),
     homes: io.read_text("{folder}/homes.csv"),
     jobs: io.read_text("{folder}/jobs.csv"),
-    sent: read_if_kept("{folder}/sent.csv") else "",
+    sent: read_if_kept(sent_path(folder)) else "",
     answers: read_if_kept("{folder}/answers.csv"),
   }
 }
@@ -154,7 +157,7 @@ data NotRecorded { cause: io.Error }
 fn add_to_sent(folder: Path, stamps: [Stamp], today: time.Date) -> List<Stamp> {
   claim never uses files except [io.update]
 
-  path: Path = "{folder}/sent.csv"
+  path = sent_path(folder)
   var added = List<Stamp>()
   io.update(path, had => {
     before = (had else []).utf8() else fail io.error(path, :not_utf8)

@@ -35,6 +35,14 @@ expect_exit 0 "$PROGRAM" sent example packs/2027-01-08-letters.html --today 2027
 expect_text err 'went out late'
 expect_exit 2 "$PROGRAM" sent missing packs/2027-01-29-letters.html --today 2027-01-29
 
+# Like the other files, sent.csv can't be a link that leads out of its folder.
+rm example/sent.csv
+: > elsewhere
+ln -s ../elsewhere example/sent.csv
+expect_exit 2 "$PROGRAM" plan example --today 2027-01-08
+expect_exit 3 "$PROGRAM" sent example packs/2027-01-29-letters.html --today 2027-01-29
+[ ! -s elsewhere ]
+
 expect_exit 2 "$PROGRAM" plan missing
 expect_text err 'no such file or folder'
 
