@@ -163,8 +163,8 @@ What was sent, and who has signed:
 - With an answers.csv, every owner whom a planned job asks has a standing. It's `signed` exactly if
   their answer is a signature, sent.csv has a form of that date, and every such form bears their
   present name and lists all that's now asked of them.
-- The summary that a pack keeps of a form lists no request that the form wasn't written from.
-- sent.csv is changed only by `sent`, and only by the library's call that replaces a file whole.
+- The summary of a form that's made for sent.csv lists only requests that the form is written from.
+- `sent` writes only by the library's call that replaces a file whole.
 
 Lead:
 - The lead-free statement is only chosen for a shutoff notice or follow-up advice, and only if no

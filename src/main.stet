@@ -155,8 +155,6 @@ data NotRecorded { cause: io.Error }
 
 // Returns the notices that sent.csv didn't have yet. Runs at the same time take turns.
 fn add_to_sent(folder: Path, stamps: [Stamp], today: time.Date) -> List<Stamp> {
-  claim never uses files except [io.update]
-
   path = sent_path(folder)
   var added = List<Stamp>()
   io.update(path, had => {
@@ -173,6 +171,8 @@ fn add_to_sent(folder: Path, stamps: [Stamp], today: time.Date) -> List<Stamp> {
 }
 
 fn record_pack(folder: Path, pack: cli.File, today: time.Date) {
+  claim never uses files except [io.read_text, io.update]
+
   name = pack.setting().path_text().split('/').last() else panic("a split has a part")
   stamps = recording.notices_to_record(name, io.read_text(pack.path()), today)
   added = add_to_sent(folder, stamps, today)

@@ -99,6 +99,7 @@ fn plan_job(program: Program, job: Job) -> Plan {
   claim identical(result.owed, notices_for(program, job))
   claim is_permutation(result.deliveries.map(it => it.notice), still_due(program, job, result.owed))
   claim every it in result.deliveries { it.notice.is_well_timed(it.timing, program, job) }
+  claim every it in result.deliveries { identical(it, delivery_of(program, job, it.notice)) }
   claim result.standings == standings_for(program, job, result.owed)
   claim result.job == job
   claim result.has_pipes_without_homes(program.survey.network.inventory)
@@ -157,6 +158,12 @@ pub fn plan_jobs(program: Program, names: [Text]) -> List<Plan> {
   claim if succeeds {
     every plan in result {
       every it in plan.deliveries { it.notice.is_well_timed(it.timing, program, plan.job) }
+    }
+  }
+
+  claim if succeeds {
+    every plan in result {
+      every it in plan.deliveries { identical(it, delivery_of(program, plan.job, it.notice)) }
     }
   }
 
