@@ -1,12 +1,11 @@
 # Notes
 
 ## Open questions
-1. A job that moves earlier needs no new consent form, and a form that holds has no late warning. So
-   an owner can get fewer than `consent_days` of warning with nothing said. Should the office be told?
-2. answers.csv can't tell apart two forms that went to one owner for one job under the same date. For
-   now, a signature counts only if both would do. The office can delete the other's row in sent.csv.
-3. A home that's dropped from a job may get the neighbor's notice. If it's then put back, and the days
-   are the same, its first shutoff notice still holds, and it gets no other. Should it?
+1. Should `mail_vacant = no` also stop a vacant home's shutoff notice, and the advice of rule 4? The
+   ticket "Stop paying to mail empty houses" wants no letter mailed to a vacant home. But SPEC.md and
+   rule 1 give every dwelling below a cut a shutoff notice, rule 4 promises the advice, and the ticket
+   names neither. So for now **those two letters are still mailed,** and can still come back. To stop
+   them, say that rules 1 and 4 leave out vacant homes, or that those letters go by hand or to the owner.
 
 ## Rules that must always hold
 1. If my home is downstream of a cut, I get a shutoff notice, whether or not my own pipe is replaced.
@@ -18,17 +17,21 @@
 4. If my pipe is replaced, or a cut disturbs a supply that may have lead, I get follow-up advice.
 5. I get as much warning as the program's rules promise, or else the program is told that my notice
    is late, both when it's written and when it's recorded as sent. No letter is backdated, and no
-   pack is dated before today.
+   pack is dated before today. A consent form that holds isn't judged again if its job moves earlier.
 6. A mistake in the records stops the run. It never quietly leaves me out.
 7. If an open job stops the water in a pipe that leads to no home on record, the office is told.
 8. A notice that I'm owed is left out only if I was sent one that still holds.
 9. The crew is never told that I've signed for work that wasn't on the form that I signed.
 10. A failure or a crash never leaves sent.csv half written.
+11. With `mail_vacant = no`, no letter for a vacant home's resident is mailed to that home, except
+    those that rules 1 and 4 promise.
+12. `mail_vacant` changes nothing for a home that someone lives in.
 
 ## Other rules
 - A home with two feeds counts as downstream of both, so a cut in either one sends it a notice.
 - Pipes may form loops, but every section has to lead back to `source`.
-- A vacant home gets its notices too. Mail for a home with no `resident` goes to "Current resident".
+- Mail for a home with no `resident` goes to "Current resident".
+- `mail_vacant` goes by `occupancy` alone, even if a vacant home's row still names a `resident`.
 - Names, headings and keywords match in any case. An owner with the same name and address as another
   is refused, and so is a second home at the same address and unit.
 - Periods, commas and apostrophes don't count when owners' names, addresses, streets and cities are
@@ -50,6 +53,8 @@
   a pipe by its name. A new mailing address for an owner, or a new `location` for a pipe, changes
   nothing. A form that asks to replace a pipe doesn't cover cutting it.
 - The last notice sent is the one with the latest day in sent.csv, or of that day's, the lowest row.
+- A shutoff notice or hanger no longer holds once that job's neighbor notice has been sent to the same
+  home after it, under any name. A later shutoff notice doesn't do the same to a neighbor notice.
 - A notice to a new name is a first notice. It has its usual date, and replaces nothing.
 - `sent` judges lateness by the job's days and the rules as they were when the pack was written, and
   warns only of the notices that it records.
