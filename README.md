@@ -120,9 +120,19 @@ jobs that are no longer in jobs.csv are kept, and ignored.
 | `holidays` | Days with no mail. Like weekends, they move warnings earlier and advice later |
 | `follow_up_everyone` | `yes` sends advice even to a lead-free home that only lost water |
 | `tell_landlords` | `yes` tells owners which of their rented or vacant homes lose water |
+| `mail_vacant` | `no` stops some letters to vacant homes, as below. Left out or blank, it's `yes` |
 | `neighbor_distance` | Tells homes within this many house numbers of one that loses water |
 | `street_order` | The streets to walk first. The rest follow by name |
 | `consent_wording`, `shutoff_wording`, `follow_up_wording` | A paragraph of your own for that letter |
+
+With `mail_vacant = no`, a home whose `occupancy` is `vacant` gets no neighbor notice, and none of the
+advice that `follow_up_everyone` adds. Those letters aren't in `plan`, the packs, the mailing list or a
+late warning's count. Once the home is lived in again, it's due what it hasn't been sent, late by the
+usual rule. Door hangers, consent forms and landlord notices don't change, whatever the owner's address.
+
+**A vacant home that loses water is still mailed its shutoff notice,** and its advice if it's below a
+replaced pipe or its supply may have lead, since every home is promised those. If one is returned
+and you delete its row in sent.csv, the next run prints it again.
 
 The letters' standard health advice is general, so have it checked against your own regulations.
 

@@ -92,10 +92,10 @@ pub fn Field.date(self, edit problems: Problems) -> time.Date? {
   date
 }
 
-// A blank means no.
-pub fn Field.is_yes(self, edit problems: Problems) -> Bool {
+pub fn Field.is_yes(self, edit problems: Problems, if_blank: Bool = false) -> Bool {
   word = keyword(@text)
-  if word is not "yes" | "no" | "" { @expected(edit problems, "yes or no") }
+  if word.is_empty() { return if_blank }
+  if word is not "yes" | "no" { @expected(edit problems, "yes or no") }
   word == "yes"
 }
 

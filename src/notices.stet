@@ -74,11 +74,18 @@ pub fn homes_losing_water(program: Program, job: Job) -> List<HomeId> {
     .sorted_by(home => program.walk.position(home))
 }
 
+// Only the letters that a program chooses to send can be saved on a vacant home. Its shutoff
+// notice, and advice about a new pipe or lead, are promised to every home (NOTES.md, rules 1 and
+// 4).
+fn gets_optional_mail(program: Program, home: HomeId) -> Bool {
+  program.rules.mail_vacant or program.survey.network.inventory.homes[home].occupancy != :vacant
+}
+
 // Cutting a pipe can shake lead loose anywhere on the line, and not only in what's replaced.
 fn homes_to_follow_up(program: Program, job: Job, losing_water: [HomeId]) -> List<HomeId> {
   below_new_pipe = program.survey.network.homes_below(job.replaces)
   losing_water.filter(
-    home => program.rules.follow_up_everyone
+    home => (program.rules.follow_up_everyone and gets_optional_mail(program, home))
       or below_new_pipe.has(home)
       or not program.survey.is_lead_free(home)
   )
@@ -116,6 +123,7 @@ fn nearby_homes(program: Program, losing_water: [HomeId]) -> List<HomeId> {
 
   distance = program.rules.neighbor_distance else return []
   program.streets.homes_near(program.survey.network.inventory.homes, losing_water, distance)
+    .filter(home => gets_optional_mail(program, home))
     .sorted_by(home => program.walk.position(home))
 }
 

@@ -19,6 +19,7 @@ pub data Policy {
   filter_months: Size,
   follow_up_everyone: Bool = false,
   tell_landlords: Bool = false,
+  mail_vacant: Bool = true,
   neighbor_distance: Size? = none,  // in house numbers
   holidays: Set<time.Date> = Set(),
   street_order: List<Text> = [],
@@ -74,6 +75,7 @@ pub fn parse(text: Str) -> Policy {
     filter_months: lines.rule("filter_months").count(edit problems) else 0,
     follow_up_everyone: lines.rule("follow_up_everyone").is_yes(edit problems),
     tell_landlords: lines.rule("tell_landlords").is_yes(edit problems),
+    mail_vacant: lines.rule("mail_vacant").is_yes(edit problems, if_blank: true),
     neighbor_distance: lines.rule("neighbor_distance").optional_count(edit problems),
     holidays: Set.of(lines.rule("holidays").items().filter_map(day => day.date(edit problems))),
     street_order: lines.rule("street_order").items().map(street => street.text),

@@ -26,6 +26,15 @@ test "every mistake is reported at once" {
   ]
 }
 
+test "mail_vacant is yes unless it says no" {
+  expect parse("{rules_text}\n{each("", "mail_vacant =", "mail_vacant = Yes")}").mail_vacant
+  expect not parse("{rules_text}\n{each("mail_vacant = no", "Mail vacant = NO")}").mail_vacant
+
+  word = each("sometimes", "n", "false")
+  expect mistakes_in("{rules_text}\nmail_vacant = {word}")
+    == ["rules.txt:10: mail_vacant: expected yes or no, but found \"{word}\""]
+}
+
 test "a form can't be due before it's sent" {
   expect mistakes_in(rules_text.replace("= 45", "= 13")) == [
     "rules.txt: consent_return_days is more than consent_days, so forms would be due before they're sent",

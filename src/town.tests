@@ -56,6 +56,7 @@ pub type Town {
   follow_up_days: Days,
   follow_up_everyone: Bool,
   tell_landlords: Bool,
+  mail_vacant: Bool?,
   neighbor_distance: Few?,
   renamed_owner: OwnerNumber?,
 }
@@ -170,6 +171,7 @@ pub fn Town.files(self) -> Files {
       holidays = {@date(@holiday)}
       follow_up_everyone = {yes_or_no(@follow_up_everyone)}
       tell_landlords = {yes_or_no(@tell_landlords)}
+      mail_vacant = {@mail_vacant.map(it => yes_or_no(it)) else ""}
       neighbor_distance = {names("", present([@neighbor_distance]))}
       """,
     owners: "owner,name,address,city\n",
@@ -369,7 +371,8 @@ fn Town.mail_for(self, job: Str, dig: Dig, today: Int) -> List<Mail> {
 
   for at, house in @houses {
     to = @to_home(at)
-    if @is_neighbor(dig, house) {
+    is_spared = @mail_vacant == false and house.occupancy == :vacant
+    if @is_neighbor(dig, house) and not is_spared {
       mail.push(Mail { when: shutoff_day, job, title: "neighbor notice", to })
     }
 
@@ -387,7 +390,7 @@ fn Town.mail_for(self, job: Str, dig: Dig, today: Int) -> List<Mail> {
     })
 
     mail.push(Mail { when: hanger_day, job, title: "door hanger", to })
-    if @follow_up_everyone or gets_new_pipe or not is_lead_free {
+    if gets_new_pipe or not is_lead_free or (@follow_up_everyone and not is_spared) {
       mail.push(Mail {
         when: @advice_day(dig, today),
         job,
