@@ -48,6 +48,7 @@ that's dated after today, or `--job`, and with 3 if sent.csv couldn't be saved.
 A notice and its late warning are left out if the last of its kind that was sent for that job, to that
 owner or home and under the same name, still holds. It no longer holds if it's:
 - a shutoff, landlord or neighbor notice or a hanger, and the job's days or hours have changed
+- a shutoff notice or a hanger, and that job's neighbor notice was sent to the same home after it
 - a consent form or a landlord notice that lacks a request or a home that it would now list
 - a letter that called a supply lead-free that no longer is
 - advice that was written while the job was planned, and the job is now done
@@ -168,7 +169,7 @@ Who is owed what:
 
 What was sent, and who has signed:
 - A notice that's owed is left out exactly when the last row of sent.csv for its kind, job, owner or
-  home, and name still holds by the four rules above.
+  home, and name still holds by the five rules above.
 - A replacement carries that row's date, and is dated today unless it's a hanger or advice.
 - With an answers.csv, every owner whom a planned job asks has a standing. It's `signed` exactly if
   their answer is a signature, sent.csv has a form of that date, and every such form bears their

@@ -75,8 +75,12 @@ spec fn History.is_no_later(self, at: Size, other: Size) -> Bool {
       or (row.day.day_number() == other_row.day.day_number() and at <= other))
 }
 
-// The position of the last notice on this topic that was sent under this name. The day decides
-// before the position does, so that the office can sort the rows.
+// The day decides before the position does, so that the office can sort the rows.
+fn History.is_after(self, at: Size, other: Size) -> Bool {
+  (@rows[at].day.day_number(), at) > (@rows[other].day.day_number(), other)
+}
+
+// The position of the last notice on this topic that was sent under this name.
 pub fn History.find_last(self, topic: Topic, name: Str) -> Size? {
   claim if result is some(at) { @is_like(at, topic, name) }
   claim every other: Size {
@@ -91,15 +95,19 @@ pub fn History.find_last(self, topic: Topic, name: Str) -> Size? {
     }
 
     if not bears_name(@rows[at].notice.summary, name) { continue }
-    if latest is some(best)
-        and (@rows[best].day.day_number(), best) > (@rows[at].day.day_number(), at) {
-      continue
-    }
+    if latest is some(best) and @is_after(best, at) { continue }
 
     latest = at
   }
 
   latest
+}
+
+// Whether this row's home was later sent its job's neighbor notice, under any name. That notice
+// says that the home keeps its water.
+pub fn History.has_neighbor_notice_after(self, at: Size) -> Bool {
+  topic = Topic { ..topic_of(@rows[at].notice.summary), kind: :neighbor }
+  @about(topic).any(other => @is_after(other, at))
 }
 
 pub fn History.next_edition(self, topic: Topic) -> Int {

@@ -1193,6 +1193,85 @@ test "an office records a pack, takes answers, moves the job and then adds to it
   })
 }
 
+const sent_headings = "sent,job,notice,name,address,city,dated,owner,edition,first_day,last_day,hours,planned,said_lead_free,listed"
+
+// Each row gives the first six cells of a notice to a home, which was dated the day it was sent.
+fn sent_text(rows: [Str]) -> Text {
+  "{sent_headings}\n"
+    + rows.map(row => "{row},{row[..10]},,1,2027-03-15,2027-03-16,,yes,no,\n").join("")
+}
+
+test "a shutoff notice is due again if the neighbor notice went out after it" with scenarios {
+  with_files(ada_and_ben(), () => {
+    notices = sent_text([
+      "2027-03-05,J1,neighbor notice,Ada Okafor,12 Elm St,Alder",
+      "2027-03-08,J1,shutoff notice,Ben Reyes,14 Elm St,Alder",
+      "2027-03-08,J1,shutoff notice,Ada Okafor,12 Elm St,Alder",
+      "2027-03-09,J1,neighbor notice,Ben Reyes,14 Elm St,Alder",
+    ])
+    write_file("in/sent.csv", notices)
+    mail_packs("2027-02-15", "first", ["2027-02-15-letters"])
+    expect plan_on("2027-03-10") == CommandResult {
+      stdout: """
+        J1 (planned), 2027-03-15 to 2027-03-16
+          2027-03-10  shutoff notice    Ben Reyes, 14 Elm St (late)
+          2027-03-12  door hanger       Ben Reyes, 14 Elm St
+          2027-03-12  door hanger       Ada Okafor, 12 Elm St
+          2027-03-17  follow-up advice  Ben Reyes, 14 Elm St
+          2027-03-17  follow-up advice  Ada Okafor, 12 Elm St
+
+        """,
+      stderr: "warning: J1: shutoff notice is late for 1 recipient, unless already sent\n",
+    }
+  })
+}
+
+test "only a later neighbor notice for the same job and home takes a warning back" with scenarios {
+  title = each("shutoff notice", "door hanger", "follow-up advice")
+  warning = "2027-03-08,J1,{title},Ben Reyes,14 Elm St,Alder"
+  (neighbor, counts_above, counts_below) = each(
+    ("2027-03-07,J1,neighbor notice,Ben Reyes,14 Elm St,Alder", false, false),
+    ("2027-03-08,J1,neighbor notice,Ben Reyes,14 Elm St,Alder", false, true),
+    ("2027-03-09,J1,neighbor notice,Ben Reyes,14 Elm St,Alder", true, true),
+    ("2027-03-09,j1,neighbor notice,Current resident,14 elm st.,ALDER", true, true),
+    ("2027-03-09,J2,neighbor notice,Ben Reyes,14 Elm St,Alder", false, false),
+    ("2027-03-09,J1,neighbor notice,Ben Reyes,14 Elm St,Birchwood", false, false),
+  )
+  with_files(ada_and_ben(), () => {
+    for (rows, counts) in [
+      ([neighbor, warning[..]], counts_above),
+      ([warning[..], neighbor], counts_below),
+    ] {
+      write_file("in/sent.csv", sent_text(rows))
+      expect due_on("2027-03-10").any(line => line.contains("{title} Ben"))
+        == (counts and title != "follow-up advice")
+    }
+  })
+}
+
+test "a home that's dropped from a job and put back in one day is warned again, once"
+    with scenarios {
+  var files = ada_and_ben()
+  files.rules = files.rules.replace("hanger_days = 3", "hanger_days = 7\nneighbor_distance = 2")
+  warnings = ["2027-03-08-letters", "2027-03-08-hangers"]
+  with_files(files, () => {
+    mail_packs("2027-03-08", "first", warnings)
+    write_file("in/jobs.csv", files.jobs.replace("shared; ", ""))
+    expect due_on("2027-03-08").has("2027-03-08 neighbor notice Ben Reyes, 14 Elm St")
+    mail_packs("2027-03-08", "dropped", warnings[..1])
+
+    write_records(files)
+    mail_packs("2027-03-08", "out", warnings)
+    for (pack, title) in [("letters", "shutoff notice"), ("hangers", "door hanger")] {
+      [page] = pages_in("2027-03-08-{pack}.html") else panic("only Ben is warned again")
+      expect page.contains("14 Elm St")
+      expect page.contains("This replaces our {title} dated Monday, March 8, 2027.")
+    }
+
+    expect due_on("2027-03-08").all(line => line.contains("follow-up advice"))
+  })
+}
+
 // Ada and Ben, with two of Cy's houses beside them on copper pipes. Number 16 is empty.
 fn street_with_empty_house(rules: Str) -> Files {
   var files = ada_and_ben()

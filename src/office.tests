@@ -45,18 +45,26 @@ fn holds(earlier: Mail, now: Mail) -> Bool {
   not (now.title == "follow-up advice" and earlier.is_planned and not now.is_planned)
 }
 
+fn takes_back(later: Mail, earlier: Mail) -> Bool {
+  earlier.title is "shutoff notice" | "door hanger"
+    and later.title == "neighbor notice"
+    and (later.job, later.to.address, later.to.city)
+      == (earlier.job, earlier.to.address, earlier.to.city)
+}
+
 // What `plan` and `write` have to give today.
 pub fn Office.mail(self) -> List<Mail> {
   var due = List<Mail>()
   for mail in @town.mail(@today) {
-    earlier = @sent.last_where(
+    at = @sent.find_last_where(
       it => (it.job, it.title) == (mail.job, mail.title) and it.to == mail.to
     ) else {
       due.push(mail)
       continue
     }
 
-    if holds(earlier, mail) { continue }
+    earlier = @sent[at]
+    if holds(earlier, mail) and not @sent[at + 1..].any(it => takes_back(it, earlier)) { continue }
 
     date = if mail.title is "door hanger" | "follow-up advice" { mail.when.date } else { @date() }
     due.push(Mail { ..mail, when: When { ..mail.when, date }, replaces: earlier.when.date })

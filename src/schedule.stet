@@ -62,10 +62,13 @@ fn is_covered(program: Program, job: Job, notice: Notice) -> Bool {
   spec records = program.survey.network.inventory
   claim result
     == (find_last_sent(program, job, notice) is some(at)
-      and is_still_true(program.history.rows[at].notice.summary, records, job, notice))
+      and is_still_true(program.history.rows[at].notice.summary, records, job, notice)
+      and not (notice is :shutoff(_) | :hanger(_)
+        and program.history.has_neighbor_notice_after(at)))
 
   find_last_sent(program, job, notice) is some(at)
     and program.history.rows[at].notice.summary.still_holds(summarize(program, job, notice))
+    and not (notice is :shutoff(_) | :hanger(_) and program.history.has_neighbor_notice_after(at))
 }
 
 fn still_due(program: Program, job: Job, owed: [Notice]) -> List<Notice> {
