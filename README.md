@@ -139,6 +139,8 @@ The letters' standard health advice is general, so have it checked against your 
 
 ## Limits
 - A home that's dropped from a job is sent no cancellation.
+- A job that moves earlier brings no new consent form, and no warning about a form that still holds.
+  So an owner can get fewer than `consent_days` of warning, and the office isn't told.
 - The program only knows of mail that `sent` has recorded. It prints the rest again, as late "unless
   already sent". `sent` takes the whole file, so delete the rows of any pages that you held back.
   Recording that file again would bring them back.

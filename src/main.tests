@@ -865,6 +865,16 @@ test "a job that moves has new notices today, new hangers on their day, and no n
   })
 }
 
+test "a job that moves earlier brings no new form, and no warning about one" with scenarios {
+  with_files(ada_and_ben(), () => {
+    mail_packs("2027-01-08", "first", ["2027-02-15-letters"])
+    write_file("in/jobs.csv", ada_and_ben().jobs.replace("03-15,2027-03-16", "03-01,2027-03-02"))
+    outcome = plan_on("2027-02-16")
+    expect outcome.exit_code == 0 and outcome.stderr == ""
+    expect outcome.stdout.contains("shutoff notice") and not outcome.stdout.contains("consent")
+  })
+}
+
 test "a job that moves back and forth in one day has each notice recorded" with scenarios {
   with_files(ada_and_ben(), () => {
     mail_packs("2027-01-08", "first", ["2027-02-15-letters"])
