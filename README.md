@@ -165,6 +165,9 @@ Who is owed what:
   exactly what it needs from them.
 - Until a job is closed, it has follow-up advice for every home below a replaced section, and for
   every home that loses water and may have lead. A done job has nothing else, and a closed one nothing.
+- With `mail_vacant = no`, a vacant home is owed no neighbor notice, and no advice unless it loses water
+  and is below a replaced section or may have lead. Every other notice, to any home or owner, is owed
+  exactly if it would be with `yes`.
 - For each open job in the run, the pipes that it cuts or that lie below a cut, and that lead to no home
   on record, are all found, and no others. A run that succeeds with any prints that job's warning.
 - A home's letters are addressed to that home's own street address and city, and an owner's to theirs.

@@ -106,6 +106,12 @@ pub fn History.find_last(self, topic: Topic, name: Str) -> Size? {
 // Whether this row's home was later sent its job's neighbor notice, under any name. That notice
 // says that the home keeps its water.
 pub fn History.has_neighbor_notice_after(self, at: Size) -> Bool {
+  spec warned = topic_of(@rows[at].notice.summary)
+  claim result == any other: Size {
+    is_about(@rows, other, Topic { job: warned.job, kind: :neighbor, whom: warned.whom })
+      and not @is_no_later(other, at)
+  }
+
   topic = Topic { ..topic_of(@rows[at].notice.summary), kind: :neighbor }
   @about(topic).any(other => @is_after(other, at))
 }

@@ -6,7 +6,8 @@ import ./inventory { HomeId, Inventory, OwnerId, SectionId }
 import ./jobs { Job }
 import ./loading { Program }
 import ./network { Route, leads_to }
-import ./supply { Survey, brings_lead }
+import ./policy { Policy }
+import ./supply { Survey, brings_lead, may_get_lead }
 
 pub type Notice =
   | consent(OwnerId, Set<Permission>)
@@ -51,6 +52,12 @@ spec fn loses_water(records: Inventory, job: Job, home: HomeId) -> Bool {
   any route: Route { is_cut_off(records, job, route, home) }
 }
 
+spec fn is_spared_mail(program: Program, id: HomeId) -> Bool {
+  not program.rules.mail_vacant
+    and program.survey.network.inventory.homes.get(Int(id)) is some(home)
+    and home.occupancy == :vacant
+}
+
 spec fn forms_sent(notices: [Notice], owner: OwnerId) -> Int {
   notices.count(notice => notice is :consent(to, _) and to == owner)
 }
@@ -83,6 +90,15 @@ fn gets_optional_mail(program: Program, home: HomeId) -> Bool {
 
 // Cutting a pipe can shake lead loose anywhere on the line, and not only in what's replaced.
 fn homes_to_follow_up(program: Program, job: Job, losing_water: [HomeId]) -> List<HomeId> {
+  spec records = program.survey.network.inventory
+  claim every home: HomeId {
+    result.has(home)
+      == (losing_water.has(home)
+        and ((program.rules.follow_up_everyone and not is_spared_mail(program, home))
+          or may_get_lead(records, home)
+          or any route: Route { runs_from(records, job.replaces, route, home) }))
+  }
+
   below_new_pipe = program.survey.network.homes_below(job.replaces)
   losing_water.filter(
     home => (program.rules.follow_up_everyone and gets_optional_mail(program, home))
@@ -92,6 +108,7 @@ fn homes_to_follow_up(program: Program, job: Job, losing_water: [HomeId]) -> Lis
 }
 
 fn consent_forms(survey: Survey, job: Job) -> List<Notice> {
+  claim every notice in result { notice is :consent(_, _) }
   claim every owner: OwnerId { forms_sent(result, owner) <= 1 }
   claim every owner: OwnerId, permission: Permission {
     is_asked(result, owner, permission)
@@ -119,7 +136,14 @@ fn landlord_notices(program: Program, losing_water: [HomeId]) -> List<Notice> {
 
 // These homes keep their water, but will see the digging.
 fn nearby_homes(program: Program, losing_water: [HomeId]) -> List<HomeId> {
+  spec homes = program.survey.network.inventory.homes
   claim every home in result { not losing_water.has(home) }
+  claim every home: HomeId {
+    result.has(home)
+      == (program.rules.neighbor_distance is some(reach)
+        and program.streets.homes_near(homes, losing_water, reach).has(home)
+        and not is_spared_mail(program, home))
+  }
 
   distance = program.rules.neighbor_distance else return []
   program.streets.homes_near(program.survey.network.inventory.homes, losing_water, distance)
@@ -132,7 +156,14 @@ fn warnings(program: Program, losing_water: [HomeId]) -> List<Notice> {
   claim every notice in result { notice is not :consent(_, _) }
   claim every notice in result {
     (if notice is :shutoff(home) | :hanger(home) { losing_water.has(home) })
-      and (if notice is :neighbor(home) { not losing_water.has(home) })
+      and (if notice is :neighbor(home) {
+        not losing_water.has(home) and not is_spared_mail(program, home)
+      })
+  }
+
+  claim every notice in result { notice is not :follow_up(_) }
+  claim every home: HomeId {
+    result.has(:neighbor(home)) == nearby_homes(program, losing_water).has(home)
   }
 
   losing_water.map(home => Notice.shutoff(home))
@@ -183,6 +214,19 @@ pub fn notices_for(program: Program, job: Job) -> List<Notice> {
     }
   }
 
+  // With `mail_vacant = no`, a vacant home is mailed only what every home is promised above.
+  claim every notice in result {
+    if notice is :neighbor(home) { not is_spared_mail(program, home) }
+  }
+
+  claim every notice in result {
+    if notice is :follow_up(home) and is_spared_mail(program, home) {
+      loses_water(records, job, home)
+        and (may_get_lead(records, home)
+          or any route: Route { runs_from(records, job.replaces, route, home) })
+    }
+  }
+
   // Nobody is warned of work that's over.
   claim every notice in result {
     job.status == :planned or (job.status == :done and notice is :follow_up(_))
@@ -195,6 +239,69 @@ pub fn notices_for(program: Program, job: Job) -> List<Notice> {
   if job.status == :done { return advice }
 
   consent_forms(program.survey, job) + warnings(program, losing_water) + advice
+}
+
+// `mail_vacant` changes nothing for an owner, for a door hanger, or for a home that someone lives
+// in.
+pub proof fn mail_vacant_changes_no_other_notice(
+  program: Program,
+  other: Program,
+  job: Job,
+  notice: Notice,
+) {
+  require identical(other, Program {
+    ..program,
+    rules: Policy { ..program.rules, mail_vacant: true },
+  })
+
+  require not (notice is :neighbor(home) | :follow_up(home) and is_spared_mail(program, home))
+
+  claim if notices_for(program, job) returns with_rule and notices_for(other, job) returns without {
+    with_rule.has(notice) == without.has(notice)
+  }
+
+  if job.status != :closed
+      and notices_for(program, job) returns fewer
+      and notices_for(other, job) returns all {
+    losing_water = homes_losing_water(program, job)
+    prove identical(losing_water, homes_losing_water(other, job))
+    if notice is :follow_up(advised) {
+      prove fewer.has(notice) == homes_to_follow_up(program, job, losing_water).has(advised)
+      prove all.has(notice) == homes_to_follow_up(other, job, losing_water).has(advised)
+      prove fewer.has(notice) == all.has(notice)
+    } else if job.status == :planned {
+      prove fewer.has(notice)
+        == (consent_forms(program.survey, job).has(notice)
+          or warnings(program, losing_water).has(notice))
+      prove all.has(notice)
+        == (consent_forms(other.survey, job).has(notice)
+          or warnings(other, losing_water).has(notice))
+      prove identical(
+        landlord_notices(program, losing_water),
+        landlord_notices(other, losing_water),
+      )
+      if notice is :neighbor(near) {
+        prove fewer.has(notice) == nearby_homes(program, losing_water).has(near)
+        prove all.has(notice) == nearby_homes(other, losing_water).has(near)
+        prove fewer.has(notice) == all.has(notice)
+      } else if notice is :landlord(_, _) {
+        prove fewer.has(notice) == landlord_notices(program, losing_water).has(notice)
+        prove all.has(notice) == landlord_notices(other, losing_water).has(notice)
+        prove fewer.has(notice) == all.has(notice)
+      } else if notice is :consent(_, _) {
+        prove fewer.has(notice) == consent_forms(program.survey, job).has(notice)
+        prove all.has(notice) == consent_forms(other.survey, job).has(notice)
+        prove fewer.has(notice) == all.has(notice)
+      } else {
+        prove fewer.has(notice) == all.has(notice)
+      }
+    } else {
+      prove not fewer.has(notice)
+      prove not all.has(notice)
+    }
+
+    prove fewer.has(notice) == all.has(notice)
+  }
 }
 
 // Whether the notice is marked late just when it gives fewer days of warning than these.
