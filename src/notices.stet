@@ -81,9 +81,8 @@ pub fn homes_losing_water(program: Program, job: Job) -> List<HomeId> {
     .sorted_by(home => program.walk.position(home))
 }
 
-// Only the letters that a program chooses to send can be saved on a vacant home. Its shutoff
-// notice, and advice about a new pipe or lead, are promised to every home (NOTES.md, rules 1 and
-// 4).
+// `mail_vacant` only stops the letters that a program chooses to send. Every home is promised its
+// shutoff notice, and advice about a new pipe or lead (NOTES.md, rules 1 and 4).
 fn gets_optional_mail(program: Program, home: HomeId) -> Bool {
   program.rules.mail_vacant or program.survey.network.inventory.homes[home].occupancy != :vacant
 }
@@ -241,8 +240,7 @@ pub fn notices_for(program: Program, job: Job) -> List<Notice> {
   consent_forms(program.survey, job) + warnings(program, losing_water) + advice
 }
 
-// `mail_vacant` changes nothing for an owner, for a door hanger, or for a home that someone lives
-// in.
+// `mail_vacant` changes nothing but a vacant home's neighbor notice and advice.
 pub proof fn mail_vacant_changes_no_other_notice(
   program: Program,
   other: Program,
@@ -260,6 +258,7 @@ pub proof fn mail_vacant_changes_no_other_notice(
     with_rule.has(notice) == without.has(notice)
   }
 
+  // Each part of the list is the same, but for the homes that are spared.
   if job.status != :closed
       and notices_for(program, job) returns fewer
       and notices_for(other, job) returns all {
@@ -268,39 +267,19 @@ pub proof fn mail_vacant_changes_no_other_notice(
     if notice is :follow_up(advised) {
       prove fewer.has(notice) == homes_to_follow_up(program, job, losing_water).has(advised)
       prove all.has(notice) == homes_to_follow_up(other, job, losing_water).has(advised)
-      prove fewer.has(notice) == all.has(notice)
     } else if job.status == :planned {
-      prove fewer.has(notice)
-        == (consent_forms(program.survey, job).has(notice)
-          or warnings(program, losing_water).has(notice))
-      prove all.has(notice)
-        == (consent_forms(other.survey, job).has(notice)
-          or warnings(other, losing_water).has(notice))
+      forms = consent_forms(program.survey, job)
+      prove fewer.has(notice) == (forms.has(notice) or warnings(program, losing_water).has(notice))
+      prove all.has(notice) == (forms.has(notice) or warnings(other, losing_water).has(notice))
       prove identical(
         landlord_notices(program, losing_water),
         landlord_notices(other, losing_water),
       )
-      if notice is :neighbor(near) {
-        prove fewer.has(notice) == nearby_homes(program, losing_water).has(near)
-        prove all.has(notice) == nearby_homes(other, losing_water).has(near)
-        prove fewer.has(notice) == all.has(notice)
-      } else if notice is :landlord(_, _) {
-        prove fewer.has(notice) == landlord_notices(program, losing_water).has(notice)
-        prove all.has(notice) == landlord_notices(other, losing_water).has(notice)
-        prove fewer.has(notice) == all.has(notice)
-      } else if notice is :consent(_, _) {
-        prove fewer.has(notice) == consent_forms(program.survey, job).has(notice)
-        prove all.has(notice) == consent_forms(other.survey, job).has(notice)
-        prove fewer.has(notice) == all.has(notice)
-      } else {
-        prove fewer.has(notice) == all.has(notice)
+      prove warnings(program, losing_water).has(notice)
+          == warnings(other, losing_water).has(notice) by {
+        cases notice
       }
-    } else {
-      prove not fewer.has(notice)
-      prove not all.has(notice)
     }
-
-    prove fewer.has(notice) == all.has(notice)
   }
 }
 
