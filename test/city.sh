@@ -66,3 +66,12 @@ awk -F, 'NR == 1 { print "job,owner,form_date,answer" }
 "$PROGRAM" plan city --today 2027-04-01 > plan
 expect_count "$(grep -c '^  signed: ' plan)" 30 'signatures'
 expect_count "$(grep -c '^  2027' plan)" 0 'notices left to send'
+
+# Tell the nearest house on each side of a line, and leave one of each house's four homes empty.
+sed 's/^neighbor_distance.*/neighbor_distance = 8/' city/rules.txt > rules.txt
+echo 'mail_vacant = no' >> rules.txt
+sed -E '/,4,Alder,/s/tenant$/vacant/' city/homes.csv > homes.csv
+mv rules.txt homes.csv city
+"$PROGRAM" plan city --today 2027-04-01 > plan 2> warnings
+expect_count "$(grep -c 'neighbor notice' plan)" 54 'neighbor notices'
+expect_count "$(grep -c '^  2027.*, 4 (late)$' plan)" 0 'letters to empty homes'
