@@ -159,47 +159,49 @@ The letters' standard health advice is general, so have it checked against your 
 ### Proved, for any records once they're loaded
 Who is owed what:
 - Every open job is planned once, or with `--job`, every job that's named.
-- A planned job has a shutoff notice and a hanger for every home downstream of a cut, and for no other
-  home. A home that loses water never gets the neighbor's notice for that job.
-- No owner in owners.csv has two consent forms for a job. A planned job's forms ask each owner for
-  exactly what it needs from them.
-- Until a job is closed, it has follow-up advice for every home below a replaced section, and for
-  every home that loses water and may have lead. A done job has nothing else, and a closed one nothing.
-- With `mail_vacant = no`, a vacant home is owed no neighbor notice, and no advice unless it loses water
-  and is below a replaced section or may have lead. Every other notice, to any home or owner, is owed
-  exactly if it would be with `yes`.
-- For each open job in the run, the pipes that it cuts or that lie below a cut, and that lead to no home
-  on record, are all found, and no others. A run that succeeds with any prints that job's warning.
+- A planned job owes a shutoff notice and a hanger to every home downstream of a cut, and to no other
+  home. It owes no neighbor notice to a home that loses water.
+- A planned job owes each owner in owners.csv at most one consent form, which asks for exactly what the
+  job needs from them.
+- A planned or done job owes follow-up advice to every home below a replaced section, and to every home
+  that loses water and may have lead. A done job owes only advice, and a closed one nothing.
+- With `mail_vacant = no`, a vacant home is owed no neighbor notice, and only the advice that the rule
+  above promises. Every other notice, to any home or owner, is owed just as it is with `yes`.
+- If an open job stops the water in pipes that lead to no home on record, exactly those pipes are
+  found, and a `plan` or `write` that succeeds prints that job's warning.
 - A home's letters are addressed to that home's own street address and city, and an owner's to theirs.
 
 What was sent, and who has signed:
-- A notice that's owed is left out exactly when the last row of sent.csv for its kind, job, owner or
-  home, and name still holds by the five rules above.
-- A replacement carries that row's date, and is dated today unless it's a hanger or advice.
-- With an answers.csv, every owner whom a planned job asks has a standing. It's `signed` exactly if
-  their answer is a signature, sent.csv has a form of that date, and every such form bears their
-  present name and lists all that's now asked of them.
-- The summary of a form that's made for sent.csv lists only requests that the form is written from.
-- `sent` writes only by the library's call that replaces a file whole.
+- A notice that's owed is left out exactly when the last one like it in sent.csv still holds, by the
+  five rules under "The office's routine". Those don't cover every change: advice for a done job
+  still holds if the job is reopened for more work.
+- A replacement gives the old notice's date, and is dated today unless it's a hanger or advice.
+- With an answers.csv, each owner whom a planned job asks is `signed`, `refused` or `waiting`. They're
+  `signed` exactly if their answer is `signed`, sent.csv has their form of that date, and every such
+  form bears their present name and lists all that's now asked of them. Which of the other two words
+  they get is only tested.
+- The requests that a pack notes down for `sent` to record are all ones that the form was written from.
+- `sent` only ever replaces a file whole. That the new sent.csv keeps the old rows is only tested.
 
 Lead:
 - The lead-free statement is only chosen for a shutoff notice or follow-up advice, and only if no
   lead, unknown or galvanized section feeds the home that the letter is addressed to.
 - A landlord's line for a home says "its supply may contain lead" exactly when such a section feeds it.
-- A section whose row in sections.csv says lead, unknown or galvanized, or gives no material, counts
-  as such a section whatever jobs.csv says. Records don't load if a finished job has replaced one.
+- A section that sections.csv gives as lead, unknown, galvanized or blank counts as such a section,
+  whatever jobs.csv says. Records don't load if a done or closed job's `replace` lists one.
 
 Dates:
 - No notice or pack is dated before today, and no advice sooner than `follow_up_days` after the
   last day.
-- A warning is marked late exactly when it gives fewer days than its own rule asks for. A late notice
-  is dated today, and a run that succeeds with one prints a warning.
+- Any notice but advice is marked late exactly when its date gives fewer days' warning than rules.txt
+  asks for.
+- A late notice is dated today, and a `plan` or `write` that succeeds with one prints a warning.
 
 Packs, when `write` succeeds:
 - Each notice that's due is in exactly one pack, the one for its date and kind, and is rendered once.
+- It's also on one row of the mailing list, with its date, job and recipient, and `late` is "yes"
+  exactly if it's late.
 - A planned job's crew sheet is in exactly one pack: its first day's, or today's if that has passed.
-- Each such notice is on one row of the mailing list, with its date, job and recipient, and `late` is
-  "yes" exactly if it's late.
 
 ### Where the proofs stop
 - **At the input.** Loading is proved to keep as many homes and jobs as it read rows, and the lookup of
@@ -207,13 +209,15 @@ Packs, when `write` succeeds:
   means, and that a mistake stops the run are only tested. Some mistakes can't be seen: a home that's
   missing along with its pipe, or from a pipe that leads to another home, as with one apartment of
   several, or an owner who's listed twice in different words, as with "St" and "Street".
-- **At what's remembered.** That a notice's summary comes through its pack and sent.csv unchanged, and
-  that an owner's last row in answers.csv is the one that's used, are only tested. So is the spelling by
-  which a job, a name, a home or a request is matched to a row, which the claims share with the code.
+- **At what's remembered.** The proofs take the last notice to be the one with the latest `sent` day,
+  and of that day's, the one furthest down sent.csv. So **a sort that reorders one day's rows can make
+  an older notice count as the last,** and leave out one that's needed (see REVIEWS.md). It's only
+  tested that what a notice said reaches sent.csv unchanged, that an owner's last row in answers.csv
+  is the one that's used, and which spellings count as the same job, name, home or request.
 - **At the words.** The proofs follow which page, address and statement are chosen. That they appear
   in the page is only tested, as is all else that the pages say: how a number, street and unit are
   joined, that a consent form prints all its requests, which pipes a letter says are replaced or left,
-  that no other sentence says "lead-free", and that the crew sheet shows each standing and "Do not
+  that no other sentence says "lead-free", and that the crew sheet shows who has signed and "Do not
   dig yet".
 - **At the disk.** The proofs end where a page or a row is handed on to be saved. The files' names and
   bytes are only tested, including after a crash or a second run during `write` or `sent`.
@@ -224,11 +228,12 @@ Generated towns go through the whole command, and their mailing lists, pages, cr
 are compared with a slow model's (src/town.tests), through rounds of changing the records, mailing and
 answering (src/office.tests). That and fixed examples cover all of the above, and also: which files
 `sent` takes, which notices it skips or calls late, the warnings about answers, that a home gets no
-notice twice and no advice that it isn't owed, which landlords and neighbors are told, weekends and
-holidays, when advice is late, what `plan` prints, the words of a warning and the pipes' names in it,
-the crew sheets and walking order. Cities of 60,000 homes, on a line or a grid of mains, are tested
-too, and take about 2 seconds. With all 210,000 of such a city's notices in sent.csv, a run takes
-about as long, and 600 MB of memory.
+notice twice and no advice that it isn't owed, which landlords and neighbors are told, each
+notice's exact day (with weekends and holidays), when advice is late, what `plan` prints, the words of
+a warning and the pipes' names in it, the crew sheets and walking order.
+
+Cities of 60,000 homes, on a line or a grid of mains, are tested too, and take about 2 seconds. With
+all 210,000 of such a city's notices in sent.csv, a run takes about as long, and 600 MB of memory.
 
 ### Checked on every run
 Your own paragraphs, sections' names and locations, and hours are refused if they say "lead-free" or
