@@ -75,3 +75,55 @@ These follow the written rules, but could hurt someone. The worst are first.
 12. **Some addresses walk badly.** Numbers such as 37-11 and 37-12 all count as 37, so the hangers cross
     the street at each door, and 37-90 is a next-door neighbor. 12 Elm St in two cities gets two hangers
     that look the same.
+
+## 2027-01-08, a second review, at 183a222
+No new bug, and more gaps for the owner to decide. The code hasn't changed, so the bug above is still
+open. The cases start as above, and each was seen in the built program.
+
+### What was tried
+- 1,400 small towns with loops and holidays, mailed day by day while their jobs, pipes and residents
+  changed. A separate model checked each page's lead statement and pipes, the warnings' dates, the
+  walking order, and the last mail that each home and owner got. It found only gap 7 above, and 15 below.
+- 1,500 ways to save sent.csv (moved and added columns, blank rows, quotes, mixed line endings), and
+  then `sent` and `plan`. No row was lost or misread. Those with a repeated heading were refused.
+- Odd folder names, linked folders and packs, a linked sent.csv, options in any order, time zones, a
+  full standard output, and a `write` that runs out of room.
+- 60,000 jobs, 60,000 owners in one job, and a pipe with 3,000 owners, with mail and answers. Also
+  `--job` 2,000 times, and work on 2,000 different days. The slowest command took 5 seconds.
+- Not tried: printing from a browser, or saving from a real spreadsheet.
+
+### For the owner to decide
+These also follow the written rules. The worst are first, and the numbers go on from those above.
+
+13. **A refusal is easy to lose.** Mail on 2027-01-29. In answers.csv, have all three owners sign, and
+    then Ada Okafor refuse. Sort the rows by `answer`. The crew sheet now has her as `signed`, with no
+    warning and no "Do not dig yet". The last row stands, but README.md doesn't say not to sort this
+    file. Saving it as Answers.csv also drops the refusal in silence, and leaves tick boxes. And a row
+    for an older, signed form turns a refusal of the newer one into `waiting`.
+14. **A wrong "lead-free" can stand even while its job is open.** Have ELM-1 replace only `elm-11`, mark
+    it done, and mail on 2027-03-17. Correct 11 Elm St's `fed_by` to `elm-shared`, which is lead. The
+    home has left the job, so it gets no correction. The only warning is that `elm-11` leads to no home.
+15. **A change of `resident` can leave a home with the wrong days.** Mail on 2027-03-01. Name a resident
+    for 16 Elm St, Apt 2, move the job to March 22 to 23, and mail on March 2 and 8. Blank the name, and
+    move the job back. The other homes get a new shutoff notice, but Apt 2 gets none, though its last
+    one says March 22. Or correct Sam Idris's spelling and move the job to April 19: the others are
+    told at once, and he's told on April 5, in a letter that replaces nothing.
+16. **Tenants aren't told that the crew will come in.** Replace `elm-16`. Birch Rentals is asked to let
+    the crew enter three apartments, but no letter or hanger to those homes mentions it. If `elm-16`
+    joins a job that only cut `elm-shared` after its mailing, their last letter still says "Your own
+    pipe is not being replaced".
+17. **Correcting a mistake doesn't reopen the mail that it spoiled.** Mail with `shutoff_days = 4` on
+    2027-03-11, and correct it to 14: nobody is warned that those notices were late. Mail Birch Rentals
+    at 90 Market St, and correct that to 900: no form or landlord notice goes to the right address
+    unless the office deletes their rows.
+18. **A new material that's recorded too early gives "lead-free" before the work.** With ELM-1 still
+    planned, change its three lead pipes to copper. Ada Okafor's shutoff notice says both that her pipe
+    will be replaced and that it's lead-free, and there's no warning.
+19. **A canceled job can't be called off.** It can't be closed before its last day, and once its row is
+    deleted, nobody who was warned is told.
+20. **ZIP+4 codes in `city` split a street.** Give each home its own, such as "Alder, OH 44001-1002".
+    Both neighbor notices vanish with no warning, and the hangers are walked in ZIP order. Correcting
+    a home's ZIP after a mailing sends its letters again, and voids a signature to enter it.
+21. **Jobs on one day send mixed messages.** With three jobs on March 15, for `elm-12`, `elm-14` and
+    `elm-16`, 14 Elm St gets a shutoff notice, and on the same day two neighbor notices that say "If you
+    do lose water … please call us".
