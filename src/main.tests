@@ -1393,3 +1393,60 @@ test "an empty house still gets its shutoff notice, and advice about lead or a n
 
   with_files(files, () => { expect due_on("2027-01-08") == expected })
 }
+
+test "a refusal holds the crew back wherever its row is, until it's deleted" with scenarios {
+  with_example(() => {
+    mail_packs("2027-01-08", "first", ["2027-01-29-letters"])
+    signatures = ["okafor", "reyes", "birch"].map(owner => "ELM-1,{owner},2027-01-29,signed")
+    var rows = copy signatures
+    rows.insert(each(0..=3), "ELM-1,okafor,2027-01-29,refused")
+    write_answers(rows)
+    write_on("2027-03-01")
+    sheet = visible_text(pages_in("2027-03-15-crew.html")[0])
+    expect sheet.contains("refused Ada Okafor") and sheet.contains("Do not dig yet")
+
+    write_answers(signatures)
+    expect standings_on("2027-03-01")[0] == "signed: Ada Okafor"
+  })
+}
+
+fn write_sent(rows: [Text]) {
+  write_file("in/sent.csv", "{sent_headings}\n{rows.join("\n")}\n")
+}
+
+// The forms for `shared_job`.
+const first_forms: List<Text> = [
+  "2027-02-15,J1,consent form,Ada Okafor,12 Elm St,Alder,2027-02-15,ada,1,2027-03-15,2027-03-16,,yes,no,replace shared; replace branch12; enter 12 elm st alder",
+  "2027-02-15,J1,consent form,Ben Reyes,14 Elm St,Alder,2027-02-15,ben,1,2027-03-15,2027-03-16,,yes,no,replace shared",
+]
+
+test "a signature on an older form undoes neither a refusal nor a signature" with scenarios {
+  var files = ada_and_ben()
+  files.jobs = files.jobs.replace("branch12", "branch12; branch14")
+  with_files(files, () => {
+    write_sent(
+      first_forms + [
+        "2027-02-22,J1,consent form,Ben Reyes,14 Elm St,Alder,2027-02-22,ben,2,2027-03-15,2027-03-16,,yes,no,replace shared; replace branch14; enter 14 elm st alder",
+      ]
+    )
+    write_answers([
+      "J1,ada,2027-02-15,refused", "J1,ada,2027-02-15,signed", "J1,ben,2027-02-22,signed",
+      "J1,ben,2027-02-15,signed",
+    ])
+    expect plan_on("2027-03-01") == CommandResult {
+      stdout: """
+        J1 (planned), 2027-03-15 to 2027-03-16
+          2027-03-08  shutoff notice    Ben Reyes, 14 Elm St
+          2027-03-08  shutoff notice    Ada Okafor, 12 Elm St
+          2027-03-12  door hanger       Ben Reyes, 14 Elm St
+          2027-03-12  door hanger       Ada Okafor, 12 Elm St
+          2027-03-17  follow-up advice  Ben Reyes, 14 Elm St
+          2027-03-17  follow-up advice  Ada Okafor, 12 Elm St
+          refused: Ada Okafor
+          signed: Ben Reyes
+
+        """,
+      stderr: "warning: J1: Ada Okafor has refused\n",
+    }
+  })
+}
