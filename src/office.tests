@@ -104,18 +104,20 @@ fn is_good_for(form: Mail, asked: Mail) -> Bool {
   form.to.name == asked.to.name and asked.bullets.all(request => form.bullets.has(request))
 }
 
-fn Office.word_for(self, asked: Mail) -> Text {
-  answer = @answers.last_where(it => goes_to_same_owner(it.form, asked)) else return "waiting"
-  if not answer.is_signed { return "refused" }
-
-  // The model knows which form was signed, and the program has to allow for any of that date.
-  if not is_good_for(answer.form, asked) { return "waiting" }
+// The model knows which form was signed, and the program has to allow for any of that date.
+fn Office.counts(self, signed_form: Mail, asked: Mail) -> Bool {
   is_in_doubt = @sent.any(
     it => goes_to_same_owner(it, asked)
-      and it.when.date == answer.form.when.date
+      and it.when.date == signed_form.when.date
       and not is_good_for(it, asked)
   )
-  if is_in_doubt { "waiting" } else { "signed" }
+  is_good_for(signed_form, asked) and not is_in_doubt
+}
+
+fn Office.word_for(self, asked: Mail) -> Text {
+  given = @answers.filter(it => goes_to_same_owner(it.form, asked))
+  if given.any(it => not it.is_signed) { return "refused" }
+  if given.any(it => @counts(it.form, asked)) { "signed" } else { "waiting" }
 }
 
 pub data Asked { job: Text, name: Text, word: Text }
