@@ -61,6 +61,6 @@
 - Two notices that differ in their date, or in anything else that sent.csv keeps of them, are both
   recorded. So is a replacement that says just what an earlier notice said.
 - An unreadable row of sent.csv is a mistake even if its job is gone. An empty sent.csv has no rows.
-- Every row of answers.csv is checked, even one that a later row overrules.
-- A refusal stands until a later row, even if the form or the owner's name has changed.
+- Every row of answers.csv is checked, even one that a refusal overrules.
+- A refusal stands even if the form or the owner's name has changed.
 - The return day is `consent_return_days` before the job's present first day.

@@ -103,8 +103,10 @@ jobs that are no longer in jobs.csv are kept, and ignored.
 
 **answers.csv** is optional: `job`, `owner`, `form_date` (as printed on the form), `answer` (`signed` or
 `refused`).
-- An owner's last row for a job stands. A signature counts only while that form bears their present
-  name and covers all that's now asked of them.
+- The rows may be in any order. An owner with a `refused` row for a job is `refused` until you delete
+  that row, even if they've signed since. Otherwise they're `signed` if any of their signatures counts.
+- A signature counts only while its form bears their present name and covers all that's now asked of
+  them.
 - If two forms went to an owner under one date, the signature counts only if both would do. See which
   one they signed, and delete the other's row in sent.csv.
 - An unknown job or owner, or an answer to a form that sent.csv lacks, stops the run.
@@ -177,9 +179,10 @@ What was sent, and who has signed:
   still holds if the job is reopened for more work.
 - A replacement gives the old notice's date, and is dated today unless it's a hanger or advice.
 - With an answers.csv, each owner whom a planned job asks is `signed`, `refused` or `waiting`. They're
-  `signed` exactly if their answer is `signed`, sent.csv has their form of that date, and every such
-  form bears their present name and lists all that's now asked of them. Which of the other two words
-  they get is only tested.
+  `refused` exactly if any of their answers for the job is a refusal. Otherwise they're `signed` exactly
+  if, for one of their signatures, sent.csv has their form of that date, and every such form bears
+  their present name and lists all that's now asked of them.
+- Every `refused` row that names a job, an owner and a date is read as one of that owner's answers.
 - The requests that a pack notes down for `sent` to record are all ones that the form was written from.
 - `sent` only ever replaces a file whole. That the new sent.csv keeps the old rows is only tested.
 
@@ -212,8 +215,8 @@ Packs, when `write` succeeds:
 - **At what's remembered.** The proofs take the last notice to be the one with the latest `sent` day,
   and of that day's, the one furthest down sent.csv. So **a sort that reorders one day's rows can make
   an older notice count as the last,** and leave out one that's needed (see REVIEWS.md). It's only
-  tested that what a notice said reaches sent.csv unchanged, that an owner's last row in answers.csv
-  is the one that's used, and which spellings count as the same job, name, home or request.
+  tested that what a notice said reaches sent.csv unchanged, that the signatures are read just as
+  answers.csv gives them, and which spellings count as the same job, name, home or request.
 - **At the words.** The proofs follow which page, address and statement are chosen. That they appear
   in the page is only tested, as is all else that the pages say: how a number, street and unit are
   joined, that a consent form prints all its requests, which pipes a letter says are replaced or left,

@@ -13,8 +13,9 @@ import ./sheets { Names, Row }
 
 pub data Answer { form_date: time.Date, is_signed: Bool }
 
-// Each owner's last answer, by the key of its job's name.
-pub type Answers = Map<(Text, OwnerId), Answer>
+// All of each owner's answers, by the key of their job's name. The office may sort its rows, so
+// their order means nothing.
+pub type Answers = Map<(Text, OwnerId), Set<Answer>>
 
 pub type Standing = signed | refused | waiting
 
@@ -40,6 +41,18 @@ fn read_is_signed(field: Field, edit problems: Problems) -> Bool {
   word == "signed"
 }
 
+// A row whose job, owner or date can't be read is a mistake, which stops the run.
+spec fn keeps_refusal(answers: Answers, row: Row, jobs: Names, owners: Names) -> Bool {
+  every owner: OwnerId {
+    if keyword(row.field("answer").text) == "refused"
+        and jobs.position_of(row.field("job")) is not none
+        and owners.position_of(row.field("owner")) == Int(owner)
+        and time.Date.parse(row.field("form_date").text) is some(form_date) {
+      has_answer(answers, row.field("job").text, owner, Answer { form_date, is_signed: false })
+    }
+  }
+}
+
 pub fn read_answers(
   rows: [Row],
   jobs: Names,
@@ -47,8 +60,13 @@ pub fn read_answers(
   history: History,
   edit problems: Problems,
 ) -> Answers {
+  // No refusal is lost, whatever rows come before or after it.
+  claim every row in rows { keeps_refusal(result, row, jobs, owners) }
+
   var answers: Answers = Map()
-  for row in rows {
+  for at, row in rows {
+    invariant every i in 0..at { keeps_refusal(answers, rows[i], jobs, owners) }
+
     job = row.field("job")
     owner = row.field("owner")
     found = (
@@ -66,31 +84,30 @@ pub fn read_answers(
       )
     }
 
-    answers[(unicode.name_key(job.text), OwnerId(position))] = Answer { form_date, is_signed }
+    answers.get_or_insert((unicode.name_key(job.text), OwnerId(position)), Set())
+      .add(Answer { form_date, is_signed })
   }
 
   answers
 }
 
-// Whether the owner's answer is a signature on a form that was sent, and whichever form of that
-// date they signed, it bore their present name and listed all of these requests.
-pub spec fn has_signed_for(
+// Whether a form of that date was sent, and whichever of them the owner signed, it bore their
+// present name and listed all of these requests.
+spec fn is_good_form(
   program: Program,
   job: Job,
   id: OwnerId,
   asked: Set<Permission>,
+  date: time.Date,
 ) -> Bool {
   records = program.survey.network.inventory
   rows = program.history.rows
   records.owners.get(Int(id)) is some(owner)
-    and program.answers is some(answers)
-    and answers.get((unicode.name_key(job.name), id)) is some(answer)
-    and answer.is_signed
     and (any at: Size {
-      is_form(program.history, at, job.name, owner.short_name, answer.form_date)
+      is_form(program.history, at, job.name, owner.short_name, date)
     })
     and every at: Size {
-      if is_form(program.history, at, job.name, owner.short_name, answer.form_date) {
+      if is_form(program.history, at, job.name, owner.short_name, date) {
         bears_name(rows[at].notice.summary, owner.name) and every permission in asked {
           rows[at].notice.summary.items.has(request_item(records, permission))
         }
@@ -99,20 +116,52 @@ pub spec fn has_signed_for(
 }
 
 // An answer gives only its form's date, so a signature has to be good for every form of that date.
-fn standing_of(program: Program, job: Job, owner: OwnerId, asked: Set<Permission>) -> Standing {
-  claim (result == :signed) == has_signed_for(program, job, owner, asked)
-
-  answer = program.answers?.get((unicode.name_key(job.name), owner)) else return :waiting
-  if not answer.is_signed { return :refused }
+fn signature_counts(
+  program: Program,
+  job: Job,
+  owner: OwnerId,
+  asked: Set<Permission>,
+  form_date: time.Date,
+) -> Bool {
+  claim result == is_good_form(program, job, owner, asked, form_date)
 
   now = summarize(program, job, :consent(owner, asked))
-  forms = forms_dated(program.history, now.job, now.owner, answer.form_date)
-  is_covered = not forms.is_empty() and forms.all(at => {
+  forms = forms_dated(program.history, now.job, now.owner, form_date)
+  not forms.is_empty() and forms.all(at => {
     form = program.history.rows[at].notice.summary
     bears_name(form, now.to.name) and form.items.has_all(now.items)
   })
+}
 
-  if is_covered { :signed } else { :waiting }
+spec fn has_answer(answers: Answers, job: Str, owner: OwnerId, answer: Answer) -> Bool {
+  answers.get((unicode.name_key(job), owner)) is some(given) and given.has(answer)
+}
+
+spec fn has_refusal(answers: Answers, job: Str, owner: OwnerId) -> Bool {
+  any answer: Answer {
+    has_answer(answers, job, owner, answer) and not answer.is_signed
+  }
+}
+
+fn standing_of(program: Program, job: Job, owner: OwnerId, asked: Set<Permission>) -> Standing {
+  claim (result == :refused)
+    == (program.answers is some(answers) and has_refusal(answers, job.name, owner))
+  claim (result == :signed)
+    == (program.answers is some(answers)
+      and not has_refusal(answers, job.name, owner)
+      and any answer: Answer {
+        has_answer(answers, job.name, owner, answer)
+          and is_good_form(program, job, owner, asked, answer.form_date)
+      })
+
+  given = program.answers?.get((unicode.name_key(job.name), owner)) else return :waiting
+  if given.any(answer => not answer.is_signed) {
+    :refused
+  } else if given.any(answer => signature_counts(program, job, owner, asked, answer.form_date)) {
+    :signed
+  } else {
+    :waiting
+  }
 }
 
 // Has each owner whom these notices ask, in the order of owners.csv, or nobody if the office keeps

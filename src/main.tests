@@ -1017,7 +1017,7 @@ test "plan ends a planned job with each owner who is asked, in the order of owne
     mail_packs("2027-01-08", "first", ["2027-01-29-letters"])
     before = plan_on("2027-02-01").stdout
     write_answers([
-      "elm-1,BIRCH,2027-01-29,Refused", "ELM-1,okafor,2027-01-29,refused",
+      "elm-1,BIRCH,2027-01-29,Refused", "ELM-1,birch,2027-01-29,signed",
       "ELM-1,okafor,2027-01-29,signed",
     ])
     expect plan_on("2027-02-01").stdout
@@ -1185,12 +1185,12 @@ test "an office records a pack, takes answers, moves the job and then adds to it
           2027-03-17  follow-up advice  Ben Reyes, 14 Elm St
           2027-03-17  follow-up advice  Ada Okafor, 12 Elm St
           signed: Ada Okafor
-          waiting: Ben Reyes
+          refused: Ben Reyes
 
         """,
       stderr: """
         warning: J1: consent form is late for 1 recipient, unless already sent
-        warning: J1: Ben Reyes has not signed
+        warning: J1: Ben Reyes has refused
 
         """,
     }

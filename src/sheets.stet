@@ -111,8 +111,14 @@ pub fn Names.new(
   Names { file, positions }
 }
 
+pub spec fn Names.position_of(self, field: Field) -> Size? {
+  if field.text.is_empty() { none } else { @positions.get(unicode.name_key(field.text)) }
+}
+
 // Returns the position of the one row that the field names.
 pub fn Names.find(self, field: Field, edit problems: Problems) -> Size? {
+  claim result == @position_of(field)
+
   if field.required(edit problems).is_empty() { return none }
 
   position = @positions.get(unicode.name_key(field.text))
