@@ -1,20 +1,18 @@
 # Notes
 
 ## Open questions
-1. Should `mail_vacant = no` also stop a vacant home's shutoff notice, and the advice of rule 4? The
-   ticket "Stop paying to mail empty houses" wants no letter mailed to a vacant home. But SPEC.md and
-   rule 1 give every dwelling below a cut a shutoff notice, rule 4 promises the advice, and the ticket
-   names neither. So for now **those two letters are still mailed,** and can still come back. To stop
-   them, say that rules 1 and 4 leave out vacant homes, or that those letters go by hand or to the owner.
+None.
 
 ## Rules that must always hold
-1. If my home is downstream of a cut, I get a shutoff notice, whether or not my own pipe is replaced.
+1. If my home is downstream of a cut, I get a shutoff notice, whether or not my own pipe is replaced,
+   and even if the home is vacant.
 2. If a job needs my permission, I get one consent form for it, however much I own, and the form
    covers all that the job needs from me. Once it's recorded as sent, I get another only if the job
    needs more from me, or my name has changed.
 3. No letter calls my supply lead-free while sections.csv gives any section that feeds it as lead,
    unknown or galvanized, whatever jobs.csv says.
-4. If my pipe is replaced, or a cut disturbs a supply that may have lead, I get follow-up advice.
+4. If my pipe is replaced, or a cut disturbs a supply that may have lead, I get follow-up advice,
+   even if the home is vacant.
 5. I get as much warning as the program's rules promise, or else the program is told that my notice
    is late, both when it's written and when it's recorded as sent. No letter is backdated, and no
    pack is dated before today. A consent form that holds isn't judged again if its job moves earlier.
