@@ -1450,3 +1450,118 @@ test "a signature on an older form undoes neither a refusal nor a signature" wit
     }
   })
 }
+
+// Saves sent.csv with its rows in the order of one column, as a spreadsheet would.
+fn sort_sent_by(heading: Str, is_descending: Bool = false) {
+  rows = csv.rows(read_file("in/sent.csv") else panic("it was saved"), ',')
+  column = rows[0].find_where(name => name == heading) else panic("it has that column")
+  var sorted = rows[1..].sorted_by(cells => cells[column]), sheet = csv.Writer.for_programs(',')
+  if is_descending { sorted.reverse() }
+  for cells in rows[..1] + sorted { sheet.write_row(cells) }
+  write_file("in/sent.csv", sheet.take_text())
+}
+
+test "sorting sent.csv doesn't hide that a day's notices were replaced" with scenarios {
+  jobs = example_files().jobs
+  with_example(() => {
+    mail_packs("2027-01-08", "first", [
+      "2027-01-08-letters", "2027-01-29-letters", "2027-03-01-letters",
+    ])
+    write_file("in/jobs.csv", jobs.replace("03-15,2027-03-16", "03-12,2027-03-12"))
+    mail_packs("2027-03-01", "moved", ["2027-03-01-letters"])
+    sort_sent_by("first_day", each(false, true))
+    expect not due_on("2027-03-02").any(line => line.contains(" notice "))
+
+    write_file("in/jobs.csv", jobs)
+    due = due_on("2027-03-02")
+    expect ["shutoff", "landlord", "neighbor"].map(kind => due.count(line => line.contains(kind)))
+      == [5, 1, 2]
+  })
+}
+
+test "nor that a neighbor notice followed a shutoff notice, or was followed by a new one"
+    with scenarios {
+  var files = ada_and_ben()
+  files.rules += "\nneighbor_distance = 2"
+  is_descending = each(false, true)
+  with_files(files, () => {
+    mail_packs("2027-03-08", "first", ["2027-03-08-letters"])
+    write_file("in/jobs.csv", files.jobs.replace("shared; ", ""))
+    mail_packs("2027-03-08", "dropped", ["2027-03-08-letters"])
+    write_records(files)
+    sort_sent_by("notice", is_descending)
+    expect due_on("2027-03-08").filter(line => line.contains("shutoff"))
+      == ["2027-03-08 shutoff notice Ben Reyes, 14 Elm St"]
+
+    mail_packs("2027-03-08", "again", ["2027-03-08-letters"])
+    sort_sent_by("notice", is_descending)
+    expect not due_on("2027-03-08").any(line => line.contains("shutoff"))
+  })
+}
+
+test "in an older sent.csv, a replacement follows what it replaces" with scenarios {
+  files = ada_and_ben()
+  with_files(files, () => {
+    rows = [
+      "2027-03-01,J1,shutoff notice,Ben Reyes,14 Elm St,Alder,2027-03-01,,2,2027-03-12,2027-03-12,,yes,no,",
+      "2027-03-01,J1,shutoff notice,Ada Okafor,12 Elm St,Alder,2027-03-01,,2,2027-03-12,2027-03-12,,yes,no,",
+      first_forms[0],
+      first_forms[1],
+      "2027-03-01,J1,shutoff notice,Ben Reyes,14 Elm St,Alder,2027-03-01,,1,2027-03-15,2027-03-16,,yes,no,",
+      "2027-03-01,J1,shutoff notice,Ada Okafor,12 Elm St,Alder,2027-03-01,,1,2027-03-15,2027-03-16,,yes,no,",
+    ]
+    write_sent(rows)
+    expect plan_on("2027-03-02") == CommandResult {
+      stdout: """
+        J1 (planned), 2027-03-15 to 2027-03-16
+          2027-03-02  shutoff notice    Ben Reyes, 14 Elm St
+          2027-03-02  shutoff notice    Ada Okafor, 12 Elm St
+          2027-03-12  door hanger       Ben Reyes, 14 Elm St
+          2027-03-12  door hanger       Ada Okafor, 12 Elm St
+          2027-03-17  follow-up advice  Ben Reyes, 14 Elm St
+          2027-03-17  follow-up advice  Ada Okafor, 12 Elm St
+
+        """,
+    }
+
+    write_file("in/jobs.csv", files.jobs.replace("03-15,2027-03-16", "03-12,2027-03-12"))
+    expect plan_on("2027-03-02") == CommandResult {
+      stdout: """
+        J1 (planned), 2027-03-12 to 2027-03-12
+          2027-03-09  door hanger       Ben Reyes, 14 Elm St
+          2027-03-09  door hanger       Ada Okafor, 12 Elm St
+          2027-03-15  follow-up advice  Ben Reyes, 14 Elm St
+          2027-03-15  follow-up advice  Ada Okafor, 12 Elm St
+
+        """,
+    }
+  })
+}
+
+test "a neighbor notice that an older sent.csv can't place counts as later, until a new notice goes"
+    with scenarios {
+  with_files(ada_and_ben(), () => {
+    write_sent(
+      first_forms + [
+        "2027-03-08,J1,neighbor notice,Ben Reyes,14 Elm St,Alder,2027-03-08,,1,2027-03-15,2027-03-16,,yes,no,",
+        "2027-03-08,J1,shutoff notice,Ben Reyes,14 Elm St,Alder,2027-03-08,,{each(1, 2)},2027-03-15,2027-03-16,,yes,no,",
+        "2027-03-08,J1,shutoff notice,Ada Okafor,12 Elm St,Alder,2027-03-08,,1,2027-03-15,2027-03-16,,yes,no,",
+      ]
+    )
+    expect plan_on("2027-03-09") == CommandResult {
+      stdout: """
+        J1 (planned), 2027-03-15 to 2027-03-16
+          2027-03-09  shutoff notice    Ben Reyes, 14 Elm St (late)
+          2027-03-12  door hanger       Ben Reyes, 14 Elm St
+          2027-03-12  door hanger       Ada Okafor, 12 Elm St
+          2027-03-17  follow-up advice  Ben Reyes, 14 Elm St
+          2027-03-17  follow-up advice  Ada Okafor, 12 Elm St
+
+        """,
+      stderr: "warning: J1: shutoff notice is late for 1 recipient, unless already sent\n",
+    }
+
+    mail_packs("2027-03-08", "again", ["2027-03-08-letters"])
+    expect not due_on("2027-03-08").any(line => line.contains("shutoff"))
+  })
+}
