@@ -5,6 +5,7 @@ import server/scenarios {
   write_file,
 }
 import ./example { example_files, visible_text }
+import ./mailbox { Letter, Records, Step, is_notice_due }
 import ./office { Office, Round }
 import ./stamps { Stamp, read_stamps }
 import ./town { Mail, Town }
@@ -339,6 +340,7 @@ test "as the records change, the mail that's due and the owners who have signed 
         office.sent += contents
       }
 
+      if round.sorts_rows { sort_sent_by("notice", is_descending: true) }
       office.take_replies(round)
       if office.answers_file() is some(text) { write_file("in/answers.csv", text) }
     }
@@ -1451,9 +1453,9 @@ test "a signature on an older form undoes neither a refusal nor a signature" wit
   })
 }
 
-// Saves sent.csv with its rows in the order of one column, as a spreadsheet would.
-fn sort_sent_by(heading: Str, is_descending: Bool = false) {
-  rows = csv.rows(read_file("in/sent.csv") else panic("it was saved"), ',')
+// Saves any sent.csv with its rows in the order of one column, as a spreadsheet would.
+fn sort_sent_by(heading: Str, is_descending: Bool) {
+  rows = csv.rows(read_file("in/sent.csv") else return, ',')
   column = rows[0].find_where(name => name == heading) else panic("it has that column")
   var sorted = rows[1..].sorted_by(cells => cells[column]), sheet = csv.Writer.for_programs(',')
   if is_descending { sorted.reverse() }
@@ -1563,5 +1565,59 @@ test "a neighbor notice that an older sent.csv can't place counts as later, unti
 
     mail_packs("2027-03-08", "again", ["2027-03-08-letters"])
     expect not due_on("2027-03-08").any(line => line.contains("shutoff"))
+  })
+}
+
+// Ben's house, beside a job that replaces Ada's pipe.
+fn files_for(records: Records) -> Files {
+  last_day = if records.takes_longer { "2027-03-17" } else { "2027-03-16" }
+  cut = if records.loses_water { "shared" } else { "" }
+  var files = two_houses("copper", "lead", if records.has_lead { "lead" } else { "copper" }, [
+    "{records.job()},planned,2027-03-15,{last_day},branch12,{cut}",
+  ])
+  files.rules += "\nneighbor_distance = 2"
+  if not records.is_named { files.homes = files.homes.replace("Ben Reyes", "") }
+  files
+}
+
+fn rows_for_ben() -> Int { sent_rows().count(row => row.ends_with("14 Elm St")) }
+
+test "a notice is due if any order that the mail could have gone in calls for it, however it's sorted" (
+  start: Records,
+  steps: [Step; 6],
+) with scenarios {
+  set_time_limit(120s)
+  with_files(files_for(start), () => {
+    var records = start, day = 8, packs = List<(Text, Letter)>(), letters = List<Letter>()
+    for at, step in steps {
+      for change in step.changes {
+        if change is some(it) { records.apply(it) }
+      }
+
+      today = "2027-03-{day.zero_pad(2)}"
+      pack = "{today}-letters.html"
+      write_records(files_for(records))
+      unsorted = run_command("write in --out unsorted{at} --today {today}")
+      sort_sent_by(sent_headings.split(',').list()[step.sorts_by], is_descending: at % 2 == 0)
+      expect run_command("write in --out out{at} --today {today}") == unsorted
+      expect read_file("out{at}/{pack}") == read_file("unsorted{at}/{pack}")
+
+      is_due = written("mailing-list.csv", "out{at}")
+        .lines()
+        .any(row => row.contains(records.title()) and row.contains("14 Elm St"))
+      expect is_due == is_notice_due(letters, records)
+      if is_due {
+        packs.push(("out{at}/{pack}", Letter { from: records, written: at }))
+      }
+
+      if step.mails is some(age) and packs.get(packs.size - 1 - age) is some((path, letter)) {
+        // `sent` skips a letter that it has recorded before.
+        before = rows_for_ben()
+        expect send(path, today).exit_code == 0
+        if rows_for_ben() > before { letters.push(Letter { ..letter, recorded: at, day }) }
+      }
+
+      if step.pause == 3 { day += 1 }
+    }
   })
 }

@@ -12,6 +12,7 @@ pub data Round {
   wait: Wait,
   finishes_work: Bool,
   forgets_hangers: Bool,
+  sorts_rows: Bool,
   replies: [Reply?; 3],
 }
 
