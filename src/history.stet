@@ -3,7 +3,7 @@ import unicode
 import ./inventory { postal_key }
 import ./notices { NoticeKind }
 import ./printed { Printed, Summary }
-import ./sent_file { Sent }
+import ./sent_file { Sent, round_after }
 
 // A kind of notice, for a job, to an owner or a home, however their names are spelled.
 pub data Topic { job: Text, kind: NoticeKind, whom: Text }
@@ -20,7 +20,11 @@ pub fn topic_of(summary: Summary) -> Topic {
   }
 }
 
-pub type History { pub readonly rows: List<Sent>, positions: Map<Topic, List<Size>> }
+pub type History {
+  pub readonly rows: List<Sent>,
+  pub readonly round: Int,  // the one that's under way
+  positions: Map<Topic, List<Size>>,
+}
   claim every topic: Topic, at: Size {
     is_indexed(@positions, topic, at) == is_about(@rows, at, topic)
   }
@@ -45,7 +49,7 @@ pub fn History.new(take rows: List<Sent>) -> History {
     positions.get_or_insert(topic_of(row.notice.summary), []).push(next)
   }
 
-  History { rows, positions }
+  History { round: round_after(rows), rows, positions }
 }
 
 // Returns the rows' positions.

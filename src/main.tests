@@ -1621,3 +1621,33 @@ test "a notice is due if any order that the mail could have gone in calls for it
     }
   })
 }
+
+// The last two cells of each row of sent.csv.
+fn sent_rounds() -> List<Text> {
+  rows = csv.rows(read_file("in/sent.csv") else panic("it was saved"), ',')
+  rows[1..].map(cells => cells.last_items(2).join("|").trim())
+}
+
+test "each row gives the rounds in which it was written and recorded" with scenarios {
+  with_files(ada_and_ben(), () => {
+    write_sent(first_forms)
+    mail_packs("2027-03-01", "first", ["2027-03-08-letters", "2027-03-12-hangers"])
+    mail_packs("2027-03-12", "second", ["2027-03-17-letters"])
+    expect sent_rounds() == ["|1", "|1", "2|2", "2|2", "2|3", "2|3", "4|4", "4|4"]
+  })
+}
+
+test "a pack from before there were rounds can still be recorded" with scenarios {
+  with_example(() => {
+    write_file(
+      "out/2027-03-01-letters.html",
+      """
+        <section></section>
+        <!-- notice gtE9iUuDGQUrCLdXARmOUYrLBfYJYQpQO5U+hm0LmLO5CPKs/lA4IGEubS4gdG8gNCBwLm0uYIM5Bd8whoxQMTYgRWxtIFN0LCBBcHQgMUlTYW0gSWRyaXNPQWxkZXIsIE9IIDQ0MDAxwJsaGZxRGZ1RAUBFRUxNLTEAGY5R -->
+        """,
+    )
+    expect send("out/2027-03-01-letters.html", "2027-03-01").stdout == "Recorded 1 notice.\n"
+    expect sent_rounds() == ["0|1"]
+    expect not due_on("2027-03-01").any(line => line.contains("shutoff notice Sam Idris"))
+  })
+}

@@ -3,7 +3,7 @@ import time
 import ./fields { Problems }
 import ./history { History }
 import ./packs
-import ./sent_file { Sent, read_sent, with_rows }
+import ./sent_file { Sent, read_sent, with_rounds, with_rows }
 import ./stamps { Stamp, read_stamps }
 
 pub type WrongPack = not_a_pack | too_early(time.Date)
@@ -35,10 +35,15 @@ pub fn record(before: Str, stamps: [Stamp], today: time.Date) -> Recording {
   problems.fail_if_any()
 
   added = stamps.filter(stamp => not history.has(stamp.notice))
-  Recording {
-    text: with_rows(before, added.map(stamp => Sent { day: today, notice: stamp.notice })),
-    added,
-  }
+  rows = added.map(stamp => Sent {
+    day: today,
+    notice: stamp.notice,
+    written_in: stamp.round,
+    recorded_in: history.round,
+  })
+
+  // Any rows without a round were read as the latest, and have to stay before these.
+  Recording { text: with_rows(with_rounds(before, history.round - 1), rows), added }
 }
 
 pub fn late_warnings(added: [Stamp], today: time.Date) -> List<Text> {

@@ -1,14 +1,19 @@
 // Reads and adds to sent.csv, which has a row for each notice that went out.
 import csv
 import time
-import ./fields { Field, Problems, keyword }
+import ./fields { Field, Problems, keyword, tidy }
 import ./notices { NoticeKind, Recipient }
 import ./printed { Printed, Summary }
 import ./sheets { Row, read_rows }
 
 pub const file_name = "sent.csv"
 
-pub data Sent { day: time.Date, notice: Printed }
+// Rounds put a day's mail in order. Each run of `sent` that adds rows ends one. `written_in` is 0
+// if the pack didn't give its round.
+pub data Sent { day: time.Date, notice: Printed, written_in: Int, recorded_in: Int }
+
+// The round that's under way, once these rows have been recorded.
+pub fn round_after(rows: [Sent]) -> Int { 1 + (rows.map(row => row.recorded_in).max() else 0) }
 
 table Column {
   sent
@@ -26,7 +31,12 @@ table Column {
   planned
   said_lead_free
   listed
+  written_in_round
+  recorded_in_round
 }
+
+// Older files don't have these.
+const round_columns: List<Column> = [:written_in_round, :recorded_in_round]
 
 fn yes_or_no(answer: Bool) -> Text {
   if answer { "yes" } else { "no" }
@@ -50,6 +60,8 @@ fn Sent.cell(self, column: Column) -> Text {
     :planned => yes_or_no(summary.is_planned)
     :said_lead_free => yes_or_no(summary.says_lead_free)
     :listed => summary.items.keys().join("; ")
+    :written_in_round => "{@written_in}"
+    :recorded_in_round => "{@recorded_in}"
   }
 }
 
@@ -97,6 +109,8 @@ fn read_row(row: Row, edit problems: Problems) -> Sent? {
   last_day = field_of(row, :last_day).date(edit problems)
   is_planned = read_flag(field_of(row, :planned), edit problems)
   says_lead_free = read_flag(field_of(row, :said_lead_free), edit problems)
+  written_in = field_of(row, :written_in_round).optional_count(edit problems) else 0
+  recorded_in = field_of(row, :recorded_in_round).optional_count(edit problems) else 0
   summary = Summary {
     job,
     kind: try kind,
@@ -110,14 +124,63 @@ fn read_row(row: Row, edit problems: Problems) -> Sent? {
     items: Set.of(field_of(row, :listed).items().map(item => item.text)),
   }
 
-  Sent { day: try day, notice: Printed { date: try date, edition: try edition, summary } }
+  notice = Printed { date: try date, edition: try edition, summary }
+  Sent { day: try day, notice, written_in, recorded_in }
 }
 
+// A row with no round may have been added at any time, so it counts as recorded after all the rest.
 pub fn read_sent(text: Str, edit problems: Problems) -> List<Sent> {
   if text.is_blank() { return [] }
 
-  read_rows(file_name, text, Column.all.map(column => column.name), edit problems)
+  required = Column.all.filter(column => not round_columns.has(column)).map(column => column.name)
+  var rows = read_rows(file_name, text, required, edit problems)
     .filter_map(row => read_row(row, edit problems))
+  round = round_after(rows)
+  for edit row in rows {
+    if row.recorded_in == 0 { row.recorded_in = round }
+  }
+
+  rows
+}
+
+fn columns_of(reader: csv.Reader) -> List<Column?> {
+  reader.names.map(name => Column.from_name(keyword(name)))
+}
+
+// Returns `text` with any round columns that it lacks, and with this round in the rows that have
+// none. It has to be a text that `read_sent` accepts.
+pub fn with_rounds(text: Str, round: Int) -> Text {
+  if text.is_blank() { return text }
+
+  {
+    var reader = csv.named_reader(text, ',')
+    var columns = columns_of(reader), changes = List<csv.Change>()
+    for column in round_columns {
+      if columns.has(column) { continue }
+      changes.push(:set(reader.row_number, columns.size, column.name))
+      columns.push(column)
+    }
+
+    while reader.next() {
+      for at, column in columns {
+        if column is some(:recorded_in_round) and lacks_round(reader.row, at) {
+          changes.push(:set(reader.row_number, at, "{round}"))
+        } else if at >= reader.row.size {
+          changes.push(:set(reader.row_number, at, " "))  // An empty cell wouldn't be added.
+        }
+      }
+    }
+
+    csv.with_changes(text, csv.Writer.for_people(','), changes)
+  } catch _ {
+    panic("the text has been read already")
+  }
+}
+
+// A row of empty cells is no notice, and has to stay empty.
+fn lacks_round(cells: [Text], at: Size) -> Bool {
+  (tidy(cells.get(at) else "").parse_digits(10) else 0) == 0
+    and cells.any(cell => not tidy(cell).is_empty())
 }
 
 // Returns `text` with these rows at its end. It has to be a text that `read_sent` accepts. The
@@ -131,7 +194,7 @@ pub fn with_rows(text: Str, rows: [Sent]) -> Text {
   }
 
   {
-    columns = csv.named_reader(before, ',').names.map(name => Column.from_name(keyword(name)))
+    columns = columns_of(csv.named_reader(before, ','))
     formats = columns.map(column => if column is some(:sent | :dated | :first_day | :last_day) {
       csv.ColumnFormat.general
     } else {

@@ -7,8 +7,9 @@ import ./loading { Program }
 import ./printed { Printed, summarize }
 import ./schedule { Delivery, Plan }
 
-// `deadline` is as `Notice.deadline` gave it.
-pub data Stamp { notice: Printed, deadline: time.Date? }
+// `deadline` is as `Notice.deadline` gave it, and `round` is the one that the pack was written in.
+// Older packs have no round.
+pub data Stamp { notice: Printed, deadline: time.Date?, round: Int = 0 }
 
 pub Stamp is Bytes { is_saved = true }
 
@@ -23,6 +24,7 @@ pub fn stamp_for(program: Program, plan: Plan, delivery: Delivery) -> Stamp {
       summary: summarize(program, plan.job, delivery.notice),
     },
     deadline: delivery.notice.deadline(program, plan.job),
+    round: program.history.round,
   }
 }
 
