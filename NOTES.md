@@ -24,6 +24,8 @@ None.
 11. With `mail_vacant = no`, no letter for a vacant home's resident is mailed to that home, except
     those that rules 1 and 4 promise.
 12. `mail_vacant` changes nothing for a home that someone lives in.
+13. The order of the rows in sent.csv and answers.csv never changes a notice, a warning or who has
+    signed.
 
 ## Other rules
 - A home with two feeds counts as downstream of both, so a cut in either one sends it a notice.
@@ -50,7 +52,10 @@ None.
 - In sent.csv, an owner is known by their short name in owners.csv, a home by its address and city, and
   a pipe by its name. A new mailing address for an owner, or a new `location` for a pipe, changes
   nothing. A form that asks to replace a pipe doesn't cover cutting it.
-- The last notice sent is the one with the latest day in sent.csv, or of that day's, the lowest row.
+- If several notices may have been the last, a replacement names the latest date of those that no longer
+  hold.
+- A row of sent.csv with no `recorded_in_round` counts as recorded after all the others, and `sent` then
+  gives it that round. If all of the last round's rows are deleted, its number is used again.
 - A shutoff notice or hanger no longer holds once that job's neighbor notice has been sent to the same
   home after it, under any name. A later shutoff notice doesn't do the same to a neighbor notice.
 - A notice to a new name is a first notice. It has its usual date, and replaces nothing.

@@ -53,6 +53,9 @@ owner or home and under the same name, still holds. It no longer holds if it's:
 - a letter that called a supply lead-free that no longer is
 - advice that was written while the job was planned, and the job is now done
 
+The last notice is the one with the latest `sent` day. Within a day, one that was written after another
+was recorded is the later, so a replacement follows what it replaces. The order of the rows never matters.
+
 A whole new notice is then due, which says that it replaces the old one, and gives its date. It's dated
 today, though hangers and advice keep their usual dates, and it's late by the usual rule. The crew
 sheet always lists every permission and home.
@@ -97,9 +100,10 @@ ignored. But these stop the run, since each could hide a home, a job or part of 
   blank or galvanized, every run stops until you record its new material, or move it to `cut`.
 
 **sent.csv** is written by `sent`, with a row for each notice: the day it was `sent`, its `job`, `notice`,
-`name`, `address` and `city`, and the day it was `dated`. The other columns keep what it said. You may
-delete rows, sort them and add columns, but a spreadsheet has to save the dates as they were. Rows for
-jobs that are no longer in jobs.csv are kept, and ignored.
+`name`, `address` and `city`, and the day it was `dated`. The other columns keep what it said, and
+`written_in_round` and `recorded_in_round` put a day's mail in order. `sent` adds those two to an older
+file. You may delete rows, sort them and add columns, but a spreadsheet has to save the dates as they
+were. Rows for jobs that are no longer in jobs.csv are kept, and ignored.
 
 **answers.csv** is optional: `job`, `owner`, `form_date` (as printed on the form), `answer` (`signed` or
 `refused`).
@@ -146,6 +150,11 @@ The letters' standard health advice is general, so have it checked against your 
 - The program only knows of mail that `sent` has recorded. It prints the rest again, as late "unless
   already sent". `sent` takes the whole file, so delete the rows of any pages that you held back.
   Recording that file again would bring them back.
+- **sent.csv can't always show which of a day's notices came last.** The program then assumes the order
+  that calls for a new notice, so someone may get one that they didn't need. Recording it settles the
+  matter. That happens if both packs were written before either was recorded, and with rows and packs
+  from before there were rounds. Those only show that a replacement has a higher `edition` than the
+  notices before it, and it's taken to follow them all, even a stale one that went out later that day.
 - `sent` reads a comment after each page of a pack. Packs from before it existed have none. To record
   one, `write` it again with the records and the `--today` that it had.
 - Give each new job a new name. One that takes an old job's name takes its mail and answers too.
@@ -174,10 +183,11 @@ Who is owed what:
 - A home's letters are addressed to that home's own street address and city, and an owner's to theirs.
 
 What was sent, and who has signed:
-- A notice that's owed is left out exactly when the last one like it in sent.csv still holds, by the
-  five rules under "The office's routine". Those don't cover every change: advice for a done job
+- A notice that's owed is left out exactly when sent.csv has one like it, and each that may have been
+  the last still holds, by the five rules under "The office's routine". Those don't cover every change: advice for a done job
   still holds if the job is reopened for more work.
 - A replacement gives the old notice's date, and is dated today unless it's a hanger or advice.
+- The order of sent.csv's rows changes neither whether a notice is due, nor which date it replaces.
 - With an answers.csv, each owner whom a planned job asks is `signed`, `refused` or `waiting`. They're
   `refused` exactly if any of their answers for the job is a refusal. Otherwise they're `signed` exactly
   if, for one of their signatures, sent.csv has their form of that date, and every such form bears
@@ -212,11 +222,10 @@ Packs, when `write` succeeds:
   means, and that a mistake stops the run are only tested. Some mistakes can't be seen: a home that's
   missing along with its pipe, or from a pipe that leads to another home, as with one apartment of
   several, or an owner who's listed twice in different words, as with "St" and "Street".
-- **At what's remembered.** The proofs take the last notice to be the one with the latest `sent` day,
-  and of that day's, the one furthest down sent.csv. So **a sort that reorders one day's rows can make
-  an older notice count as the last,** and leave out one that's needed (see REVIEWS.md). It's only
-  tested that what a notice said reaches sent.csv unchanged, that the signatures are read just as
-  answers.csv gives them, and which spellings count as the same job, name, home or request.
+- **At what's remembered.** The proofs put notices in order by their `sent` days, rounds and editions.
+  It's only tested that those match the order in which packs were written and recorded, that what a
+  notice said reaches sent.csv unchanged, that the signatures are read just as answers.csv gives them,
+  and which spellings count as the same job, name, home or request.
 - **At the words.** The proofs follow which page, address and statement are chosen. That they appear
   in the page is only tested, as is all else that the pages say: how a number, street and unit are
   joined, that a consent form prints all its requests, which pipes a letter says are replaced or left,
@@ -229,7 +238,8 @@ Packs, when `write` succeeds:
 ### Only tested
 Generated towns go through the whole command, and their mailing lists, pages, crew sheets and warnings
 are compared with a slow model's (src/town.tests), through rounds of changing the records, mailing and
-answering (src/office.tests). That and fixed examples cover all of the above, and also: which files
+answering (src/office.tests). Another model has one home's mail go out in any order, several packs a
+day, while sent.csv is sorted (src/mailbox.tests). Those and fixed examples cover all of the above, and also: which files
 `sent` takes, which notices it skips or calls late, the warnings about answers, that a home gets no
 notice twice and no advice that it isn't owed, which landlords and neighbors are told, each
 notice's exact day (with weekends and holidays), when advice is late, what `plan` prints, the words of

@@ -68,56 +68,97 @@ pub fn bears_name(summary: Summary, name: Str) -> Bool {
   postal_key(summary.to.name) == postal_key(name)
 }
 
-spec fn History.is_like(self, at: Size, topic: Topic, name: Str) -> Bool {
-  is_about(@rows, at, topic) and bears_name(@rows[at].notice.summary, name)
+// A row with no round has only its edition to go by. A replacement's is higher than any before it
+// on its topic, but a first notice to a new name is edition 1 whenever it's written.
+fn is_later_edition(notice: Printed, other: Printed) -> Bool {
+  notice.edition > other.edition
+    and topic_of(notice.summary) == topic_of(other.summary)
+    and (other.edition > 1 or bears_name(other.summary, notice.summary.to.name))
 }
 
-spec fn History.is_no_later(self, at: Size, other: Size) -> Bool {
-  @rows.get(at) is some(row)
-    and @rows.get(other) is some(other_row)
-    and (row.day.day_number() < other_row.day.day_number()
-      or (row.day.day_number() == other_row.day.day_number() and at <= other))
-}
-
-// The day decides before the position does, so that the office can sort the rows.
-fn History.is_after(self, at: Size, other: Size) -> Bool {
-  (@rows[at].day.day_number(), at) > (@rows[other].day.day_number(), other)
-}
-
-// The position of the last notice on this topic that was sent under this name.
-pub fn History.find_last(self, topic: Topic, name: Str) -> Size? {
-  claim if result is some(at) { @is_like(at, topic, name) }
-  claim every other: Size {
-    if @is_like(other, topic, name) { result is some(at) and @is_no_later(other, at) }
+// Whether the rows show that this notice went out after the other. Of two, neither may. The office
+// can sort its rows, so their positions don't come into it.
+pub fn follows(row: Sent, other: Sent) -> Bool {
+  claim if row.day != other.day { result == (row.day > other.day) }
+  claim if row.day == other.day and 0 < row.written_in <= row.recorded_in {
+    result == (row.written_in > other.recorded_in)
   }
 
-  var latest: Size? = none
-  found = @about(topic)
-  for done, at in found {
-    invariant every other in found[..done] {
-      if @is_like(other, topic, name) { latest is some(best) and @is_no_later(other, best) }
-    }
-
-    if not bears_name(@rows[at].notice.summary, name) { continue }
-    if latest is some(best) and @is_after(best, at) { continue }
-
-    latest = at
+  // Notices can't follow each other in a circle, whatever their cells say.
+  claim if result and row.day == other.day {
+    (row.recorded_in, row.notice.edition) > (other.recorded_in, other.notice.edition)
   }
 
-  latest
+  if row.day != other.day { return row.day > other.day }
+  if row.written_in > 0 {
+    return min(row.written_in, row.recorded_in) > other.recorded_in
+  }
+
+  row.recorded_in >= other.recorded_in and is_later_edition(row.notice, other.notice)
 }
 
-// Whether this row's home was later sent its job's neighbor notice, under any name. That notice
-// says that the home keeps its water.
-pub fn History.has_neighbor_notice_after(self, at: Size) -> Bool {
-  spec warned = topic_of(@rows[at].notice.summary)
-  claim result == any other: Size {
-    is_about(@rows, other, Topic { job: warned.job, kind: :neighbor, whom: warned.whom })
-      and not @is_no_later(other, at)
+// Of the rows at these positions, returns those that none of the others is known to follow.
+fn History.last_of(self, found: [Size]) -> List<Size> {
+  proved require every at in found { at < @rows.size }
+  claim every at: Size {
+    result.has(at)
+      == (found.has(at) and every other in found { not follows(@rows[other], @rows[at]) })
   }
 
-  topic = Topic { ..topic_of(@rows[at].notice.summary), kind: :neighbor }
-  @about(topic).any(other => @is_after(other, at))
+  claim result.is_empty() == found.is_empty()
+
+  // Nothing follows this one.
+  spec top = found.max_by(
+    at => (@rows[at].day.day_number(), @rows[at].recorded_in, @rows[at].notice.edition)
+  )
+  prove if top is some(at) {
+    every other in found { not follows(@rows[other], @rows[at]) }
+  }
+
+  found.filter(at => not found.any(other => follows(@rows[other], @rows[at])))
+}
+
+spec fn is_like(row: Sent, topic: Topic, name: Str) -> Bool {
+  topic_of(row.notice.summary) == topic and bears_name(row.notice.summary, name)
+}
+
+pub spec fn may_be_last(rows: [Sent], row: Sent, topic: Topic, name: Str) -> Bool {
+  is_like(row, topic, name)
+    and not any other in rows { is_like(other, topic, name) and follows(other, row) }
+}
+
+// The position of each notice that may have been the last on this topic under this name.
+pub fn History.find_last(self, topic: Topic, name: Str) -> List<Size> {
+  claim every at: Size {
+    result.has(at) == (@rows.get(at) is some(row) and may_be_last(@rows, row, topic, name))
+  }
+
+  claim result.is_empty() == every row in @rows { not is_like(row, topic, name) }
+
+  found = @about(topic).filter(at => bears_name(@rows[at].notice.summary, name))
+  prove every at: Size {
+    found.has(at) == (@rows.get(at) is some(row) and is_like(row, topic, name))
+  }
+
+  prove every at, row in @rows { found.has(at) == is_like(row, topic, name) }
+  @last_of(found)
+}
+
+pub spec fn may_be_taken_back(rows: [Sent], row: Sent) -> Bool {
+  warned = topic_of(row.notice.summary)
+  any other in rows {
+    topic_of(other.notice.summary) == Topic { job: warned.job, kind: :neighbor, whom: warned.whom }
+      and not follows(row, other)
+  }
+}
+
+// Whether this row's home may later have been sent its job's neighbor notice, under any name. That
+// notice says that the home keeps its water.
+pub fn History.may_have_neighbor_notice_after(self, row: Sent) -> Bool {
+  claim result == may_be_taken_back(@rows, row)
+
+  topic = Topic { ..topic_of(row.notice.summary), kind: :neighbor }
+  @about(topic).any(other => not follows(row, @rows[other]))
 }
 
 pub fn History.next_edition(self, topic: Topic) -> Int {

@@ -1238,22 +1238,20 @@ test "a shutoff notice is due again if the neighbor notice went out after it" wi
   })
 }
 
-test "only a later neighbor notice for the same job and home takes a warning back" with scenarios {
+test "only a neighbor notice for the same job and home that may be later takes a warning back"
+    with scenarios {
   title = each("shutoff notice", "door hanger", "follow-up advice")
   warning = "2027-03-08,J1,{title},Ben Reyes,14 Elm St,Alder"
-  (neighbor, counts_above, counts_below) = each(
-    ("2027-03-07,J1,neighbor notice,Ben Reyes,14 Elm St,Alder", false, false),
-    ("2027-03-08,J1,neighbor notice,Ben Reyes,14 Elm St,Alder", false, true),
-    ("2027-03-09,J1,neighbor notice,Ben Reyes,14 Elm St,Alder", true, true),
-    ("2027-03-09,j1,neighbor notice,Current resident,14 elm st.,ALDER", true, true),
-    ("2027-03-09,J2,neighbor notice,Ben Reyes,14 Elm St,Alder", false, false),
-    ("2027-03-09,J1,neighbor notice,Ben Reyes,14 Elm St,Birchwood", false, false),
+  (neighbor, counts) = each(
+    ("2027-03-07,J1,neighbor notice,Ben Reyes,14 Elm St,Alder", false),
+    ("2027-03-08,J1,neighbor notice,Ben Reyes,14 Elm St,Alder", true),
+    ("2027-03-09,J1,neighbor notice,Ben Reyes,14 Elm St,Alder", true),
+    ("2027-03-09,j1,neighbor notice,Current resident,14 elm st.,ALDER", true),
+    ("2027-03-09,J2,neighbor notice,Ben Reyes,14 Elm St,Alder", false),
+    ("2027-03-09,J1,neighbor notice,Ben Reyes,14 Elm St,Birchwood", false),
   )
   with_files(ada_and_ben(), () => {
-    for (rows, counts) in [
-      ([neighbor, warning[..]], counts_above),
-      ([warning[..], neighbor], counts_below),
-    ] {
+    for rows in [[neighbor, warning[..]], [warning[..], neighbor]] {
       write_file("in/sent.csv", sent_text(rows))
       expect due_on("2027-03-10").any(line => line.contains("{title} Ben"))
         == (counts and title != "follow-up advice")
@@ -1649,5 +1647,38 @@ test "a pack from before there were rounds can still be recorded" with scenarios
     expect send("out/2027-03-01-letters.html", "2027-03-01").stdout == "Recorded 1 notice.\n"
     expect sent_rounds() == ["0|1"]
     expect not due_on("2027-03-01").any(line => line.contains("shutoff notice Sam Idris"))
+  })
+}
+
+test "a stale pack that's recorded on the same day as a replacement is replaced too"
+    with scenarios {
+  files = ada_and_ben()
+  with_files(files, () => {
+    write_sent(first_forms)
+    write_on("2027-03-08", "stale")
+    write_file("in/jobs.csv", files.jobs.replace("03-16", "03-17"))
+    mail_packs("2027-03-08", "first", ["2027-03-08-letters"])
+    write_file("in/jobs.csv", files.jobs.replace("03-16", "03-18"))
+    write_on("2027-03-08", "fresh")
+    for out in each(["stale", "fresh"], ["fresh", "stale"]) {
+      expect send("{out}/2027-03-08-letters.html", "2027-03-08").stdout == "Recorded 2 notices.\n"
+    }
+
+    expect due_on("2027-03-08").count(line => line.contains("shutoff")) == 2
+    mail_packs("2027-03-08", "last", ["2027-03-08-letters"])
+    expect not due_on("2027-03-08").any(line => line.contains("shutoff"))
+  })
+}
+
+test "of notices that can't be placed, a replacement names the latest that no longer holds"
+    with scenarios {
+  rows = [("03-01", "03-17"), ("03-02", "03-18"), ("03-03", "03-16")].map(((dated, last_day)) => {
+    "2027-03-04,J1,shutoff notice,Ben Reyes,14 Elm St,Alder,2027-{dated},,1,2027-03-15,2027-{last_day},,yes,no,"
+  })
+
+  with_files(ada_and_ben(), () => {
+    write_sent(first_forms + each(rows, rows.reversed()))
+    write_on("2027-03-05")
+    expect written("2027-03-05-letters.html").contains("shutoff notice dated Tuesday, March 2,")
   })
 }

@@ -3,13 +3,14 @@ import time
 import unicode
 import ./answers { Standing, standings_for }
 import ./calendar { Timing }
-import ./history { topic_of }
+import ./history { may_be_last, may_be_taken_back, topic_of }
 import ./inventory { HomeId, Inventory, OwnerId, SectionId }
 import ./jobs { Job }
 import ./loading { Program }
 import ./network { is_below, serves_a_home }
 import ./notices { Notice, notices_for }
 import ./printed { is_still_true, summarize }
+import ./sent_file { Sent }
 import ./suspects { Remaining }
 
 pub data Delivery {
@@ -45,30 +46,138 @@ spec fn Plan.has_pipes_without_homes(self, records: Inventory) -> Bool {
   }
 }
 
-// The position in sent.csv of the last notice like this one.
-fn find_last_sent(program: Program, job: Job, notice: Notice) -> Size? {
-  spec summary = summarize(program, job, notice)
-  claim result == program.history.find_last(topic_of(summary), summary.to.name)
+// Whether the row may have been the last notice like this one to go out.
+spec fn may_be_last_like(program: Program, job: Job, notice: Notice, row: Sent) -> Bool {
+  summary = summarize(program, job, notice)
+  may_be_last(program.history.rows, row, topic_of(summary), summary.to.name)
+}
+
+fn find_last_sent(program: Program, job: Job, notice: Notice) -> List<Size> {
+  claim every at: Size {
+    result.has(at)
+      == (program.history.rows.get(at) is some(row) and may_be_last_like(program, job, notice, row))
+  }
 
   // This only saves the time that a summary takes.
-  if program.history.rows.is_empty() { return none }
+  if program.history.rows.is_empty() { return [] }
 
   now = summarize(program, job, notice)
   program.history.find_last(topic_of(now), now.to.name)
 }
 
-// Whether the last notice like it that was sent still holds.
-fn is_covered(program: Program, job: Job, notice: Notice) -> Bool {
-  spec records = program.survey.network.inventory
-  claim result
-    == (find_last_sent(program, job, notice) is some(at)
-      and is_still_true(program.history.rows[at].notice.summary, records, job, notice)
-      and not (notice is :shutoff(_) | :hanger(_)
-        and program.history.has_neighbor_notice_after(at)))
+// Whether the notice in this row can stand for this one.
+spec fn stands_for(program: Program, job: Job, notice: Notice, row: Sent) -> Bool {
+  is_still_true(row.notice.summary, program.survey.network.inventory, job, notice)
+    and not (notice is :shutoff(_) | :hanger(_) and may_be_taken_back(program.history.rows, row))
+}
 
-  find_last_sent(program, job, notice) is some(at)
-    and program.history.rows[at].notice.summary.still_holds(summarize(program, job, notice))
-    and not (notice is :shutoff(_) | :hanger(_) and program.history.has_neighbor_notice_after(at))
+fn holds(program: Program, job: Job, notice: Notice, row: Sent) -> Bool {
+  claim result == stands_for(program, job, notice, row)
+
+  row.notice.summary.still_holds(summarize(program, job, notice))
+    and not (notice is :shutoff(_) | :hanger(_)
+      and program.history.may_have_neighbor_notice_after(row))
+}
+
+// Whether a notice like it was sent, and whichever was the last still holds.
+fn is_covered(program: Program, job: Job, notice: Notice) -> Bool {
+  spec rows = program.history.rows
+  claim result
+    == ((any row in rows { may_be_last_like(program, job, notice, row) }) and every row in rows {
+      if may_be_last_like(program, job, notice, row) { stands_for(program, job, notice, row) }
+    })
+
+  last = find_last_sent(program, job, notice)
+  not last.is_empty() and last.all(at => holds(program, job, notice, program.history.rows[at]))
+}
+
+spec fn needs_replacing(program: Program, job: Job, notice: Notice, row: Sent) -> Bool {
+  may_be_last_like(program, job, notice, row) and not stands_for(program, job, notice, row)
+}
+
+// The date on the notice that this one replaces, or the latest if it could be any of several.
+fn replaced_date(program: Program, job: Job, notice: Notice) -> time.Date? {
+  claim if result is some(date) {
+    any row in program.history.rows {
+      needs_replacing(program, job, notice, row) and row.notice.date == date
+    }
+  }
+
+  claim every row in program.history.rows {
+    if needs_replacing(program, job, notice, row) {
+      result is some(date) and row.notice.date <= date
+    }
+  }
+
+  rows = program.history.rows[..]
+  outdated =
+    find_last_sent(program, job, notice).filter(at => not holds(program, job, notice, rows[at]))
+  prove every at, row in rows {
+    outdated.has(at) == needs_replacing(program, job, notice, row)
+  }
+
+  latest = try outdated.max_by(at => rows[at].notice.date.day_number())
+  rows[latest].notice.date
+}
+
+// The order of sent.csv's rows changes neither whether a notice is due, nor what it replaces.
+pub proof fn row_order_changes_no_notice(
+  program: Program,
+  sorted: Program,
+  job: Job,
+  notice: Notice,
+) {
+  require identical(sorted, Program { ..program, history: sorted.history })
+  require is_permutation(sorted.history.rows, program.history.rows)
+
+  claim if is_covered(program, job, notice) returns before
+      and is_covered(sorted, job, notice) returns after {
+    after == before
+  }
+
+  claim if replaced_date(program, job, notice) returns before
+      and replaced_date(sorted, job, notice) returns after {
+    after == before
+  }
+
+  each_row_is_judged_alike(program, sorted, job, notice)
+  each_row_is_judged_alike(sorted, program, job, notice)
+}
+
+proof fn each_row_is_judged_alike(program: Program, sorted: Program, job: Job, notice: Notice) {
+  require identical(sorted.survey, program.survey)
+  require is_permutation(sorted.history.rows, program.history.rows)
+
+  claim every row in program.history.rows {
+    any same in sorted.history.rows {
+      same.notice.date == row.notice.date
+        and may_be_last_like(sorted, job, notice, same)
+          == may_be_last_like(program, job, notice, row)
+        and stands_for(sorted, job, notice, same) == stands_for(program, job, notice, row)
+    }
+  }
+
+  rows = program.history.rows
+  prove identical(summarize(sorted, job, notice), summarize(program, job, notice))
+  prove every row in rows {
+    any same in sorted.history.rows { identical(same, row) }
+  }
+
+  prove every row in sorted.history.rows {
+    any same in rows { identical(same, row) }
+  }
+
+  prove every row: Sent {
+    may_be_last_like(sorted, job, notice, row) == may_be_last_like(program, job, notice, row)
+  }
+
+  prove every row: Sent {
+    may_be_taken_back(sorted.history.rows, row) == may_be_taken_back(rows, row)
+  }
+
+  prove every row: Sent {
+    stands_for(sorted, job, notice, row) == stands_for(program, job, notice, row)
+  }
 }
 
 fn still_due(program: Program, job: Job, owed: [Notice]) -> List<Notice> {
@@ -81,19 +190,18 @@ fn delivery_of(program: Program, job: Job, notice: Notice) -> Delivery {
   claim identical(result.notice, notice) and notice.is_well_timed(result.timing, program, job)
 
   // A replacement gives the last one's date, and goes out today unless it's a hanger or advice.
-  claim if find_last_sent(program, job, notice) is some(at) {
-    result.replaces == program.history.rows[at].notice.date
-      and (notice is :hanger(_) | :follow_up(_) or result.timing.date == program.days.today)
+  claim result.replaces == replaced_date(program, job, notice)
+  claim if result.replaces is not none {
+    notice is :hanger(_) | :follow_up(_) or result.timing.date == program.days.today
   }
 
-  at = find_last_sent(program, job, notice)
+  replaces = replaced_date(program, job, notice)
     else return Delivery { notice, timing: notice.timing(program, job) }
-  earlier = program.history.rows[at].notice
   Delivery {
     notice,
     timing: notice.replacement_timing(program, job),
-    replaces: earlier.date,
-    edition: program.history.next_edition(topic_of(earlier.summary)),
+    replaces,
+    edition: program.history.next_edition(topic_of(summarize(program, job, notice))),
   }
 }
 
