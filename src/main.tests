@@ -1682,3 +1682,108 @@ test "of notices that can't be placed, a replacement names the latest that no lo
     expect written("2027-03-05-letters.html").contains("shutoff notice dated Tuesday, March 2,")
   })
 }
+
+fn lead_warning(address: Str) -> Text {
+  "warning: {address} was told lead-free, but its supply may have lead\n"
+}
+
+const advice_to_ada: Text = "2027-03-17,J1,follow-up advice,Ada Okafor,12 Elm St,Alder,2027-03-17,,1,2027-03-15,2027-03-16,,no,yes,"
+
+test "the office is told of a wrong lead-free after its job is closed, in the order of homes.csv"
+    with scenarios {
+  var files = two_houses("copper", "copper", "copper", [
+    "J1,closed,2027-03-15,2027-03-16,shared; branch12; branch14,",
+  ])
+  files.sections = files.sections.replace("iron", "lead")
+  with_files(files, () => {
+    write_sent([advice_to_ada.replace("Ada Okafor,12", "Ben Reyes,14"), advice_to_ada])
+    expect run_command("{each("plan in", "write in --out out")} --today 2027-04-01")
+      == CommandResult {
+        stdout: "There are no open jobs.\n",
+        stderr: lead_warning("12 Elm St, Alder") + lead_warning("14 Elm St, Alder"),
+      }
+  })
+}
+
+test "and after a correction takes the home out of its job" with scenarios {
+  var files = two_houses("lead", "copper", "lead", ["J1,done,2027-03-15,2027-03-16,branch12,"])
+  files.sections = files.sections.replace("branch12,shared", "branch12,main")
+  files.homes = files.homes.replace("branch12", "shared")
+  with_files(files, () => {
+    write_sent([advice_to_ada])
+    expect plan_on("2027-03-18") == CommandResult {
+      stdout: "J1 (done), 2027-03-15 to 2027-03-16\n",
+      stderr: "warning: J1: no home on record gets its water through branch12\n"
+        + lead_warning("12 Elm St, Alder"),
+    }
+  })
+}
+
+test "that warning outlasts --job and a replacement that's due, and is on no page" with scenarios {
+  var files = example_files()
+  files.homes = files.homes.replace("11,Elm St,,", "11,Elm St,Apt 1,")
+  files.jobs = files.jobs.replace("elm-tap; elm-shared; elm-12", "elm-11")
+  warning = lead_warning("11 Elm St, Apt 1, Alder, OH 44001")
+  with_files(files, () => {
+    mail_packs("2027-01-08", "first", [
+      "2027-01-08-letters", "2027-01-29-letters", "2027-03-01-letters",
+    ])
+    expect plan_on("2027-03-01").stderr == ""
+
+    write_file(
+      "in/sections.csv",
+      files.sections.replace("elm-main,source,iron", "elm-main,source,"),
+    )
+    expect run_command("plan in --today 2027-03-01 --job OAK-1").stderr == warning
+    expect run_command("write in --out out --today 2027-03-01").stderr == warning
+    expect not written("2027-03-15-crew.html").contains("lead-free")
+
+    expect send("out/2027-03-01-letters.html", "2027-03-01")
+      == CommandResult { stdout: "Recorded 1 notice.\n" }
+    expect plan_on("2027-03-01").stderr == ""
+  })
+}
+
+// The day, job, notice and name of a row for 12 Elm St, its edition, and whether it said lead-free.
+fn row_for_12_elm(start: Str, edition: Int, said: Str) -> Text {
+  "{start},12 elm st.,ALDER,{start[..10]},,{edition},2027-03-15,2027-03-16,,no,{said},"
+}
+
+test "only a shutoff notice or advice that's known to be later ends that warning" with scenarios {
+  (start, edition, said, warns) = each(
+    ("2027-03-18,J2,shutoff notice,Lee Chan", 1, "no", false),
+    ("2027-03-18,J2,follow-up advice,Lee Chan", 1, "no", false),
+    ("2027-03-18,J2,shutoff notice,Lee Chan", 1, "yes", true),
+    ("2027-03-18,J1,door hanger,Ada Okafor", 1, "no", true),
+    ("2027-03-18,J1,neighbor notice,Ada Okafor", 1, "no", true),
+    ("2027-03-16,J1,follow-up advice,Ada Okafor", 2, "no", true),
+    ("2027-03-17,J1,follow-up advice,Ada Okafor", 2, "no", false),
+    ("2027-03-17,J1,follow-up advice,Ada Okafor", 1, "no", true),
+    ("2027-03-17,J1,follow-up advice,Lee Chan", 2, "no", true),
+    ("2027-03-17,J1,shutoff notice,Ada Okafor", 2, "no", true),
+    ("2027-03-17,J2,follow-up advice,Ada Okafor", 2, "no", true),
+  )
+  rows = [advice_to_ada, row_for_12_elm(start, edition, said)]
+  with_files(two_houses("lead", "lead", "lead", []), () => {
+    for in_order in [rows.map(row => row), rows.reversed()] {
+      write_sent(in_order)
+      expect plan_on("2027-04-01").stderr
+        == if warns { lead_warning("12 Elm St, Alder") } else { "" }
+    }
+  })
+}
+
+test "so does a higher edition than another name's replacement, or a corrected cell"
+    with scenarios {
+  with_files(two_houses("lead", "lead", "lead", []), () => {
+    wrong = row_for_12_elm("2027-03-17,J1,follow-up advice,Ada Okafor", 2, "yes")
+    write_sent([wrong])
+    expect plan_on("2027-04-01").stderr == lead_warning("12 Elm St, Alder")
+
+    write_sent([row_for_12_elm("2027-03-17,J1,follow-up advice,Lee Chan", 3, "no"), wrong])
+    expect plan_on("2027-04-01").stderr == ""
+
+    write_sent([wrong.replace("yes", "no")])
+    expect plan_on("2027-04-01").stderr == ""
+  })
+}
