@@ -73,3 +73,10 @@ fn calls_for_notice(in_order: [Records], now: Records) -> Bool {
 pub fn is_notice_due(letters: [Letter], now: Records) -> Bool {
   orders(letters).any(order => calls_for_notice(order.map(it => it.from), now))
 }
+
+pub fn may_be_misled(letters: [Letter], now: Records) -> Bool {
+  now.has_lead
+    and orders(letters).any(
+      order => order.last_where(it => it.from.loses_water) is some(last) and not last.from.has_lead
+    )
+}

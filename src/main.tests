@@ -5,7 +5,7 @@ import server/scenarios {
   write_file,
 }
 import ./example { example_files, visible_text }
-import ./mailbox { Letter, Records, Step, is_notice_due }
+import ./mailbox { Letter, Records, Step, is_notice_due, may_be_misled }
 import ./office { Office, Round }
 import ./stamps { Stamp, read_stamps }
 import ./town { Mail, Town }
@@ -416,7 +416,9 @@ fn expect_warnings(stderr: Str, office: Office) {
     office.mail().filter(mail => mail.when.is_late).group_by(mail => "{mail.job}: {mail.title}")
   missing = office.town.missing_home_warnings()
   unsigned = office.asked().filter_map(it => office.warning_about(it)).map(it => "warning: {it}")
-  expect stderr.lines().size == late.size + missing.size + unsigned.size
+  misled = office.misled_homes().map(home => lead_warning(home))
+  expect stderr.lines().size == late.size + missing.size + unsigned.size + misled.size
+  expect stderr.ends_with(misled.join(""))
   expect stderr.lines().filter(line => line.contains(" has ")).map(line => copy line) == unsigned
   for kind, mail in late {
     expect stderr.contains("warning: {kind} is late for {mail.size} recipient")
@@ -1580,7 +1582,7 @@ fn files_for(records: Records) -> Files {
 
 fn rows_for_ben() -> Int { sent_rows().count(row => row.ends_with("14 Elm St")) }
 
-test "a notice is due if any order that the mail could have gone in calls for it, however it's sorted" (
+test "a notice or a warning is due if any order that the mail could have gone in calls for it" (
   start: Records,
   steps: [Step; 6],
 ) with scenarios {
@@ -1604,6 +1606,7 @@ test "a notice is due if any order that the mail could have gone in calls for it
         .lines()
         .any(row => row.contains(records.title()) and row.contains("14 Elm St"))
       expect is_due == is_notice_due(letters, records)
+      expect unsorted.stderr.count("lead-free") == Int(may_be_misled(letters, records))
       if is_due {
         packs.push(("out{at}/{pack}", Letter { from: records, written: at }))
       }

@@ -74,6 +74,19 @@ pub fn Office.mail(self) -> List<Mail> {
   due
 }
 
+// The address and city of each home whose last word on its supply was a "lead-free" that's now
+// wrong.
+pub fn Office.misled_homes(self) -> List<Text> {
+  @town.homes_that_may_have_lead()
+    .filter(
+      home => @sent.last_where(
+        it => it.is_lead_free is not none
+          and (it.to.address, it.to.city) == (home.address, home.city)
+      ) is some(letter) and letter.is_lead_free == true
+    )
+    .map(home => "{home.address}, {home.city}")
+}
+
 pub fn Office.take_replies(edit self, round: Round) {
   forms = @sent.filter(mail => mail.title == "consent form")
   for reply in round.replies {

@@ -437,6 +437,16 @@ pub fn Town.missing_home_warnings(self) -> Map<Text, Text> {
   warnings
 }
 
+// In the order of homes.csv.
+pub fn Town.homes_that_may_have_lead(self) -> List<To> {
+  var homes = List<To>()
+  for at, house in @houses {
+    if @may_have_lead(house) { homes.push(@to_home(at)) }
+  }
+
+  homes
+}
+
 // The name of each job that needs a crew sheet, and the day that it's filed under.
 pub fn Town.planned_jobs(self, today: Int = 0) -> List<(Text, Date)> {
   var planned = List<(Text, Date)>()
