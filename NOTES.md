@@ -26,6 +26,7 @@ None.
 12. `mail_vacant` changes nothing for a home that someone lives in.
 13. The order of the rows in sent.csv and answers.csv never changes a notice, a warning or who has
     signed.
+14. If I was last told "lead-free", and my supply may have lead, the office is told.
 
 ## Other rules
 - A home with two feeds counts as downstream of both, so a cut in either one sends it a notice.

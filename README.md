@@ -60,6 +60,16 @@ A whole new notice is then due, which says that it replaces the old one, and giv
 today, though hangers and advice keep their usual dates, and it's late by the usual rule. The crew
 sheet always lists every permission and home.
 
+`plan` and `write` warn of each home in homes.csv whose last shutoff notice or advice called it
+lead-free, if its supply may now have lead:
+
+    warning: 11 Elm St, Alder, OH 44001 was told lead-free, but its supply may have lead
+
+Those two letters count under any name and for any job, even one that's closed, deleted or left out by
+`--job`. These warnings come last, in the order of homes.csv, and only on standard error. One ends when a
+later shutoff notice or advice that doesn't say so is recorded. Or **write to the home yourselves, and
+change `said_lead_free` to `no`** in that letter's row of sent.csv.
+
 If there's an answers.csv, each owner whom a planned job asks is `signed`, `refused` or `waiting`. `plan`
 lists them after the job's notices. The crew sheet has that word in place of their tick box, and says
 "Do not dig yet" unless all have signed. There's a warning for each who has refused, and for each
@@ -103,7 +113,8 @@ ignored. But these stop the run, since each could hide a home, a job or part of 
 `name`, `address` and `city`, and the day it was `dated`. The other columns keep what it said, and
 `written_in_round` and `recorded_in_round` put a day's mail in order. `sent` adds those two to an older
 file. You may delete rows, sort them and add columns, but a spreadsheet has to save the dates as they
-were. Rows for jobs that are no longer in jobs.csv are kept, and ignored.
+were. Rows for jobs that are no longer in jobs.csv are kept, and count only for the warning about
+"lead-free".
 
 **answers.csv** is optional: `job`, `owner`, `form_date` (as printed on the form), `answer` (`signed` or
 `refused`).
@@ -151,10 +162,12 @@ The letters' standard health advice is general, so have it checked against your 
   already sent". `sent` takes the whole file, so delete the rows of any pages that you held back.
   Recording that file again would bring them back.
 - **sent.csv can't always show which of a day's notices came last.** The program then assumes the order
-  that calls for a new notice, so someone may get one that they didn't need. Recording it settles the
-  matter. That happens if both packs were written before either was recorded, and with rows and packs
+  that calls for a new notice or a warning, so someone may get a notice that they didn't need. Recording
+  it settles the matter. That happens if both packs were written before either was recorded, and with rows and packs
   from before there were rounds. Those only show that a replacement has a higher `edition` than the
   notices before it, and it's taken to follow them all, even a stale one that went out later that day.
+- sent.csv knows a home by its address and city. If you correct those in homes.csv, correct them there
+  too, or there's no warning of a wrong "lead-free" that went to the old one.
 - `sent` reads a comment after each page of a pack. Packs from before it existed have none. To record
   one, `write` it again with the records and the `--today` that it had.
 - Give each new job a new name. One that takes an old job's name takes its mail and answers too.
@@ -187,7 +200,8 @@ What was sent, and who has signed:
   the last still holds, by the five rules under "The office's routine". Those don't cover every change: advice for a done job
   still holds if the job is reopened for more work.
 - A replacement gives the old notice's date, and is dated today unless it's a hanger or advice.
-- The order of sent.csv's rows changes neither whether a notice is due, nor which date it replaces.
+- The order of sent.csv's rows doesn't change whether a notice is due, which date it replaces, or who
+  counts as wrongly told "lead-free".
 - With an answers.csv, each owner whom a planned job asks is `signed`, `refused` or `waiting`. They're
   `refused` exactly if any of their answers for the job is a refusal. Otherwise they're `signed` exactly
   if, for one of their signatures, sent.csv has their form of that date, and every such form bears
@@ -199,6 +213,9 @@ What was sent, and who has signed:
 Lead:
 - The lead-free statement is only chosen for a shutoff notice or follow-up advice, and only if no
   lead, unknown or galvanized section feeds the home that the letter is addressed to.
+- A `plan` or `write` that succeeds warns of every home that such a section feeds, if a letter that may
+  have been its last shutoff notice or advice in sent.csv said "lead-free". That it warns of no other
+  home, once each and in order, is only tested.
 - A landlord's line for a home says "its supply may contain lead" exactly when such a section feeds it.
 - A section that sections.csv gives as lead, unknown, galvanized or blank counts as such a section,
   whatever jobs.csv says. Records don't load if a done or closed job's `replace` lists one.

@@ -8,6 +8,8 @@ import ./sent_file { Sent, round_after }
 // A kind of notice, for a job, to an owner or a home, however their names are spelled.
 pub data Topic { job: Text, kind: NoticeKind, whom: Text }
 
+pub fn home_key(address: Str, city: Str) -> Text { postal_key("{address}, {city}") }
+
 pub fn topic_of(summary: Summary) -> Topic {
   Topic {
     job: unicode.name_key(summary.job),
@@ -15,7 +17,7 @@ pub fn topic_of(summary: Summary) -> Topic {
     whom: if summary.kind is :consent | :landlord {
       unicode.name_key(summary.owner)
     } else {
-      postal_key("{summary.to.address}, {summary.to.city}")
+      home_key(summary.to.address, summary.to.city)
     },
   }
 }
@@ -24,13 +26,24 @@ pub type History {
   pub readonly rows: List<Sent>,
   pub readonly round: Int,  // the one that's under way
   positions: Map<Topic, List<Size>>,
+  supply_letters: Map<Text, List<Size>>,  // by home, for all jobs
 }
   claim every topic: Topic, at: Size {
     is_indexed(@positions, topic, at) == is_about(@rows, at, topic)
   }
+  claim every home: Text, at: Size {
+    is_indexed(@supply_letters, home, at)
+      == (@rows.get(at) is some(row) and describes_supply(row, home))
+  }
 
-spec fn is_indexed(positions: Map<Topic, List<Size>>, topic: Topic, at: Size) -> Bool {
-  positions.get(topic) is some(found) and found.has(at)
+spec fn is_indexed<K: Key>(positions: Map<K, List<Size>>, key: K, at: Size) -> Bool {
+  positions.get(key) is some(found) and found.has(at)
+}
+
+// Only these two letters say whether a home's supply is lead-free.
+spec fn describes_supply(row: Sent, home: Str) -> Bool {
+  summary = row.notice.summary
+  summary.kind is :shutoff | :follow_up and home_key(summary.to.address, summary.to.city) == home
 }
 
 pub spec fn is_about(rows: [Sent], at: Int, topic: Topic) -> Bool {
@@ -40,16 +53,25 @@ pub spec fn is_about(rows: [Sent], at: Int, topic: Topic) -> Bool {
 pub fn History.new(take rows: List<Sent>) -> History {
   claim identical(result.rows, old rows)
 
-  var positions = Map<Topic, List<Size>>()
+  var positions = Map<Topic, List<Size>>(), supply_letters = Map<Text, List<Size>>()
   for next, row in rows {
     invariant every topic: Topic, at: Size {
       is_indexed(positions, topic, at) == (at < next and is_about(rows, at, topic))
     }
 
-    positions.get_or_insert(topic_of(row.notice.summary), []).push(next)
+    invariant every home: Text, at: Size {
+      is_indexed(supply_letters, home, at) == (at < next and describes_supply(rows[at], home))
+    }
+
+    topic = topic_of(row.notice.summary)
+    if topic.kind is :shutoff | :follow_up {
+      supply_letters.get_or_insert(topic.whom, []).push(next)
+    }
+
+    positions.get_or_insert(topic, []).push(next)
   }
 
-  History { round: round_after(rows), rows, positions }
+  History { round: round_after(rows), rows, positions, supply_letters }
 }
 
 // Returns the rows' positions.
@@ -141,6 +163,26 @@ pub fn History.find_last(self, topic: Topic, name: Str) -> List<Size> {
   }
 
   prove every at, row in @rows { found.has(at) == is_like(row, topic, name) }
+  @last_of(found)
+}
+
+pub spec fn may_be_last_word(rows: [Sent], row: Sent, home: Str) -> Bool {
+  describes_supply(row, home)
+    and not any other in rows { describes_supply(other, home) and follows(other, row) }
+}
+
+// The position of each letter that may have been the last to tell this home about its supply, for
+// any job and under any name.
+pub fn History.last_words_on_supply(self, home: Str) -> List<Size> {
+  claim every at: Size {
+    result.has(at) == (@rows.get(at) is some(row) and may_be_last_word(@rows, row, home))
+  }
+
+  claim result.is_empty() == every row in @rows { not describes_supply(row, home) }
+
+  found = @supply_letters.get(home) else []
+  prove every at: Size { found.has(at) == is_indexed(@supply_letters, home, at) }
+  prove every at, row in @rows { found.has(at) == describes_supply(row, home) }
   @last_of(found)
 }
 

@@ -8,8 +8,10 @@ import system
 import time
 import zone
 import ./fields { Mistakes }
+import ./inventory { HomeId }
 import ./letters
 import ./loading { Files, Program }
+import ./misled { is_misled, misled_homes, misled_warning }
 import ./packs { Pack }
 import ./recording { WrongPack }
 import ./schedule { NoSuchJob, Plan }
@@ -151,6 +153,15 @@ fn report_warnings(program: Program, plans: [Plan]) {
   }
 }
 
+fn report_misled_homes(program: Program) {
+  spec records = program.survey.network.inventory
+  claim every home: HomeId {
+    if is_misled(program.history.rows, records, home) { warn(misled_warning(records, home)) called }
+  }
+
+  for home in misled_homes(program) { warn(misled_warning(program.survey.network.inventory, home)) }
+}
+
 data NotRecorded { cause: io.Error }
 
 // Returns the notices that sent.csv didn't have yet. Runs at the same time take turns.
@@ -198,6 +209,11 @@ fn run(options: Options) {
   claim if succeeds and options.command is :write(_, _) { write_packs returned _ }
   claim before report_warnings(program, plans) { are_planned(program, plans) }
   claim if succeeds and options.command is not :sent(_, _) { report_warnings called }
+  claim before report_misled_homes(program) {
+    last loading.load returned loaded and identical(loaded, program)
+  }
+
+  claim if succeeds and options.command is not :sent(_, _) { report_misled_homes called }
 
   claim if options.command is not :sent(_, _) { add_to_sent never called }
 
@@ -221,6 +237,7 @@ fn run(options: Options) {
 
   if plans.is_empty() { Console.print("There are no open jobs.") }
   report_warnings(program, plans)
+  report_misled_homes(program)
 }
 
 fn main() -> u8 {
