@@ -1790,3 +1790,39 @@ test "so does a higher edition than another name's replacement, or a corrected c
     expect plan_on("2027-04-01").stderr == ""
   })
 }
+
+test "a job that's reopened sends new advice, once" with scenarios {
+  job = "J1,done,2027-03-15,2027-03-16,,branch12"
+  with_files(two_houses("copper", "lead", "copper", [job]), () => {
+    mail_packs("2027-03-17", "first", ["2027-03-17-letters"])
+    write_records(two_houses("copper", "lead", "copper", [
+      "J1,planned,2027-06-14,2027-06-15,branch12,",
+    ]))
+    advice = "2027-06-16 follow-up advice Ada Okafor, 12 Elm St"
+    expect due_on("2027-04-01").has(advice)
+
+    write_records(two_houses("copper", "copper", "copper", [
+      "J1,done,2027-06-14,2027-06-15,branch12,",
+    ]))
+    expect due_on("2027-06-15") == [advice]
+    mail_packs("2027-06-15", "out", ["2027-06-16-letters"])
+    expect written("2027-06-16-letters.html")
+      .contains("replaces our follow-up advice dated Wednesday, March 17")
+    expect due_on("2027-06-16").is_empty()
+  })
+}
+
+test "advice holds if it's dated on its job's last day, and not if it's only sent by then"
+    with scenarios {
+  var files =
+    two_houses("lead", "copper", "copper", ["J1,done,2027-06-14,2027-06-15,branch12; branch14,"])
+  with_files(files, () => {
+    write_sent([
+      "{each("2027-03-17", "2027-06-16")},J1,follow-up advice,Ada Okafor,12 Elm St,Alder,2027-03-17,,1,2027-03-15,2027-03-16,,no,no,",
+      "2027-06-15,J1,follow-up advice,Ben Reyes,14 Elm St,Alder,2027-06-15,,1,2027-06-14,2027-06-14,,no,no,",
+    ])
+    expect run_command("write in --out out --today 2027-06-16")
+      == CommandResult { stdout: "2027-06-16-letters.html: 1 letter\n" }
+    expect written("2027-06-16-letters.html").contains("Ada Okafor")
+  })
+}
