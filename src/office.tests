@@ -43,7 +43,9 @@ fn holds(earlier: Mail, now: Mail) -> Bool {
 
   if listed(now).any(item => not listed(earlier).has(item)) { return false }
   if earlier.is_lead_free == true and now.is_lead_free != true { return false }
-  not (now.title == "follow-up advice" and earlier.is_planned and not now.is_planned)
+  if now.title != "follow-up advice" { return true }
+  if now.last_day is some(day) and day > earlier.when.date { return false }
+  not (earlier.is_planned and not now.is_planned)
 }
 
 fn takes_back(later: Mail, earlier: Mail) -> Bool {

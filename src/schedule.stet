@@ -74,6 +74,9 @@ spec fn stands_for(program: Program, job: Job, notice: Notice, row: Sent) -> Boo
 fn holds(program: Program, job: Job, notice: Notice, row: Sent) -> Bool {
   claim result == stands_for(program, job, notice, row)
 
+  // Advice from before the work ended never stands for the advice that's owed after it.
+  claim if result and notice is :follow_up(_) { row.notice.date >= job.last_day }
+
   row.notice.summary.still_holds(summarize(program, job, notice))
     and not (notice is :shutoff(_) | :hanger(_)
       and program.history.may_have_neighbor_notice_after(row))

@@ -342,6 +342,7 @@ pub data Mail {
   is_lead_free: Bool? = none,  // none if it doesn't say
   gets_new_pipe: Bool? = none,
   times: Text = "",  // its job's days and hours
+  last_day: Date? = none,
   is_planned: Bool = true,
   replaces: Date? = none,
 }
@@ -403,6 +404,7 @@ fn Town.mail_for(self, job: Str, dig: Dig, today: Int) -> List<Mail> {
 
   for edit it in mail {
     it.times = "{dig.first_day()} {dig.last_day()} {dig.hours()}"
+    it.last_day = @date(dig.last_day())
     it.is_planned = dig.status == :planned
   }
 
