@@ -52,6 +52,7 @@ owner or home and under the same name, still holds. It no longer holds if it's:
 - a consent form or a landlord notice that lacks a request or a home that it would now list
 - a letter that called a supply lead-free that no longer is
 - advice that was written while the job was planned, and the job is now done
+- advice that's dated before its job's last day, as when the job is reopened
 
 The last notice is the one with the latest `sent` day. Within a day, one that was written after another
 was recorded is the later, so a replacement follows what it replaces. The order of the rows never matters.
@@ -197,8 +198,8 @@ Who is owed what:
 
 What was sent, and who has signed:
 - A notice that's owed is left out exactly when sent.csv has one like it, and each that may have been
-  the last still holds, by the five rules under "The office's routine". Those don't cover every change: advice for a done job
-  still holds if the job is reopened for more work.
+  the last still holds, by the six rules under "The office's routine". Those don't cover every
+  change: a shutoff notice still holds if the job replaces fewer pipes than it said.
 - A replacement gives the old notice's date, and is dated today unless it's a hanger or advice.
 - The order of sent.csv's rows doesn't change whether a notice is due, which date it replaces, or who
   counts as wrongly told "lead-free".

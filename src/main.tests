@@ -1209,10 +1209,16 @@ test "an office records a pack, takes answers, moves the job and then adds to it
 
 const sent_headings = "sent,job,notice,name,address,city,dated,owner,edition,first_day,last_day,hours,planned,said_lead_free,listed"
 
-// Each row gives the first six cells of a notice to a home, which was dated the day it was sent.
+// Each row gives the first six cells of a notice to a home. Advice is dated after the work, and the
+// rest on the day that it was sent.
 fn sent_text(rows: [Str]) -> Text {
   "{sent_headings}\n"
-    + rows.map(row => "{row},{row[..10]},,1,2027-03-15,2027-03-16,,yes,no,\n").join("")
+    + rows
+      .map(row => {
+        dated = if row.contains("advice") { "2027-03-17" } else { row[..10] }
+        "{row},{dated},,1,2027-03-15,2027-03-16,,yes,no,\n"
+      })
+      .join("")
 }
 
 test "a shutoff notice is due again if the neighbor notice went out after it" with scenarios {

@@ -22,22 +22,25 @@ pub data Summary {
   items: Set<Text>,  // a consent form's requests, or a landlord's homes
 }
 
-// Whether a notice that said this can stand for one of its kind that would say `now`.
-pub fn Summary.still_holds(self, now: Summary) -> Bool {
-  has_times = @first_day == now.first_day and @last_day == now.last_day and @hours == now.hours
-  is_supply_right = now.says_lead_free or not @says_lead_free
-  match now.kind {
-    :consent => @items.has_all(now.items)
-    :landlord => has_times and @items.has_all(now.items)
-    :neighbor | :hanger => has_times
-    :shutoff => has_times and is_supply_right
-    :follow_up => is_supply_right and (now.is_planned or not @is_planned)
-  }
-}
-
 // A replacement has a higher `edition` than any notice before it. If a job moves and then moves
 // back within a day, nothing else tells the third notice from the first.
 pub data Printed { date: time.Date, edition: Int, summary: Summary }
+
+// Whether this notice can stand for one of its kind that would say `now`.
+pub fn Printed.still_holds(self, now: Summary) -> Bool {
+  said = @summary
+  has_times =
+    said.first_day == now.first_day and said.last_day == now.last_day and said.hours == now.hours
+  is_supply_right = now.says_lead_free or not said.says_lead_free
+  match now.kind {
+    :consent => said.items.has_all(now.items)
+    :landlord => has_times and said.items.has_all(now.items)
+    :neighbor | :hanger => has_times
+    :shutoff => has_times and is_supply_right
+    :follow_up =>
+      is_supply_right and (now.is_planned or not said.is_planned) and now.last_day <= @date
+  }
+}
 
 // A list in a cell is split at its semicolons. A postal key has no commas, so those can stand in.
 fn home_item(action: Str, records: Inventory, id: HomeId) -> Text {
@@ -60,9 +63,10 @@ spec fn gives_times(said: Summary, job: Job) -> Bool {
   said.first_day == job.first_day and said.last_day == job.last_day and said.hours == job.hours
 }
 
-// Whether someone who was told `said` isn't misled about this notice's subject, or missing any of
-// it.
-pub spec fn is_still_true(said: Summary, records: Inventory, job: Job, notice: Notice) -> Bool {
+// Whether someone who was sent `earlier` isn't misled about this notice's subject, or missing any
+// of it.
+pub spec fn is_still_true(earlier: Printed, records: Inventory, job: Job, notice: Notice) -> Bool {
+  said = earlier.summary
   match notice {
     :consent(_, form) => every permission in form {
       said.items.has(request_item(records, permission))
@@ -73,6 +77,7 @@ pub spec fn is_still_true(said: Summary, records: Inventory, job: Job, notice: N
     :shutoff(home) =>
       gives_times(said, job) and not (said.says_lead_free and may_get_lead(records, home))
     :follow_up(home) => not (said.is_planned and job.status != :planned)
+      and not (job.last_day > earlier.date)
       and not (said.says_lead_free and may_get_lead(records, home))
   }
 }
@@ -95,8 +100,9 @@ pub fn summarize(program: Program, job: Job, notice: Notice) -> Summary {
     }
   }
 
-  claim every said: Summary {
-    said.still_holds(result) == is_still_true(said, program.survey.network.inventory, job, notice)
+  claim every earlier: Printed {
+    earlier.still_holds(result)
+      == is_still_true(earlier, program.survey.network.inventory, job, notice)
   }
 
   records = program.survey.network.inventory

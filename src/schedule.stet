@@ -67,7 +67,7 @@ fn find_last_sent(program: Program, job: Job, notice: Notice) -> List<Size> {
 
 // Whether the notice in this row can stand for this one.
 spec fn stands_for(program: Program, job: Job, notice: Notice, row: Sent) -> Bool {
-  is_still_true(row.notice.summary, program.survey.network.inventory, job, notice)
+  is_still_true(row.notice, program.survey.network.inventory, job, notice)
     and not (notice is :shutoff(_) | :hanger(_) and may_be_taken_back(program.history.rows, row))
 }
 
@@ -77,7 +77,7 @@ fn holds(program: Program, job: Job, notice: Notice, row: Sent) -> Bool {
   // Advice from before the work ended never stands for the advice that's owed after it.
   claim if result and notice is :follow_up(_) { row.notice.date >= job.last_day }
 
-  row.notice.summary.still_holds(summarize(program, job, notice))
+  row.notice.still_holds(summarize(program, job, notice))
     and not (notice is :shutoff(_) | :hanger(_)
       and program.history.may_have_neighbor_notice_after(row))
 }
