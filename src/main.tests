@@ -1832,3 +1832,26 @@ test "advice holds if it's dated on its job's last day, and not if it's only sen
     expect written("2027-06-16-letters.html").contains("Ada Okafor")
   })
 }
+
+test "sent refuses a folder that has no jobs.csv, and writes nothing" with scenarios {
+  with_files(ada_and_ben(), () => {
+    write_on("2027-01-08")
+    folder = each("out", "in", "missing")
+    remove_file("in/jobs.csv")
+    expect run_command("sent {folder} out/2027-02-15-letters.html --today 2027-02-15")
+      == CommandResult {
+        exit_code: 2,
+        stderr: "notice-packs: that folder has no jobs.csv, so give the one with your records\n",
+      }
+
+    expect read_file("{folder}/sent.csv") is none
+  })
+}
+
+test "what jobs.csv holds doesn't matter to sent" with scenarios {
+  with_files(ada_and_ben(), () => {
+    write_on("2027-01-08")
+    write_file("in/jobs.csv", List.filled(each(0, 1), u8(0xff)))
+    expect run_command(send_forms).stdout == "Recorded 2 notices.\n"
+  })
+}
