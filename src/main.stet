@@ -29,6 +29,9 @@ claim never uses Pack.write except [add_pack]
 // sent.csv is only ever replaced whole.
 claim never uses io.update except [add_to_sent]
 
+// Mail that was recorded in any other folder would be printed again.
+claim before add_to_sent(folder, _, _) { has_jobs_file(folder) returned true }
+
 // Works out who needs which notice when lead water pipes are replaced.
 data Options {
   jobs: List<Text>,   // only this job
@@ -180,6 +183,8 @@ fn add_to_sent(folder: Path, stamps: [Stamp], today: time.Date) -> List<Stamp> {
 
   added
 }
+
+fn has_jobs_file(folder: Path) -> Bool { io.exists("{folder}/jobs.csv") }
 
 fn record_pack(folder: Path, pack: cli.File, today: time.Date) {
   claim never uses files except [io.read_text, io.update]
