@@ -43,7 +43,7 @@ line, 2 for a wrong option or a file that can't be read, and 3 if the packs coul
 
 `sent` records what the pack says as sent today, whatever the records say by now. It skips notices that
 it has recorded before, and warns of any that went out late. It exits with 2 for any other file, a pack
-that's dated after today, or `--job`, and with 3 if sent.csv couldn't be saved.
+that's dated after today, a folder with no jobs.csv, or `--job`, and with 3 if sent.csv couldn't be saved.
 
 A notice and its late warning are left out if the last of its kind that was sent for that job, to that
 owner or home and under the same name, still holds. It no longer holds if it's:
@@ -209,7 +209,8 @@ What was sent, and who has signed:
   their present name and lists all that's now asked of them.
 - Every `refused` row that names a job, an owner and a date is read as one of that owner's answers.
 - The requests that a pack notes down for `sent` to record are all ones that the form was written from.
-- `sent` only ever replaces a file whole. That the new sent.csv keeps the old rows is only tested.
+- `sent` only ever replaces a file whole, and only once it has found a jobs.csv in the folder. That the
+  new sent.csv keeps the old rows is only tested.
 
 Lead:
 - The lead-free statement is only chosen for a shutoff notice or follow-up advice, and only if no

@@ -184,10 +184,14 @@ fn add_to_sent(folder: Path, stamps: [Stamp], today: time.Date) -> List<Stamp> {
   added
 }
 
+data NoJobsFile {}
+
 fn has_jobs_file(folder: Path) -> Bool { io.exists("{folder}/jobs.csv") }
 
 fn record_pack(folder: Path, pack: cli.File, today: time.Date) {
-  claim never uses files except [io.read_text, io.update]
+  claim never uses files except [io.exists, io.read_text, io.update]
+
+  if not has_jobs_file(folder) { fail NoJobsFile {} }
 
   name = pack.setting().path_text().split('/').last() else panic("a split has a part")
   stamps = recording.notices_to_record(name, io.read_text(pack.path()), today)
@@ -254,6 +258,8 @@ fn main() -> u8 {
         1
       }
       NoSuchJob(job) => io.report(2, "notice-packs: jobs.csv has no job {job.name}")
+      NoJobsFile(_) =>
+        io.report(2, "notice-packs: that folder has no jobs.csv, so give the one with your records")
       WrongPack(:not_a_pack) =>
         io.report(2, "notice-packs: that isn't a letters or hangers file as write left it")
       WrongPack(:too_early(date)) =>

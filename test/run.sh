@@ -34,6 +34,9 @@ expect_text example/sent.csv 'Luis & Marta Reyes'
 expect_exit 0 "$PROGRAM" sent example packs/2027-01-08-letters.html --today 2027-01-29
 expect_text err 'went out late'
 expect_exit 2 "$PROGRAM" sent missing packs/2027-01-29-letters.html --today 2027-01-29
+expect_exit 2 "$PROGRAM" sent packs packs/2027-01-29-letters.html --today 2027-01-29
+expect_text err 'no jobs.csv'
+[ ! -e packs/sent.csv ]
 
 # Like the other files, sent.csv can't be a link that leads out of its folder.
 rm example/sent.csv
