@@ -75,3 +75,12 @@ mv rules.txt homes.csv city
 "$PROGRAM" plan city --today 2027-04-01 > plan 2> warnings
 expect_count "$(grep -c 'neighbor notice' plan)" 54 'neighbor notices'
 expect_count "$(grep -c '^  2027.*, 4 (late)$' plan)" 0 'letters to empty homes'
+
+# Have every row say that it said "lead-free", sort the rows, and delete the jobs.
+head -n 1 city/sent.csv > sent.csv
+tail -n +2 city/sent.csv | sed -E 's/(yes"?,"?)no/\1yes/' | sort -r >> sent.csv
+head -n 1 city/jobs.csv > jobs.csv
+mv sent.csv jobs.csv city
+rm city/answers.csv
+"$PROGRAM" plan city --today 2027-04-02 > plan 2> warnings
+expect_count "$(grep -c 'was told lead-free' warnings)" 120 'warnings of a wrong lead-free'
