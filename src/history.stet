@@ -180,10 +180,7 @@ pub fn History.last_words_on_supply(self, home: Str) -> List<Size> {
 
   claim result.is_empty() == every row in @rows { not describes_supply(row, home) }
 
-  found = @supply_letters.get(home) else []
-  prove every at: Size { found.has(at) == is_indexed(@supply_letters, home, at) }
-  prove every at, row in @rows { found.has(at) == describes_supply(row, home) }
-  @last_of(found)
+  @last_of(@supply_letters.get(home) else [])
 }
 
 pub spec fn may_be_taken_back(rows: [Sent], row: Sent) -> Bool {

@@ -23,14 +23,6 @@ pub proof fn row_order_changes_no_warning(
   require is_permutation(sorted, rows)
 
   claim is_misled(sorted, records, id) == is_misled(rows, records, id)
-
-  prove every row in rows {
-    any same in sorted { identical(same, row) }
-  }
-
-  prove every row in sorted {
-    any same in rows { identical(same, row) }
-  }
 }
 
 fn was_told_lead_free(program: Program, id: HomeId) -> Bool {

@@ -175,10 +175,6 @@ proof fn each_row_is_judged_alike(program: Program, sorted: Program, job: Job, n
   }
 
   prove every row: Sent {
-    may_be_taken_back(sorted.history.rows, row) == may_be_taken_back(rows, row)
-  }
-
-  prove every row: Sent {
     stands_for(sorted, job, notice, row) == stands_for(program, job, notice, row)
   }
 }
