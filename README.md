@@ -43,7 +43,8 @@ line, 2 for a wrong option or a file that can't be read, and 3 if the packs coul
 
 `sent` records what the pack says as sent today, whatever the records say by now. It skips notices that
 it has recorded before, and warns of any that went out late. It exits with 2 for any other file, a pack
-that's dated after today, a folder with no jobs.csv, or `--job`, and with 3 if sent.csv couldn't be saved.
+that's dated after today, a folder with no jobs.csv, or `--job`, and with 3 if sent.csv couldn't be
+saved.
 
 A notice and its late warning are left out if the last of its kind that was sent for that job, to that
 owner or home and under the same name, still holds. It no longer holds if it's:
@@ -54,12 +55,12 @@ owner or home and under the same name, still holds. It no longer holds if it's:
 - advice that was written while the job was planned, and the job is now done
 - advice that's dated before its job's last day, as when the job is reopened
 
-The last notice is the one with the latest `sent` day. Within a day, one that was written after another
-was recorded is the later, so a replacement follows what it replaces. The order of the rows never matters.
-
 A whole new notice is then due, which says that it replaces the old one, and gives its date. It's dated
 today, though hangers and advice keep their usual dates, and it's late by the usual rule. The crew
 sheet always lists every permission and home.
+
+The last notice is the one with the latest `sent` day. Within a day, one that was written after another
+was recorded is the later, so a replacement follows what it replaces. The rows' order never matters.
 
 `plan` and `write` warn of each home in homes.csv whose last shutoff notice or advice called it
 lead-free, if its supply may now have lead:
@@ -163,10 +164,11 @@ The letters' standard health advice is general, so have it checked against your 
   already sent". `sent` takes the whole file, so delete the rows of any pages that you held back.
   Recording that file again would bring them back.
 - **sent.csv can't always show which of a day's notices came last.** The program then assumes the order
-  that calls for a new notice or a warning, so someone may get a notice that they didn't need. Recording
-  it settles the matter. That happens if both packs were written before either was recorded, and with rows and packs
-  from before there were rounds. Those only show that a replacement has a higher `edition` than the
-  notices before it, and it's taken to follow them all, even a stale one that went out later that day.
+  that calls for a new notice or a warning. So someone may get a notice that they didn't need, and
+  recording it settles the matter. That can happen if both packs were written before either was
+  recorded, and with rows and packs from before there were rounds.
+- Those older rows have only their `edition` to go by. A replacement is taken to follow that day's lower
+  editions of the same notice, even a stale one that really went out after it.
 - sent.csv knows a home by its address and city. If you correct those in homes.csv, correct them there
   too, or there's no warning of a wrong "lead-free" that went to the old one.
 - `sent` reads a comment after each page of a pack. Packs from before it existed have none. To record
@@ -258,9 +260,9 @@ Packs, when `write` succeeds:
 Generated towns go through the whole command, and their mailing lists, pages, crew sheets and warnings
 are compared with a slow model's (src/town.tests), through rounds of changing the records, mailing and
 answering (src/office.tests). Another model has one home's mail go out in any order, several packs a
-day, while sent.csv is sorted (src/mailbox.tests). Those and fixed examples cover all of the above, and also: which files
-`sent` takes, which notices it skips or calls late, the warnings about answers, that a home gets no
-notice twice and no advice that it isn't owed, which landlords and neighbors are told, each
+day, while sent.csv is sorted (src/mailbox.tests). Those and fixed examples cover all of the above, and
+also: which files `sent` takes, which notices it skips or calls late, the warnings about answers, that a
+home gets no notice twice and no advice that it isn't owed, which landlords and neighbors are told, each
 notice's exact day (with weekends and holidays), when advice is late, what `plan` prints, the words of
 a warning and the pipes' names in it, the crew sheets and walking order.
 

@@ -1,4 +1,6 @@
 # Reviews
+Since these were written, the bug and gap 1 have been fixed, and so have the wrong folder in gap 9 and
+the rows' order in gap 13. Gaps 2 and 14 now bring a warning. The owner has left the rest as they are.
 
 ## 2027-01-08, at 60d4057
 One bug, and some gaps for the owner to decide. Each was seen in the built program. The cases start

@@ -1,4 +1,4 @@
-// Finds the rows of sent.csv that are about one job and one owner or home.
+// Finds the rows of sent.csv that are about one owner or home, and which of them came last.
 import unicode
 import ./inventory { postal_key }
 import ./notices { NoticeKind }
@@ -98,8 +98,8 @@ fn is_later_edition(notice: Printed, other: Printed) -> Bool {
     and (other.edition > 1 or bears_name(other.summary, notice.summary.to.name))
 }
 
-// Whether the rows show that this notice went out after the other. Of two, neither may. The office
-// can sort its rows, so their positions don't come into it.
+// Whether the rows show that this notice went out after the other. They may show neither order. The
+// office can sort its rows, so their positions don't come into it.
 pub fn follows(row: Sent, other: Sent) -> Bool {
   claim if row.day != other.day { result == (row.day > other.day) }
   claim if row.day == other.day and 0 < row.written_in <= row.recorded_in {
