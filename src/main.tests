@@ -5,28 +5,16 @@ import server/scenarios {
   write_file,
 }
 import ./example { example_files, visible_text }
+import ./loading { Files }
 import ./mailbox { Letter, Records, Step, is_notice_due, may_be_misled }
 import ./office { Office, Round }
+import ./scenes/commands {
+  bullets_in, due_on, lead_warning, mail_packs, pages_in, plan_on, send, unrecorded, with_example,
+  with_files, write_answers, write_example, write_on, write_records, written,
+}
+import ./scenes/houses { ada_and_ben, ada_home, ben_home, example_without, shared_job, two_houses }
 import ./stamps { Stamp, read_stamps }
 import ./town { Mail, Town }
-
-// Runs a test's commands on a machine that has these files in the folder `in`.
-fn with_files(files: Files, scene: fn()) {
-  scenarios.run(
-    main,
-    autostart: false,
-    files: [
-      ("in/rules.txt", files.rules),
-      ("in/owners.csv", files.owners),
-      ("in/sections.csv", files.sections),
-      ("in/homes.csv", files.homes),
-      ("in/jobs.csv", files.jobs),
-    ],
-    scene,
-  )
-}
-
-fn with_example(scene: fn()) { with_files(example_files(), scene) }
 
 const example_plan: Str = embed "../test/example-plan.txt"
 
@@ -116,12 +104,6 @@ test "an unknown job or a missing file exits with 2" with scenarios {
       stderr: "notice-packs: \"in/homes.csv\": no such file or folder\n",
     }
   })
-}
-
-const write_example = "write in --out out --today 2027-01-08"
-
-fn written(name: Str, out: Str = "out") -> Text {
-  read_file("{out}/{name}") else panic("{name} wasn't written")
 }
 
 test "write makes a pack for each day, and a list of what's in them" with scenarios {
@@ -221,15 +203,6 @@ const headings: Map<Text, Text> = Map.of_pairs([
   ("follow-up advice", "What to do after the work"),
 ])
 
-fn pages_in(name: Str, out: Str = "out") -> List<Text> {
-  pack = written(name, out)
-  pack.split_text("<section ").list()[1..].map(page => "<section {page}")
-}
-
-fn bullets_in(page: Str) -> List<Text> {
-  page.split_text("<li>").map(part => copy part.cut('<').0)[1..].sorted()
-}
-
 fn in_words(date: time.Date) -> Text { zone.format("%A, %B %-d, %Y", date.start_of_day()) }
 
 fn expect_page(page: Str, mail: Mail) {
@@ -306,13 +279,6 @@ test "a town's packs hold just the mail that it's owed, in the mailing list's or
     with scenarios {
   town = drawn.with_work_recorded()
   with_files(town.files(), () => { _ = expect_packs(Office { town }, "out") })
-}
-
-fn write_records(files: Files) {
-  write_file("in/owners.csv", files.owners)
-  write_file("in/sections.csv", files.sections)
-  write_file("in/homes.csv", files.homes)
-  write_file("in/jobs.csv", files.jobs)
 }
 
 test "as the records change, the mail that's due and the owners who have signed match the model" (
@@ -427,12 +393,6 @@ fn expect_warnings(stderr: Str, office: Office) {
   for _, warning in missing { expect stderr.contains("warning: {warning}\n") }
 }
 
-fn unrecorded(line: Int, job: Str, status: Str, pipe: Str, material: Str) -> Text {
-  mistake = "job {job} is {status}, but sections.csv gives \"{pipe}\" as {material}"
-  remedies = "record its new material, or move it to cut if it stayed"
-  "jobs.csv:{line}: replace: {mistake}, so {remedies}\n"
-}
-
 test "a town is refused for just the replaced pipes that it lists as lead" (town: Town)
     with scenarios {
   mistakes = town.unrecorded_work()
@@ -462,40 +422,6 @@ test "a job that's marked done can't make lead pipes lead-free" with scenarios {
 
     expect read_file("out/2027-03-17-letters.html") is none
   })
-}
-
-const ada_home = "12,Elm St,,Alder,branch12,ada,owner,Ada Okafor\n"
-const ben_home = "14,Elm St,,Alder,branch14,ben,owner,Ben Reyes\n"
-
-// Two houses on one shared pipe, with each pipe's material, and these rows of jobs.csv.
-fn two_houses(shared_pipe: Str, branch12: Str, branch14: Str, jobs: [Str]) -> Files {
-  Files {
-    rules: """
-      program = Alder Water
-      phone = 555-0100
-      address = 1 Waterworks Rd
-      consent_days = 28
-      consent_return_days = 7
-      shutoff_days = 7
-      hanger_days = 3
-      follow_up_days = 1
-      filter_months = 6
-      """,
-    owners: """
-      owner,name,address,city
-      ada,Ada Okafor,12 Elm St,Alder
-      ben,Ben Reyes,14 Elm St,Alder
-      """,
-    sections: """
-      section,fed_by,material,owner,land_owner
-      main,source,iron,utility,
-      shared,main,{shared_pipe},utility,
-      branch12,shared,{branch12},ada,
-      branch14,shared,{branch14},ben,
-      """,
-    homes: "number,street,unit,city,fed_by,owner,occupancy,resident\n{ada_home}{ben_home}",
-    jobs: "job,status,first_day,last_day,replace,cut\n{jobs.join("\n")}\n",
-  }
 }
 
 test "a done job's pipe that's still on record as lead stops the run" with scenarios {
@@ -541,12 +467,6 @@ test "a lead pipe that stayed can be moved to cut" with scenarios {
         """,
     }
   })
-}
-
-fn example_without(addresses: [Str]) -> Files {
-  homes =
-    example_files().homes.lines().filter(line => not addresses.any(it => line.starts_with(it)))
-  Files { ..example_files(), homes: homes.join("\n") }
 }
 
 test "the office and the crew are told of pipes that lead to no home" with scenarios {
@@ -627,21 +547,6 @@ test "a job that's under way has its crew sheet in today's file" with scenarios 
     expect sheets[1].contains("job J2 Water is off on Tuesday, March 16, 2027")
   })
 }
-
-const shared_job = "J1,planned,2027-03-15,2027-03-16,shared; branch12,"
-
-// Ada and Ben both own the shared pipe, so both are asked.
-fn ada_and_ben() -> Files {
-  var files = two_houses("lead", "lead", "lead", [shared_job])
-  files.sections = files.sections.replace("lead,utility", "lead,ada; ben")
-  files
-}
-
-fn write_on(today: Str, out: Str = "out") {
-  expect run_command("write in --out {out} --today {today}").exit_code == 0
-}
-
-fn send(pack: Str, today: Str) -> CommandResult { run_command("sent in {pack} --today {today}") }
 
 // The day, job, notice, name and address in each row of sent.csv.
 fn sent_rows() -> List<Text> {
@@ -776,20 +681,6 @@ test "two runs at once lose no row, and record none twice" with scenarios {
     write_on("2027-01-08")
     check_concurrent(send_forms, each(send_forms, send_hangers))
   })
-}
-
-fn plan_on(today: Str) -> CommandResult { run_command("plan in --today {today}") }
-
-// Writes the packs, and records those of these days as sent on their days.
-fn mail_packs(today: Str, out: Str, packs: [Str]) {
-  write_on(today, out)
-  for pack in packs { expect send("{out}/{pack}.html", pack[..10]).exit_code == 0 }
-}
-
-fn due_on(today: Str) -> List<Text> {
-  outcome = plan_on(today)
-  expect outcome.exit_code == 0
-  outcome.stdout.lines().filter(line => line.starts_with("  2")).map(line => fields.tidy(line))
 }
 
 test "forms that were sent aren't printed again, or called late, but the crew has them all"
@@ -999,10 +890,6 @@ test "advice that was written ahead of the work is replaced once, when it's done
         == CommandResult { stdout: "J1 (done), 2027-03-15 to 2027-03-18\n" }
     },
   )
-}
-
-fn write_answers(rows: [Text]) {
-  write_file("in/answers.csv", "job,owner,form_date,answer\n{rows.join("\n")}\n")
 }
 
 fn standings_on(today: Str) -> List<Text> {
@@ -1690,10 +1577,6 @@ test "of notices that can't be placed, a replacement names the latest that no lo
     write_on("2027-03-05")
     expect written("2027-03-05-letters.html").contains("shutoff notice dated Tuesday, March 2,")
   })
-}
-
-fn lead_warning(address: Str) -> Text {
-  "warning: {address} was told lead-free, but its supply may have lead\n"
 }
 
 const advice_to_ada: Text = "2027-03-17,J1,follow-up advice,Ada Okafor,12 Elm St,Alder,2027-03-17,,1,2027-03-15,2027-03-16,,no,yes,"
