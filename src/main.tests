@@ -13,6 +13,10 @@ import ./scenes/commands {
   with_files, write_answers, write_example, write_on, write_records, written,
 }
 import ./scenes/houses { ada_and_ben, ada_home, ben_home, example_without, shared_job, two_houses }
+import ./scenes/sent_rows {
+  SentRow, delete_sent_rows, first_forms, form_to_ben, sent_file_text, sent_rows, sort_sent_by,
+  to_ada, to_ben, write_sent,
+}
 import ./stamps { Stamp, read_stamps }
 import ./town { Mail, Town }
 
@@ -306,7 +310,7 @@ test "as the records change, the mail that's due and the owners who have signed 
         office.sent += contents
       }
 
-      if round.sorts_rows { sort_sent_by("notice", is_descending: true) }
+      if round.sorts_rows { sort_sent_by(row => row.notice, is_descending: true) }
       office.take_replies(round)
       if office.answers_file() is some(text) { write_file("in/answers.csv", text) }
     }
@@ -548,12 +552,6 @@ test "a job that's under way has its crew sheet in today's file" with scenarios 
   })
 }
 
-// The day, job, notice, name and address in each row of sent.csv.
-fn sent_rows() -> List<Text> {
-  text = read_file("in/sent.csv") else return []
-  csv.rows(text, ',')[1..].map(cells => cells[..5].join("|"))
-}
-
 test "sent records a pack's notices once, whatever the records now say" with scenarios {
   with_files(ada_and_ben(), () => {
     write_on("2027-01-08")
@@ -566,7 +564,7 @@ test "sent records a pack's notices once, whatever the records now say" with sce
       == CommandResult { stdout: "Recorded 2 notices.\n" }
     expect send("out/2027-02-15-letters.html", "2027-03-13")
       == CommandResult { stdout: "Recorded 0 notices.\n" }
-    expect sent_rows() == [
+    expect sent_rows().map(it => "{it.sent}|{it.job}|{it.notice}|{it.name}|{it.address}") == [
       "2027-02-15|J1|consent form|Ada Okafor|12 Elm St",
       "2027-02-15|J1|consent form|Ben Reyes|14 Elm St",
       "2027-03-12|J1|door hanger|Ben Reyes|14 Elm St",
@@ -657,7 +655,7 @@ test "sent leaves a sent.csv that it can't read alone" with scenarios {
   with_files(ada_and_ben(), () => {
     write_on("2027-01-08")
     expect run_command(send_forms).exit_code == 0
-    damaged = (read_file("in/sent.csv") else panic("it was saved")) + "x\n"
+    damaged = sent_file_text() + "x\n"
     write_file("in/sent.csv", damaged)
     expect run_command(send_hangers) == CommandResult {
       exit_code: 1,
@@ -707,8 +705,7 @@ test "forms that were sent aren't printed again, or called late, but the crew ha
 test "deleting a row forgets its notice, and rows for other jobs are kept" with scenarios {
   with_example(() => {
     mail_packs("2027-01-08", "first", ["2027-01-08-letters", "2027-01-29-letters"])
-    rows = (read_file("in/sent.csv") else panic("it was saved")).lines().map(line => copy line)
-    write_file("in/sent.csv", rows.filter(row => not row.contains("Reyes")).join("\n"))
+    delete_sent_rows(row => row.name.contains("Reyes"))
     write_file(
       "in/jobs.csv",
       example_files().jobs.lines().filter(line => not line.starts_with("OAK")).join("\n"),
@@ -718,17 +715,14 @@ test "deleting a row forgets its notice, and rows for other jobs are kept" with 
 
     mail_packs("2027-02-01", "out", ["2027-02-01-letters"])
     expect not written("2027-02-01-letters.html").contains("replaces")
-    expect sent_rows().size == 5 and sent_rows().count(row => row.contains("OAK-1")) == 2
+    expect sent_rows().size == 5 and sent_rows().count(row => row.job == "OAK-1") == 2
   })
 }
 
 test "a row of sent.csv that can't be read stops the run" with scenarios {
   with_files(ada_and_ben(), () => {
     mail_packs("2027-01-08", "first", ["2027-02-15-letters"])
-    write_file(
-      "in/sent.csv",
-      (read_file("in/sent.csv") else panic("it was saved")).replace("Ben Reyes", ""),
-    )
+    write_file("in/sent.csv", sent_file_text().replace("Ben Reyes", ""))
     expect plan_on("2027-03-01")
       == CommandResult { exit_code: 1, stderr: "sent.csv:3: name: can't be blank\n" }
   })
@@ -791,10 +785,7 @@ test "a stale pack that goes out after a fresh one has to be replaced, however t
     write_file("in/jobs.csv", ada_and_ben().jobs.replace("03-16", "03-17"))
     mail_packs("2027-03-01", "fresh", ["2027-03-08-letters"])
     expect send("stale/2027-03-08-letters.html", "2027-03-09").stdout == "Recorded 2 notices.\n"
-    if each(false, true) {
-      lines = (read_file("in/sent.csv") else panic("it was saved")).lines().map(line => copy line)
-      write_file("in/sent.csv", "{lines[0]}\n{lines[1..].reversed().join("\n")}")
-    }
+    if each(false, true) { write_sent(sent_rows().reversed()) }
 
     expect due_on("2027-03-09").count(line => line.starts_with("2027-03-09 shutoff")) == 2
   })
@@ -944,8 +935,7 @@ test "of two forms with one date, a signature isn't taken to be on the fuller" w
     write_answers(["J1,ben,2027-02-15,signed"])
     expect standings_on("2027-02-20")[1] == "waiting: Ben Reyes"
 
-    rows = (read_file("in/sent.csv") else panic("it was saved")).lines().map(line => copy line)
-    write_file("in/sent.csv", [rows[0], rows[1], rows[3]].join("\n"))
+    delete_sent_rows(row => row.owner == "ben" and row.edition == 1)
     expect standings_on("2027-02-20")[1] == "signed: Ben Reyes"
   })
 }
@@ -1094,29 +1084,14 @@ test "an office records a pack, takes answers, moves the job and then adds to it
   })
 }
 
-const sent_headings = "sent,job,notice,name,address,city,dated,owner,edition,first_day,last_day,hours,planned,said_lead_free,listed"
-
-// Each row gives the first six cells of a notice to a home. Advice is dated after the work, and the
-// rest on the day that it was sent.
-fn sent_text(rows: [Str]) -> Text {
-  "{sent_headings}\n"
-    + rows
-      .map(row => {
-        dated = if row.contains("advice") { "2027-03-17" } else { row[..10] }
-        "{row},{dated},,1,2027-03-15,2027-03-16,,yes,no,\n"
-      })
-      .join("")
-}
-
 test "a shutoff notice is due again if the neighbor notice went out after it" with scenarios {
   with_files(ada_and_ben(), () => {
-    notices = sent_text([
-      "2027-03-05,J1,neighbor notice,Ada Okafor,12 Elm St,Alder",
-      "2027-03-08,J1,shutoff notice,Ben Reyes,14 Elm St,Alder",
-      "2027-03-08,J1,shutoff notice,Ada Okafor,12 Elm St,Alder",
-      "2027-03-09,J1,neighbor notice,Ben Reyes,14 Elm St,Alder",
+    write_sent([
+      to_ada("neighbor notice", "2027-03-05"),
+      to_ben("shutoff notice", "2027-03-08"),
+      to_ada("shutoff notice", "2027-03-08"),
+      to_ben("neighbor notice", "2027-03-09"),
     ])
-    write_file("in/sent.csv", notices)
     mail_packs("2027-02-15", "first", ["2027-02-15-letters"])
     expect plan_on("2027-03-10") == CommandResult {
       stdout: """
@@ -1136,18 +1111,28 @@ test "a shutoff notice is due again if the neighbor notice went out after it" wi
 test "only a neighbor notice for the same job and home that may be later takes a warning back"
     with scenarios {
   title = each("shutoff notice", "door hanger", "follow-up advice")
-  warning = "2027-03-08,J1,{title},Ben Reyes,14 Elm St,Alder"
+  dated = if title == "follow-up advice" { "2027-03-17" } else { "2027-03-08" }
+  notice = SentRow { ..to_ben(title, "2027-03-08"), dated }
+  later = to_ben("neighbor notice", "2027-03-09")
+  respelled = SentRow {
+    ..later,
+    job: "j1",
+    name: "Current resident",
+    address: "14 elm st.",
+    city: "ALDER",
+  }
+
   (neighbor, counts) = each(
-    ("2027-03-07,J1,neighbor notice,Ben Reyes,14 Elm St,Alder", false),
-    ("2027-03-08,J1,neighbor notice,Ben Reyes,14 Elm St,Alder", true),
-    ("2027-03-09,J1,neighbor notice,Ben Reyes,14 Elm St,Alder", true),
-    ("2027-03-09,j1,neighbor notice,Current resident,14 elm st.,ALDER", true),
-    ("2027-03-09,J2,neighbor notice,Ben Reyes,14 Elm St,Alder", false),
-    ("2027-03-09,J1,neighbor notice,Ben Reyes,14 Elm St,Birchwood", false),
+    (to_ben("neighbor notice", "2027-03-07"), false),
+    (to_ben("neighbor notice", "2027-03-08"), true),
+    (later, true),
+    (respelled, true),
+    (SentRow { ..later, job: "J2" }, false),
+    (SentRow { ..later, city: "Birchwood" }, false),
   )
   with_files(ada_and_ben(), () => {
-    for rows in [[neighbor, warning[..]], [warning[..], neighbor]] {
-      write_file("in/sent.csv", sent_text(rows))
+    for rows in [[neighbor, notice], [notice, neighbor]] {
+      write_sent(rows)
       expect due_on("2027-03-10").any(line => line.contains("{title} Ben"))
         == (counts and title != "follow-up advice")
     }
@@ -1305,25 +1290,12 @@ test "a refusal holds the crew back wherever its row is, until it's deleted" wit
   })
 }
 
-fn write_sent(rows: [Text]) {
-  write_file("in/sent.csv", "{sent_headings}\n{rows.join("\n")}\n")
-}
-
-// The forms for `shared_job`.
-const first_forms: List<Text> = [
-  "2027-02-15,J1,consent form,Ada Okafor,12 Elm St,Alder,2027-02-15,ada,1,2027-03-15,2027-03-16,,yes,no,replace shared; replace branch12; enter 12 elm st alder",
-  "2027-02-15,J1,consent form,Ben Reyes,14 Elm St,Alder,2027-02-15,ben,1,2027-03-15,2027-03-16,,yes,no,replace shared",
-]
-
 test "a signature on an older form undoes neither a refusal nor a signature" with scenarios {
   var files = ada_and_ben()
   files.jobs = files.jobs.replace("branch12", "branch12; branch14")
   with_files(files, () => {
-    write_sent(
-      first_forms + [
-        "2027-02-22,J1,consent form,Ben Reyes,14 Elm St,Alder,2027-02-22,ben,2,2027-03-15,2027-03-16,,yes,no,replace shared; replace branch14; enter 14 elm st alder",
-      ]
-    )
+    fuller = form_to_ben("2027-02-22", "replace shared; replace branch14; enter 14 elm st alder")
+    write_sent(first_forms() + [SentRow { ..fuller, edition: 2 }])
     write_answers([
       "J1,ada,2027-02-15,refused", "J1,ada,2027-02-15,signed", "J1,ben,2027-02-22,signed",
       "J1,ben,2027-02-15,signed",
@@ -1346,16 +1318,6 @@ test "a signature on an older form undoes neither a refusal nor a signature" wit
   })
 }
 
-// Saves any sent.csv with its rows in the order of one column, as a spreadsheet would.
-fn sort_sent_by(heading: Str, is_descending: Bool) {
-  rows = csv.rows(read_file("in/sent.csv") else return, ',')
-  column = rows[0].find_where(name => name == heading) else panic("it has that column")
-  var sorted = rows[1..].sorted_by(cells => cells[column]), sheet = csv.Writer.for_programs(',')
-  if is_descending { sorted.reverse() }
-  for cells in rows[..1] + sorted { sheet.write_row(cells) }
-  write_file("in/sent.csv", sheet.take_text())
-}
-
 test "sorting sent.csv doesn't hide that a day's notices were replaced" with scenarios {
   jobs = example_files().jobs
   with_example(() => {
@@ -1364,7 +1326,7 @@ test "sorting sent.csv doesn't hide that a day's notices were replaced" with sce
     ])
     write_file("in/jobs.csv", jobs.replace("03-15,2027-03-16", "03-12,2027-03-12"))
     mail_packs("2027-03-01", "moved", ["2027-03-01-letters"])
-    sort_sent_by("first_day", each(false, true))
+    sort_sent_by(row => row.first_day, each(false, true))
     expect not due_on("2027-03-02").any(line => line.contains(" notice "))
 
     write_file("in/jobs.csv", jobs)
@@ -1384,12 +1346,12 @@ test "nor that a neighbor notice followed a shutoff notice, or was followed by a
     write_file("in/jobs.csv", files.jobs.replace("shared; ", ""))
     mail_packs("2027-03-08", "dropped", ["2027-03-08-letters"])
     write_records(files)
-    sort_sent_by("notice", is_descending)
+    sort_sent_by(row => row.notice, is_descending)
     expect due_on("2027-03-08").filter(line => line.contains("shutoff"))
       == ["2027-03-08 shutoff notice Ben Reyes, 14 Elm St"]
 
     mail_packs("2027-03-08", "again", ["2027-03-08-letters"])
-    sort_sent_by("notice", is_descending)
+    sort_sent_by(row => row.notice, is_descending)
     expect not due_on("2027-03-08").any(line => line.contains("shutoff"))
   })
 }
@@ -1397,15 +1359,15 @@ test "nor that a neighbor notice followed a shutoff notice, or was followed by a
 test "in an older sent.csv, a replacement follows what it replaces" with scenarios {
   files = ada_and_ben()
   with_files(files, () => {
-    rows = [
-      "2027-03-01,J1,shutoff notice,Ben Reyes,14 Elm St,Alder,2027-03-01,,2,2027-03-12,2027-03-12,,yes,no,",
-      "2027-03-01,J1,shutoff notice,Ada Okafor,12 Elm St,Alder,2027-03-01,,2,2027-03-12,2027-03-12,,yes,no,",
-      first_forms[0],
-      first_forms[1],
-      "2027-03-01,J1,shutoff notice,Ben Reyes,14 Elm St,Alder,2027-03-01,,1,2027-03-15,2027-03-16,,yes,no,",
-      "2027-03-01,J1,shutoff notice,Ada Okafor,12 Elm St,Alder,2027-03-01,,1,2027-03-15,2027-03-16,,yes,no,",
-    ]
-    write_sent(rows)
+    notices = [to_ben("shutoff notice", "2027-03-01"), to_ada("shutoff notice", "2027-03-01")]
+    replacements = notices.map(it => SentRow {
+      ..it,
+      edition: 2,
+      first_day: "2027-03-12",
+      last_day: "2027-03-12",
+    })
+
+    write_sent(replacements + first_forms() + notices)
     expect plan_on("2027-03-02") == CommandResult {
       stdout: """
         J1 (planned), 2027-03-15 to 2027-03-16
@@ -1437,10 +1399,10 @@ test "a neighbor notice that an older sent.csv can't place counts as later, unti
     with scenarios {
   with_files(ada_and_ben(), () => {
     write_sent(
-      first_forms + [
-        "2027-03-08,J1,neighbor notice,Ben Reyes,14 Elm St,Alder,2027-03-08,,1,2027-03-15,2027-03-16,,yes,no,",
-        "2027-03-08,J1,shutoff notice,Ben Reyes,14 Elm St,Alder,2027-03-08,,{each(1, 2)},2027-03-15,2027-03-16,,yes,no,",
-        "2027-03-08,J1,shutoff notice,Ada Okafor,12 Elm St,Alder,2027-03-08,,1,2027-03-15,2027-03-16,,yes,no,",
+      first_forms() + [
+        to_ben("neighbor notice", "2027-03-08"),
+        SentRow { ..to_ben("shutoff notice", "2027-03-08"), edition: each(1, 2) },
+        to_ada("shutoff notice", "2027-03-08"),
       ]
     )
     expect plan_on("2027-03-09") == CommandResult {
@@ -1473,7 +1435,7 @@ fn files_for(records: Records) -> Files {
   files
 }
 
-fn rows_for_ben() -> Int { sent_rows().count(row => row.ends_with("14 Elm St")) }
+fn rows_for_ben() -> Int { sent_rows().count(row => row.address == "14 Elm St") }
 
 test "a notice or a warning is due if any order that the mail could have gone in calls for it" (
   start: Records,
@@ -1491,7 +1453,7 @@ test "a notice or a warning is due if any order that the mail could have gone in
       pack = "{today}-letters.html"
       write_records(files_for(records))
       unsorted = run_command("write in --out unsorted{at} --today {today}")
-      sort_sent_by(sent_headings.split(',').list()[step.sorts_by], is_descending: at % 2 == 0)
+      sort_sent_by(row => row.cells()[step.sorts_by], is_descending: at % 2 == 0)
       expect run_command("write in --out out{at} --today {today}") == unsorted
       expect read_file("out{at}/{pack}") == read_file("unsorted{at}/{pack}")
 
@@ -1516,18 +1478,13 @@ test "a notice or a warning is due if any order that the mail could have gone in
   })
 }
 
-// The last two cells of each row of sent.csv.
-fn sent_rounds() -> List<Text> {
-  rows = csv.rows(read_file("in/sent.csv") else panic("it was saved"), ',')
-  rows[1..].map(cells => cells.last_items(2).join("|").trim())
-}
-
 test "each row gives the rounds in which it was written and recorded" with scenarios {
   with_files(ada_and_ben(), () => {
-    write_sent(first_forms)
+    write_sent(first_forms())
     mail_packs("2027-03-01", "first", ["2027-03-08-letters", "2027-03-12-hangers"])
     mail_packs("2027-03-12", "second", ["2027-03-17-letters"])
-    expect sent_rounds() == ["|1", "|1", "2|2", "2|2", "2|3", "2|3", "4|4", "4|4"]
+    expect sent_rows().map(row => row.written_in_round) == [none, none, 2, 2, 2, 2, 4, 4]
+    expect sent_rows().map(row => row.recorded_in_round) == [1, 1, 2, 2, 3, 3, 4, 4]
   })
 }
 
@@ -1541,7 +1498,7 @@ test "a pack from before there were rounds can still be recorded" with scenarios
         """,
     )
     expect send("out/2027-03-01-letters.html", "2027-03-01").stdout == "Recorded 1 notice.\n"
-    expect sent_rounds() == ["0|1"]
+    expect sent_rows().map(row => (row.written_in_round, row.recorded_in_round)) == [(0, 1)]
     expect not due_on("2027-03-01").any(line => line.contains("shutoff notice Sam Idris"))
   })
 }
@@ -1550,7 +1507,7 @@ test "a stale pack that's recorded on the same day as a replacement is replaced 
     with scenarios {
   files = ada_and_ben()
   with_files(files, () => {
-    write_sent(first_forms)
+    write_sent(first_forms())
     write_on("2027-03-08", "stale")
     write_file("in/jobs.csv", files.jobs.replace("03-16", "03-17"))
     mail_packs("2027-03-08", "first", ["2027-03-08-letters"])
@@ -1569,17 +1526,28 @@ test "a stale pack that's recorded on the same day as a replacement is replaced 
 test "of notices that can't be placed, a replacement names the latest that no longer holds"
     with scenarios {
   rows = [("03-01", "03-17"), ("03-02", "03-18"), ("03-03", "03-16")].map(((dated, last_day)) => {
-    "2027-03-04,J1,shutoff notice,Ben Reyes,14 Elm St,Alder,2027-{dated},,1,2027-03-15,2027-{last_day},,yes,no,"
+    SentRow {
+      ..to_ben("shutoff notice", "2027-03-04"),
+      dated: "2027-{dated}",
+      last_day: "2027-{last_day}",
+    }
   })
 
   with_files(ada_and_ben(), () => {
-    write_sent(first_forms + each(rows, rows.reversed()))
+    write_sent(first_forms() + each(rows, rows.reversed()))
     write_on("2027-03-05")
     expect written("2027-03-05-letters.html").contains("shutoff notice dated Tuesday, March 2,")
   })
 }
 
-const advice_to_ada: Text = "2027-03-17,J1,follow-up advice,Ada Okafor,12 Elm St,Alder,2027-03-17,,1,2027-03-15,2027-03-16,,no,yes,"
+fn wrong_advice() -> SentRow {
+  SentRow { ..to_ada("follow-up advice", "2027-03-17"), planned: "no", said_lead_free: "yes" }
+}
+
+// A notice to the same home as `wrong_advice`, with its address spelled another way.
+fn to_same_home(notice: Str, day: Str) -> SentRow {
+  SentRow { ..to_ada(notice, day), address: "12 elm st.", city: "ALDER", planned: "no" }
+}
 
 test "the office is told of a wrong lead-free after its job is closed, in the order of homes.csv"
     with scenarios {
@@ -1588,7 +1556,10 @@ test "the office is told of a wrong lead-free after its job is closed, in the or
   ])
   files.sections = files.sections.replace("iron", "lead")
   with_files(files, () => {
-    write_sent([advice_to_ada.replace("Ada Okafor,12", "Ben Reyes,14"), advice_to_ada])
+    write_sent([
+      SentRow { ..wrong_advice(), name: "Ben Reyes", address: "14 Elm St" },
+      wrong_advice(),
+    ])
     expect run_command("{each("plan in", "write in --out out")} --today 2027-04-01")
       == CommandResult {
         stdout: "There are no open jobs.\n",
@@ -1602,7 +1573,7 @@ test "and after a correction takes the home out of its job" with scenarios {
   files.sections = files.sections.replace("branch12,shared", "branch12,main")
   files.homes = files.homes.replace("branch12", "shared")
   with_files(files, () => {
-    write_sent([advice_to_ada])
+    write_sent([wrong_advice()])
     expect plan_on("2027-03-18") == CommandResult {
       stdout: "J1 (done), 2027-03-15 to 2027-03-16\n",
       stderr: "warning: J1: no home on record gets its water through branch12\n"
@@ -1636,28 +1607,23 @@ test "that warning outlasts --job and a replacement that's due, and is on no pag
   })
 }
 
-// The day, job, notice and name of a row for 12 Elm St, its edition, and whether it said lead-free.
-fn row_for_12_elm(start: Str, edition: Int, said: Str) -> Text {
-  "{start},12 elm st.,ALDER,{start[..10]},,{edition},2027-03-15,2027-03-16,,no,{said},"
-}
-
 test "only a shutoff notice or advice that's known to be later ends that warning" with scenarios {
-  (start, edition, said, warns) = each(
-    ("2027-03-18,J2,shutoff notice,Lee Chan", 1, "no", false),
-    ("2027-03-18,J2,follow-up advice,Lee Chan", 1, "no", false),
-    ("2027-03-18,J2,shutoff notice,Lee Chan", 1, "yes", true),
-    ("2027-03-18,J1,door hanger,Ada Okafor", 1, "no", true),
-    ("2027-03-18,J1,neighbor notice,Ada Okafor", 1, "no", true),
-    ("2027-03-16,J1,follow-up advice,Ada Okafor", 2, "no", true),
-    ("2027-03-17,J1,follow-up advice,Ada Okafor", 2, "no", false),
-    ("2027-03-17,J1,follow-up advice,Ada Okafor", 1, "no", true),
-    ("2027-03-17,J1,follow-up advice,Lee Chan", 2, "no", true),
-    ("2027-03-17,J1,shutoff notice,Ada Okafor", 2, "no", true),
-    ("2027-03-17,J2,follow-up advice,Ada Okafor", 2, "no", true),
+  (day, job, notice, name, edition, said_lead_free, warns) = each(
+    ("2027-03-18", "J2", "shutoff notice", "Lee Chan", 1, "no", false),
+    ("2027-03-18", "J2", "follow-up advice", "Lee Chan", 1, "no", false),
+    ("2027-03-18", "J2", "shutoff notice", "Lee Chan", 1, "yes", true),
+    ("2027-03-18", "J1", "door hanger", "Ada Okafor", 1, "no", true),
+    ("2027-03-18", "J1", "neighbor notice", "Ada Okafor", 1, "no", true),
+    ("2027-03-16", "J1", "follow-up advice", "Ada Okafor", 2, "no", true),
+    ("2027-03-17", "J1", "follow-up advice", "Ada Okafor", 2, "no", false),
+    ("2027-03-17", "J1", "follow-up advice", "Ada Okafor", 1, "no", true),
+    ("2027-03-17", "J1", "follow-up advice", "Lee Chan", 2, "no", true),
+    ("2027-03-17", "J1", "shutoff notice", "Ada Okafor", 2, "no", true),
+    ("2027-03-17", "J2", "follow-up advice", "Ada Okafor", 2, "no", true),
   )
-  rows = [advice_to_ada, row_for_12_elm(start, edition, said)]
+  other = SentRow { ..to_same_home(notice, day), job, name, edition, said_lead_free }
   with_files(two_houses("lead", "lead", "lead", []), () => {
-    for in_order in [rows.map(row => row), rows.reversed()] {
+    for in_order in [[wrong_advice(), other], [other, wrong_advice()]] {
       write_sent(in_order)
       expect plan_on("2027-04-01").stderr
         == if warns { lead_warning("12 Elm St, Alder") } else { "" }
@@ -1668,14 +1634,15 @@ test "only a shutoff notice or advice that's known to be later ends that warning
 test "so does a higher edition than another name's replacement, or a corrected cell"
     with scenarios {
   with_files(two_houses("lead", "lead", "lead", []), () => {
-    wrong = row_for_12_elm("2027-03-17,J1,follow-up advice,Ada Okafor", 2, "yes")
+    advice = to_same_home("follow-up advice", "2027-03-17")
+    wrong = SentRow { ..advice, edition: 2, said_lead_free: "yes" }
     write_sent([wrong])
     expect plan_on("2027-04-01").stderr == lead_warning("12 Elm St, Alder")
 
-    write_sent([row_for_12_elm("2027-03-17,J1,follow-up advice,Lee Chan", 3, "no"), wrong])
+    write_sent([SentRow { ..advice, name: "Lee Chan", edition: 3 }, wrong])
     expect plan_on("2027-04-01").stderr == ""
 
-    write_sent([wrong.replace("yes", "no")])
+    write_sent([SentRow { ..wrong, said_lead_free: "no" }])
     expect plan_on("2027-04-01").stderr == ""
   })
 }
@@ -1707,8 +1674,17 @@ test "advice holds if it's dated on its job's last day, and not if it's only sen
     two_houses("lead", "copper", "copper", ["J1,done,2027-06-14,2027-06-15,branch12; branch14,"])
   with_files(files, () => {
     write_sent([
-      "{each("2027-03-17", "2027-06-16")},J1,follow-up advice,Ada Okafor,12 Elm St,Alder,2027-03-17,,1,2027-03-15,2027-03-16,,no,no,",
-      "2027-06-15,J1,follow-up advice,Ben Reyes,14 Elm St,Alder,2027-06-15,,1,2027-06-14,2027-06-14,,no,no,",
+      SentRow {
+        ..to_ada("follow-up advice", "2027-03-17"),
+        sent: each("2027-03-17", "2027-06-16"),
+        planned: "no",
+      },
+      SentRow {
+        ..to_ben("follow-up advice", "2027-06-15"),
+        first_day: "2027-06-14",
+        last_day: "2027-06-14",
+        planned: "no",
+      },
     ])
     expect run_command("write in --out out --today 2027-06-16")
       == CommandResult { stdout: "2027-06-16-letters.html: 1 letter\n" }
