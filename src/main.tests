@@ -24,7 +24,7 @@ const example_plan: Str = embed "../test/example-plan.txt"
 
 test "plan lists the example's notices" with scenarios {
   with_example(() => {
-    expect run_command("plan in --today 2027-01-08") == CommandResult { stdout: example_plan }
+    expect plan_on("2027-01-08") == CommandResult { stdout: example_plan }
   })
 }
 
@@ -55,7 +55,7 @@ test "--job can be repeated, and naming a job twice doesn't double its mail" wit
 
 test "without --today, the plan starts from the machine's date" with scenarios {
   with_example(() => {
-    expect run_command("plan in") == run_command("plan in --today {time.date(Clock.now())}")
+    expect run_command("plan in") == plan_on("{time.date(Clock.now())}")
   })
 }
 
@@ -66,15 +66,14 @@ test "a run with only closed jobs says so" with scenarios {
       "in/jobs.csv",
       example_files().jobs.replace("planned", "done").replace("done", "closed"),
     )
-    expect run_command("plan in --today 2027-04-01")
-      == CommandResult { stdout: "There are no open jobs.\n" }
+    expect plan_on("2027-04-01") == CommandResult { stdout: "There are no open jobs.\n" }
   })
 }
 
 test "a name can't send commands to the terminal" with scenarios {
   with_example(() => {
     write_file("in/homes.csv", example_files().homes.replace("Jo Park", "Jo\u{1b}[2JPark"))
-    listing = run_command("plan in --today 2027-01-08").stdout
+    listing = plan_on("2027-01-08").stdout
     expect listing.contains("[2JPark, 5 Oak Ave") and not listing.contains("\u{1b}")
   })
 }
@@ -90,7 +89,7 @@ test "a mistake in the records writes no packs, even if it's in another job" wit
 test "a mistake in the records exits with 1" with scenarios {
   with_example(() => {
     write_file("in/jobs.csv", example_files().jobs.replace("elm-12", "elm-21"))
-    expect run_command("plan in --today 2027-01-08") == CommandResult {
+    expect plan_on("2027-01-08") == CommandResult {
       exit_code: 1,
       stderr: "jobs.csv:3: replace: \"elm-21\" isn't in sections.csv\n",
     }
@@ -350,7 +349,7 @@ fn expect_crew_sheet(sheet: Str, job: Str, office: Office) {
 }
 
 fn expect_plan(office: Office) {
-  outcome = run_command("plan in --today {office.date()}")
+  outcome = plan_on("{office.date()}")
   expect outcome.exit_code == 0
 
   var listed = List<Text>(), standings = List<Text>(), job = ""
@@ -432,7 +431,7 @@ test "a done job's pipe that's still on record as lead stops the run" with scena
   files =
     two_houses("copper", "lead", "copper", ["J1,done,2027-03-15,2027-03-16,shared; branch12,"])
   with_files(files, () => {
-    expect run_command("plan in --today 2027-03-17")
+    expect plan_on("2027-03-17")
       == CommandResult { exit_code: 1, stderr: unrecorded(2, "J1", "done", "branch12", "lead") }
   })
 }
@@ -462,7 +461,7 @@ test "each pipe whose new material isn't recorded gets a line, and nothing is wr
 test "a lead pipe that stayed can be moved to cut" with scenarios {
   files = two_houses("copper", "lead", "copper", ["J1,done,2027-03-15,2027-03-16,shared,branch12"])
   with_files(files, () => {
-    expect run_command("plan in --today 2027-03-17") == CommandResult {
+    expect plan_on("2027-03-17") == CommandResult {
       stdout: """
         J1 (done), 2027-03-15 to 2027-03-16
           2027-03-17  follow-up advice  Ben Reyes, 14 Elm St
@@ -491,7 +490,7 @@ test "a pipe below the work that leads to no home changes no notice" with scenar
     two_houses("lead", "lead", "copper", ["J1,planned,2027-03-15,2027-03-16,shared; branch12,"])
   files.homes = files.homes.replace(ben_home, "")
   with_files(files, () => {
-    expect run_command("plan in --today 2027-01-08") == CommandResult {
+    expect plan_on("2027-01-08") == CommandResult {
       stdout: """
         J1 (planned), 2027-03-15 to 2027-03-16
           2027-02-15  consent form      Ada Okafor, 12 Elm St
@@ -509,7 +508,7 @@ test "a done job is warned of a missing home, and a closed one isn't" with scena
   var files = two_houses("copper", "copper", "copper", ["J1,done,2027-03-15,2027-03-16,branch12,"])
   files.homes = files.homes.replace(ada_home, "")
   with_files(files, () => {
-    expect run_command("plan in --today 2027-03-17") == CommandResult {
+    expect plan_on("2027-03-17") == CommandResult {
       stdout: "J1 (done), 2027-03-15 to 2027-03-16\n",
       stderr: "warning: J1: no home on record gets its water through branch12\n",
     }
@@ -702,7 +701,8 @@ test "forms that were sent aren't printed again, or called late, but the crew ha
   })
 }
 
-test "deleting a row forgets its notice, and rows for other jobs are kept" with scenarios {
+test "deleting a row of sent.csv forgets its notice, and rows for other jobs are kept"
+    with scenarios {
   with_example(() => {
     mail_packs("2027-01-08", "first", ["2027-01-08-letters", "2027-01-29-letters"])
     delete_sent_rows(row => row.name.contains("Reyes"))
@@ -969,7 +969,8 @@ test "every mistake in answers.csv is reported, even in a row that's overruled" 
   })
 }
 
-test "the crew is held back until all have signed, and these warnings come last" with scenarios {
+test "the crew is held back until all have signed, and answers end a job's warnings"
+    with scenarios {
   with_files(example_without(["16,Elm St"]), () => {
     mail_packs("2027-01-08", "first", ["2027-01-29-letters"])
     write_answers(["ELM-1,birch,2027-01-29,refused", "ELM-1,okafor,2027-01-29,signed"])
@@ -1204,7 +1205,7 @@ test "a mail_vacant that's neither yes nor no stops the run" with scenarios {
   })
 }
 
-test "a dropped letter isn't printed, listed or counted, and is due once someone moves in"
+test "an empty house's neighbor notice isn't printed, listed or counted until someone moves in"
     with scenarios {
   files = street_with_empty_house("mail_vacant = no")
   with_files(files, () => {
@@ -1336,7 +1337,7 @@ test "sorting sent.csv doesn't hide that a day's notices were replaced" with sce
   })
 }
 
-test "nor that a neighbor notice followed a shutoff notice, or was followed by a new one"
+test "sorting sent.csv doesn't hide whether a shutoff notice or a neighbor notice came last"
     with scenarios {
   var files = ada_and_ben()
   files.rules += "\nneighbor_distance = 2"
@@ -1478,7 +1479,7 @@ test "a notice or a warning is due if any order that the mail could have gone in
   })
 }
 
-test "each row gives the rounds in which it was written and recorded" with scenarios {
+test "each row of sent.csv gives the rounds in which it was written and recorded" with scenarios {
   with_files(ada_and_ben(), () => {
     write_sent(first_forms())
     mail_packs("2027-03-01", "first", ["2027-03-08-letters", "2027-03-12-hangers"])
@@ -1568,7 +1569,8 @@ test "the office is told of a wrong lead-free after its job is closed, in the or
   })
 }
 
-test "and after a correction takes the home out of its job" with scenarios {
+test "the office is told of a wrong lead-free after a correction takes the home out of its job"
+    with scenarios {
   var files = two_houses("lead", "copper", "lead", ["J1,done,2027-03-15,2027-03-16,branch12,"])
   files.sections = files.sections.replace("branch12,shared", "branch12,main")
   files.homes = files.homes.replace("branch12", "shared")
@@ -1582,7 +1584,8 @@ test "and after a correction takes the home out of its job" with scenarios {
   })
 }
 
-test "that warning outlasts --job and a replacement that's due, and is on no page" with scenarios {
+test "the lead-free warning outlasts --job and a replacement that's due, and is on no page"
+    with scenarios {
   var files = example_files()
   files.homes = files.homes.replace("11,Elm St,,", "11,Elm St,Apt 1,")
   files.jobs = files.jobs.replace("elm-tap; elm-shared; elm-12", "elm-11")
@@ -1607,7 +1610,8 @@ test "that warning outlasts --job and a replacement that's due, and is on no pag
   })
 }
 
-test "only a shutoff notice or advice that's known to be later ends that warning" with scenarios {
+test "only a shutoff notice or advice that's known to be later ends the lead-free warning"
+    with scenarios {
   (day, job, notice, name, edition, said_lead_free, warns) = each(
     ("2027-03-18", "J2", "shutoff notice", "Lee Chan", 1, "no", false),
     ("2027-03-18", "J2", "follow-up advice", "Lee Chan", 1, "no", false),
@@ -1631,7 +1635,7 @@ test "only a shutoff notice or advice that's known to be later ends that warning
   })
 }
 
-test "so does a higher edition than another name's replacement, or a corrected cell"
+test "the lead-free warning ends with a later replacement to another name, or a corrected cell"
     with scenarios {
   with_files(two_houses("lead", "lead", "lead", []), () => {
     advice = to_same_home("follow-up advice", "2027-03-17")

@@ -63,7 +63,7 @@ test "a row reads back as it was written" (kind: NoticeKind, text: Text, flag: B
   expect tidy(text).is_empty() or reads_back(kind, tidy(text), flag)
 }
 
-test "so does one that a spreadsheet would run or change" {
+test "a row that a spreadsheet would run or change reads back as it was written" {
   word = each("=1+1", "'=1", "007", "'007", "3-4", "-x", "a, @b", "a;=b", "true", "'tis", "\"")
   expect reads_back(each(NoticeKind.consent, :hanger), word, true)
 }
