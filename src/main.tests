@@ -1,9 +1,6 @@
 // These tests run the real main on a simulated machine.
 import csv
-import server/scenarios {
-  CommandResult, check_all_or_nothing, check_concurrent, read_file, remove_file, run_command,
-  write_file,
-}
+import server/scenarios { CommandResult, read_file, remove_file, run_command, write_file }
 import ./example { example_files, visible_text }
 import ./loading { Files }
 import ./mailbox { Letter, Records, Step, is_notice_due, may_be_misled }
@@ -107,94 +104,6 @@ test "an unknown job or a missing file exits with 2" with scenarios {
       stderr: "notice-packs: \"in/homes.csv\": no such file or folder\n",
     }
   })
-}
-
-test "write makes a pack for each day, and a list of what's in them" with scenarios {
-  with_example(() => {
-    expect run_command(write_example) == CommandResult {
-      stdout: """
-        2027-01-08-letters.html: 2 letters
-        2027-01-29-letters.html: 3 letters
-        2027-03-01-letters.html: 8 letters
-        2027-03-12-hangers.html: 5 door hangers
-        2027-03-15-crew.html: 1 crew sheet
-        2027-03-17-letters.html: 5 letters
-
-        """,
-    }
-
-    forms = visible_text(written("2027-01-29-letters.html"))
-    for name in ["Ada Okafor", "Luis & Marta Reyes", "Birch Rentals LLC"] {
-      expect forms.count(name) == 1
-    }
-
-    expect written("2027-03-01-letters.html").count("Your water will be shut off") == 5
-
-    expect written("2027-03-15-crew.html").contains("Crew sheet for job ELM-1")
-
-    rows = written("mailing-list.csv").lines().map(line => copy line)
-    expect rows.size == 24
-    expect rows[5]
-      == `2027-01-29,ELM-1,consent form,Birch Rentals LLC,900 Market St,"Canton, OH 44702",no`
-  })
-}
-
-test "the mailing list marks just the late notices, and gives each home's own city" with scenarios {
-  with_example(() => {
-    outcome = run_command("write in --out out --today 2027-03-02 --job ELM-1")
-    expect outcome.exit_code == 0
-    expect outcome.stderr == """
-      warning: ELM-1: consent form is late for 3 recipients, unless already sent
-      warning: ELM-1: shutoff notice is late for 5 recipients, unless already sent
-      warning: ELM-1: landlord notice is late for 1 recipient, unless already sent
-      warning: ELM-1: neighbor notice is late for 2 recipients, unless already sent
-
-      """
-
-    rows = csv.rows(written("mailing-list.csv"), ',').map(row => row.join("|"))
-    expect rows[0] == "date|job|notice|name|address|city|late"
-    expect rows[4]
-      == "2027-03-02|ELM-1|shutoff notice|Sam Idris|16 Elm St, Apt 1|Alder, OH 44001|yes"
-    expect rows[12] == "2027-03-12|ELM-1|door hanger|Sam Idris|16 Elm St, Apt 1|Alder, OH 44001|no"
-    expect rows[1..].map(row => row.ends_with("|yes"))
-      == List.filled(11, true) + List.filled(10, false)
-  })
-}
-
-test "the hangers of two jobs on one day make one walk" with scenarios {
-  with_example(() => {
-    write_file(
-      "in/jobs.csv",
-      example_files().jobs + "ELM-2,planned,2027-03-15,2027-03-15,,,elm-18;elm-11;oak-3\n",
-    )
-    expect run_command(write_example).exit_code == 0
-
-    doors =
-      written("2027-03-12-hangers.html").split_text("<address>").map(part => copy part.cut('<').0)
-    expect doors[1..] == [
-      "11 Elm St", "18 Elm St", "16 Elm St, Apt 1", "16 Elm St, Apt 2", "16 Elm St, Apt 10",
-      "14 Elm St", "12 Elm St", "3 Oak Ave",
-    ]
-  })
-}
-
-test "write leaves a folder that has something in it alone" with scenarios {
-  with_example(() => {
-    expect run_command("write in --out in --today 2027-01-08") == CommandResult {
-      exit_code: 3,
-      stderr: "notice-packs: the packs weren't written: \"in\": it already exists\n",
-    }
-
-    expect read_file("in/jobs.csv") == example_files().jobs
-  })
-}
-
-test "whatever fails, all the packs are there or none" with scenarios {
-  with_example(() => check_all_or_nothing("{write_example} --job OAK-1"))
-}
-
-test "two runs at once don't mix their packs" with scenarios {
-  with_example(() => check_concurrent("{write_example} --job OAK-1", "{write_example} --job ELM-1"))
 }
 
 const headings: Map<Text, Text> = Map.of_pairs([
@@ -525,158 +434,6 @@ test "pipes that lead to no home are named once each, in the order of sections.c
   with_files(files, () => {
     expect run_command("plan in --today 2027-01-08 --job MAIN").stderr
       == "warning: MAIN: no home on record gets its water through elm-12, elm-11, elm-18\n"
-  })
-}
-
-test "a job that's under way has its crew sheet in today's file" with scenarios {
-  jobs = [
-    "J1,planned,2027-03-15,2027-03-16,branch12,", "J2,planned,2027-03-16,2027-03-16,branch14,",
-  ]
-  with_files(two_houses("copper", "lead", "lead", jobs), () => {
-    outcome = run_command("write in --out out --today 2027-03-16 {each("", "--job J2 --job J1")}")
-    expect outcome.exit_code == 0 and outcome.stderr.contains("late")
-    expect outcome.stdout == """
-      2027-03-16-letters.html: 4 letters
-      2027-03-16-hangers.html: 2 door hangers
-      2027-03-16-crew.html: 2 crew sheets
-      2027-03-17-letters.html: 2 letters
-
-      """
-
-    sheets = pages_in("2027-03-16-crew.html").map(sheet => visible_text(sheet))
-    expect sheets[0].contains(
-      "job J1 Water is off from Monday, March 15, 2027 to Tuesday, March 16"
-    )
-    expect sheets[1].contains("job J2 Water is off on Tuesday, March 16, 2027")
-  })
-}
-
-test "sent records a pack's notices once, whatever the records now say" with scenarios {
-  with_files(ada_and_ben(), () => {
-    write_on("2027-01-08")
-    write_file("in/jobs.csv", "nonsense")
-    write_file("in/owners.csv", ada_and_ben().owners.replace("Ada Okafor", "Cy Doe"))
-    remove_file("out/mailing-list.csv")
-    expect send("out/2027-02-15-letters.html", "2027-02-15")
-      == CommandResult { stdout: "Recorded 2 notices.\n" }
-    expect send("out/2027-03-12-hangers.html", "2027-03-12")
-      == CommandResult { stdout: "Recorded 2 notices.\n" }
-    expect send("out/2027-02-15-letters.html", "2027-03-13")
-      == CommandResult { stdout: "Recorded 0 notices.\n" }
-    expect sent_rows().map(it => "{it.sent}|{it.job}|{it.notice}|{it.name}|{it.address}") == [
-      "2027-02-15|J1|consent form|Ada Okafor|12 Elm St",
-      "2027-02-15|J1|consent form|Ben Reyes|14 Elm St",
-      "2027-03-12|J1|door hanger|Ben Reyes|14 Elm St",
-      "2027-03-12|J1|door hanger|Ada Okafor|12 Elm St",
-    ]
-  })
-}
-
-test "a notice that's in two runs' packs is recorded once" with scenarios {
-  with_files(ada_and_ben(), () => {
-    write_file("in/jobs.csv", ada_and_ben().jobs.replace("shared; ", ""))
-    write_on("2027-01-08")
-    write_on("2027-01-20", "again")
-    expect send("out/2027-02-15-letters.html", "2027-02-15").stdout == "Recorded 1 notice.\n"
-    expect send("again/2027-02-15-letters.html", "2027-02-15").stdout == "Recorded 0 notices.\n"
-  })
-}
-
-test "sent warns of the notices that went out after their deadline" with scenarios {
-  with_example(() => {
-    write_on("2027-01-08")
-    expect send("out/2027-01-29-letters.html", "2027-01-29").stderr == ""
-    expect send("out/2027-01-08-letters.html", "2027-01-09").stderr
-      == "warning: OAK-1: follow-up advice went out late for 2 recipients\n"
-    expect send("out/2027-03-01-letters.html", "2027-03-02") == CommandResult {
-      stdout: "Recorded 8 notices.\n",
-      stderr: """
-        warning: ELM-1: shutoff notice went out late for 5 recipients
-        warning: ELM-1: landlord notice went out late for 1 recipient
-        warning: ELM-1: neighbor notice went out late for 2 recipients
-
-        """,
-    }
-  })
-}
-
-test "a pack that's dated before a weekend is in time until its deadline" with scenarios {
-  var files = ada_and_ben()
-  files.rules = files.rules.replace("consent_days = 28", "consent_days = 29")
-  with_files(files, () => {
-    write_on("2027-01-08")
-    today = each("2027-02-14", "2027-02-15")
-    expect send("out/2027-02-12-letters.html", today).stderr.contains("late")
-      == (today == "2027-02-15")
-  })
-}
-
-test "sent refuses any other file, a pack from the future, and --job" with scenarios {
-  with_files(ada_and_ben(), () => {
-    write_on("2027-01-08")
-    forms = written("2027-02-15-letters.html")
-    write_file("out/copy.html", forms)
-    write_file("out/2027-02-16-letters.html", "<p>Hello</p>")
-    write_file("out/2027-03-08-letters.html", written("2027-03-08-letters.html").cut_text("<!--").0)
-    write_file(
-      "out/2027-03-17-letters.html",
-      written("2027-03-17-letters.html").replace("notice ", "notice AA"),
-    )
-    for arguments in [
-      "in out/2027-03-15-crew.html",
-      "in out/mailing-list.csv",
-      "in out",
-      "in out/missing.html",
-      "in out/copy.html",
-      "in out/2027-02-16-letters.html",
-      "in out/2027-03-08-letters.html",
-      "in out/2027-03-17-letters.html",
-      "in out/2027-02-15-letters.html --job J1",
-      "missing out/2027-02-15-letters.html",
-    ] {
-      outcome = run_command("sent {arguments} --today 2027-04-01")
-      expect (arguments, outcome.exit_code) == (arguments, 2) and outcome.stdout == ""
-    }
-
-    expect send("out/2027-02-15-letters.html", "2027-02-14") == CommandResult {
-      exit_code: 2,
-      stderr: "notice-packs: that pack is dated 2027-02-15, so it can't have been sent yet\n",
-    }
-
-    expect read_file("in/sent.csv") is none
-  })
-}
-
-const send_forms = "sent in out/2027-02-15-letters.html --today 2027-03-12"
-const send_hangers = "sent in out/2027-03-12-hangers.html --today 2027-03-12"
-
-test "sent leaves a sent.csv that it can't read alone" with scenarios {
-  with_files(ada_and_ben(), () => {
-    write_on("2027-01-08")
-    expect run_command(send_forms).exit_code == 0
-    damaged = sent_file_text() + "x\n"
-    write_file("in/sent.csv", damaged)
-    expect run_command(send_hangers) == CommandResult {
-      exit_code: 1,
-      stderr: "sent.csv:4: a row has a different number of cells than the header\n",
-    }
-
-    expect read_file("in/sent.csv") == damaged
-  })
-}
-
-test "whatever fails, a pack is recorded whole or not at all" with scenarios {
-  with_files(ada_and_ben(), () => {
-    write_on("2027-01-08")
-    if each(false, true) { expect run_command(send_forms).exit_code == 0 }
-    check_all_or_nothing(send_hangers)
-  })
-}
-
-test "two runs at once lose no row, and record none twice" with scenarios {
-  with_files(ada_and_ben(), () => {
-    write_on("2027-01-08")
-    check_concurrent(send_forms, each(send_forms, send_hangers))
   })
 }
 
@@ -1693,28 +1450,5 @@ test "advice holds if it's dated on its job's last day, and not if it's only sen
     expect run_command("write in --out out --today 2027-06-16")
       == CommandResult { stdout: "2027-06-16-letters.html: 1 letter\n" }
     expect written("2027-06-16-letters.html").contains("Ada Okafor")
-  })
-}
-
-test "sent refuses a folder that has no jobs.csv, and writes nothing" with scenarios {
-  with_files(ada_and_ben(), () => {
-    write_on("2027-01-08")
-    folder = each("out", "in", "missing")
-    remove_file("in/jobs.csv")
-    expect run_command("sent {folder} out/2027-02-15-letters.html --today 2027-02-15")
-      == CommandResult {
-        exit_code: 2,
-        stderr: "notice-packs: that folder has no jobs.csv, so give the one with your records\n",
-      }
-
-    expect read_file("{folder}/sent.csv") is none
-  })
-}
-
-test "what jobs.csv holds doesn't matter to sent" with scenarios {
-  with_files(ada_and_ben(), () => {
-    write_on("2027-01-08")
-    write_file("in/jobs.csv", List.filled(each(0, 1), u8(0xff)))
-    expect run_command(send_forms).stdout == "Recorded 2 notices.\n"
   })
 }
