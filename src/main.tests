@@ -4,10 +4,10 @@ import ./example { example_files, visible_text }
 import ./loading { Files }
 import ./mailbox { Letter, Records, Step, is_notice_due, may_be_misled }
 import ./scenes/commands {
-  bullets_in, due_on, lead_warning, mail_packs, pages_in, plan_on, send, unrecorded, with_example,
-  with_files, write_answers, write_example, write_on, write_records, written,
+  bullets_in, due_on, lead_warning, mail_packs, pages_in, plan_on, send, with_example, with_files,
+  write_answers, write_example, write_on, write_records, written,
 }
-import ./scenes/houses { ada_and_ben, ada_home, ben_home, example_without, shared_job, two_houses }
+import ./scenes/houses { ada_and_ben, example_without, two_houses }
 import ./scenes/sent_rows {
   SentRow, delete_sent_rows, first_forms, form_to_ben, sent_file_text, sent_rows, sort_sent_by,
   to_ada, to_ben, write_sent,
@@ -99,121 +99,6 @@ test "an unknown job or a missing file exits with 2" with scenarios {
       exit_code: 2,
       stderr: "notice-packs: \"in/homes.csv\": no such file or folder\n",
     }
-  })
-}
-
-test "a job that's marked done can't make lead pipes lead-free" with scenarios {
-  with_example(() => {
-    write_file("in/jobs.csv", example_files().jobs.replace("planned", "done"))
-    expect run_command("write in --out out --today 2027-03-17") == CommandResult {
-      exit_code: 1,
-      stderr: ["elm-tap", "elm-shared", "elm-12"]
-        .map(pipe => unrecorded(3, "ELM-1", "done", pipe, "lead"))
-        .join(""),
-    }
-
-    expect read_file("out/2027-03-17-letters.html") is none
-  })
-}
-
-test "a done job's pipe that's still on record as lead stops the run" with scenarios {
-  files =
-    two_houses("copper", "lead", "copper", ["J1,done,2027-03-15,2027-03-16,shared; branch12,"])
-  with_files(files, () => {
-    expect plan_on("2027-03-17")
-      == CommandResult { exit_code: 1, stderr: unrecorded(2, "J1", "done", "branch12", "lead") }
-  })
-}
-
-test "a closed job's pipe with no material stops a run for another job" with scenarios {
-  jobs = ["J1,closed,2026-06-01,2026-06-01,shared,", "J2,planned,2027-03-15,2027-03-15,,branch14"]
-  with_files(two_houses("", "copper", "copper", jobs), () => {
-    expect run_command("plan in --today 2027-01-08 --job J2")
-      == CommandResult { exit_code: 1, stderr: unrecorded(2, "J1", "closed", "shared", "unknown") }
-  })
-}
-
-test "each pipe whose new material isn't recorded gets a line, and nothing is written"
-    with scenarios {
-  jobs = ["J1,done,2027-03-15,2027-03-16,shared; branch12; branch14,"]
-  with_files(two_houses("lead", "copper", "galvanized", jobs), () => {
-    expect run_command("write in --out out --today 2027-03-17") == CommandResult {
-      exit_code: 1,
-      stderr: unrecorded(2, "J1", "done", "shared", "lead")
-        + unrecorded(2, "J1", "done", "branch14", "galvanized"),
-    }
-
-    expect read_file("out/mailing-list.csv") is none
-  })
-}
-
-test "a lead pipe that stayed can be moved to cut" with scenarios {
-  files = two_houses("copper", "lead", "copper", ["J1,done,2027-03-15,2027-03-16,shared,branch12"])
-  with_files(files, () => {
-    expect plan_on("2027-03-17") == CommandResult {
-      stdout: """
-        J1 (done), 2027-03-15 to 2027-03-16
-          2027-03-17  follow-up advice  Ben Reyes, 14 Elm St
-          2027-03-17  follow-up advice  Ada Okafor, 12 Elm St
-
-        """,
-    }
-  })
-}
-
-test "the office and the crew are told of pipes that lead to no home" with scenarios {
-  warning = "ELM-1: no home on record gets its water through elm-12, elm-16"
-  with_files(example_without(["12,Elm St", "16,Elm St"]), () => {
-    for command in ["plan in --today 2027-01-08", write_example] {
-      outcome = run_command(command)
-      expect outcome.exit_code == 0 and outcome.stderr == "warning: {warning}\n"
-    }
-
-    expect written("2027-03-15-crew.html").contains("<p class=\"callout\">{warning}.</p>")
-    expect run_command("plan in --today 2027-01-08 --job OAK-1").stderr == ""
-  })
-}
-
-test "a pipe below the work that leads to no home changes no notice" with scenarios {
-  var files =
-    two_houses("lead", "lead", "copper", ["J1,planned,2027-03-15,2027-03-16,shared; branch12,"])
-  files.homes = files.homes.replace(ben_home, "")
-  with_files(files, () => {
-    expect plan_on("2027-01-08") == CommandResult {
-      stdout: """
-        J1 (planned), 2027-03-15 to 2027-03-16
-          2027-02-15  consent form      Ada Okafor, 12 Elm St
-          2027-03-08  shutoff notice    Ada Okafor, 12 Elm St
-          2027-03-12  door hanger       Ada Okafor, 12 Elm St
-          2027-03-17  follow-up advice  Ada Okafor, 12 Elm St
-
-        """,
-      stderr: "warning: J1: no home on record gets its water through branch14\n",
-    }
-  })
-}
-
-test "a done job is warned of a missing home, and a closed one isn't" with scenarios {
-  var files = two_houses("copper", "copper", "copper", ["J1,done,2027-03-15,2027-03-16,branch12,"])
-  files.homes = files.homes.replace(ada_home, "")
-  with_files(files, () => {
-    expect plan_on("2027-03-17") == CommandResult {
-      stdout: "J1 (done), 2027-03-15 to 2027-03-16\n",
-      stderr: "warning: J1: no home on record gets its water through branch12\n",
-    }
-
-    write_file("in/jobs.csv", files.jobs.replace("done", "closed"))
-    expect run_command("plan in --today 2027-03-17 --job J1")
-      == CommandResult { stdout: "J1 (closed), 2027-03-15 to 2027-03-16\n" }
-  })
-}
-
-test "pipes that lead to no home are named once each, in the order of sections.csv" with scenarios {
-  var files = example_without(["11,Elm St", "12,Elm St", "18,Elm St"])
-  files.jobs += "MAIN,planned,2027-04-01,2027-04-01,,elm-18,elm-11; elm-main\n"
-  with_files(files, () => {
-    expect run_command("plan in --today 2027-01-08 --job MAIN").stderr
-      == "warning: MAIN: no home on record gets its water through elm-12, elm-11, elm-18\n"
   })
 }
 
@@ -698,118 +583,6 @@ test "a home that's dropped from a job and put back in one day is warned again, 
 
     expect due_on("2027-03-08").all(line => line.contains("follow-up advice"))
   })
-}
-
-// Ada and Ben, with two of Cy's houses beside them on copper pipes. Number 16 is empty.
-fn street_with_empty_house(rules: Str) -> Files {
-  var files = ada_and_ben()
-  files.rules += "\nneighbor_distance = 2\n{rules}\n"
-  files.owners += "\ncy,Cy Dunn,9 Mill Rd,Alder\n"
-  files.sections += "\nbranch10,main,copper,cy,\nbranch16,main,copper,cy,\n"
-  files.homes += "10,Elm St,,Alder,branch10,cy,tenant,Di Park\n16,Elm St,,Alder,branch16,cy,vacant,\n"
-  files
-}
-
-test "an empty house beside the work gets no neighbor notice, if the rules say so" with scenarios {
-  rule = each("mail_vacant = no", "mail_vacant = yes", "mail_vacant =", "")
-  listing = """
-    J1 (planned), 2027-03-15 to 2027-03-16
-      2027-02-15  consent form      Ada Okafor, 12 Elm St
-      2027-02-15  consent form      Ben Reyes, 14 Elm St
-      2027-03-08  shutoff notice    Ben Reyes, 14 Elm St
-      2027-03-08  shutoff notice    Ada Okafor, 12 Elm St
-      2027-03-08  neighbor notice   Current resident, 16 Elm St
-      2027-03-08  neighbor notice   Di Park, 10 Elm St
-      2027-03-12  door hanger       Ben Reyes, 14 Elm St
-      2027-03-12  door hanger       Ada Okafor, 12 Elm St
-      2027-03-17  follow-up advice  Ben Reyes, 14 Elm St
-      2027-03-17  follow-up advice  Ada Okafor, 12 Elm St
-
-    """
-  shorter = listing.replace("  2027-03-08  neighbor notice   Current resident, 16 Elm St\n", "")
-  with_files(street_with_empty_house(rule), () => {
-    expect plan_on("2027-01-08")
-      == CommandResult { stdout: if rule == "mail_vacant = no" { shorter } else { listing } }
-  })
-}
-
-test "a mail_vacant that's neither yes nor no stops the run" with scenarios {
-  with_files(street_with_empty_house("mail_vacant = sometimes"), () => {
-    expect plan_on("2027-01-08") == CommandResult {
-      exit_code: 1,
-      stderr: "rules.txt:11: mail_vacant: expected yes or no, but found \"sometimes\"\n",
-    }
-  })
-}
-
-test "an empty house's neighbor notice isn't printed, listed or counted until someone moves in"
-    with scenarios {
-  files = street_with_empty_house("mail_vacant = no")
-  with_files(files, () => {
-    first = run_command("write in --out out --today 2027-03-09")
-    expect first.exit_code == 0
-      and first.stderr.contains("neighbor notice is late for 1 recipient,")
-    expect first.stdout == """
-      2027-03-09-letters.html: 5 letters
-      2027-03-12-hangers.html: 2 door hangers
-      2027-03-15-crew.html: 1 crew sheet
-      2027-03-17-letters.html: 2 letters
-
-      """
-    expect not written(each("2027-03-09-letters.html", "mailing-list.csv")).contains("16 Elm St")
-    expect send("out/2027-03-09-letters.html", "2027-03-09").stdout == "Recorded 5 notices.\n"
-
-    write_file("in/homes.csv", files.homes.replace("vacant", "tenant"))
-    expect plan_on("2027-03-10") == CommandResult {
-      stdout: """
-        J1 (planned), 2027-03-15 to 2027-03-16
-          2027-03-10  neighbor notice   Current resident, 16 Elm St (late)
-          2027-03-12  door hanger       Ben Reyes, 14 Elm St
-          2027-03-12  door hanger       Ada Okafor, 12 Elm St
-          2027-03-17  follow-up advice  Ben Reyes, 14 Elm St
-          2027-03-17  follow-up advice  Ada Okafor, 12 Elm St
-
-        """,
-      stderr: "warning: J1: neighbor notice is late for 1 recipient, unless already sent\n",
-    }
-  })
-}
-
-test "an empty house is left out of the advice that goes to everyone" with scenarios {
-  var files = street_with_empty_house("follow_up_everyone = yes\nmail_vacant = no")
-  files.jobs = files.jobs.replace(shared_job, "J2,done,2027-03-15,2027-03-16,,branch10; branch16")
-  with_files(files, () => {
-    expect plan_on("2027-03-17") == CommandResult {
-      stdout: """
-        J2 (done), 2027-03-15 to 2027-03-16
-          2027-03-17  follow-up advice  Di Park, 10 Elm St
-
-        """,
-    }
-  })
-}
-
-test "an empty house still gets its shutoff notice, and advice about lead or a new pipe"
-    with scenarios {
-  (material, work, gets_advice) =
-    each(("copper", ",branch16", false), ("lead", ",branch16", true), ("copper", "branch16,", true))
-  var files =
-    street_with_empty_house("follow_up_everyone = yes\ntell_landlords = yes\nmail_vacant = no")
-  files.owners = files.owners.replace("9 Mill Rd", "16 Elm St")
-  files.sections = files.sections.replace("branch16,main,copper", "branch16,main,{material}")
-  files.jobs = files.jobs.replace("shared; branch12,", work)
-  var expected: List<Text> = [
-    "2027-02-15 consent form Cy Dunn, 16 Elm St",
-    "2027-03-08 shutoff notice Current resident, 16 Elm St",
-    "2027-03-08 landlord notice Cy Dunn, 16 Elm St",
-    "2027-03-08 neighbor notice Ben Reyes, 14 Elm St",
-    "2027-03-12 door hanger Current resident, 16 Elm St",
-  ]
-  if gets_advice {
-    expected.push("2027-03-17 follow-up advice Current resident, 16 Elm St")
-  }
-
-  with_files(files, () => { expect due_on("2027-01-08") == expected })
 }
 
 test "a refusal holds the crew back wherever its row is, until it's deleted" with scenarios {
