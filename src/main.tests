@@ -12,20 +12,6 @@ test "plan lists the example's notices" with scenarios {
   })
 }
 
-test "a notice whose day has passed is dated today, with a warning" with scenarios {
-  with_example(() => {
-    expect run_command("plan in --today 2027-01-11 --job oak-1") == CommandResult {
-      stdout: """
-        OAK-1 (done), 2027-01-06 to 2027-01-07
-          2027-01-11  follow-up advice  Dee Walsh, 3 Oak Ave (late)
-          2027-01-11  follow-up advice  Jo Park, 5 Oak Ave (late)
-
-        """,
-      stderr: "warning: OAK-1: follow-up advice is late for 2 recipients, unless already sent\n",
-    }
-  })
-}
-
 test "--job can be repeated, and naming a job twice doesn't double its mail" with scenarios {
   with_example(() => {
     write_file(

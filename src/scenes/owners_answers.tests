@@ -6,7 +6,7 @@ import ./commands {
   write_records, written,
 }
 import ./houses { ada_and_ben, example_without }
-import ./sent_rows { SentRow, delete_sent_rows, first_forms, form_to_ben, write_sent }
+import ./sent_rows { SentRow, delete_sent_rows, first_forms, form_to_ada, form_to_ben, write_sent }
 
 fn standings_on(today: Str) -> List<Text> {
   outcome = plan_on(today)
@@ -49,6 +49,47 @@ test "a signature counts only while its form bears the owner's name and covers t
 
     write_records(files)
     expect standings_on("2027-02-20") == ["signed: Ada Okafor", "signed: Ben Reyes"]
+  })
+}
+
+test "a signature for cutting a pipe doesn't cover replacing it" with scenarios {
+  var files = ada_and_ben()
+  files.jobs = files.jobs.replace("shared; branch12,", ",shared")
+  notices = """
+      2027-03-08  shutoff notice    Ben Reyes, 14 Elm St
+      2027-03-08  shutoff notice    Ada Okafor, 12 Elm St
+      2027-03-12  door hanger       Ben Reyes, 14 Elm St
+      2027-03-12  door hanger       Ada Okafor, 12 Elm St
+      2027-03-17  follow-up advice  Ben Reyes, 14 Elm St
+      2027-03-17  follow-up advice  Ada Okafor, 12 Elm St
+    """
+  with_files(files, () => {
+    forms = [form_to_ada("2027-02-15", "cut shared"), form_to_ben("2027-02-15", "cut shared")]
+    write_sent(forms.map(form => form.in_rounds(written: 1, recorded: 1)))
+    write_answers(["J1,ada,2027-02-15,signed", "J1,ben,2027-02-15,signed"])
+    expect plan_on("2027-03-01") == CommandResult {
+      stdout: """
+        J1 (planned), 2027-03-15 to 2027-03-16
+        {notices}
+          signed: Ada Okafor
+          signed: Ben Reyes
+
+        """,
+    }
+
+    write_file("in/jobs.csv", files.jobs.replace(",shared", "shared,"))
+    expect plan_on("2027-03-01") == CommandResult {
+      stdout: """
+        J1 (planned), 2027-03-15 to 2027-03-16
+          2027-03-01  consent form      Ada Okafor, 12 Elm St (late)
+          2027-03-01  consent form      Ben Reyes, 14 Elm St (late)
+        {notices}
+          waiting: Ada Okafor
+          waiting: Ben Reyes
+
+        """,
+      stderr: "warning: J1: consent form is late for 2 recipients, unless already sent\n",
+    }
   })
 }
 

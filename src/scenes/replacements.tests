@@ -5,7 +5,7 @@ import ./commands {
   bullets_in, due_on, mail_packs, pages_in, plan_on, with_example, with_files, write_on,
   write_records, written,
 }
-import ./houses { ada_and_ben, two_houses }
+import ./houses { ada_and_ben, ada_home, ben_home, two_houses }
 import ./sent_rows {
   SentRow, delete_sent_rows, sent_file_text, sent_rows, to_ada, to_ben, write_sent,
 }
@@ -28,6 +28,26 @@ test "forms that were sent aren't printed again, or called late, but the crew ha
     expect written("mailing-list.csv").lines().size == 11
     expect written("2027-03-15-crew.html").replace("Tuesday, March 2", "Friday, January 8")
       == read_file("first/2027-03-15-crew.html")
+  })
+}
+
+test "a notice to one address doesn't stand for the same address in another city" with scenarios {
+  var files = two_houses("lead", "lead", "lead", ["J1,planned,2027-03-15,2027-03-16,shared,"])
+  files.homes = files.homes
+    .replace(ada_home, "12,Elm St,,Alder,branch12,ada,tenant,\n")
+    .replace(ben_home, "12,Elm St,,Birchwood,branch14,ben,tenant,\n")
+  with_files(files, () => {
+    notice = SentRow { ..to_ada("shutoff notice", "2027-03-08"), name: "Current resident" }
+    write_sent([notice.in_rounds(written: 1, recorded: 1)])
+    expect due_on("2027-03-08") == [
+      "2027-03-08 shutoff notice Current resident, 12 Elm St",
+      "2027-03-12 door hanger Current resident, 12 Elm St",
+      "2027-03-12 door hanger Current resident, 12 Elm St",
+      "2027-03-17 follow-up advice Current resident, 12 Elm St",
+      "2027-03-17 follow-up advice Current resident, 12 Elm St",
+    ]
+    write_on("2027-03-08")
+    expect written("2027-03-08-letters.html").contains("Birchwood")
   })
 }
 

@@ -8,7 +8,10 @@ import ./commands {
   written,
 }
 import ./houses { ada_and_ben, two_houses }
-import ./sent_rows { SentRow, first_forms, sent_rows, sort_sent_by, to_ada, to_ben, write_sent }
+import ./sent_rows {
+  SentRow, first_forms, form_to_ada, form_to_ben, sent_rows, sort_sent_by, to_ada, to_ben,
+  write_sent,
+}
 
 test "each row of sent.csv gives the rounds in which it was written and recorded" with scenarios {
   with_files(ada_and_ben(), () => {
@@ -17,6 +20,29 @@ test "each row of sent.csv gives the rounds in which it was written and recorded
     mail_packs("2027-03-12", "second", ["2027-03-17-letters"])
     expect sent_rows().map(row => row.written_in_round) == [none, none, 2, 2, 2, 2, 4, 4]
     expect sent_rows().map(row => row.recorded_in_round) == [1, 1, 2, 2, 3, 3, 4, 4]
+  })
+}
+
+test "a notice follows another of its day only if it was written after that was recorded"
+    with scenarios {
+  var files = ada_and_ben()
+  files.jobs = files.jobs.replace("; branch12", "")
+  with_files(files, () => {
+    write_sent([
+      to_ada("shutoff notice", "2027-03-08").in_rounds(written: 3, recorded: 3),
+      to_ada("neighbor notice", "2027-03-08").in_rounds(written: 2, recorded: 2),
+      to_ben("neighbor notice", "2027-03-08").in_rounds(written: 2, recorded: 2),
+      to_ben("shutoff notice", "2027-03-08").in_rounds(written: 2, recorded: 4),
+      form_to_ada("2027-02-15", "replace shared").in_rounds(written: 1, recorded: 1),
+      form_to_ben("2027-02-15", "replace shared").in_rounds(written: 1, recorded: 1),
+    ])
+    expect due_on("2027-03-08") == [
+      "2027-03-08 shutoff notice Ben Reyes, 14 Elm St",
+      "2027-03-12 door hanger Ben Reyes, 14 Elm St",
+      "2027-03-12 door hanger Ada Okafor, 12 Elm St",
+      "2027-03-17 follow-up advice Ben Reyes, 14 Elm St",
+      "2027-03-17 follow-up advice Ada Okafor, 12 Elm St",
+    ]
   })
 }
 

@@ -50,6 +50,10 @@ pub fn first_forms() -> List<SentRow> {
   ]
 }
 
+pub fn SentRow.in_rounds(self, written: Int, recorded: Int) -> SentRow {
+  SentRow { ..self, written_in_round: written, recorded_in_round: recorded }
+}
+
 pub fn SentRow.cells(self) -> List<Text> {
   cells: List<Text> = [
     @sent,
