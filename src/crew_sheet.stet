@@ -1,11 +1,11 @@
 // Writes the sheet that a crew checks before it digs. It's made from all the notices that the job
 // owes, so it can't disagree with them, and leaves out nobody whose notice has already gone.
 import markup
-import ./answers { Standing }
 import ./consent { Permission }
 import ./inventory { Inventory, OwnerId, SectionId }
-import ./loading { Program }
+import ./program { Program }
 import ./schedule { Plan }
+import ./standings { Standing }
 import ./wording { bullets, long_date, permission_text, pipe_name, pipes_staying, shutoff_times }
 
 const tick_box: Html = "<span class=\"box\"></span>"

@@ -1,7 +1,8 @@
 // The files in example/, which the tests change to suit themselves.
 import html
 import ./fields { tidy }
-import ./loading { Files, Program }
+import ./loading { Files }
+import ./program { Program }
 import ./samples { day }
 
 const rules: Str = embed "../example/rules.txt"

@@ -3,9 +3,9 @@ import markup
 import time
 import ./consent { Permission }
 import ./inventory { HomeId, SectionId }
-import ./loading { Program }
 import ./network { Route }
 import ./notices { Recipient }
+import ./program { Program }
 import ./schedule { Delivery, Plan }
 import ./supply { brings_lead, may_get_lead }
 import ./wording { bullets, long_date, permission_text, shutoff_times, supply_statement, work_days }

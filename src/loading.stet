@@ -1,7 +1,7 @@
 // Turns the text of the program's files into checked records.
 import time
 import unicode
-import ./answers { Answers, read_answers }
+import ./answers { read_answers }
 import ./calendar { Calendar }
 import ./fields { Field, Place, Problems, keyword }
 import ./history { History }
@@ -12,6 +12,7 @@ import ./jobs { Job, Status }
 import ./neighbors { Streets }
 import ./network { Network }
 import ./policy { Policy }
+import ./program { Program }
 import ./sent_file { read_sent }
 import ./sheets { Names, Row, read_rows }
 import ./supply { Survey, is_suspect }
@@ -30,18 +31,6 @@ pub data Files {
   jobs: Text,
   sent: Text = "",
   answers: Text? = none,
-}
-
-pub data Program {
-  rules: Policy,
-  days: Calendar,
-  survey: Survey,
-  suspects: Suspects,
-  walk: Walk,
-  streets: Streets,
-  jobs: List<Job>,
-  history: History,
-  answers: Answers? = none,  // none if the office keeps no answers.csv
 }
 
 type Directory { owners: Names, sections: Names }

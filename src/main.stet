@@ -10,9 +10,10 @@ import zone
 import ./fields { Mistakes }
 import ./inventory { HomeId }
 import ./letters
-import ./loading { Files, Program }
+import ./loading { Files }
 import ./misled { is_misled, misled_homes, misled_warning }
 import ./packs { Pack }
+import ./program { Program }
 import ./recording { WrongPack }
 import ./schedule { NoSuchJob, Plan }
 import ./stamps { Stamp }

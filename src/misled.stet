@@ -3,7 +3,7 @@
 // theirs.
 import ./history { home_key, may_be_last_word }
 import ./inventory { HomeId, Inventory }
-import ./loading { Program }
+import ./program { Program }
 import ./sent_file { Sent }
 import ./supply { may_get_lead }
 

@@ -4,9 +4,9 @@ import ./calendar { Timing }
 import ./consent { Permission, forms_for, must_give }
 import ./inventory { HomeId, Inventory, OwnerId, SectionId }
 import ./jobs { Job }
-import ./loading { Program }
 import ./network { Route, leads_to }
 import ./policy { Policy }
+import ./program { Program }
 import ./supply { Survey, brings_lead, may_get_lead }
 
 pub type Notice =

@@ -4,8 +4,8 @@ import markup
 import time
 import ./crew_sheet
 import ./letters
-import ./loading { Program }
 import ./notices { NoticeKind, Recipient }
+import ./program { Program }
 import ./schedule { Delivery, Plan }
 import ./stamps { stamp_for }
 

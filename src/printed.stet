@@ -4,8 +4,8 @@ import unicode
 import ./consent { Permission }
 import ./inventory { HomeId, Inventory, postal_key }
 import ./jobs { Job }
-import ./loading { Program }
 import ./notices { Notice, NoticeKind, Recipient }
+import ./program { Program }
 import ./supply { may_get_lead }
 
 // Whom a notice is for, and all that it says that a change to the records could make untrue.

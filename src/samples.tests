@@ -6,9 +6,9 @@ import ./inventory {
   Address, Home, HomeId, Inventory, Material, Owner, OwnerId, Section, SectionId,
 }
 import ./jobs { Job }
-import ./loading { Program }
 import ./neighbors { Streets }
 import ./policy
+import ./program { Program }
 import ./supply { Survey }
 import ./suspects { Suspects }
 import ./walking { Walk }

@@ -1,16 +1,16 @@
 // Lists every notice to send, for the chosen jobs.
 import time
 import unicode
-import ./answers { Standing, standings_for }
 import ./calendar { Timing }
 import ./history { may_be_last, may_be_taken_back, topic_of }
 import ./inventory { HomeId, Inventory, OwnerId, SectionId }
 import ./jobs { Job }
-import ./loading { Program }
 import ./network { is_below, serves_a_home }
 import ./notices { Notice, notices_for }
 import ./printed { is_still_true, summarize }
+import ./program { Program }
 import ./sent_file { Sent }
+import ./standings { Standing, standings_for }
 import ./suspects { Remaining }
 
 pub data Delivery {

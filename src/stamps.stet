@@ -3,8 +3,8 @@
 import bytes { Bytes }
 import codec
 import time
-import ./loading { Program }
 import ./printed { Printed, summarize }
+import ./program { Program }
 import ./schedule { Delivery, Plan }
 
 // `deadline` is as `Notice.deadline` gave it, and `round` is the one that the pack was written in.

@@ -5,8 +5,8 @@ import zone
 import ./consent { Permission }
 import ./inventory { HomeId, Inventory, Section, SectionId }
 import ./jobs { Job }
-import ./loading { Program }
 import ./network { Route }
+import ./program { Program }
 import ./schedule { Plan }
 import ./supply { brings_lead }
 import ./suspects { pipes_named }
