@@ -39,7 +39,7 @@ fn hold_notice(plan: Plan) -> Html {
 }
 
 pub fn render(program: Program, plan: Plan) -> Html {
-  records = program.survey.network.inventory
+  records = program.records()
   job = plan.job
   work = job.replaces.map(id => work_row(records, "Replace", id))
     + job.only_cuts.map(id => work_row(records, "Cut and rejoin", id))

@@ -24,7 +24,7 @@ fn return_deadline(program: Program, plan: Plan, sent: time.Date) -> Text {
 }
 
 fn consent_form(program: Program, plan: Plan, form: Set<Permission>, sent: time.Date) -> Html {
-  requests = form.map(permission => permission_text(program.survey.network.inventory, permission))
+  requests = form.map(permission => permission_text(program.records(), permission))
   """
     <h1>We need your permission to work on a water pipe</h1>
     <p>As part of replacing lead water pipes, we plan to work {work_days(plan.job)}.
@@ -43,7 +43,7 @@ fn consent_form(program: Program, plan: Plan, form: Set<Permission>, sent: time.
 }
 
 fn shutoff_notice(program: Program, plan: Plan, home: HomeId) -> Html {
-  feeds = program.survey.network.inventory.homes[home].fed_by
+  feeds = program.records().homes[home].fed_by
   reason = if feeds.any(section => plan.replaced.has(section)) {
     "We plan to replace a pipe that runs to your home."
   } else if plan.below_new_pipe.has(home) {
@@ -66,12 +66,12 @@ fn shutoff_notice(program: Program, plan: Plan, home: HomeId) -> Html {
 }
 
 fn rental_line(program: Program, home: HomeId) -> Text {
-  spec records = program.survey.network.inventory
+  spec records = program.records()
   claim result
     == records.homes[home].address.line()
       + if may_get_lead(records, home) { " (its supply may contain lead)" } else { "" }
 
-  address = program.survey.network.inventory.homes[home].address.line()
+  address = program.records().homes[home].address.line()
   if program.survey.is_lead_free(home) {
     address
   } else {
@@ -136,7 +136,7 @@ fn replacement_note(delivery: Delivery) -> Html {
 }
 
 fn letter(program: Program, plan: Plan, delivery: Delivery, body: Html) -> Html {
-  to = delivery.notice.recipient(program.survey.network.inventory)
+  to = delivery.notice.recipient(program.records())
   """
     <section class="letter">
     <header><strong>{program.rules.program}</strong><br>{program.rules.address}</header>
@@ -153,7 +153,7 @@ fn hanger(program: Program, plan: Plan, delivery: Delivery, home: HomeId) -> Htm
   """
     <section class="hanger">
     <div class="hole"></div>
-    <address>{program.survey.network.inventory.homes[home].address.line()}</address>
+    <address>{program.records().homes[home].address.line()}</address>
     {replacement_note(delivery)}<h1>Your water will be shut off</h1>
     <p class="callout">Expect to be without water {shutoff_times(plan.job)}.</p>
     <p>Set aside water before we start. When it is back, run the cold taps for 30 minutes before you use it.</p>
@@ -163,7 +163,7 @@ fn hanger(program: Program, plan: Plan, delivery: Delivery, home: HomeId) -> Htm
 }
 
 pub fn render(program: Program, plan: Plan, delivery: Delivery) -> Html {
-  spec records = program.survey.network.inventory
+  spec records = program.records()
 
   // Only a letter to a home says "lead-free", and only if no pipe that may have lead feeds it.
   claim before wording.lead_free_statement {

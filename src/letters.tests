@@ -9,7 +9,7 @@ fn notice_to(address: Str, title: Str, program: Program = load_today(example_fil
   var pages = List<Text>()
   for plan in schedule.plan_jobs(program, []) {
     for delivery in plan.deliveries {
-      to = delivery.notice.recipient(program.survey.network.inventory)
+      to = delivery.notice.recipient(program.records())
       if to.address == address and delivery.notice.title() == title {
         pages.push(visible_text(render(program, plan, delivery).text()))
       }

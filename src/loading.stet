@@ -248,7 +248,7 @@ pub fn load(files: Files, today: time.Date) -> Program {
   // No home or job that was read is left out.
   claim if succeeds {
     any read_rows(file: name) returned rows {
-      name == "homes.csv" and rows.size == result.survey.network.inventory.homes.size
+      name == "homes.csv" and rows.size == result.records().homes.size
     }
   }
 
@@ -260,14 +260,14 @@ pub fn load(files: Files, today: time.Date) -> Program {
   claim if succeeds {
     any read_rows(file: name, text: contents) returned rows {
       name == "sections.csv" and contents == files.sections and every at, row in rows {
-        if lists_lead(row) { is_suspect(result.survey.network.inventory, SectionId(at)) }
+        if lists_lead(row) { is_suspect(result.records(), SectionId(at)) }
       }
     }
   }
 
   // No finished job is taken to have replaced a pipe that still counts as lead.
   claim if succeeds {
-    every job in result.jobs { is_work_recorded(result.survey.network.inventory, job) }
+    every job in result.jobs { is_work_recorded(result.records(), job) }
   }
 
   claim if succeeds { result.days.today == today }

@@ -14,7 +14,7 @@ fn with_sections(rows: Str) -> Files {
 }
 
 test "the example's links are resolved" {
-  records = load_today(example_files()).survey.network.inventory
+  records = load_today(example_files()).records()
   expect records.sections[1].owners.is_empty()
   expect records.sections[2] == Section {
     name: "elm-shared",
@@ -35,9 +35,7 @@ test "the example's links are resolved" {
 }
 
 test "a blank material is unknown" {
-  records = load_today(
-    with_sections("x,source,,utility,,\ny,x,Non-Lead,utility,,")
-  ).survey.network.inventory
+  records = load_today(with_sections("x,source,,utility,,\ny,x,Non-Lead,utility,,")).records()
   expect records.sections.last_items(2).map(it => it.material) == [:unknown, :non_lead]
 }
 
@@ -99,7 +97,7 @@ test "no job changes what a pipe is made of" {
     "done,2027-01-08,2027-01-08,,elm-14,elm-shared;elm-16",
     "closed,2027-01-08,2027-01-08,,elm-14,elm-shared;elm-16",
   )
-  sections = load_today(with_jobs("J,{job}")).survey.network.inventory.sections
+  sections = load_today(with_jobs("J,{job}")).records().sections
   expect sections[2..6].map(it => it.material) == [:lead, :lead, :copper, :unknown]
 }
 
@@ -374,7 +372,7 @@ test "punctuation never moves a home to another street" {
   (expected, found) = (load_today(plain), load_today(respelled))
   expect schedule.plan_jobs(found, []).map(plan => plan.deliveries)
     == schedule.plan_jobs(expected, []).map(plan => plan.deliveries)
-  for home: inventory.HomeId, _ in found.survey.network.inventory.homes {
+  for home: inventory.HomeId, _ in found.records().homes {
     expect found.walk.position(home) == expected.walk.position(home)
   }
 }

@@ -143,7 +143,7 @@ fn report_warnings(program: Program, plans: [Plan]) {
   }
 
   claim every plan in plans {
-    every listed in plan.warnings(program.survey.network.inventory) { warn(listed) called }
+    every listed in plan.warnings(program.records()) { warn(listed) called }
   }
 
   for at, plan in plans {
@@ -153,17 +153,17 @@ fn report_warnings(program: Program, plans: [Plan]) {
       io.print_error called
     }
 
-    for warning in plan.warnings(program.survey.network.inventory) { warn(warning) }
+    for warning in plan.warnings(program.records()) { warn(warning) }
   }
 }
 
 fn report_misled_homes(program: Program) {
-  spec records = program.survey.network.inventory
+  spec records = program.records()
   claim every home: HomeId {
     if is_misled(program.history.rows, records, home) { warn(misled_warning(records, home)) called }
   }
 
-  for home in misled_homes(program) { warn(misled_warning(program.survey.network.inventory, home)) }
+  for home in misled_homes(program) { warn(misled_warning(program.records(), home)) }
 }
 
 data NotRecorded { cause: io.Error }

@@ -26,7 +26,7 @@ pub proof fn row_order_changes_no_warning(
 }
 
 fn was_told_lead_free(program: Program, id: HomeId) -> Bool {
-  address = program.survey.network.inventory.homes[id].address
+  address = program.records().homes[id].address
   program.history.last_words_on_supply(home_key(address.line(), address.city))
     .any(at => program.history.rows[at].notice.summary.says_lead_free)
 }
@@ -34,17 +34,16 @@ fn was_told_lead_free(program: Program, id: HomeId) -> Bool {
 // Returns them in the order of homes.csv.
 pub fn misled_homes(program: Program) -> List<HomeId> {
   claim every id: HomeId {
-    result.has(id) == is_misled(program.history.rows, program.survey.network.inventory, id)
+    result.has(id) == is_misled(program.history.rows, program.records(), id)
   }
 
   // This only saves time.
   if not program.history.rows.any(row => row.notice.summary.says_lead_free) { return [] }
 
   var found = List<HomeId>()
-  for at, _ in program.survey.network.inventory.homes {
+  for at, _ in program.records().homes {
     invariant every id: HomeId {
-      found.has(id)
-        == (Int(id) < at and is_misled(program.history.rows, program.survey.network.inventory, id))
+      found.has(id) == (Int(id) < at and is_misled(program.history.rows, program.records(), id))
     }
 
     home = HomeId(at)

@@ -54,7 +54,7 @@ spec fn loses_water(records: Inventory, job: Job, home: HomeId) -> Bool {
 
 spec fn is_spared_mail(program: Program, id: HomeId) -> Bool {
   not program.rules.mail_vacant
-    and program.survey.network.inventory.homes.get(Int(id)) is some(home)
+    and program.records().homes.get(Int(id)) is some(home)
     and home.occupancy == :vacant
 }
 
@@ -71,10 +71,10 @@ spec fn is_asked(notices: [Notice], owner: OwnerId, permission: Permission) -> B
 // Returns them in walking order.
 pub fn homes_losing_water(program: Program, job: Job) -> List<HomeId> {
   claim every route: Route, home: HomeId {
-    if is_cut_off(program.survey.network.inventory, job, route, home) { result.has(home) }
+    if is_cut_off(program.records(), job, route, home) { result.has(home) }
   }
 
-  claim every home in result { loses_water(program.survey.network.inventory, job, home) }
+  claim every home in result { loses_water(program.records(), job, home) }
 
   program.survey.network.homes_below(job.cuts())
     .keys()
@@ -84,12 +84,12 @@ pub fn homes_losing_water(program: Program, job: Job) -> List<HomeId> {
 // `mail_vacant` only stops the letters that a program chooses to send. Every home is promised its
 // shutoff notice, and advice about a new pipe or lead (NOTES.md, rules 1 and 4).
 fn gets_optional_mail(program: Program, home: HomeId) -> Bool {
-  program.rules.mail_vacant or program.survey.network.inventory.homes[home].occupancy != :vacant
+  program.rules.mail_vacant or program.records().homes[home].occupancy != :vacant
 }
 
 // Cutting a pipe can shake lead loose anywhere on the line, and not only in what's replaced.
 fn homes_to_follow_up(program: Program, job: Job, losing_water: [HomeId]) -> List<HomeId> {
-  spec records = program.survey.network.inventory
+  spec records = program.records()
   claim every home: HomeId {
     result.has(home)
       == (losing_water.has(home)
@@ -125,7 +125,7 @@ fn landlord_notices(program: Program, losing_water: [HomeId]) -> List<Notice> {
 
   var homes_by_owner = Map<OwnerId, List<HomeId>>()
   for id in losing_water {
-    home = program.survey.network.inventory.homes[id]
+    home = program.records().homes[id]
     if home.occupancy == :owner { continue }
     for owner in home.owners { homes_by_owner.get_or_insert(owner, []).push(id) }
   }
@@ -135,7 +135,7 @@ fn landlord_notices(program: Program, losing_water: [HomeId]) -> List<Notice> {
 
 // These homes keep their water, but will see the digging.
 fn nearby_homes(program: Program, losing_water: [HomeId]) -> List<HomeId> {
-  spec homes = program.survey.network.inventory.homes
+  spec homes = program.records().homes
   claim every home in result { not losing_water.has(home) }
   claim every home: HomeId {
     result.has(home)
@@ -145,7 +145,7 @@ fn nearby_homes(program: Program, losing_water: [HomeId]) -> List<HomeId> {
   }
 
   distance = program.rules.neighbor_distance else return []
-  program.streets.homes_near(program.survey.network.inventory.homes, losing_water, distance)
+  program.streets.homes_near(program.records().homes, losing_water, distance)
     .filter(home => gets_optional_mail(program, home))
     .sorted_by(home => program.walk.position(home))
 }
@@ -173,7 +173,7 @@ fn warnings(program: Program, losing_water: [HomeId]) -> List<Notice> {
 
 // A job that's done has only its follow-up advice left to send.
 pub fn notices_for(program: Program, job: Job) -> List<Notice> {
-  spec records = program.survey.network.inventory
+  spec records = program.records()
 
   // Every home downstream of a cut is warned, by letter and at its door.
   claim every route: Route, home: HomeId {

@@ -234,9 +234,9 @@ fn mailing_row(program: Program, plan: Plan, delivery: Delivery) -> List<Text> {
   claim result.size == 7 and result[0] == "{delivery.timing.date}" and result[1] == plan.job.name
   claim (result[6] == "yes") == delivery.timing.is_late
   claim Recipient { name: result[3], address: result[4], city: result[5] }
-    == delivery.notice.recipient(program.survey.network.inventory)
+    == delivery.notice.recipient(program.records())
 
-  to = delivery.notice.recipient(program.survey.network.inventory)
+  to = delivery.notice.recipient(program.records())
   late = if delivery.timing.is_late { "yes" } else { "no" }
   [
     "{delivery.timing.date}",

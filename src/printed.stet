@@ -85,27 +85,24 @@ pub spec fn is_still_true(earlier: Printed, records: Inventory, job: Job, notice
 pub fn summarize(program: Program, job: Job, notice: Notice) -> Summary {
   claim result.job == job.name
     and result.kind == notice.kind()
-    and result.to == notice.recipient(program.survey.network.inventory)
+    and result.to == notice.recipient(program.records())
   claim if notice is :consent(id, _) | :landlord(id, _) {
-    result.owner == program.survey.network.inventory.owners[id].short_name
+    result.owner == program.records().owners[id].short_name
   }
 
   // A summary never says that a notice gave other days, or listed more, than it did.
   claim gives_times(result, job) and result.is_planned == (job.status == :planned)
   claim if notice is :consent(_, form) {
     every item in result.items {
-      any permission in form {
-        item == request_item(program.survey.network.inventory, permission)
-      }
+      any permission in form { item == request_item(program.records(), permission) }
     }
   }
 
   claim every earlier: Printed {
-    earlier.still_holds(result)
-      == is_still_true(earlier, program.survey.network.inventory, job, notice)
+    earlier.still_holds(result) == is_still_true(earlier, program.records(), job, notice)
   }
 
-  records = program.survey.network.inventory
+  records = program.records()
   Summary {
     job: job.name,
     kind: notice.kind(),

@@ -3,6 +3,7 @@
 import ./answers { Answers }
 import ./calendar { Calendar }
 import ./history { History }
+import ./inventory { Inventory }
 import ./jobs { Job }
 import ./neighbors { Streets }
 import ./policy { Policy }
@@ -21,3 +22,5 @@ pub data Program {
   history: History,
   answers: Answers? = none,  // none if the office keeps no answers.csv
 }
+
+pub fn Program.records(self) -> read Inventory { @survey.network.inventory }

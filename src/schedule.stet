@@ -67,7 +67,7 @@ fn find_last_sent(program: Program, job: Job, notice: Notice) -> List<Size> {
 
 // Whether the notice in this row can stand for this one.
 spec fn stands_for(program: Program, job: Job, notice: Notice, row: Sent) -> Bool {
-  is_still_true(row.notice, program.survey.network.inventory, job, notice)
+  is_still_true(row.notice, program.records(), job, notice)
     and not (notice is :shutoff(_) | :hanger(_) and may_be_taken_back(program.history.rows, row))
 }
 
@@ -212,7 +212,7 @@ fn plan_job(program: Program, job: Job) -> Plan {
   claim every it in result.deliveries { identical(it, delivery_of(program, job, it.notice)) }
   claim result.standings == standings_for(program, job, result.owed)
   claim result.job == job
-  claim result.has_pipes_without_homes(program.survey.network.inventory)
+  claim result.has_pipes_without_homes(program.records())
 
   owed = notices_for(program, job)
   due = still_due(program, job, owed)
@@ -284,9 +284,7 @@ pub fn plan_jobs(program: Program, names: [Text]) -> List<Plan> {
   }
 
   claim if succeeds {
-    every plan in result {
-      plan.has_pipes_without_homes(program.survey.network.inventory)
-    }
+    every plan in result { plan.has_pipes_without_homes(program.records()) }
   }
 
   for name in names {
@@ -363,14 +361,14 @@ pub fn Plan.warnings(self, records: Inventory) -> List<Text> {
 pub fn Plan.listing(self, program: Program) -> List<Text> {
   var lines: List<Text> = ["{@job.name} ({@job.status.name}), {@job.first_day} to {@job.last_day}"]
   for delivery in @deliveries {
-    to = delivery.notice.recipient(program.survey.network.inventory)
+    to = delivery.notice.recipient(program.records())
     title = delivery.notice.title().pad_end(16)
     mark = if delivery.timing.is_late { " (late)" } else { "" }
     lines.push("  {delivery.timing.date}  {title}  {to.name}, {to.address}{mark}")
   }
 
   for (owner, standing) in @standings {
-    lines.push("  {standing.name}: {program.survey.network.inventory.owners[owner].name}")
+    lines.push("  {standing.name}: {program.records().owners[owner].name}")
   }
 
   lines

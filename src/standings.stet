@@ -21,7 +21,7 @@ spec fn is_good_form(
   asked: Set<Permission>,
   date: time.Date,
 ) -> Bool {
-  records = program.survey.network.inventory
+  records = program.records()
   rows = program.history.rows
   records.owners.get(Int(id)) is some(owner)
     and (any at: Size {

@@ -44,7 +44,7 @@ pub fn bullets(items: [Text]) -> Html {
 
 // Describes the pipes that may have lead and will still feed the home after the job.
 pub fn pipes_staying(program: Program, plan: Plan, home: HomeId) -> List<Text> {
-  records = program.survey.network.inventory
+  records = program.records()
   staying = program.suspects.above(program.survey.network, home, plan.remaining)
   var lines = staying.first_items(pipes_named)
     .map(id => "{pipe_name(records.sections[id])}: {records.sections[id].material.description}")
@@ -63,9 +63,7 @@ fn lead_free_statement(as_of: Str) -> Html {
 // Says what the home's supply is made of. It goes by the records, and never by the job's dates.
 pub fn supply_statement(program: Program, plan: Plan, home: HomeId) -> Html {
   claim every route: Route {
-    if brings_lead(program.survey.network.inventory, route, home) {
-      lead_free_statement never called
-    }
+    if brings_lead(program.records(), route, home) { lead_free_statement never called }
   }
 
   as_of = long_date(program.days.today)
