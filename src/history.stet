@@ -1,6 +1,6 @@
 // Finds the rows of sent.csv that are about one owner or home, and which of them came last.
 import unicode
-import ./inventory { postal_key }
+import ./inventory { full_address, postal_key }
 import ./notices { NoticeKind }
 import ./printed { Printed, Summary }
 import ./sent_file { Sent, round_after }
@@ -8,7 +8,7 @@ import ./sent_file { Sent, round_after }
 // A kind of notice, for a job, to an owner or a home, however their names are spelled.
 pub data Topic { job: Text, kind: NoticeKind, whom: Text }
 
-pub fn home_key(address: Str, city: Str) -> Text { postal_key("{address}, {city}") }
+pub fn home_key(address: Str, city: Str) -> Text { postal_key(full_address(address, city)) }
 
 pub fn topic_of(summary: Summary) -> Topic {
   Topic {

@@ -49,6 +49,11 @@ pub fn Address.line(self) -> Text {
   if @unit.is_empty() { building } else { "{building}, {@unit}" }
 }
 
+// A home is known by this, in homes.csv, in sent.csv and in messages to the office.
+pub fn full_address(line: Str, city: Str) -> Text { "{line}, {city}" }
+
+pub fn Address.in_full(self) -> Text { full_address(@line(), @city) }
+
 // The key for comparing names and addresses as they're written on mail, where "P.O. Box 1, Alder"
 // is "PO Box 1 Alder". A period before a digit is a gap, so that unit 1.1 isn't unit 11.
 pub fn postal_key(text: Str) -> Text {

@@ -318,11 +318,7 @@ pub fn load(files: Files, today: time.Date) -> Program {
     records.owners.map(it => "{it.name}, {it.address}, {it.city}"),
     edit problems,
   )
-  reject_repeats(
-    home_rows,
-    records.homes.map(it => "{it.address.line()}, {it.address.city}"),
-    edit problems,
-  )
+  reject_repeats(home_rows, records.homes.map(it => it.address.in_full()), edit problems)
   reject_unknown_streets(rules, records.homes, edit problems)
 
   job_names = Names("jobs.csv", job_rows, "job", none, edit problems)

@@ -56,6 +56,5 @@ pub fn misled_homes(program: Program) -> List<HomeId> {
 }
 
 pub fn misled_warning(records: Inventory, id: HomeId) -> Text {
-  address = records.homes[id].address
-  "{address.line()}, {address.city} was told lead-free, but its supply may have lead"
+  "{records.homes[id].address.in_full()} was told lead-free, but its supply may have lead"
 }

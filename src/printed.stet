@@ -44,8 +44,7 @@ pub fn Printed.still_holds(self, now: Summary) -> Bool {
 
 // A list in a cell is split at its semicolons. A postal key has no commas, so those can stand in.
 fn home_item(action: Str, records: Inventory, id: HomeId) -> Text {
-  address = records.homes[id].address
-  postal_key("{action} {address.line()}, {address.city}").replace(";", ",")
+  postal_key("{action} {records.homes[id].address.in_full()}").replace(";", ",")
 }
 
 pub fn rental_item(records: Inventory, id: HomeId) -> Text { home_item("home", records, id) }
