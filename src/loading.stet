@@ -1,7 +1,7 @@
 // Turns the text of the program's files into checked records.
 import time
 import unicode
-import ./answers { read_answers }
+import ./answers { Answers, read_answers }
 import ./calendar { Calendar }
 import ./fields { Field, Place, Problems, keyword }
 import ./history { History }
@@ -9,19 +9,23 @@ import ./inventory {
   Address, Home, Inventory, Material, Occupancy, Owner, OwnerId, Section, SectionId, postal_key,
 }
 import ./jobs { Job, Status }
-import ./neighbors { Streets }
 import ./network { Network }
 import ./policy { Policy }
 import ./program { Program }
 import ./sent_file { read_sent }
 import ./sheets { Names, Row, read_rows }
 import ./supply { Survey, is_suspect }
-import ./suspects { Suspects }
-import ./walking { Walk }
 
 // What feeds the topmost sections. It's spelled out, since a blank could hide a lead pipe upstream.
 const source = "source"
 const utility = "utility"
+
+// The columns that each file has to have.
+const owner_columns = ["owner", "name", "address", "city"]
+const section_columns = ["section", "fed_by", "material", "owner", "land_owner"]
+const home_columns = ["number", "street", "unit", "city", "fed_by", "owner", "occupancy"]
+const job_columns = ["job", "status", "first_day", "last_day", "replace", "cut"]
+const answer_columns = ["job", "owner", "form_date", "answer"]
 
 pub data Files {
   rules: Text,
@@ -242,6 +246,101 @@ fn reject_unrecorded_work(
   }
 }
 
+// The rows of the CSV files, before any is compared with another file's.
+data Tables {
+  owners: List<Row>,
+  sections: List<Row>,
+  homes: List<Row>,
+  jobs: List<Row>,
+  answers: List<Row>?,
+  history: History,
+}
+
+// The first stage finds the mistakes in a file's shape, such as a missing column, and any in
+// sent.csv.
+fn parse_tables(files: Files) -> Tables {
+  var problems = Problems()
+  tables = Tables {
+    owners: read_rows("owners.csv", files.owners, owner_columns, edit problems),
+    sections: read_rows("sections.csv", files.sections, section_columns, edit problems),
+    homes: read_rows("homes.csv", files.homes, home_columns, edit problems),
+    jobs: read_rows("jobs.csv", files.jobs, job_columns, edit problems),
+    answers: files.answers.map(
+      text => read_rows("answers.csv", text, answer_columns, edit problems)
+    ),
+    history: History(read_sent(files.sent, edit problems)),
+  }
+
+  problems.fail_if_any()
+  tables
+}
+
+fn read_inventory(tables: Tables, directory: Directory, edit problems: Problems) -> Inventory {
+  owners = tables.owners.map(row => read_owner(row, edit problems))
+  sections = read_sections(tables.sections, directory, edit problems)
+  homes = tables.homes.map(row => read_home(row, directory, edit problems))
+  reject_repeats(
+    tables.owners,
+    owners.map(it => "{it.name}, {it.address}, {it.city}"),
+    edit problems,
+  )
+  reject_repeats(tables.homes, homes.map(it => it.address.in_full()), edit problems)
+  Inventory { owners, sections, homes }
+}
+
+fn read_jobs(
+  rows: [Row],
+  directory: Directory,
+  rules: Policy,
+  days: Calendar,
+  edit problems: Problems,
+) -> List<Job> {
+  claim result.size == rows.size or not problems.found.is_empty()
+
+  var all_jobs = List<Job>()
+  for at, row in rows {
+    invariant all_jobs.size == at or not problems.found.is_empty()
+
+    job = read_job(row, directory, edit problems) else continue
+    if date_mistake(job, rules, days) is some(mistake) { problems.add(row.place, mistake) }
+    all_jobs.push(job)
+  }
+
+  all_jobs
+}
+
+// What the tables say, with an id in place of each name that refers to another row.
+data Linked { records: Inventory, jobs: List<Job>, answers: Answers? }
+
+// The second stage finds the mistakes in each row, such as a wrong date or a name that isn't
+// listed.
+fn link_tables(tables: Tables, rules: Policy, days: Calendar) -> Linked {
+  var problems = Problems()
+  directory = Directory {
+    owners: Names("owners.csv", tables.owners, "owner", utility, edit problems),
+    sections: Names("sections.csv", tables.sections, "section", source, edit problems),
+  }
+
+  records = read_inventory(tables, directory, edit problems)
+  reject_unknown_streets(rules, records.homes, edit problems)
+
+  job_names = Names("jobs.csv", tables.jobs, "job", none, edit problems)
+  answers = tables.answers.map(
+    rows => read_answers(rows, job_names, directory.owners, tables.history, edit problems)
+  )
+  all_jobs = read_jobs(tables.jobs, directory, rules, days, edit problems)
+  problems.fail_if_any()
+  Linked { records, jobs: all_jobs, answers }
+}
+
+// The last stage finds the mistakes that only show once every pipe's feeds and material are known.
+fn check_pipes(tables: Tables, pipes: Network, all_jobs: [Job]) {
+  var problems = Problems()
+  reject_unrecorded_work(tables.jobs, pipes.inventory, all_jobs, edit problems)
+  reject_dry_sections(tables.sections, pipes, edit problems)
+  problems.fail_if_any()
+}
+
 // Each stage reports all its mistakes, but ends the load if it has any, since later ones would only
 // be their echoes.
 pub fn load(files: Files, today: time.Date) -> Program {
@@ -274,76 +373,9 @@ pub fn load(files: Files, today: time.Date) -> Program {
 
   rules = policy.parse(files.rules)
   days = Calendar { today, holidays: rules.holidays }
-
-  var problems = Problems()
-  owner_rows =
-    read_rows("owners.csv", files.owners, ["owner", "name", "address", "city"], edit problems)
-  section_rows = read_rows(
-    "sections.csv",
-    files.sections,
-    ["section", "fed_by", "material", "owner", "land_owner"],
-    edit problems,
-  )
-  home_rows = read_rows(
-    "homes.csv",
-    files.homes,
-    ["number", "street", "unit", "city", "fed_by", "owner", "occupancy"],
-    edit problems,
-  )
-  job_rows = read_rows(
-    "jobs.csv",
-    files.jobs,
-    ["job", "status", "first_day", "last_day", "replace", "cut"],
-    edit problems,
-  )
-  answer_rows = files.answers.map(
-    text => read_rows("answers.csv", text, ["job", "owner", "form_date", "answer"], edit problems)
-  )
-  history = History(read_sent(files.sent, edit problems))
-  problems.fail_if_any()
-
-  directory = Directory {
-    owners: Names("owners.csv", owner_rows, "owner", utility, edit problems),
-    sections: Names("sections.csv", section_rows, "section", source, edit problems),
-  }
-
-  records = Inventory {
-    owners: owner_rows.map(row => read_owner(row, edit problems)),
-    sections: read_sections(section_rows, directory, edit problems),
-    homes: home_rows.map(row => read_home(row, directory, edit problems)),
-  }
-
-  reject_repeats(
-    owner_rows,
-    records.owners.map(it => "{it.name}, {it.address}, {it.city}"),
-    edit problems,
-  )
-  reject_repeats(home_rows, records.homes.map(it => it.address.in_full()), edit problems)
-  reject_unknown_streets(rules, records.homes, edit problems)
-
-  job_names = Names("jobs.csv", job_rows, "job", none, edit problems)
-  answers =
-    answer_rows.map(rows => read_answers(rows, job_names, directory.owners, history, edit problems))
-
-  var all_jobs = List<Job>()
-  for at, row in job_rows {
-    invariant all_jobs.size == at or not problems.found.is_empty()
-
-    job = read_job(row, directory, edit problems) else continue
-    if date_mistake(job, rules, days) is some(mistake) { problems.add(row.place, mistake) }
-    all_jobs.push(job)
-  }
-
-  problems.fail_if_any()
-
-  reject_unrecorded_work(job_rows, records, all_jobs, edit problems)
-
-  walk = Walk(records.homes, rules.street_order)
-  streets = Streets(records.homes)
-  survey = Survey(records)
-  reject_dry_sections(section_rows, survey.network, edit problems)
-  problems.fail_if_any()
-
-  suspects = Suspects(survey.network)
-  Program { rules, days, survey, suspects, walk, streets, jobs: all_jobs, history, answers }
+  tables = parse_tables(files)
+  linked = link_tables(tables, rules, days)
+  survey = Survey(take linked.records)
+  check_pipes(tables, survey.network, linked.jobs)
+  Program(rules, days, survey, take linked.jobs, take tables.history, take linked.answers)
 }

@@ -1,5 +1,4 @@
-// All that a run knows: the office's rules, records and mail, and the indexes that are built on
-// them.
+// An office's replacement program: its rules, records and mail, and the indexes on them.
 import ./answers { Answers }
 import ./calendar { Calendar }
 import ./history { History }
@@ -20,7 +19,30 @@ pub data Program {
   streets: Streets,
   jobs: List<Job>,
   history: History,
-  answers: Answers? = none,  // none if the office keeps no answers.csv
+  answers: Answers?,  // none if the office keeps no answers.csv
+}
+
+// Builds the indexes that the letters and the walk need.
+pub fn Program.new(
+  take rules: Policy,
+  take days: Calendar,
+  take survey: Survey,
+  take jobs: List<Job>,
+  take history: History,
+  take answers: Answers?,
+) -> Program {
+  homes = survey.network.inventory.homes
+  Program {
+    walk: Walk(homes, rules.street_order),
+    streets: Streets(homes),
+    suspects: Suspects(survey.network),
+    rules,
+    days,
+    survey,
+    jobs,
+    history,
+    answers,
+  }
 }
 
 pub fn Program.records(self) -> read Inventory { @survey.network.inventory }

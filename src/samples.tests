@@ -6,12 +6,9 @@ import ./inventory {
   Address, Home, HomeId, Inventory, Material, Owner, OwnerId, Section, SectionId,
 }
 import ./jobs { Job }
-import ./neighbors { Streets }
 import ./policy
 import ./program { Program }
 import ./supply { Survey }
-import ./suspects { Suspects }
-import ./walking { Walk }
 
 pub fn day(text: Str) -> time.Date { time.Date.parse(text) else panic("that isn't a date") }
 
@@ -130,15 +127,6 @@ pub const rules_text = """
   """
 
 pub fn program_of(records: Inventory) -> Program {
-  survey = Survey(records)
-  Program {
-    rules: policy.parse(rules_text),
-    days: Calendar { today: day("2027-01-08") },
-    suspects: Suspects(survey.network),
-    survey,
-    walk: Walk(records.homes, []),
-    streets: Streets(records.homes),
-    jobs: [],
-    history: History([]),
-  }
+  days = Calendar { today: day("2027-01-08") }
+  Program(policy.parse(rules_text), days, Survey(records), [], History([]), none)
 }
