@@ -6,7 +6,6 @@ import ./inventory { HomeId, Inventory, postal_key }
 import ./jobs { Job }
 import ./notices { Notice, NoticeKind, Recipient }
 import ./program { Program }
-import ./supply { may_get_lead }
 
 // Whom a notice is for, and all that it says that a change to the records could make untrue.
 pub data Summary {
@@ -26,22 +25,6 @@ pub data Summary {
 // back within a day, nothing else tells the third notice from the first.
 pub data Printed { date: time.Date, edition: Int, summary: Summary }
 
-// Whether this notice can stand for one of its kind that would say `now`.
-pub fn Printed.still_holds(self, now: Summary) -> Bool {
-  said = @summary
-  has_times =
-    said.first_day == now.first_day and said.last_day == now.last_day and said.hours == now.hours
-  is_supply_right = now.says_lead_free or not said.says_lead_free
-  match now.kind {
-    :consent => said.items.has_all(now.items)
-    :landlord => has_times and said.items.has_all(now.items)
-    :neighbor | :hanger => has_times
-    :shutoff => has_times and is_supply_right
-    :follow_up =>
-      is_supply_right and (now.is_planned or not said.is_planned) and now.last_day <= @date
-  }
-}
-
 // A list in a cell is split at its semicolons. A postal key has no commas, so those can stand in.
 fn home_item(action: Str, records: Inventory, id: HomeId) -> Text {
   postal_key("{action} {records.homes[id].address.in_full()}").replace(";", ",")
@@ -58,27 +41,8 @@ pub fn request_item(records: Inventory, permission: Permission) -> Text {
   }
 }
 
-spec fn gives_times(said: Summary, job: Job) -> Bool {
+pub spec fn gives_times(said: Summary, job: Job) -> Bool {
   said.first_day == job.first_day and said.last_day == job.last_day and said.hours == job.hours
-}
-
-// Whether someone who was sent `earlier` isn't misled about this notice's subject, or missing any
-// of it.
-pub spec fn is_still_true(earlier: Printed, records: Inventory, job: Job, notice: Notice) -> Bool {
-  said = earlier.summary
-  match notice {
-    :consent(_, form) => every permission in form {
-      said.items.has(request_item(records, permission))
-    }
-    :landlord(_, homes) => gives_times(said, job)
-      and every home in homes { said.items.has(rental_item(records, home)) }
-    :neighbor(_) | :hanger(_) => gives_times(said, job)
-    :shutoff(home) =>
-      gives_times(said, job) and not (said.says_lead_free and may_get_lead(records, home))
-    :follow_up(home) => not (said.is_planned and job.status != :planned)
-      and not (job.last_day > earlier.date)
-      and not (said.says_lead_free and may_get_lead(records, home))
-  }
 }
 
 pub fn summarize(program: Program, job: Job, notice: Notice) -> Summary {
@@ -95,10 +59,6 @@ pub fn summarize(program: Program, job: Job, notice: Notice) -> Summary {
     every item in result.items {
       any permission in form { item == request_item(program.records(), permission) }
     }
-  }
-
-  claim every earlier: Printed {
-    earlier.still_holds(result) == is_still_true(earlier, program.records(), job, notice)
   }
 
   records = program.records()

@@ -2,14 +2,14 @@
 import time
 import unicode
 import ./calendar { Timing }
-import ./history { may_be_last, may_be_taken_back, topic_of }
+import ./earlier_mail { replaced_date, still_due }
+import ./history { topic_of }
 import ./inventory { HomeId, Inventory, OwnerId, SectionId }
 import ./jobs { Job }
 import ./network { is_below, serves_a_home }
 import ./notices { Notice, notices_for }
-import ./printed { is_still_true, summarize }
+import ./printed { summarize }
 import ./program { Program }
-import ./sent_file { Sent }
 import ./standings { Standing, standings_for }
 import ./suspects { Remaining }
 
@@ -44,145 +44,6 @@ spec fn Plan.has_pipes_without_homes(self, records: Inventory) -> Bool {
         and is_below(records, @job.replaces + @job.only_cuts, id)
         and not serves_a_home(records, id))
   }
-}
-
-// Whether the row may have been the last notice like this one to go out.
-spec fn may_be_last_like(program: Program, job: Job, notice: Notice, row: Sent) -> Bool {
-  summary = summarize(program, job, notice)
-  may_be_last(program.history.rows, row, topic_of(summary), summary.to.name)
-}
-
-fn find_last_sent(program: Program, job: Job, notice: Notice) -> List<Size> {
-  claim every at: Size {
-    result.has(at)
-      == (program.history.rows.get(at) is some(row) and may_be_last_like(program, job, notice, row))
-  }
-
-  // This only saves the time that a summary takes.
-  if program.history.rows.is_empty() { return [] }
-
-  now = summarize(program, job, notice)
-  program.history.find_last(topic_of(now), now.to.name)
-}
-
-// Whether the notice in this row can stand for this one.
-spec fn stands_for(program: Program, job: Job, notice: Notice, row: Sent) -> Bool {
-  is_still_true(row.notice, program.records(), job, notice)
-    and not (notice is :shutoff(_) | :hanger(_) and may_be_taken_back(program.history.rows, row))
-}
-
-fn holds(program: Program, job: Job, notice: Notice, row: Sent) -> Bool {
-  claim result == stands_for(program, job, notice, row)
-
-  // Advice from before the work ended never stands for the advice that's owed after it.
-  claim if result and notice is :follow_up(_) { row.notice.date >= job.last_day }
-
-  row.notice.still_holds(summarize(program, job, notice))
-    and not (notice is :shutoff(_) | :hanger(_)
-      and program.history.may_have_neighbor_notice_after(row))
-}
-
-// Whether a notice like it was sent, and whichever was the last still holds.
-fn is_covered(program: Program, job: Job, notice: Notice) -> Bool {
-  spec rows = program.history.rows
-  claim result
-    == ((any row in rows { may_be_last_like(program, job, notice, row) }) and every row in rows {
-      if may_be_last_like(program, job, notice, row) { stands_for(program, job, notice, row) }
-    })
-
-  last = find_last_sent(program, job, notice)
-  not last.is_empty() and last.all(at => holds(program, job, notice, program.history.rows[at]))
-}
-
-spec fn needs_replacing(program: Program, job: Job, notice: Notice, row: Sent) -> Bool {
-  may_be_last_like(program, job, notice, row) and not stands_for(program, job, notice, row)
-}
-
-// The date on the notice that this one replaces, or the latest if it could be any of several.
-fn replaced_date(program: Program, job: Job, notice: Notice) -> time.Date? {
-  claim if result is some(date) {
-    any row in program.history.rows {
-      needs_replacing(program, job, notice, row) and row.notice.date == date
-    }
-  }
-
-  claim every row in program.history.rows {
-    if needs_replacing(program, job, notice, row) {
-      result is some(date) and row.notice.date <= date
-    }
-  }
-
-  rows = program.history.rows[..]
-  outdated =
-    find_last_sent(program, job, notice).filter(at => not holds(program, job, notice, rows[at]))
-  prove every at, row in rows {
-    outdated.has(at) == needs_replacing(program, job, notice, row)
-  }
-
-  latest = try outdated.max_by(at => rows[at].notice.date.day_number())
-  rows[latest].notice.date
-}
-
-// The order of sent.csv's rows changes neither whether a notice is due, nor what it replaces.
-pub proof fn row_order_changes_no_notice(
-  program: Program,
-  sorted: Program,
-  job: Job,
-  notice: Notice,
-) {
-  require identical(sorted, Program { ..program, history: sorted.history })
-  require is_permutation(sorted.history.rows, program.history.rows)
-
-  claim if is_covered(program, job, notice) returns before
-      and is_covered(sorted, job, notice) returns after {
-    after == before
-  }
-
-  claim if replaced_date(program, job, notice) returns before
-      and replaced_date(sorted, job, notice) returns after {
-    after == before
-  }
-
-  each_row_is_judged_alike(program, sorted, job, notice)
-  each_row_is_judged_alike(sorted, program, job, notice)
-}
-
-proof fn each_row_is_judged_alike(program: Program, sorted: Program, job: Job, notice: Notice) {
-  require identical(sorted.survey, program.survey)
-  require is_permutation(sorted.history.rows, program.history.rows)
-
-  claim every row in program.history.rows {
-    any same in sorted.history.rows {
-      same.notice.date == row.notice.date
-        and may_be_last_like(sorted, job, notice, same)
-          == may_be_last_like(program, job, notice, row)
-        and stands_for(sorted, job, notice, same) == stands_for(program, job, notice, row)
-    }
-  }
-
-  rows = program.history.rows
-  prove identical(summarize(sorted, job, notice), summarize(program, job, notice))
-  prove every row in rows {
-    any same in sorted.history.rows { identical(same, row) }
-  }
-
-  prove every row in sorted.history.rows {
-    any same in rows { identical(same, row) }
-  }
-
-  prove every row: Sent {
-    may_be_last_like(sorted, job, notice, row) == may_be_last_like(program, job, notice, row)
-  }
-
-  prove every row: Sent {
-    stands_for(sorted, job, notice, row) == stands_for(program, job, notice, row)
-  }
-}
-
-fn still_due(program: Program, job: Job, owed: [Notice]) -> List<Notice> {
-  claim identical(result, owed.filter(notice => not is_covered(program, job, notice)))
-
-  owed.filter(notice => not is_covered(program, job, notice))
 }
 
 fn delivery_of(program: Program, job: Job, notice: Notice) -> Delivery {
