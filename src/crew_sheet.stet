@@ -6,6 +6,7 @@ import ./inventory { Inventory, OwnerId, SectionId }
 import ./program { Program }
 import ./schedule { Plan }
 import ./standings { Standing }
+import ./warnings { job_warnings }
 import ./wording { bullets, long_date, permission_text, pipe_name, pipes_staying, shutoff_times }
 
 const tick_box: Html = "<span class=\"box\"></span>"
@@ -62,7 +63,7 @@ pub fn render(program: Program, plan: Plan) -> Html {
   }
 
   warnings: List<Html> =
-    plan.warnings(records).map(warning => "<p class=\"callout\">{warning}.</p>")
+    job_warnings(plan, records).map(warning => "<p class=\"callout\">{warning}.</p>")
   """
     <section class="crew">
     <header><strong>{program.rules.program}</strong>, {program.rules.phone}. Prepared on {long_date(program.days.today)}.</header>

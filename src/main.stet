@@ -10,13 +10,15 @@ import zone
 import ./fields { Mistakes }
 import ./inventory { HomeId }
 import ./letters
+import ./listing { list_plan }
 import ./loading { Files }
-import ./misled { is_misled, misled_homes, misled_warning }
+import ./misled { is_misled, misled_homes }
 import ./packs { Pack }
 import ./program { Program }
 import ./recording { WrongPack }
 import ./schedule { NoSuchJob, Plan }
 import ./stamps { Stamp }
+import ./warnings { has_late_notice, job_warnings, misled_warning, sent_late_warnings }
 import ./wording
 
 // Every "lead-free" comes through `letters.render`, whose claims say who may be told it.
@@ -80,7 +82,7 @@ fn local_date() -> time.Date { zone.local(system.time_zone()).to_local(Clock.now
 
 fn print_plans(program: Program, plans: [Plan]) {
   for plan in plans {
-    for line in plan.listing(program) { Console.print(printf.replace_control_chars(line)) }
+    for line in list_plan(program, plan) { Console.print(printf.replace_control_chars(line)) }
   }
 }
 
@@ -137,23 +139,23 @@ fn warn(warning: Str) {
 
 fn report_warnings(program: Program, plans: [Plan]) {
   claim if any plan in plans {
-    plan.has_late_notice() or not plan.pipes_without_homes.is_empty()
+    has_late_notice(plan) or not plan.pipes_without_homes.is_empty()
   } {
     io.print_error called
   }
 
   claim every plan in plans {
-    every listed in plan.warnings(program.records()) { warn(listed) called }
+    every listed in job_warnings(plan, program.records()) { warn(listed) called }
   }
 
   for at, plan in plans {
     invariant if any i in 0..at {
-      plans[i].has_late_notice() or not plans[i].pipes_without_homes.is_empty()
+      has_late_notice(plans[i]) or not plans[i].pipes_without_homes.is_empty()
     } {
       io.print_error called
     }
 
-    for warning in plan.warnings(program.records()) { warn(warning) }
+    for warning in job_warnings(plan, program.records()) { warn(warning) }
   }
 }
 
@@ -198,7 +200,7 @@ fn record_pack(folder: Path, pack: cli.File, today: time.Date) {
   stamps = recording.notices_to_record(name, io.read_text(pack.path()), today)
   added = add_to_sent(folder, stamps, today)
   Console.print("Recorded {added.size.with_noun("notice", "notices")}.")
-  for warning in recording.late_warnings(added, today) { warn(warning) }
+  for warning in sent_late_warnings(added, today) { warn(warning) }
 }
 
 // Whether these are the records that were loaded, and all the plans that were made from them.

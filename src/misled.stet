@@ -54,7 +54,3 @@ pub fn misled_homes(program: Program) -> List<HomeId> {
 
   found
 }
-
-pub fn misled_warning(records: Inventory, id: HomeId) -> Text {
-  "{records.homes[id].address.in_full()} was told lead-free, but its supply may have lead"
-}

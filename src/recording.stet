@@ -45,15 +45,3 @@ pub fn record(before: Str, stamps: [Stamp], today: time.Date) -> Recording {
   // Any rows without a round were read as the latest, and have to stay before these.
   Recording { text: with_rows(with_rounds(before, history.round - 1), rows), added }
 }
-
-pub fn late_warnings(added: [Stamp], today: time.Date) -> List<Text> {
-  var counts = Map<Text, Int>()
-  for stamp in added {
-    summary = stamp.notice.summary
-    if stamp.is_late_on(today) { counts.increment("{summary.job}: {summary.kind.title}") }
-  }
-
-  counts.map(
-    (what, count) => "{what} went out late for {count.with_noun("recipient", "recipients")}"
-  )
-}

@@ -1,4 +1,4 @@
-// Lists every notice to send, for the chosen jobs.
+// Builds a plan for each chosen job, with the notices that are still to send and their dates.
 import time
 import unicode
 import ./calendar { Timing }
@@ -166,71 +166,4 @@ pub fn plan_jobs(program: Program, names: [Text]) -> List<Plan> {
       wanted.has(unicode.name_key(job.name))
     })
     .map(job => plan_job(program, job))
-}
-
-pub spec fn Plan.has_late_notice(self) -> Bool {
-  any delivery in @deliveries { delivery.timing.is_late }
-}
-
-// Says which of the job's notices can no longer go out in time.
-fn Plan.late_warnings(self) -> List<Text> {
-  claim result.is_empty() == not @has_late_notice()
-
-  var counts = Map<Text, Int>()
-  for at, delivery in @deliveries {
-    invariant counts.is_empty() == every i in 0..at { not @deliveries[i].timing.is_late }
-
-    if delivery.timing.is_late { counts.increment(delivery.notice.title()) }
-  }
-
-  counts.map(
-    (
-      title,
-      count,
-    ) => "{@job.name}: {title} is late for {count.with_noun("recipient", "recipients")}, unless already sent"
-  )
-}
-
-// It's only a warning, since such a pipe may serve a shop or an empty lot.
-fn Plan.missing_home_warning(self, records: Inventory) -> Text {
-  names = @pipes_without_homes.map(id => records.sections[id].name)
-  "{@job.name}: no home on record gets its water through {names.join(", ")}"
-}
-
-fn Plan.answer_warnings(self, records: Inventory) -> List<Text> {
-  @standings.filter_map(((owner, standing)) => match standing {
-    :refused => "{@job.name}: {records.owners[owner].name} has refused"
-    :waiting if @is_past_return_day => "{@job.name}: {records.owners[owner].name} has not signed"
-    :waiting | :signed => none
-  })
-}
-
-// All that the office and the crew have to be told about the job.
-pub fn Plan.warnings(self, records: Inventory) -> List<Text> {
-  claim result.is_empty()
-    == (not @has_late_notice()
-      and @pipes_without_homes.is_empty()
-      and @answer_warnings(records).is_empty())
-  claim every warning in @late_warnings() { result.has(warning) }
-  claim @pipes_without_homes.is_empty() or result.has(@missing_home_warning(records))
-
-  var warnings = @late_warnings()
-  if not @pipes_without_homes.is_empty() { warnings.push(@missing_home_warning(records)) }
-  warnings + @answer_warnings(records)
-}
-
-pub fn Plan.listing(self, program: Program) -> List<Text> {
-  var lines: List<Text> = ["{@job.name} ({@job.status.name}), {@job.first_day} to {@job.last_day}"]
-  for delivery in @deliveries {
-    to = delivery.notice.recipient(program.records())
-    title = delivery.notice.title().pad_end(16)
-    mark = if delivery.timing.is_late { " (late)" } else { "" }
-    lines.push("  {delivery.timing.date}  {title}  {to.name}, {to.address}{mark}")
-  }
-
-  for (owner, standing) in @standings {
-    lines.push("  {standing.name}: {program.records().owners[owner].name}")
-  }
-
-  lines
 }
