@@ -150,7 +150,8 @@ fn nearby_homes(program: Program, losing_water: [HomeId]) -> List<HomeId> {
     .sorted_by(home => program.walk.position(home))
 }
 
-fn warnings(program: Program, losing_water: [HomeId]) -> List<Notice> {
+// The notices that tell homes, landlords and neighbors of work that's to come.
+fn advance_notices(program: Program, losing_water: [HomeId]) -> List<Notice> {
   claim every home in losing_water { result.has(:shutoff(home)) and result.has(:hanger(home)) }
   claim every notice in result { notice is not :consent(_, _) }
   claim every notice in result {
@@ -237,7 +238,7 @@ pub fn notices_for(program: Program, job: Job) -> List<Notice> {
   advice = homes_to_follow_up(program, job, losing_water).map(home => Notice.follow_up(home))
   if job.status == :done { return advice }
 
-  consent_forms(program.survey, job) + warnings(program, losing_water) + advice
+  consent_forms(program.survey, job) + advance_notices(program, losing_water) + advice
 }
 
 // `mail_vacant` changes nothing but a vacant home's neighbor notice and advice.
@@ -269,14 +270,16 @@ pub proof fn mail_vacant_changes_no_other_notice(
       prove all.has(notice) == homes_to_follow_up(other, job, losing_water).has(advised)
     } else if job.status == :planned {
       forms = consent_forms(program.survey, job)
-      prove fewer.has(notice) == (forms.has(notice) or warnings(program, losing_water).has(notice))
-      prove all.has(notice) == (forms.has(notice) or warnings(other, losing_water).has(notice))
+      prove fewer.has(notice)
+        == (forms.has(notice) or advance_notices(program, losing_water).has(notice))
+      prove all.has(notice)
+        == (forms.has(notice) or advance_notices(other, losing_water).has(notice))
       prove identical(
         landlord_notices(program, losing_water),
         landlord_notices(other, losing_water),
       )
-      prove warnings(program, losing_water).has(notice)
-          == warnings(other, losing_water).has(notice) by {
+      prove advance_notices(program, losing_water).has(notice)
+          == advance_notices(other, losing_water).has(notice) by {
         cases notice
       }
     }
@@ -284,7 +287,7 @@ pub proof fn mail_vacant_changes_no_other_notice(
 }
 
 // Whether the notice is marked late just when it gives fewer days of warning than these.
-spec fn warns(timing: Timing, job: Job, days: Int) -> Bool {
+spec fn is_rightly_marked(timing: Timing, job: Job, days: Int) -> Bool {
   timing.is_late == (job.first_day.day_number() - timing.date.day_number() < days)
 }
 
@@ -294,23 +297,32 @@ pub spec fn Notice.is_well_timed(self, timing: Timing, program: Program, job: Jo
   timing.date.day_number() >= today.day_number()
     and (not timing.is_late or timing.date == today)
     and match self {
-      :consent(_, _) => warns(timing, job, rules.consent_days)
-      :shutoff(_) | :landlord(_, _) | :neighbor(_) => warns(timing, job, rules.shutoff_days)
-      :hanger(_) => warns(timing, job, rules.hanger_days)
+      :consent(_, _) => is_rightly_marked(timing, job, rules.consent_days)
+      :shutoff(_) | :landlord(_, _) | :neighbor(_) =>
+        is_rightly_marked(timing, job, rules.shutoff_days)
+      :hanger(_) => is_rightly_marked(timing, job, rules.hanger_days)
       :follow_up(_) => timing.date.day_number() >= job.last_day.day_number() + rules.follow_up_days
     }
+}
+
+// When rules.txt has a notice go out, in days from the job's first or last day.
+type Period = before_work(Size) | after_work(Size)
+
+fn Notice.period(self, rules: Policy) -> Period {
+  match self {
+    :consent(_, _) => :before_work(rules.consent_days)
+    :shutoff(_) | :landlord(_, _) | :neighbor(_) => :before_work(rules.shutoff_days)
+    :hanger(_) => :before_work(rules.hanger_days)
+    :follow_up(_) => :after_work(rules.follow_up_days)
+  }
 }
 
 pub fn Notice.timing(self, program: Program, job: Job) -> Timing {
   claim @is_well_timed(result, program, job)
 
-  rules = program.rules
-  match self {
-    :consent(_, _) => program.days.days_before(job.first_day, rules.consent_days)
-    :shutoff(_) | :landlord(_, _) | :neighbor(_) =>
-      program.days.days_before(job.first_day, rules.shutoff_days)
-    :hanger(_) => program.days.days_before(job.first_day, rules.hanger_days)
-    :follow_up(_) => program.days.days_after(job.last_day, rules.follow_up_days)
+  match @period(program.rules) {
+    :before_work(days) => program.days.days_before(job.first_day, days)
+    :after_work(days) => program.days.days_after(job.last_day, days)
       else panic("loading refuses a job whose follow-up has no date")
   }
 }
@@ -330,19 +342,16 @@ pub fn Notice.replacement_timing(self, program: Program, job: Job) -> Timing {
 
 // The last day on which it can go out and not be late, or none if the calendar has no such day.
 pub fn Notice.deadline(self, program: Program, job: Job) -> time.Date? {
-  // It's the same rule as the one by which a warning is marked late.
+  // It's the same rule as the one by which any notice but advice is marked late.
   claim every timing: Timing {
     if self is not :follow_up(_) and @is_well_timed(timing, program, job) {
       timing.is_late == not (result is some(day) and timing.date.day_number() <= day.day_number())
     }
   }
 
-  rules = program.rules
-  match self {
-    :consent(_, _) => job.first_day.plus_days(-rules.consent_days)
-    :shutoff(_) | :landlord(_, _) | :neighbor(_) => job.first_day.plus_days(-rules.shutoff_days)
-    :hanger(_) => job.first_day.plus_days(-rules.hanger_days)
-    :follow_up(_) => program.days.due_after(job.last_day, rules.follow_up_days)
+  match @period(program.rules) {
+    :before_work(days) => job.first_day.plus_days(-days)
+    :after_work(days) => program.days.due_after(job.last_day, days)
   }
 }
 
