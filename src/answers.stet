@@ -2,8 +2,9 @@
 import time
 import unicode
 import ./fields { Field, Problems, keyword }
-import ./history { History, Topic, is_about }
+import ./history { History, is_about }
 import ./inventory { OwnerId }
+import ./printed { Topic }
 import ./sheets { Names, Row }
 
 pub data Answer { form_date: time.Date, is_signed: Bool }

@@ -1,13 +1,14 @@
 // Judges what was sent: whether a notice still holds, and so which are still due and what they
 // replace.
 import time
-import ./history { may_be_last, may_be_taken_back, topic_of }
+import ./history { may_be_last, may_be_taken_back }
 import ./inventory { Inventory }
 import ./jobs { Job }
 import ./notices { Notice }
-import ./printed { Printed, gives_times, rental_item, request_item, summarize }
+import ./printed { Printed, topic_of }
 import ./program { Program }
 import ./sent_file { Sent }
+import ./summaries { gives_times, rental_item, request_item, summarize }
 import ./supply { may_get_lead }
 
 // Whether someone who was sent `earlier` isn't misled about this notice's subject, or missing any

@@ -1,26 +1,6 @@
 // Finds the rows of sent.csv that are about one owner or home, and which of them came last.
-import unicode
-import ./inventory { full_address, postal_key }
-import ./notices { NoticeKind }
-import ./printed { Printed, Summary }
+import ./printed { Printed, Topic, bears_name, home_key, topic_of }
 import ./sent_file { Sent, round_after }
-
-// A kind of notice, for a job, to an owner or a home, however their names are spelled.
-pub data Topic { job: Text, kind: NoticeKind, whom: Text }
-
-pub fn home_key(address: Str, city: Str) -> Text { postal_key(full_address(address, city)) }
-
-pub fn topic_of(summary: Summary) -> Topic {
-  Topic {
-    job: unicode.name_key(summary.job),
-    kind: summary.kind,
-    whom: if summary.kind is :consent | :landlord {
-      unicode.name_key(summary.owner)
-    } else {
-      home_key(summary.to.address, summary.to.city)
-    },
-  }
-}
 
 pub type History {
   pub readonly rows: List<Sent>,
@@ -83,11 +63,6 @@ pub fn History.about(self, topic: Topic) -> [Size] {
 
 pub fn History.has(self, notice: Printed) -> Bool {
   @about(topic_of(notice.summary)).any(at => @rows[at].notice == notice)
-}
-
-// Whether the notice bore this name. A new owner or tenant hasn't seen the last one's mail.
-pub fn bears_name(summary: Summary, name: Str) -> Bool {
-  postal_key(summary.to.name) == postal_key(name)
 }
 
 // A row with no round has only its edition to go by. A replacement's is higher than any before it

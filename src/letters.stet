@@ -4,7 +4,8 @@ import time
 import ./consent { Permission }
 import ./inventory { HomeId, SectionId }
 import ./network { Route }
-import ./notices { Recipient }
+import ./notices { is_addressed_to }
+import ./printed { Recipient }
 import ./program { Program }
 import ./schedule { Delivery, Plan }
 import ./supply { brings_lead, may_get_lead }
@@ -174,7 +175,7 @@ pub fn render(program: Program, plan: Plan, delivery: Delivery) -> Html {
   // That home is the one in the letter's address.
   claim before address_block(to) {
     every home: HomeId {
-      if delivery.notice.is_for_home(home) { to.is_at(records, home) }
+      if delivery.notice.is_for_home(home) { is_addressed_to(to, records, home) }
     }
   }
 

@@ -1,8 +1,9 @@
 // Finds the homes that were last told "lead-free", though their supply may have lead. It goes by
 // sent.csv and the pipes alone, since the job that told them may be closed, gone or no longer
 // theirs.
-import ./history { home_key, may_be_last_word }
+import ./history { may_be_last_word }
 import ./inventory { HomeId, Inventory }
+import ./printed { home_key }
 import ./program { Program }
 import ./sent_file { Sent }
 import ./supply { may_get_lead }

@@ -6,6 +6,7 @@ import ./inventory { HomeId, Inventory, OwnerId, SectionId }
 import ./jobs { Job }
 import ./network { Route, leads_to }
 import ./policy { Policy }
+import ./printed { NoticeKind, Recipient }
 import ./program { Program }
 import ./supply { Survey, brings_lead, may_get_lead }
 
@@ -16,15 +17,6 @@ pub type Notice =
   | neighbor(HomeId)
   | hanger(HomeId)
   | follow_up(HomeId)
-
-pub table NoticeKind | title: Str {
-  consent            | "consent form"
-  shutoff            | "shutoff notice"
-  landlord           | "landlord notice"
-  neighbor           | "neighbor notice"
-  hanger             | "door hanger"
-  follow_up          | "follow-up advice"
-}
 
 pub fn Notice.kind(self) -> NoticeKind {
   match self {
@@ -355,22 +347,20 @@ pub fn Notice.deadline(self, program: Program, job: Job) -> time.Date? {
   }
 }
 
-pub data Recipient { name: Text, address: Text, city: Text }
-
 pub spec fn Notice.is_for_home(self, home: HomeId) -> Bool {
   self is :shutoff(id) | :neighbor(id) | :hanger(id) | :follow_up(id) and id == home
 }
 
-pub spec fn Recipient.is_at(self, records: Inventory, id: HomeId) -> Bool {
+pub spec fn is_addressed_to(to: Recipient, records: Inventory, id: HomeId) -> Bool {
   records.homes.get(Int(id)) is some(home)
-    and @address == home.address.line()
-    and @city == home.address.city
+    and to.address == home.address.line()
+    and to.city == home.address.city
 }
 
 pub fn Notice.recipient(self, records: Inventory) -> Recipient {
   // A home's mail goes to the home, wherever its owner lives, and an owner's goes to the owner.
   claim every home: HomeId {
-    if @is_for_home(home) { result.is_at(records, home) }
+    if @is_for_home(home) { is_addressed_to(result, records, home) }
   }
 
   claim if self is :consent(id, _) | :landlord(id, _) {

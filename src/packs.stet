@@ -4,7 +4,7 @@ import markup
 import time
 import ./crew_sheet
 import ./letters
-import ./notices { NoticeKind, Recipient }
+import ./printed { NoticeKind, Recipient }
 import ./program { Program }
 import ./schedule { Delivery, Plan }
 import ./stamps { stamp_for }

@@ -1,11 +1,19 @@
-// Sums up what a notice says, in terms that outlast any change to the records that it came from.
+// What a notice said, and to whom, in terms that outlast any change to the records that it came
+// from.
 import time
 import unicode
-import ./consent { Permission }
-import ./inventory { HomeId, Inventory, postal_key }
-import ./jobs { Job }
-import ./notices { Notice, NoticeKind, Recipient }
-import ./program { Program }
+import ./inventory { full_address, postal_key }
+
+pub table NoticeKind | title: Str {
+  consent            | "consent form"
+  shutoff            | "shutoff notice"
+  landlord           | "landlord notice"
+  neighbor           | "neighbor notice"
+  hanger             | "door hanger"
+  follow_up          | "follow-up advice"
+}
+
+pub data Recipient { name: Text, address: Text, city: Text }
 
 // Whom a notice is for, and all that it says that a change to the records could make untrue.
 pub data Summary {
@@ -25,62 +33,24 @@ pub data Summary {
 // back within a day, nothing else tells the third notice from the first.
 pub data Printed { date: time.Date, edition: Int, summary: Summary }
 
-// A list in a cell is split at its semicolons. A postal key has no commas, so those can stand in.
-fn home_item(action: Str, records: Inventory, id: HomeId) -> Text {
-  postal_key("{action} {records.homes[id].address.in_full()}").replace(";", ",")
-}
+// A kind of notice, for a job, to an owner or a home, however their names are spelled.
+pub data Topic { job: Text, kind: NoticeKind, whom: Text }
 
-pub fn rental_item(records: Inventory, id: HomeId) -> Text { home_item("home", records, id) }
+pub fn home_key(address: Str, city: Str) -> Text { postal_key(full_address(address, city)) }
 
-pub fn request_item(records: Inventory, permission: Permission) -> Text {
-  match permission {
-    :replace_pipe(id) => "replace {unicode.name_key(records.sections[id].name)}"
-    :cut_pipe(id) => "cut {unicode.name_key(records.sections[id].name)}"
-    :dig_land(id) => "dig over {unicode.name_key(records.sections[id].name)}"
-    :enter_home(id) => home_item("enter", records, id)
-  }
-}
-
-pub spec fn gives_times(said: Summary, job: Job) -> Bool {
-  said.first_day == job.first_day and said.last_day == job.last_day and said.hours == job.hours
-}
-
-pub fn summarize(program: Program, job: Job, notice: Notice) -> Summary {
-  claim result.job == job.name
-    and result.kind == notice.kind()
-    and result.to == notice.recipient(program.records())
-  claim if notice is :consent(id, _) | :landlord(id, _) {
-    result.owner == program.records().owners[id].short_name
-  }
-
-  // A summary never says that a notice gave other days, or listed more, than it did.
-  claim gives_times(result, job) and result.is_planned == (job.status == :planned)
-  claim if notice is :consent(_, form) {
-    every item in result.items {
-      any permission in form { item == request_item(program.records(), permission) }
-    }
-  }
-
-  records = program.records()
-  Summary {
-    job: job.name,
-    kind: notice.kind(),
-    to: notice.recipient(records),
-    owner: if notice is :consent(id, _) | :landlord(id, _) {
-      records.owners[id].short_name
+pub fn topic_of(summary: Summary) -> Topic {
+  Topic {
+    job: unicode.name_key(summary.job),
+    kind: summary.kind,
+    whom: if summary.kind is :consent | :landlord {
+      unicode.name_key(summary.owner)
     } else {
-      ""
-    },
-    first_day: job.first_day,
-    last_day: job.last_day,
-    hours: job.hours,
-    is_planned: job.status == :planned,
-    says_lead_free: notice is :shutoff(home) | :follow_up(home)
-      and program.survey.is_lead_free(home),
-    items: match notice {
-      :consent(_, form) => Set.of(form.keys().map(permission => request_item(records, permission)))
-      :landlord(_, homes) => Set.of(homes.map(home => rental_item(records, home)))
-      :shutoff(_) | :neighbor(_) | :hanger(_) | :follow_up(_) => Set()
+      home_key(summary.to.address, summary.to.city)
     },
   }
+}
+
+// Whether the notice bore this name. A new owner or tenant hasn't seen the last one's mail.
+pub fn bears_name(summary: Summary, name: Str) -> Bool {
+  postal_key(summary.to.name) == postal_key(name)
 }

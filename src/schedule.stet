@@ -3,14 +3,14 @@ import time
 import unicode
 import ./calendar { Timing }
 import ./earlier_mail { replaced_date, still_due }
-import ./history { topic_of }
 import ./inventory { HomeId, Inventory, OwnerId, SectionId }
 import ./jobs { Job }
 import ./network { is_below, serves_a_home }
 import ./notices { Notice, notices_for }
-import ./printed { summarize }
+import ./printed { topic_of }
 import ./program { Program }
 import ./standings { Standing, standings_for }
+import ./summaries { summarize }
 import ./suspects { Remaining }
 
 pub data Delivery {

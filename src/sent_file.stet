@@ -2,8 +2,7 @@
 import csv
 import time
 import ./fields { Field, Problems, keyword, tidy }
-import ./notices { NoticeKind, Recipient }
-import ./printed { Printed, Summary }
+import ./printed { NoticeKind, Printed, Recipient, Summary }
 import ./sheets { Row, read_rows }
 
 pub const file_name = "sent.csv"

@@ -3,9 +3,10 @@
 import bytes { Bytes }
 import codec
 import time
-import ./printed { Printed, summarize }
+import ./printed { Printed }
 import ./program { Program }
 import ./schedule { Delivery, Plan }
+import ./summaries { summarize }
 
 // `deadline` is as `Notice.deadline` gave it, and `round` is the one that the pack was written in.
 // Older packs have no round.

@@ -3,12 +3,12 @@ import time
 import unicode
 import ./answers { Answer, Answers, forms_dated, has_answer, is_form }
 import ./consent { Permission }
-import ./history { bears_name }
 import ./inventory { OwnerId }
 import ./jobs { Job }
 import ./notices { Notice }
-import ./printed { request_item, summarize }
+import ./printed { bears_name }
 import ./program { Program }
+import ./summaries { request_item, summarize }
 
 pub type Standing = signed | refused | waiting
 

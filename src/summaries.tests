@@ -1,6 +1,7 @@
 import ./example { example_files, load_today }
 import ./loading { Files }
 import ./notices { notices_for }
+import ./printed { NoticeKind, Recipient }
 import ./samples { day }
 
 fn summary_to(address: Str, kind: NoticeKind, files: Files = example_files()) -> Summary {
