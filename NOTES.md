@@ -64,4 +64,5 @@ What was sent and answered:
 - Two notices that differ in their date, or in anything else that sent.csv keeps of them, are both
   recorded. So is a replacement that says just what an earlier notice said.
 - A row of sent.csv with no `recorded_in_round` counts as recorded after all the others, and `sent` then
-  gives it that round. If all of the last round's rows are deleted, its number is used again.
+  gives it that round. It also writes the last round over one that has a spreadsheet's mark, as `'007`
+  does. If all of the last round's rows are deleted, its number is used again.

@@ -9,8 +9,8 @@ import ./commands {
 }
 import ./houses { ada_and_ben, two_houses }
 import ./sent_rows {
-  SentRow, first_forms, form_to_ada, form_to_ben, sent_rows, sort_sent_by, to_ada, to_ben,
-  write_sent,
+  SentRow, first_forms, form_to_ada, form_to_ben, sent_file_text, sent_rows, sort_sent_by, to_ada,
+  to_ben, write_sent,
 }
 
 test "each row of sent.csv gives the rounds in which it was written and recorded" with scenarios {
@@ -151,6 +151,18 @@ test "sorting sent.csv doesn't hide whether a shutoff notice or a neighbor notic
     mail_packs("2027-03-08", "again", ["2027-03-08-letters"])
     sort_sent_by(row => row.notice, is_descending)
     expect not due_on("2027-03-08").any(line => line.contains("shutoff"))
+  })
+}
+
+test "sent gives the last round to a row whose own has a spreadsheet's mark" with scenarios {
+  with_files(ada_and_ben(), () => {
+    write_sent([
+      to_ada("shutoff notice", "2027-03-08").in_rounds(written: 1, recorded: 7),
+      to_ben("shutoff notice", "2027-03-08").in_rounds(written: 1, recorded: 9),
+    ])
+    write_file("in/sent.csv", sent_file_text().replace(",7\n", ",'007\n"))
+    mail_packs("2027-03-12", "out", ["2027-03-12-hangers"])
+    expect sent_rows().map(row => row.recorded_in_round) == [9, 9, 10, 10]
   })
 }
 
