@@ -4,10 +4,10 @@ import time
 import ./history { may_be_last, may_be_taken_back }
 import ./inventory { Inventory }
 import ./jobs { Job }
+import ./mail_order { Sent }
 import ./notices { Notice }
 import ./printed { Printed, topic_of }
 import ./program { Program }
-import ./sent_file { Sent }
 import ./summaries { gives_times, rental_item, request_item, summarize }
 import ./supply { may_get_lead }
 

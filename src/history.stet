@@ -1,10 +1,10 @@
 // Finds the rows of sent.csv that are about one owner or home, and which of them came last.
+import ./mail_order { Round, Sent, follows, round_after }
 import ./printed { Printed, Topic, bears_name, home_key, topic_of }
-import ./sent_file { Sent, round_after }
 
 pub type History {
   pub readonly rows: List<Sent>,
-  pub readonly round: Int,  // the one that's under way
+  pub readonly round: Round,  // the one that's under way
   positions: Map<Topic, List<Size>>,
   supply_letters: Map<Text, List<Size>>,  // by home, for all jobs
 }
@@ -51,7 +51,7 @@ pub fn History.new(take rows: List<Sent>) -> History {
     positions.get_or_insert(topic, []).push(next)
   }
 
-  History { round: round_after(rows), rows, positions, supply_letters }
+  History { round: round_after(rows.map(row => row.recorded_in)), rows, positions, supply_letters }
 }
 
 // Returns the rows' positions.
@@ -63,35 +63,6 @@ pub fn History.about(self, topic: Topic) -> [Size] {
 
 pub fn History.has(self, notice: Printed) -> Bool {
   @about(topic_of(notice.summary)).any(at => @rows[at].notice == notice)
-}
-
-// A row with no round has only its edition to go by. A replacement's is higher than any before it
-// on its topic, but a first notice to a new name is edition 1 whenever it's written.
-fn is_later_edition(notice: Printed, other: Printed) -> Bool {
-  notice.edition > other.edition
-    and topic_of(notice.summary) == topic_of(other.summary)
-    and (other.edition > 1 or bears_name(other.summary, notice.summary.to.name))
-}
-
-// Whether the rows show that this notice went out after the other. They may show neither order. The
-// office can sort its rows, so their positions don't come into it.
-pub fn follows(row: Sent, other: Sent) -> Bool {
-  claim if row.day != other.day { result == (row.day > other.day) }
-  claim if row.day == other.day and 0 < row.written_in <= row.recorded_in {
-    result == (row.written_in > other.recorded_in)
-  }
-
-  // Notices can't follow each other in a circle, whatever their cells say.
-  claim if result and row.day == other.day {
-    (row.recorded_in, row.notice.edition) > (other.recorded_in, other.notice.edition)
-  }
-
-  if row.day != other.day { return row.day > other.day }
-  if row.written_in > 0 {
-    return min(row.written_in, row.recorded_in) > other.recorded_in
-  }
-
-  row.recorded_in >= other.recorded_in and is_later_edition(row.notice, other.notice)
 }
 
 // Of the rows at these positions, returns those that none of the others is known to follow.

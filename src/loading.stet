@@ -268,7 +268,7 @@ fn parse_tables(files: Files) -> Tables {
     answers: files.answers.map(
       text => read_rows("answers.csv", text, answer_columns, edit problems)
     ),
-    history: History(read_sent(files.sent, edit problems)),
+    history: History(read_sent(files.sent, edit problems).rows),
   }
 
   problems.fail_if_any()

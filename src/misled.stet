@@ -3,9 +3,9 @@
 // theirs.
 import ./history { may_be_last_word }
 import ./inventory { HomeId, Inventory }
+import ./mail_order { Sent }
 import ./printed { home_key }
 import ./program { Program }
-import ./sent_file { Sent }
 import ./supply { may_get_lead }
 
 pub spec fn is_misled(rows: [Sent], records: Inventory, id: HomeId) -> Bool {

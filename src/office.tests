@@ -1,5 +1,5 @@
-// A slow model of an office that changes its records, writes packs and mails them, round after
-// round. It follows the rules in README.md and NOTES.md, and mustn't call the program's own code.
+// A slow model of an office that changes its records, writes packs and mails them, turn after
+// turn. It follows the rules in README.md and NOTES.md, and mustn't call the program's own code.
 import time { Date }
 import ./town { Edit, Mail, Town, When }
 
@@ -7,7 +7,7 @@ type Wait = Int where 0 <= it <= 6
 
 // The records change, the packs are written, some days pass, and those that are due by then go out.
 // Then some owners answer.
-pub data Round {
+pub data Turn {
   edits: [Edit?; 2],
   wait: Wait,
   finishes_work: Bool,
@@ -25,12 +25,12 @@ pub data Office { town: Town, today: Int = 0, sent: List<Mail> = [], answers: Li
 
 pub fn Office.date(self) -> Date { @town.date(@today) }
 
-pub fn Office.change_records(edit self, round: Round) {
-  for change in round.edits {
+pub fn Office.change_records(edit self, turn: Turn) {
+  for change in turn.edits {
     if change is some(it) { @town.apply(it) }
   }
 
-  @town = @town.without_overdue_jobs(@today, round.finishes_work).with_work_recorded()
+  @town = @town.without_overdue_jobs(@today, turn.finishes_work).with_work_recorded()
 }
 
 fn listed(mail: Mail) -> List<Text> { mail.bullets.map(it => copy it.cut_text(" (its supply").0) }
@@ -89,9 +89,9 @@ pub fn Office.misled_homes(self) -> List<Text> {
     .map(home => "{home.address}, {home.city}")
 }
 
-pub fn Office.take_replies(edit self, round: Round) {
+pub fn Office.take_replies(edit self, turn: Turn) {
   forms = @sent.filter(mail => mail.title == "consent form")
-  for reply in round.replies {
+  for reply in turn.replies {
     if reply is some(it) and forms.size > 0 {
       @answers.push(Answer { form: forms[Int(it.form) % forms.size], is_signed: it.is_signed })
     }

@@ -2,8 +2,9 @@
 import time
 import ./fields { Problems }
 import ./history { History }
+import ./mail_order { Sent }
 import ./packs
-import ./sent_file { Sent, read_sent, with_rounds, with_rows }
+import ./sent_file { read_sent, with_rounds, with_rows }
 import ./stamps { Stamp, read_stamps }
 
 pub type WrongPack = not_a_pack | too_early(time.Date)
@@ -31,17 +32,17 @@ pub data Recording { text: Text, added: List<Stamp> }
 
 pub fn record(before: Str, stamps: [Stamp], today: time.Date) -> Recording {
   var problems = Problems()
-  history = History(read_sent(before, edit problems))
+  file = read_sent(before, edit problems)
   problems.fail_if_any()
 
+  history = History(take file.rows)
   added = stamps.filter(stamp => not history.has(stamp.notice))
   rows = added.map(stamp => Sent {
     day: today,
     notice: stamp.notice,
-    written_in: stamp.round,
+    written_in: stamp.written_in(),
     recorded_in: history.round,
   })
 
-  // Any rows without a round were read as the latest, and have to stay before these.
-  Recording { text: with_rows(with_rounds(before, history.round - 1), rows), added }
+  Recording { text: with_rows(with_rounds(before, file.rounds_to_save), rows), added }
 }

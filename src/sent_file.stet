@@ -1,18 +1,12 @@
 // Reads and adds to sent.csv, which has a row for each notice that went out.
 import csv
 import time
-import ./fields { Field, Problems, keyword, tidy }
+import ./fields { Field, Problems, keyword }
+import ./mail_order { Round, Sent, last_round }
 import ./printed { NoticeKind, Printed, Recipient, Summary }
 import ./sheets { Row, read_rows }
 
 pub const file_name = "sent.csv"
-
-// Rounds put a day's mail in order. Each run of `sent` that adds rows ends one. `written_in` is 0
-// if the pack didn't give its round.
-pub data Sent { day: time.Date, notice: Printed, written_in: Int, recorded_in: Int }
-
-// The round that's under way, once these rows have been recorded.
-pub fn round_after(rows: [Sent]) -> Int { 1 + (rows.map(row => row.recorded_in).max() else 0) }
 
 table Column {
   sent
@@ -37,30 +31,33 @@ table Column {
 // Older files don't have these.
 const round_columns: List<Column> = [:written_in_round, :recorded_in_round]
 
+// What the file has for a round that isn't known. A blank cell means the same.
+const no_round = 0
+
 fn yes_or_no(answer: Bool) -> Text {
   if answer { "yes" } else { "no" }
 }
 
-fn Sent.cell(self, column: Column) -> Text {
-  summary = @notice.summary
+fn cell_of(row: Sent, column: Column) -> Text {
+  summary = row.notice.summary
   match column {
-    :sent => @day.text()
+    :sent => row.day.text()
     :job => summary.job
     :notice => summary.kind.title
     :name => summary.to.name
     :address => summary.to.address
     :city => summary.to.city
-    :dated => @notice.date.text()
+    :dated => row.notice.date.text()
     :owner => summary.owner
-    :edition => "{@notice.edition}"
+    :edition => "{row.notice.edition}"
     :first_day => summary.first_day.text()
     :last_day => summary.last_day.text()
     :hours => summary.hours
     :planned => yes_or_no(summary.is_planned)
     :said_lead_free => yes_or_no(summary.says_lead_free)
     :listed => summary.items.keys().join("; ")
-    :written_in_round => "{@written_in}"
-    :recorded_in_round => "{@recorded_in}"
+    :written_in_round => "{row.written_in else no_round}"
+    :recorded_in_round => "{row.recorded_in}"
   }
 }
 
@@ -86,7 +83,21 @@ fn read_flag(field: Field, edit problems: Problems) -> Bool {
   field.is_yes(edit problems)
 }
 
-fn read_row(row: Row, edit problems: Problems) -> Sent? {
+fn read_round(field: Field, edit problems: Problems) -> Round? {
+  Round.of(try field.optional_count(edit problems))
+}
+
+// A row as the file gives it.
+data Entry {
+  day: time.Date,
+  notice: Printed,
+  written_in: Round?,
+  recorded_in: Round?,
+  line: Int,
+  has_plain_round: Bool,  // whether `recorded_in` is there, with no spreadsheet's mark on it
+}
+
+fn read_entry(row: Row, edit problems: Problems) -> Entry? {
   day = field_of(row, :sent).date(edit problems)
   job = field_of(row, :job).required(edit problems)
   kind = read_kind(field_of(row, :notice), edit problems)
@@ -108,8 +119,8 @@ fn read_row(row: Row, edit problems: Problems) -> Sent? {
   last_day = field_of(row, :last_day).date(edit problems)
   is_planned = read_flag(field_of(row, :planned), edit problems)
   says_lead_free = read_flag(field_of(row, :said_lead_free), edit problems)
-  written_in = field_of(row, :written_in_round).optional_count(edit problems) else 0
-  recorded_in = field_of(row, :recorded_in_round).optional_count(edit problems) else 0
+  written_in = read_round(field_of(row, :written_in_round), edit problems)
+  recorded_in = read_round(field_of(row, :recorded_in_round), edit problems)
   summary = Summary {
     job,
     kind: try kind,
@@ -124,31 +135,52 @@ fn read_row(row: Row, edit problems: Problems) -> Sent? {
   }
 
   notice = Printed { date: try date, edition: try edition, summary }
-  Sent { day: try day, notice, written_in, recorded_in }
+  Entry {
+    day: try day,
+    notice,
+    written_in,
+    recorded_in,
+    line: row.place.line else panic("a row is on a line"),
+    has_plain_round: recorded_in is not none
+      and not row.cell(Column.recorded_in_round.name).starts_with("'"),
+  }
 }
 
-// A row with no round may have been added at any time, so it counts as recorded after all the rest.
-pub fn read_sent(text: Str, edit problems: Problems) -> List<Sent> {
-  if text.is_blank() { return [] }
+pub type RoundsByLine = Map<Int, Round>
+
+// A row that's read as being in the last round has to be saved with it before more are added, or it
+// would be read as coming after those too.
+pub data SentFile { rows: List<Sent> = [], rounds_to_save: RoundsByLine = Map() }
+
+pub fn read_sent(text: Str, edit problems: Problems) -> SentFile {
+  var file = SentFile {}
+  if text.is_blank() { return file }
 
   required = Column.all.filter(column => not round_columns.has(column)).map(column => column.name)
-  var rows = read_rows(file_name, text, required, edit problems)
-    .filter_map(row => read_row(row, edit problems))
-  round = round_after(rows)
-  for edit row in rows {
-    if row.recorded_in == 0 { row.recorded_in = round }
+  entries = read_rows(file_name, text, required, edit problems)
+    .filter_map(row => read_entry(row, edit problems))
+  last = last_round(entries.map(entry => entry.recorded_in)) else return file
+  file.rows.reserve(entries.size)
+  for entry in take entries {
+    if not entry.has_plain_round { file.rounds_to_save[entry.line] = last }
+    file.rows.push(Sent {
+      day: entry.day,
+      written_in: entry.written_in,
+      recorded_in: entry.recorded_in else last,
+      notice: take entry.notice,
+    })
   }
 
-  rows
+  file
 }
 
 fn columns_of(reader: csv.Reader) -> List<Column?> {
   reader.names.map(name => Column.from_name(keyword(name)))
 }
 
-// Returns `text` with any round columns that it lacks, and with this round in the rows that have
-// none. It has to be a text that `read_sent` accepts.
-pub fn with_rounds(text: Str, round: Int) -> Text {
+// Returns `text` with any round columns that it lacks, and with the rounds that `read_sent` found
+// it to need.
+pub fn with_rounds(text: Str, to_save: RoundsByLine) -> Text {
   if text.is_blank() { return text }
 
   {
@@ -162,7 +194,7 @@ pub fn with_rounds(text: Str, round: Int) -> Text {
 
     while reader.next() {
       for at, column in columns {
-        if column is some(:recorded_in_round) and lacks_round(reader.row, at) {
+        if column is some(:recorded_in_round) and to_save.get(reader.line) is some(round) {
           changes.push(:set(reader.row_number, at, "{round}"))
         } else if at >= reader.row.size {
           changes.push(:set(reader.row_number, at, " "))  // An empty cell wouldn't be added.
@@ -174,12 +206,6 @@ pub fn with_rounds(text: Str, round: Int) -> Text {
   } catch _ {
     panic("the text has been read already")
   }
-}
-
-// A row of empty cells is no notice, and has to stay empty.
-fn lacks_round(cells: [Text], at: Size) -> Bool {
-  (tidy(cells.get(at) else "").parse_digits(10) else 0) == 0
-    and cells.any(cell => not tidy(cell).is_empty())
 }
 
 // Returns `text` with these rows at its end. It has to be a text that `read_sent` accepts. The
@@ -201,7 +227,7 @@ pub fn with_rows(text: Str, rows: [Sent]) -> Text {
     })
 
     added = rows.map(
-      row => csv.Change.append(columns.map(column => column.map(it => row.cell(it)) else ""))
+      row => csv.Change.append(columns.map(column => column.map(it => cell_of(row, it)) else ""))
     )
     csv.with_changes(before, csv.Writer.for_people(',', formats), added)
   } catch _ {

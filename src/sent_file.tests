@@ -19,12 +19,15 @@ fn form() -> Sent {
   Sent { day: day("2027-02-16"), notice, written_in: 3, recorded_in: 4 }
 }
 
-fn rows_in(text: Str) -> List<Sent> {
+fn file_of(text: Str) -> SentFile {
   var problems = Problems()
-  rows = read_sent(text, edit problems)
+  file = read_sent(text, edit problems)
   expect problems.found.is_empty()
-  rows
+  file
 }
+
+fn rows_in(text: Str) -> List<Sent> { file_of(text).rows }
+fn with_rounds_saved(text: Str) -> Text { with_rounds(text, file_of(text).rounds_to_save) }
 
 fn mistakes_in(text: Str) -> List<Text> {
   var problems = Problems()
@@ -116,9 +119,9 @@ test "an older file gains the round columns, and keeps the office's own cells an
   }
 
   older = sheet.take_text() + each("", "\r\n")
-  expect rows_in(older) == [Sent { ..form(), written_in: 0, recorded_in: 1 }]
+  expect rows_in(older) == [Sent { ..form(), written_in: none, recorded_in: 1 }]
 
-  text = with_rows(with_rounds(older, 1), [form()])
+  text = with_rows(with_rounds_saved(older), [form()])
   expect rows_in(text) == rows_in(older) + [form()]
   for at, line in older.lines() { expect text.lines()[at].starts_with(line) }
 }
@@ -126,8 +129,8 @@ test "an older file gains the round columns, and keeps the office's own cells an
 test "a row with no round counts as the latest, until it's given that round" {
   numbered = with_rows("", [form()])
   text = numbered + numbered.lines()[1].replace(`"3","4"`, each(",", "0,0"))
-  expect rows_in(text) == [form(), Sent { ..form(), written_in: 0, recorded_in: 5 }]
-  expect rows_in(with_rows(with_rounds(text, 5), [Sent { ..form(), recorded_in: 6 }]))[..2]
+  expect rows_in(text) == [form(), Sent { ..form(), written_in: none, recorded_in: 5 }]
+  expect rows_in(with_rows(with_rounds_saved(text), [Sent { ..form(), recorded_in: 6 }]))[..2]
     == rows_in(text)
-  expect with_rounds(numbered, 5) == numbered
+  expect with_rounds_saved(numbered) == numbered
 }

@@ -6,8 +6,10 @@ import ./fields { Field, Place, Problems, keyword, tidy }
 pub type Row { pub readonly place: Place, cells: Map<Text, Text> }
 
 // A column that's left out reads as a blank one.
+pub fn Row.cell(self, column: Str) -> Str { @cells.get(column) else "" }
+
 pub fn Row.field(self, column: Str) -> Field {
-  Field { place: @place, name: column, text: @cells.get(column) else "" }
+  Field { place: @place, name: column, text: @cell(column) }
 }
 
 // Other columns are allowed, so `required` has to list each one whose absence could cost somebody a

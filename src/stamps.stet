@@ -3,16 +3,19 @@
 import bytes { Bytes }
 import codec
 import time
+import ./mail_order { Round }
 import ./printed { Printed }
 import ./program { Program }
 import ./schedule { Delivery, Plan }
 import ./summaries { summarize }
 
-// `deadline` is as `Notice.deadline` gave it, and `round` is the one that the pack was written in.
-// Older packs have no round.
-pub data Stamp { notice: Printed, deadline: time.Date?, round: Int = 0 }
+// `deadline` is as `Notice.deadline` gave it. Older packs have no `round`, and its default is part
+// of the saved format, so it's only read through `written_in`.
+pub type Stamp { pub readonly notice: Printed, pub readonly deadline: time.Date?, round: Int = 0 }
 
 pub Stamp is Bytes { is_saved = true }
+
+pub fn Stamp.written_in(self) -> Round? { Round.of(@round) }
 
 const opening = "<!-- notice "
 const closing = " -->"

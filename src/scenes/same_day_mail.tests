@@ -9,8 +9,8 @@ import ./commands {
 }
 import ./houses { ada_and_ben, two_houses }
 import ./sent_rows {
-  SentRow, first_forms, form_to_ada, form_to_ben, sent_file_text, sent_rows, sort_sent_by, to_ada,
-  to_ben, write_sent,
+  SentRow, delete_sent_rows, first_forms, form_to_ada, form_to_ben, sent_file_text, sent_rows,
+  sort_sent_by, to_ada, to_ben, write_sent,
 }
 
 test "each row of sent.csv gives the rounds in which it was written and recorded" with scenarios {
@@ -150,6 +150,18 @@ test "sorting sent.csv doesn't hide whether a shutoff notice or a neighbor notic
 
     mail_packs("2027-03-08", "again", ["2027-03-08-letters"])
     sort_sent_by(row => row.notice, is_descending)
+    expect not due_on("2027-03-08").any(line => line.contains("shutoff"))
+  })
+}
+
+test "a notice still counts if deleted rows put it in a lower round than it was written in"
+    with scenarios {
+  with_files(ada_and_ben(), () => {
+    mail_packs("2027-01-08", "first", ["2027-02-15-letters"])
+    write_on("2027-03-08")
+    delete_sent_rows(_ => true)
+    expect send("out/2027-03-08-letters.html", "2027-03-08").exit_code == 0
+    expect sent_rows().map(row => (row.written_in_round, row.recorded_in_round)) == [(2, 1), (2, 1)]
     expect not due_on("2027-03-08").any(line => line.contains("shutoff"))
   })
 }

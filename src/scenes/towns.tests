@@ -6,7 +6,7 @@ import zone
 import server/scenarios { CommandResult, read_file, run_command, write_file }
 import ../example { visible_text }
 import ../fields
-import ../office { Office, Round }
+import ../office { Office, Turn }
 import ../stamps { Stamp, read_stamps }
 import ../town { Mail, Town }
 import ./commands {
@@ -45,21 +45,21 @@ test "a town is refused for just the replaced pipes that it lists as lead" (town
 
 test "as the records change, the mail that's due and the owners who have signed match the model" (
   town: Town,
-  rounds: [Round; 4],
+  turns: [Turn; 4],
 ) with scenarios {
   set_time_limit(120s)
   with_files(town.files(), () => {
     var office = Office { town }
-    for at, round in rounds {
-      office.change_records(round)
+    for at, turn in turns {
+      office.change_records(turn)
       write_records(office.town.files())
       expect_plan(office)
       all_packs = expect_packs(office, "out{at}")
 
-      office.today += round.wait
+      office.today += turn.wait
       for name, contents in all_packs {
         if contents[0].when.date > office.date()
-            or (round.forgets_hangers and name.contains("hangers")) {
+            or (turn.forgets_hangers and name.contains("hangers")) {
           continue
         }
 
@@ -68,8 +68,8 @@ test "as the records change, the mail that's due and the owners who have signed 
         office.sent += contents
       }
 
-      if round.sorts_rows { sort_sent_by(row => row.notice, is_descending: true) }
-      office.take_replies(round)
+      if turn.sorts_rows { sort_sent_by(row => row.notice, is_descending: true) }
+      office.take_replies(turn)
       if office.answers_file() is some(text) { write_file("in/answers.csv", text) }
     }
   })
