@@ -14,6 +14,8 @@ import ./supply { may_get_lead }
 // Whether someone who was sent `earlier` isn't misled about this notice's subject, or missing any
 // of it.
 spec fn is_still_true(earlier: Printed, records: Inventory, job: Job, notice: Notice) -> Bool {
+  opaque  // Only the proof of `still_holds` needs these cases, and they slow the others down.
+
   said = earlier.summary
   match notice {
     :consent(_, form) => every permission in form {
