@@ -4,7 +4,6 @@ import time
 import ./consent { Permission }
 import ./inventory { HomeId, SectionId }
 import ./network { Route }
-import ./notices { is_addressed_to }
 import ./printed { Recipient }
 import ./program { Program }
 import ./schedule { Delivery, Plan }
@@ -172,13 +171,7 @@ pub fn render(program: Program, plan: Plan, delivery: Delivery) -> Html {
       and every route: Route { not brings_lead(records, route, home) }
   }
 
-  // That home is the one in the letter's address.
-  claim before address_block(to) {
-    every home: HomeId {
-      if delivery.notice.is_for_home(home) { is_addressed_to(to, records, home) }
-    }
-  }
-
+  // That home is the one in the letter's address, as `Notice.recipient` claims.
   claim before address_block(to) { to == delivery.notice.recipient(records) }
   claim address_block.calls.size == Int(delivery.notice is not :hanger(_))
 

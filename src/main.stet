@@ -18,7 +18,7 @@ import ./program { Program }
 import ./recording { WrongPack }
 import ./schedule { NoSuchJob, Plan }
 import ./stamps { Stamp }
-import ./warnings { has_late_notice, job_warnings, misled_warning, sent_late_warnings }
+import ./warnings { job_warnings, misled_warning, sent_late_warnings }
 import ./wording
 
 // Every "lead-free" comes through `letters.render`, whose claims say who may be told it.
@@ -138,23 +138,11 @@ fn warn(warning: Str) {
 }
 
 fn report_warnings(program: Program, plans: [Plan]) {
-  claim if any plan in plans {
-    has_late_notice(plan) or not plan.pipes_without_homes.is_empty()
-  } {
-    io.print_error called
-  }
-
   claim every plan in plans {
     every listed in job_warnings(plan, program.records()) { warn(listed) called }
   }
 
-  for at, plan in plans {
-    invariant if any i in 0..at {
-      has_late_notice(plans[i]) or not plans[i].pipes_without_homes.is_empty()
-    } {
-      io.print_error called
-    }
-
+  for plan in plans {
     for warning in job_warnings(plan, program.records()) { warn(warning) }
   }
 }

@@ -163,8 +163,6 @@ proof fn route_goes_on(inventory: Inventory, starts: [SectionId], from: SectionI
 
 // Returns these sections, and all that are downstream of them.
 pub fn Network.sections_below(self, starts: [SectionId]) -> Set<SectionId> {
-  claim every start in starts { result.has(start) }
-  claim is_closed(@inventory, result)
   claim every section: SectionId { result.has(section) == is_below(@inventory, starts, section) }
 
   proof starts_are_below(@inventory, starts)

@@ -128,7 +128,6 @@ fn landlord_notices(program: Program, losing_water: [HomeId]) -> List<Notice> {
 // These homes keep their water, but will see the digging.
 fn nearby_homes(program: Program, losing_water: [HomeId]) -> List<HomeId> {
   spec homes = program.records().homes
-  claim every home in result { not losing_water.has(home) }
   claim every home: HomeId {
     result.has(home)
       == (program.rules.neighbor_distance is some(reach)
@@ -347,11 +346,11 @@ pub fn Notice.deadline(self, program: Program, job: Job) -> time.Date? {
   }
 }
 
-pub spec fn Notice.is_for_home(self, home: HomeId) -> Bool {
+spec fn Notice.is_for_home(self, home: HomeId) -> Bool {
   self is :shutoff(id) | :neighbor(id) | :hanger(id) | :follow_up(id) and id == home
 }
 
-pub spec fn is_addressed_to(to: Recipient, records: Inventory, id: HomeId) -> Bool {
+spec fn is_addressed_to(to: Recipient, records: Inventory, id: HomeId) -> Bool {
   records.homes.get(Int(id)) is some(home)
     and to.address == home.address.line()
     and to.city == home.address.city

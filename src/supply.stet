@@ -54,10 +54,6 @@ pub fn Survey.new(take records: Inventory) -> Survey {
 }
 
 pub fn Survey.is_lead_free(self, home: HomeId) -> Bool {
-  claim every route: Route {
-    if brings_lead(@network.inventory, route, home) { not result }
-  }
-
   claim result == not may_get_lead(@network.inventory, home)
 
   not @homes_at_risk.has(home)

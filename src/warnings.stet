@@ -6,7 +6,7 @@ import ./stamps { Stamp }
 
 fn recipients(count: Int) -> Text { count.with_noun("recipient", "recipients") }
 
-pub spec fn has_late_notice(plan: Plan) -> Bool {
+spec fn has_late_notice(plan: Plan) -> Bool {
   any delivery in plan.deliveries { delivery.timing.is_late }
 }
 
