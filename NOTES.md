@@ -45,7 +45,6 @@ Notices and warnings:
   returned "as soon as you can".
 - A letter names the five nearest pipes that may have lead and that the job leaves, and says if there
   are more. Of two that are equally near, the one that's higher in sections.csv comes first.
-- A street is the same street only under the same `city`.
 - Homes with no number are walked last on their street, and get no neighbor notices.
 - A job's warning of pipes that lead to no home comes after its warnings of late notices. It names each
   pipe once, in the order of sections.csv.

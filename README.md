@@ -157,26 +157,57 @@ and you delete its row in sent.csv, the next run prints it again.
 The letters' standard health advice is general, so have it checked against your own regulations.
 
 ## Limits
-- A home that's dropped from a job is sent no cancellation.
+### When a job changes
+- A home that's dropped from a job is sent no cancellation. If it had the neighbor notice before its
+  shutoff notice, it doesn't get that again, so its last letter still says that it will lose water.
+- A canceled job can't be closed before its last day, and deleting its row tells nobody who was warned.
 - A job that moves earlier brings no new consent form, and no warning about a form that still holds.
   So an owner can get fewer than `consent_days` of warning, and the office isn't told.
+- A signature still counts after the job's days or a pipe's `location` have changed.
+- A shutoff notice isn't replaced when the job replaces fewer pipes than it said. Nor is a landlord told
+  when a listed home turns out to have lead.
+- A home that's told to filter "until we write to confirm" hears nothing more if its pipe proves not to
+  be lead and is moved to `cut`.
+- A job may be closed before its advice is due. It then sends none, and there's no warning.
+- Give each new job a new name. One that takes an old job's name takes its mail and answers too.
+
+### When mail is recorded
 - The program only knows of mail that `sent` has recorded. It prints the rest again, as late "unless
   already sent". `sent` takes the whole file, so delete the rows of any pages that you held back.
   Recording that file again would bring them back.
+- `sent` trusts `--today`. If that's too late, its rows outrank newer mail, so a replacement keeps being
+  printed until you correct their `sent` day.
 - **sent.csv can't always show which of a day's notices came last.** The program then assumes the order
   that calls for a new notice or a warning. So someone may get a notice that they didn't need, and
   recording it settles the matter. That can happen if both packs were written before either was
   recorded, and with rows and packs from before there were rounds.
 - Those older rows have only their `edition` to go by. A replacement is taken to follow that day's lower
   editions of the same notice, even a stale one that really went out after it.
-- sent.csv knows a home by its address and city. If you correct those in homes.csv, correct them there
-  too, or there's no warning of a wrong "lead-free" that went to the old one.
+- Correcting `shutoff_days` brings no warning that earlier notices were late. Correcting an owner's
+  address sends nothing to the new one, unless you delete their rows in sent.csv.
+- sent.csv knows a home by its address and city, including any ZIP code. If you correct those in
+  homes.csv, correct them there too. Otherwise its letters go again, a signature to enter it stops
+  counting, and there's no warning of a wrong "lead-free" that went to the old address.
 - `sent` reads a comment after each page of a pack. Packs from before it existed have none. To record
   one, `write` it again with the records and the `--today` that it had.
-- Give each new job a new name. One that takes an old job's name takes its mail and answers too.
-- A job may be closed before its advice is due. It then sends none, and there's no warning.
+
+### In the records
+- Some slips bring no warning. An apartment that's missing from homes.csv gets nothing, nor does a home
+  that's missing along with its pipe, and pipes under a heading such as `2nd cut` are ignored.
+- Two planned jobs may replace one section, with no warning.
+- If you record a pipe's new material while its job is still planned, letters can say "lead-free" before
+  the work, with no warning.
 - "St" and "Street" are different, so an owner who's listed at both gets two forms, and a neighbor on
   a street that's spelled both ways can be missed.
+- A street is the same street only under the same `city`. So ZIP+4 codes there split it up: neighbors
+  are missed, and hangers are walked in ZIP order.
+- House numbers such as 37-11 and 37-90 all count as 37, both on the walk and for neighbors.
+
+### In the letters
+- Only a home's owner is told that the crew will come in. Its tenants aren't, and their last letter may
+  even say that their own pipe isn't being replaced, if it joined the job later.
+- Each job's letters ignore the other jobs. So a home can get one job's shutoff notice and another's
+  neighbor notice for the same day.
 - Hangers and lists of homes give no city, so the same address in two cities can only be told apart on
   its letters and the mailing list.
 - A program or a job may be named "Lead-Free Alder", and that name is then on letters to homes with
