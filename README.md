@@ -1,15 +1,29 @@
 # Pipe Replacement Notice Packs
 
-Works out which owners, tenants and neighbors need which letters when lead water pipes are replaced,
-including homes that share a line. It writes dated letter packs, door hangers in walking order, and
-a crew sheet of the permissions that each job needs. It remembers what was sent, and who has signed.
+This command-line program is for an office that replaces lead water pipes. One buried pipe can feed
+several houses, each with its own owner and tenants. From your records of the pipes, the homes and the
+digging dates, the program works out who has to consent, who will lose water and who needs advice
+afterwards. It writes their letters in dated packs, door hangers in walking order, and a sheet of the
+permissions that each crew needs. It also keeps track of what you've sent, and who has signed.
 
-    stet build                                                   # writes tmp/main
-    tmp/main plan example --today 2027-01-08                     # lists who gets what, and when
-    tmp/main write example --out tmp/packs --today 2027-01-08    # writes the packs
+## Try it
+Run these commands from the top of this project. They build the program, and try it on a copy of the
+records in example/. `--today` makes them work on any date, and you'd leave it out in real use.
 
-Leave out `--today` to plan from the real date. `--job ELM-1` picks one job, and can be repeated.
-`--out` has to be a new or empty folder. Print its files from a browser, and use each on its date:
+    stet build
+    cp -R example tmp/my-program
+    tmp/main plan tmp/my-program --today 2027-01-08
+    tmp/main write tmp/my-program --out tmp/packs --today 2027-01-08
+    tmp/main sent tmp/my-program tmp/packs/2027-01-08-letters.html --today 2027-01-08
+
+- `plan` lists who gets which notice, and when.
+- `write` puts the packs in a new or empty folder. Print its files from a browser, and use each on its
+  date.
+- `sent` records that one of those files went out today. Here it prints "Recorded 2 notices.", and later
+  runs leave those two out.
+
+To start again, delete tmp/my-program and tmp/packs. To `plan` or `write` just one job, add `--job ELM-1`,
+which can be repeated. These are the files that `write` makes:
 
 | File | Holds |
 |-|-|
@@ -18,34 +32,185 @@ Leave out `--today` to plan from the real date. `--job ELM-1` picks one job, and
 | `DATE-crew.html` | For each job that starts that day: permissions, work, and homes that lose water |
 | `mailing-list.csv` | A row for every letter and hanger |
 
-Once a planned job's first day has passed, its sheet is in today's crew file, and still gives the
-job's real days. A file's sheets are in the order of jobs.csv.
-
-A notice whose day has passed is dated today, with a warning. A planned or done job also gets one if
-it stops the water in a pipe that leads to no home on record. That may be a shop's or an empty lot's,
-or a home may be missing from homes.csv. Warnings go to standard error, and on the job's crew sheet:
-
-    warning: ELM-1: no home on record gets its water through elm-12, elm-16
-
-They don't change the exit code. That's 1 for mistakes in the records, which are listed by file and
-line, 2 for a wrong option or a file that can't be read, and 3 if the packs couldn't be written.
-
 ## The office's routine
 1. On each mailing day, bring the records up to date and `write` to a new folder.
 2. Print and send the letters and hangers that are dated today.
-3. Record each of those files, as `write` left it. Later runs leave its notices out.
-
-       tmp/main sent my-program tmp/packs/2027-01-08-letters.html
-       Recorded 2 notices.
-
-4. When a form comes back, add a row to answers.csv. When mail is returned, delete its row in sent.csv.
+3. Record each of those files with `sent`, just as `write` left it.
+4. When a form comes back, add a row to answers.csv. When mail is returned, delete its row in sent.csv,
+   and the next run prints it again.
 5. Before the crew goes out, `write` again, so that its sheet says who has signed.
+6. When a job is finished, correct its `replace` in jobs.csv to what was really replaced, and **record
+   each new pipe's material in sections.csv,** which alone says what a pipe is made of. **Move any section
+   that was cut but stayed to `cut`,** or the homes below it get no advice. Then mark the job `done`, and
+   `write` again. The follow-up advice gives the result.
+7. Once that's mailed, mark the job `closed`, and it sends nothing more.
 
-`sent` records what the pack says as sent today, whatever the records say by now. It skips notices that
-it has recorded before, and warns of any that went out late. It exits with 2 for any other file, a pack
-that's dated after today, a folder with no jobs.csv, or `--job`, and with 3 if sent.csv couldn't be
-saved.
+## Your program's folder
+Your records are the files in one folder, so start by copying example/. The files are UTF-8, dates look
+like 2027-03-15, and `;` separates the items of a list. Columns in brackets may be left out, and columns
+with other headings are ignored.
 
+**owners.csv** has a row for each owner: `owner` (a short name that the other files use), `name`,
+`address`, `city`, [`phone`].
+
+**sections.csv** has a row for each length of pipe.
+- `section` is its name, and [`location`] describes it in letters.
+- `fed_by` lists the sections that feed it, or is `source` for the topmost.
+- `material` is `lead`, `unknown` (or blank), `galvanized`, `copper`, `plastic`, `iron` or `non-lead`.
+  Galvanized pipe can hold lead from a pipe upstream, so a home that it feeds isn't called lead-free.
+- `owner` lists its owners, or is `utility`. `land_owner` lists the owners of any private land over it.
+
+**homes.csv** has a row for each dwelling, so one for each apartment: `number`, `street`, `unit`,
+`city`, `fed_by`, `owner`, `occupancy` (`owner`, `tenant` or `vacant`), [`resident`].
+
+**jobs.csv** has a row for each dig: `job`, `status` (`planned`, `done` or `closed`), `first_day`,
+`last_day`, [`hours`], `replace`, `cut`. `replace` lists the sections to replace, and `cut` any others
+that are cut but stay.
+
+**answers.csv** is optional, and has a row for each form that comes back: `job`, `owner`, `form_date` (as
+printed on the form), `answer` (`signed` or `refused`). The rows may be in any order.
+
+**sent.csv** is written by `sent`, with a row for each notice: the day it was `sent`, its `job`, `notice`,
+`name`, `address` and `city`, and the day it was `dated`. The other columns keep what it said, and its
+place in that day's mail. You may delete rows, sort them and add columns, but a spreadsheet has to save
+the dates as they were.
+
+**rules.txt** has a `name = value` on each line. The first five rows here are required.
+
+| Rule | Meaning |
+|-|-|
+| `program`, `phone`, `address` | Who the letters are from, and where forms go back to |
+| `consent_days`, `shutoff_days`, `hanger_days` | Calendar days of warning before the first day |
+| `consent_return_days` | Days before the first day by which forms are due back |
+| `follow_up_days` | Days after the last day on which advice is sent |
+| `filter_months` | How long to advise using a filter after the work |
+| `holidays` | Days with no mail. Like weekends, they move warnings earlier and advice later |
+| `follow_up_everyone` | `yes` sends advice even to a lead-free home that only lost water |
+| `tell_landlords` | `yes` tells owners which of their rented or vacant homes lose water |
+| `mail_vacant` | `no` stops some letters to vacant homes, as "Vacant homes" says. Left out or blank, it's `yes` |
+| `neighbor_distance` | Tells homes within this many house numbers of one that loses water |
+| `street_order` | The streets to walk first. The rest follow by name |
+| `consent_wording`, `shutoff_wording`, `follow_up_wording` | A paragraph of your own for that letter |
+
+The letters' standard health advice is general, so have it checked against your own regulations.
+
+## What's proved, and what's tested
+Stet's compiler proves who is owed which notice, which are left out as already sent, who counts as having
+signed, and that no home with lead is chosen to be told "lead-free". A proof holds for any records, once
+they've been loaded. Reading your files, the words on each page and saving to disk are only tested.
+
+### Proved
+These say who is owed what:
+- Every open job is planned once, or with `--job`, every job that's named.
+- A planned job owes a shutoff notice and a hanger to every home downstream of a cut, and to no other
+  home. It owes no neighbor notice to a home that loses water.
+- A planned job owes each owner in owners.csv at most one consent form, which asks for exactly what the
+  job needs from them.
+- A planned or done job owes follow-up advice to every home below a replaced section, and to every home
+  that loses water and may have lead. A done job owes only advice, and a closed one nothing.
+- With `mail_vacant = no`, a vacant home is owed no neighbor notice, and only the advice that the rule
+  above promises. Every other notice, to any home or owner, is owed just as it is with `yes`.
+- If an open job stops the water in pipes that lead to no home on record, exactly those pipes are
+  found, and a `plan` or `write` that succeeds prints that job's warning.
+- A home's letters are addressed to that home's own street address and city, and an owner's to theirs.
+
+These are about what was sent, and who has signed:
+- A notice that's owed is left out exactly when sent.csv has one like it, and each that may have been
+  the last still holds, by the six rules under "Replacement notices".
+- A replacement gives the old notice's date, and is dated today unless it's a hanger or advice.
+- The order of sent.csv's rows doesn't change whether a notice is due, which date it replaces, or who
+  counts as wrongly told "lead-free".
+- With an answers.csv, each owner whom a planned job asks is `signed`, `refused` or `waiting`. They're
+  `refused` exactly if any of their answers for the job is a refusal. Otherwise they're `signed` exactly
+  if, for one of their signatures, sent.csv has their form of that date, and every such form bears
+  their present name and lists all that's now asked of them.
+- Every `refused` row that names a job, an owner and a date is read as one of that owner's answers.
+- The requests that a pack notes down for `sent` to record are all ones that the form was written from.
+- `sent` only ever replaces a file whole, and only once it has found a jobs.csv in the folder. That the
+  new sent.csv keeps the old rows is only tested.
+
+These are about lead:
+- The lead-free statement is only chosen for a shutoff notice or follow-up advice, and only if no
+  lead, unknown or galvanized section feeds the home that the letter is addressed to.
+- A `plan` or `write` that succeeds warns of every home that such a section feeds, if a letter that may
+  have been its last shutoff notice or advice in sent.csv said "lead-free". That it warns of no other
+  home, once each and in order, is only tested.
+- A landlord's line for a home says "its supply may contain lead" exactly when such a section feeds it.
+- A section that sections.csv gives as lead, unknown, galvanized or blank counts as such a section,
+  whatever jobs.csv says. Records don't load if a done or closed job's `replace` lists one.
+
+These are about dates:
+- No notice or pack is dated before today, and no advice sooner than `follow_up_days` after the
+  last day.
+- Any notice but advice is marked late exactly when its date gives fewer days' warning than rules.txt
+  asks for.
+- A late notice is dated today, and a `plan` or `write` that succeeds with one prints a warning.
+
+These hold of the packs, when `write` succeeds:
+- Each notice that's due is in exactly one pack, the one for its date and kind, and is rendered once.
+- It's also on one row of the mailing list, with its date, job and recipient, and `late` is "yes"
+  exactly if it's late.
+- A planned job's crew sheet is in exactly one pack: its first day's, or today's if that has passed.
+
+### Where the proofs stop
+- **At the input.** Loading is proved to keep as many homes and jobs as it read rows, and the lookup of
+  a list of names to report any that it can't find. Splitting the files into rows, what each cell
+  means, and that a mistake stops the run are only tested. "Limits" has the mistakes that can't be seen.
+- **At what's remembered.** The proofs put notices in order by their `sent` days, rounds and editions.
+  It's only tested that those match the order in which packs were written and recorded, that what a
+  notice said reaches sent.csv unchanged, that the signatures are read just as answers.csv gives them,
+  and which spellings count as the same job, name, home or request.
+- **At the words.** The proofs follow which page, address and statement are chosen. That they appear
+  in the page is only tested, as is all else that the pages say: how a number, street and unit are
+  joined, that a consent form prints all its requests, which pipes a letter says are replaced or left,
+  that no other sentence says "lead-free", and that the crew sheet shows who has signed and "Do not
+  dig yet".
+- **At the disk.** The proofs end where a page or a row is handed on to be saved. The files' names and
+  bytes are only tested, including after a crash or a second run during `write` or `sent`.
+- They don't rule out a panic, which would stop the run.
+
+### Only tested
+Generated towns go through the whole command, and their mailing lists, pages, crew sheets and warnings
+are compared with a slow model's (src/town.tests), as the records change, mail goes out and owners
+answer (src/office.tests). Another model has one home's mail go out in any order, several packs a
+day, while sent.csv is sorted (src/mailbox.tests). Those and fixed examples cover all of the above, and
+also: which files `sent` takes, which notices it skips or calls late, the warnings about answers, that a
+home gets no notice twice and no advice that it isn't owed, which landlords and neighbors are told, each
+notice's exact day (with weekends and holidays), when advice is late, what `plan` prints, the words of
+a warning and the pipes' names in it, the crew sheets and walking order.
+
+Cities of 60,000 homes, on a line or a grid of mains, are tested too, and take about 2 seconds. With
+all 210,000 of such a city's notices in sent.csv, a run takes about as long, and 600 MB of memory.
+
+### Checked on every run
+Your own paragraphs, sections' names and locations, and hours are refused if they say "lead-free" or
+"free of lead". Addresses, and the names of people, jobs and your program, are printed as they stand.
+
+## Fine points
+### Dates and late notices
+A planned job gets every kind of notice, and its follow-up advice doesn't assume that the work was done.
+A notice whose day has passed is dated today, with a warning. `sent` also warns of any that went out
+late, and skips those that it has recorded before.
+
+Once a planned job's first day has passed, its sheet is in today's crew file, and still gives the
+job's real days. A file's sheets are in the order of jobs.csv.
+
+### Consent and answers
+A planned job needs the consent of whoever owns a section that's replaced or cut, the land over it, or a
+home that's joined directly to a replaced section. An owner whose home only loses water isn't asked.
+
+If there's an answers.csv, each owner whom a planned job asks is `signed`, `refused` or `waiting`. `plan`
+lists them after the job's notices. The crew sheet has that word in place of their tick box, and says
+"Do not dig yet" unless all have signed. There's a warning for each who has refused, and for each
+who's still waiting after the return day. Answers change no notices.
+- An owner with a `refused` row for a job is `refused` until you delete that row, even if they've signed
+  since. Otherwise they're `signed` if any of their signatures counts.
+- A signature counts only while its form bears their present name and covers all that's now asked of
+  them.
+- If two forms went to an owner under one date, the signature counts only if both would do. See which
+  one they signed, and delete the other's row in sent.csv.
+
+### Replacement notices
 A notice and its late warning are left out if the last of its kind that was sent for that job, to that
 owner or home and under the same name, still holds. It no longer holds if it's:
 - a shutoff, landlord or neighbor notice or a hanger, and the job's days or hours have changed
@@ -60,8 +225,11 @@ today, though hangers and advice keep their usual dates, and it's late by the us
 sheet always lists every permission and home.
 
 The last notice is the one with the latest `sent` day. Within a day, one that was written after another
-was recorded is the later, so a replacement follows what it replaces. The rows' order never matters.
+was recorded is the later, so a replacement follows what it replaces. To show that, each run of `sent`
+that adds rows ends a numbered round, and each row has its `written_in_round` and `recorded_in_round`.
+`sent` adds those two columns to an older file.
 
+### Homes that were wrongly told "lead-free"
 `plan` and `write` warn of each home in homes.csv whose last shutoff notice or advice called it
 lead-free, if its supply may now have lead:
 
@@ -72,89 +240,42 @@ Those two letters count under any name and for any job, even one that's closed, 
 later shutoff notice or advice that doesn't say so is recorded. Or **write to the home yourselves, and
 change `said_lead_free` to `no`** in that letter's row of sent.csv.
 
-If there's an answers.csv, each owner whom a planned job asks is `signed`, `refused` or `waiting`. `plan`
-lists them after the job's notices. The crew sheet has that word in place of their tick box, and says
-"Do not dig yet" unless all have signed. There's a warning for each who has refused, and for each
-who's still waiting after the return day. Answers change no notices.
+Rows for jobs that are no longer in jobs.csv are kept in sent.csv, and count only for this warning.
 
-## Your program's folder
-Copy example/ and edit it. The files are UTF-8, dates look like 2027-03-15, and `;` separates the
-items of a list. Columns in brackets may be left out, and columns with other headings are
-ignored. But these stop the run, since each could hide a home, a job or part of a list:
-- a value under a required column's heading with a number added, such as `cut 2` or `address2`
-- a value with no heading, if the nearest heading on its left is a required column's
-- a line break in a heading, or in a row whose cells also hold enough commas for another row, as
-  they would between two stray quotes
+### Pipes that lead to no home
+A planned or done job gets a warning if it stops the water in a pipe that leads to no home on record.
+That may be a shop's or an empty lot's, or a home may be missing from homes.csv:
 
-**owners.csv:** `owner` (a short name that the other files use), `name`, `address`, `city`, [`phone`].
+    warning: ELM-1: no home on record gets its water through elm-12, elm-16
 
-**sections.csv** has a row for each length of pipe.
-- `section` is its name, and [`location`] describes it in letters.
-- `fed_by` lists the sections that feed it, or is `source` for the topmost.
-- `material` is `lead`, `unknown` (or blank), `galvanized`, `copper`, `plastic`, `iron` or `non-lead`.
-  Galvanized pipe can hold lead from a pipe upstream, so a home that it feeds isn't called lead-free.
-- `owner` lists its owners, or is `utility`. `land_owner` lists the owners of any private land over it.
-
-**homes.csv** has a row for each dwelling, so one for each apartment: `number`, `street`, `unit`,
-`city`, `fed_by`, `owner`, `occupancy` (`owner`, `tenant` or `vacant`), [`resident`].
-
-**jobs.csv:** `job`, `status`, `first_day`, `last_day`, [`hours`], `replace`, `cut`.
-- `replace` lists the sections to replace, and `cut` any others that are cut but stay.
-- A `planned` job gets every notice. Its follow-up advice doesn't assume that the work was done.
-- It needs the consent of whoever owns a section that's replaced or cut, the land over it, or a home
-  that's joined directly to a replaced section. An owner whose home only loses water isn't asked.
-- When it's finished, correct `replace` to what was really replaced, and **record each new pipe's
-  material in sections.csv,** which alone says what a pipe is made of. **Move any section that was cut
-  but stayed to `cut`,** or the homes below it get no advice. Then mark the job `done`, and run again.
-  The follow-up advice gives the result.
-- Once that's mailed, mark it `closed`, and it sends nothing more.
-- If a `done` or `closed` job's `replace` lists a section that sections.csv gives as lead, unknown,
-  blank or galvanized, every run stops until you record its new material, or move it to `cut`.
-
-**sent.csv** is written by `sent`, with a row for each notice: the day it was `sent`, its `job`, `notice`,
-`name`, `address` and `city`, and the day it was `dated`. The other columns keep what it said, and
-`written_in_round` and `recorded_in_round` put a day's mail in order. `sent` adds those two to an older
-file. You may delete rows, sort them and add columns, but a spreadsheet has to save the dates as they
-were. Rows for jobs that are no longer in jobs.csv are kept, and count only for the warning about
-"lead-free".
-
-**answers.csv** is optional: `job`, `owner`, `form_date` (as printed on the form), `answer` (`signed` or
-`refused`).
-- The rows may be in any order. An owner with a `refused` row for a job is `refused` until you delete
-  that row, even if they've signed since. Otherwise they're `signed` if any of their signatures counts.
-- A signature counts only while its form bears their present name and covers all that's now asked of
-  them.
-- If two forms went to an owner under one date, the signature counts only if both would do. See which
-  one they signed, and delete the other's row in sent.csv.
-- An unknown job or owner, or an answer to a form that sent.csv lacks, stops the run.
-
-**rules.txt** has a `name = value` on each line. The first five rows here are required.
-
-| Rule | Meaning |
-|-|-|
-| `program`, `phone`, `address` | Who the letters are from, and where forms go back to |
-| `consent_days`, `shutoff_days`, `hanger_days` | Calendar days of warning before the first day |
-| `consent_return_days` | Days before the first day by which forms are due back |
-| `follow_up_days` | Days after the last day on which advice is sent |
-| `filter_months` | How long to advise using a filter after the work |
-| `holidays` | Days with no mail. Like weekends, they move warnings earlier and advice later |
-| `follow_up_everyone` | `yes` sends advice even to a lead-free home that only lost water |
-| `tell_landlords` | `yes` tells owners which of their rented or vacant homes lose water |
-| `mail_vacant` | `no` stops some letters to vacant homes, as below. Left out or blank, it's `yes` |
-| `neighbor_distance` | Tells homes within this many house numbers of one that loses water |
-| `street_order` | The streets to walk first. The rest follow by name |
-| `consent_wording`, `shutoff_wording`, `follow_up_wording` | A paragraph of your own for that letter |
-
+### Vacant homes
 With `mail_vacant = no`, a home whose `occupancy` is `vacant` gets no neighbor notice, and none of the
 advice that `follow_up_everyone` adds. Those letters aren't in `plan`, the packs, the mailing list or a
 late warning's count. Once the home is lived in again, it's due what it hasn't been sent, late by the
 usual rule. Door hangers, consent forms and landlord notices don't change, whatever the owner's address.
 
 **A vacant home that loses water is still mailed its shutoff notice,** and its advice if it's below a
-replaced pipe or its supply may have lead, since every home is promised those. If one is returned
-and you delete its row in sent.csv, the next run prints it again.
+replaced pipe or its supply may have lead, since every home is promised those.
 
-The letters' standard health advice is general, so have it checked against your own regulations.
+### Warnings, mistakes and exit codes
+Warnings go to standard error, and a job's are also on its crew sheet. They don't change the exit code.
+
+| Code | Meaning |
+|-|-|
+| 1 | The records have mistakes, which are listed by file and line. |
+| 2 | An option is wrong, or a file can't be read. `sent` also refuses `--job`, a folder with no jobs.csv, a pack that's dated after today, and any file but letters or hangers as `write` left them. |
+| 3 | The packs or sent.csv couldn't be saved. |
+
+Besides a cell that can't be read or a name that isn't listed, these are mistakes:
+- A `done` or `closed` job's `replace` lists a section that sections.csv gives as lead, unknown, blank or
+  galvanized. Step 6 of the routine mends that.
+- An answer is to a form that sent.csv lacks.
+- A value is under a required column's heading with a number added, such as `cut 2` or `address2`.
+- A value has no heading, and the nearest heading on its left is a required column's.
+- A heading has a line break. Or a row has one, and its cells also hold enough commas for another row, as
+  they would between two stray quotes.
+
+The last three could each hide a home, a job or part of a list.
 
 ## Limits
 ### When a job changes
@@ -213,94 +334,20 @@ The letters' standard health advice is general, so have it checked against your 
 - A program or a job may be named "Lead-Free Alder", and that name is then on letters to homes with
   lead. Your own paragraphs may say "no lead".
 
-## What's proved, and what's tested
-### Proved, for any records once they're loaded
-Who is owed what:
-- Every open job is planned once, or with `--job`, every job that's named.
-- A planned job owes a shutoff notice and a hanger to every home downstream of a cut, and to no other
-  home. It owes no neighbor notice to a home that loses water.
-- A planned job owes each owner in owners.csv at most one consent form, which asks for exactly what the
-  job needs from them.
-- A planned or done job owes follow-up advice to every home below a replaced section, and to every home
-  that loses water and may have lead. A done job owes only advice, and a closed one nothing.
-- With `mail_vacant = no`, a vacant home is owed no neighbor notice, and only the advice that the rule
-  above promises. Every other notice, to any home or owner, is owed just as it is with `yes`.
-- If an open job stops the water in pipes that lead to no home on record, exactly those pipes are
-  found, and a `plan` or `write` that succeeds prints that job's warning.
-- A home's letters are addressed to that home's own street address and city, and an owner's to theirs.
+## Finding your way in the code
+The code is in src/, and only main.stet reads or writes files.
 
-What was sent, and who has signed:
-- A notice that's owed is left out exactly when sent.csv has one like it, and each that may have been
-  the last still holds, by the six rules under "The office's routine". Those don't cover every
-  change: a shutoff notice still holds if the job replaces fewer pipes than it said.
-- A replacement gives the old notice's date, and is dated today unless it's a hanger or advice.
-- The order of sent.csv's rows doesn't change whether a notice is due, which date it replaces, or who
-  counts as wrongly told "lead-free".
-- With an answers.csv, each owner whom a planned job asks is `signed`, `refused` or `waiting`. They're
-  `refused` exactly if any of their answers for the job is a refusal. Otherwise they're `signed` exactly
-  if, for one of their signatures, sent.csv has their form of that date, and every such form bears
-  their present name and lists all that's now asked of them.
-- Every `refused` row that names a job, an owner and a date is read as one of that owner's answers.
-- The requests that a pack notes down for `sent` to record are all ones that the form was written from.
-- `sent` only ever replaces a file whole, and only once it has found a jobs.csv in the folder. That the
-  new sent.csv keeps the old rows is only tested.
+| Job | Modules |
+|-|-|
+| Turn the files into a `Program` | loading, policy, sheets, fields, answers, sent_file, inventory, jobs, program |
+| Trace the pipes and the streets | network, supply, suspects, neighbors, walking |
+| Decide what each job owes, and when | notices, consent, calendar |
+| Remember what was sent, and in what order | printed, summaries, stamps, recording, history, mail_order |
+| Judge what was sent and answered | earlier_mail, standings, misled |
+| Build each job's plan | schedule |
+| Word the output | letters, crew_sheet, wording, packs, listing, warnings |
 
-Lead:
-- The lead-free statement is only chosen for a shutoff notice or follow-up advice, and only if no
-  lead, unknown or galvanized section feeds the home that the letter is addressed to.
-- A `plan` or `write` that succeeds warns of every home that such a section feeds, if a letter that may
-  have been its last shutoff notice or advice in sent.csv said "lead-free". That it warns of no other
-  home, once each and in order, is only tested.
-- A landlord's line for a home says "its supply may contain lead" exactly when such a section feeds it.
-- A section that sections.csv gives as lead, unknown, galvanized or blank counts as such a section,
-  whatever jobs.csv says. Records don't load if a done or closed job's `replace` lists one.
-
-Dates:
-- No notice or pack is dated before today, and no advice sooner than `follow_up_days` after the
-  last day.
-- Any notice but advice is marked late exactly when its date gives fewer days' warning than rules.txt
-  asks for.
-- A late notice is dated today, and a `plan` or `write` that succeeds with one prints a warning.
-
-Packs, when `write` succeeds:
-- Each notice that's due is in exactly one pack, the one for its date and kind, and is rendered once.
-- It's also on one row of the mailing list, with its date, job and recipient, and `late` is "yes"
-  exactly if it's late.
-- A planned job's crew sheet is in exactly one pack: its first day's, or today's if that has passed.
-
-### Where the proofs stop
-- **At the input.** Loading is proved to keep as many homes and jobs as it read rows, and the lookup of
-  a list of names to report any that it can't find. Splitting the files into rows, what each cell
-  means, and that a mistake stops the run are only tested. Some mistakes can't be seen: a home that's
-  missing along with its pipe, or from a pipe that leads to another home, as with one apartment of
-  several, or an owner who's listed twice in different words, as with "St" and "Street".
-- **At what's remembered.** The proofs put notices in order by their `sent` days, rounds and editions.
-  It's only tested that those match the order in which packs were written and recorded, that what a
-  notice said reaches sent.csv unchanged, that the signatures are read just as answers.csv gives them,
-  and which spellings count as the same job, name, home or request.
-- **At the words.** The proofs follow which page, address and statement are chosen. That they appear
-  in the page is only tested, as is all else that the pages say: how a number, street and unit are
-  joined, that a consent form prints all its requests, which pipes a letter says are replaced or left,
-  that no other sentence says "lead-free", and that the crew sheet shows who has signed and "Do not
-  dig yet".
-- **At the disk.** The proofs end where a page or a row is handed on to be saved. The files' names and
-  bytes are only tested, including after a crash or a second run during `write` or `sent`.
-- They don't rule out a panic, which would stop the run.
-
-### Only tested
-Generated towns go through the whole command, and their mailing lists, pages, crew sheets and warnings
-are compared with a slow model's (src/town.tests), through rounds of changing the records, mailing and
-answering (src/office.tests). Another model has one home's mail go out in any order, several packs a
-day, while sent.csv is sorted (src/mailbox.tests). Those and fixed examples cover all of the above, and
-also: which files `sent` takes, which notices it skips or calls late, the warnings about answers, that a
-home gets no notice twice and no advice that it isn't owed, which landlords and neighbors are told, each
-notice's exact day (with weekends and holidays), when advice is late, what `plan` prints, the words of
-a warning and the pipes' names in it, the crew sheets and walking order.
-
-Cities of 60,000 homes, on a line or a grid of mains, are tested too, and take about 2 seconds. With
-all 210,000 of such a city's notices in sent.csv, a run takes about as long, and 600 MB of memory.
-
-### Checked on every run
-Your own paragraphs, sections' names and locations, and hours are refused if they say "lead-free" or
-"free of lead". Other ways of saying that, such as "no lead", aren't caught. Addresses, and the names
-of people, jobs and your program, are printed as they stand.
+A module's tests are beside it. Those of the whole command are in src/scenes/, with a file for each
+subject, and share the helpers in its commands.tests, houses.tests and sent_rows.tests. The scripts in
+test/ run the built program. To check a change, run `stet prove --thorough` and
+`stet test --thorough --scripts`.
