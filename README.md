@@ -95,9 +95,10 @@ the dates as they were.
 The letters' standard health advice is general, so have it checked against your own regulations.
 
 ## What's proved, and what's tested
-Stet's compiler proves who is owed which notice, which are left out as already sent, who counts as having
-signed, and that no home with lead is chosen to be told "lead-free". A proof holds for any records, once
-they've been loaded. Reading your files, the words on each page and saving to disk are only tested.
+Stet's compiler proves that every home below a planned cut is owed a shutoff notice, that no owner is
+owed two forms for one job, and that no home whose pipes may have lead is chosen to be told "lead-free".
+A proof holds for any records, once they've been loaded. Reading your files, choosing which landlords
+and neighbors to tell, the words on each page and saving to disk are only tested.
 
 ### Proved
 These say who is owed what:
@@ -304,6 +305,8 @@ The last three could each hide a home, a job or part of a list.
   recorded, and with rows and packs from before there were rounds.
 - Those older rows have only their `edition` to go by. A replacement is taken to follow that day's lower
   editions of the same notice, even a stale one that really went out after it.
+- Notices are matched by name. So if `resident` changes as a job moves, the home hears of the new days
+  only on the usual date. If both then change back, its last letter is left with the wrong days.
 - Correcting `shutoff_days` brings no warning that earlier notices were late. Correcting an owner's
   address sends nothing to the new one, unless you delete their rows in sent.csv.
 - sent.csv knows a home by its address and city, including any ZIP code. If you correct those in
