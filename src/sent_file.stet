@@ -1,6 +1,5 @@
 // Reads and adds to sent.csv, which has a row for each notice that went out.
 import csv
-import time
 import ./fields { Field, Problems, keyword }
 import ./mail_order { Round, Sent, last_round }
 import ./printed { NoticeKind, Printed, Recipient, Summary }
@@ -63,8 +62,7 @@ fn cell_of(row: Sent, column: Column) -> Text {
 
 // Takes off any mark that kept a spreadsheet from running the cell as a formula.
 fn field_of(row: Row, column: Column) -> Field {
-  field = row.field(column.name)
-  Field { ..field, text: csv.unescape_formula(field.text) }
+  Field { place: row.place, name: column.name, text: csv.unescape_formula(row.cell(column.name)) }
 }
 
 fn read_kind(field: Field, edit problems: Problems) -> NoticeKind? {
@@ -87,17 +85,7 @@ fn read_round(field: Field, edit problems: Problems) -> Round? {
   Round.of(try field.optional_count(edit problems))
 }
 
-// A row as the file gives it.
-data Entry {
-  day: time.Date,
-  notice: Printed,
-  written_in: Round?,
-  recorded_in: Round?,
-  line: Int,
-  has_plain_round: Bool,  // whether `recorded_in` is there, with no spreadsheet's mark on it
-}
-
-fn read_entry(row: Row, edit problems: Problems) -> Entry? {
+fn read_row(row: Row, last: Round, edit problems: Problems) -> Sent? {
   day = field_of(row, :sent).date(edit problems)
   job = field_of(row, :job).required(edit problems)
   kind = read_kind(field_of(row, :notice), edit problems)
@@ -120,7 +108,7 @@ fn read_entry(row: Row, edit problems: Problems) -> Entry? {
   is_planned = read_flag(field_of(row, :planned), edit problems)
   says_lead_free = read_flag(field_of(row, :said_lead_free), edit problems)
   written_in = read_round(field_of(row, :written_in_round), edit problems)
-  recorded_in = read_round(field_of(row, :recorded_in_round), edit problems)
+  recorded_in = read_round(field_of(row, :recorded_in_round), edit problems) else last
   summary = Summary {
     job,
     kind: try kind,
@@ -135,15 +123,7 @@ fn read_entry(row: Row, edit problems: Problems) -> Entry? {
   }
 
   notice = Printed { date: try date, edition: try edition, summary }
-  Entry {
-    day: try day,
-    notice,
-    written_in,
-    recorded_in,
-    line: row.place.line else panic("a row is on a line"),
-    has_plain_round: recorded_in is not none
-      and not row.cell(Column.recorded_in_round.name).starts_with("'"),
-  }
+  Sent { day: try day, notice, written_in, recorded_in }
 }
 
 pub type RoundsByLine = Map<Int, Round>
@@ -152,26 +132,26 @@ pub type RoundsByLine = Map<Int, Round>
 // would be read as coming after those too.
 pub data SentFile { rows: List<Sent> = [], rounds_to_save: RoundsByLine = Map() }
 
+fn parse_round(cell: Str) -> Round? { Round.of(try Size.of(try cell.parse_digits(10))) }
+
 pub fn read_sent(text: Str, edit problems: Problems) -> SentFile {
-  var file = SentFile {}
-  if text.is_blank() { return file }
+  if text.is_blank() { return SentFile {} }
 
   required = Column.all.filter(column => not round_columns.has(column)).map(column => column.name)
-  entries = read_rows(file_name, text, required, edit problems)
-    .filter_map(row => read_entry(row, edit problems))
-  last = last_round(entries.map(entry => entry.recorded_in)) else return file
-  file.rows.reserve(entries.size)
-  for entry in take entries {
-    if not entry.has_plain_round { file.rounds_to_save[entry.line] = last }
-    file.rows.push(Sent {
-      day: entry.day,
-      written_in: entry.written_in,
-      recorded_in: entry.recorded_in else last,
-      notice: take entry.notice,
-    })
+  rows = read_rows(file_name, text, required, edit problems)
+  cells = rows.map(row => row.cell(Column.recorded_in_round.name))
+  last = last_round(cells.map(cell => parse_round(csv.unescape_formula(cell))))
+    else return SentFile {}
+
+  // A round that has a spreadsheet's mark on it is read, but is then saved over as a blank one is.
+  var rounds_to_save: RoundsByLine = Map()
+  for at, cell in cells {
+    if parse_round(cell) is not none { continue }
+    line = rows[at].place.line else panic("a row is on a line")
+    rounds_to_save[line] = last
   }
 
-  file
+  SentFile { rows: rows.filter_map(row => read_row(row, last, edit problems)), rounds_to_save }
 }
 
 fn columns_of(reader: csv.Reader) -> List<Column?> {

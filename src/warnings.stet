@@ -21,12 +21,9 @@ fn late_warnings(plan: Plan) -> List<Text> {
     if delivery.timing.is_late { counts.increment(delivery.notice.title()) }
   }
 
-  counts.map(
-    (
-      title,
-      count,
-    ) => "{plan.job.name}: {title} is late for {recipients(count)}, unless already sent"
-  )
+  counts.map((title, count) => {
+    "{plan.job.name}: {title} is late for {recipients(count)}, unless already sent"
+  })
 }
 
 // It's only a warning, since such a pipe may serve a shop or an empty lot.
