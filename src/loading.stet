@@ -377,5 +377,8 @@ pub fn load(files: Files, today: time.Date) -> Program {
   linked = link_tables(tables, rules, days)
   survey = Survey(take linked.records)
   check_pipes(tables, survey.network, linked.jobs)
-  Program(rules, days, survey, take linked.jobs, take tables.history, take linked.answers)
+
+  // This frees the rows before the indexes are built.
+  Tables { history, .. } = take tables
+  Program(rules, days, survey, take linked.jobs, history, take linked.answers)
 }
