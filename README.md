@@ -310,8 +310,8 @@ The last three could each hide a home, a job or part of a list.
 - Correcting `shutoff_days` brings no warning that earlier notices were late. Correcting an owner's
   address sends nothing to the new one, unless you delete their rows in sent.csv.
 - sent.csv knows a home by its address and city, including any ZIP code. If you correct those in
-  homes.csv, correct them there too. Otherwise its letters go again, a signature to enter it stops
-  counting, and there's no warning of a wrong "lead-free" that went to the old address.
+  homes.csv, correct them there too, even under `listed`. Otherwise its letters go again, a signature to
+  enter it stops counting, and there's no warning of a wrong "lead-free" that went to the old address.
 - `sent` reads a comment after each page of a pack. Packs from before it existed have none. To record
   one, `write` it again with the records and the `--today` that it had.
 
