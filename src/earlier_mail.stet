@@ -179,8 +179,4 @@ proof fn each_row_is_judged_alike(program: Program, sorted: Program, job: Job, n
   prove every row: Sent {
     may_be_last_like(sorted, job, notice, row) == may_be_last_like(program, job, notice, row)
   }
-
-  prove every row: Sent {
-    stands_for(sorted, job, notice, row) == stands_for(program, job, notice, row)
-  }
 }

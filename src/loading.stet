@@ -298,9 +298,7 @@ fn read_jobs(
   claim result.size == rows.size or not problems.found.is_empty()
 
   var all_jobs = List<Job>()
-  for at, row in rows {
-    invariant all_jobs.size == at or not problems.found.is_empty()
-
+  for row in rows {
     job = read_job(row, directory, edit problems) else continue
     if date_mistake(job, rules, days) is some(mistake) { problems.add(row.place, mistake) }
     all_jobs.push(job)

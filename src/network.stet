@@ -213,8 +213,6 @@ pub fn Network.homes_below(self, starts: [SectionId]) -> Set<HomeId> {
   sections = @sections_below(starts)
   prove every route: Route {
     if is_route(@inventory, route) and starts.has(route.first) { sections.has(route.end()) }
-  } by {
-    route_stays_inside(@inventory, sections, route)
   }
 
   Set.of(sections.keys().flat_map(section => @homes_on(section)))
