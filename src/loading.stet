@@ -313,6 +313,20 @@ data Linked { records: Inventory, jobs: List<Job>, answers: Answers? }
 // The second stage finds the mistakes in each row, such as a wrong date or a name that isn't
 // listed.
 fn link_tables(tables: Tables, rules: Policy, days: Calendar) -> Linked {
+  claim if succeeds {
+    result.records.sections.size == tables.sections.size
+      and result.records.homes.size == tables.homes.size
+      and result.jobs.size == tables.jobs.size
+  }
+
+  claim if succeeds {
+    every at, row in tables.sections {
+      if lists_lead(row) {
+        result.records.sections[at].material is :lead | :unknown | :galvanized
+      }
+    }
+  }
+
   var problems = Problems()
   directory = Directory {
     owners: Names("owners.csv", tables.owners, "owner", utility, edit problems),
